@@ -1,0 +1,44 @@
+# Notes
+
+## Open questions
+Each says what the app does today.
+
+- **How far is "the greatest possible distance"?** It's the whole scale, 4 steps, wherever the
+  member stands. So for a neutral member, a skip is farther than any answer could have been.
+- **Can a skipped statement be the biggest disagreement?** Yes, and the member is told that the
+  candidate didn't answer. If a real answer is just as far away, that's shown instead.
+- **Who counts as a member?** Anyone who confirms an email address. A stranger who joins can read
+  what's published and get matches of their own, and affects nobody else's. The association can
+  make it invitation only, in share/joining.stet.
+- **May the secretary read the replies before publishing them?** No, since they could pass them on.
+  They see only how many statements each candidate has answered.
+- **What if a candidate drops out after publication?** They stay in the matches. The secretary can
+  say so in the election's introduction.
+- **May a candidate hold the secretary's or the admin's role?** Yes, but they can't run that
+  election. They can still manage accounts, and so could disable a rival's. The association should
+  take the role away for as long as they stand.
+
+## Rules that must always hold
+There are three roles: member, secretary and admin. An admin can do all that a secretary can, and
+gives out the roles. A candidate is anyone whom a secretary has added to an election. An election
+is a draft, then collects replies, and then is published.
+
+| Who | May see | May do |
+|-|-|-|
+| A visitor | Nothing | Join, or sign in |
+| A member | Each election that isn't a draft, with its candidates and statements. Published replies. Their own answers and matches | Answer a published election, mark what counts double, and change or erase their answers |
+| A candidate | The same, and their own replies | The same. Write, change and withdraw their own replies until publication |
+| A secretary | The same as a member, and drafts, accounts, and how many replies each candidate has written | The same as a member. Write statements, choose candidates, and open, publish or delete an election that they aren't standing in. Invite and disable members |
+
+1. Until the replies are published, nobody but its author can read one: no rival, secretary or admin.
+2. Once they're published, no reply is added, changed or removed, and nor is a candidate.
+3. Only a candidate writes their own replies, and only while the election is collecting them.
+4. Every reply has a position on the five-point scale and an explanation.
+5. A statement never changes once the candidates can answer it.
+6. An election only moves forward. It's never unpublished, and a published one is never deleted.
+7. Only a secretary runs an election, and never one that they're standing in.
+8. Nobody but the member can read or change a member's answers, or see their matches.
+9. Members answer only after the replies are published.
+10. Candidates are listed closest first, and a statement that matters double counts twice.
+11. A skipped statement counts as the greatest distance, so dodging never improves a match.
+12. Each match shows the member's biggest disagreement with that candidate, if they have any.
