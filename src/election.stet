@@ -1,4 +1,26 @@
-// An election, as it's saved.
+// An election, and what people write for it, as they're saved.
 import ../share/details { Details, Stage }
+import ../share/questionnaire { Answer, Pitch, Reply, Statement }
 
-pub data Election { details: Details, stage: Stage = :draft }
+// `id` is their account's. The name is a copy, so that a published election never changes.
+pub data Candidate { key id: Text, name: Text }
+
+pub data Election {
+  details: Details,
+  stage: Stage = :draft,
+  statements: List<Statement> = [],
+  candidates: List<Candidate> = [],
+}
+
+pub fn Election.has_candidate(self, user_id: Str) -> Bool {
+  // The rules and the code both call this, so only this claim would notice a mistake in it.
+  claim result == (any candidate in @candidates { candidate.id == user_id })
+
+  @candidates.any(candidate => candidate.id == user_id)
+}
+
+// All that one candidate has written. The replies are by statement id, and a skip has none.
+pub data Submission { pitch: Pitch = "", replies: Map<Text, Reply> = Map() }
+
+// One member's answers, by statement id.
+pub data Sheet { answers: Map<Text, Answer> = Map() }

@@ -1,10 +1,12 @@
 // What the server saves, and the rules that every change has to follow. Rows are held in memory,
 // and each change is synced to a log on disk before the reply is sent.
 import server/members
+import server/private_rows { Private }
 import server/saved_state
 import server/store
-import ./election { Election }
+import ./election { Election, Sheet, Submission }
 import ./roles { Role }
+import ./change_rules
 
 pub type UserName = Text
   where not it.is_blank() and it.char_count() <= 100, "Enter a name of up to 100 characters."
@@ -13,6 +15,11 @@ pub type State {
   // By user id. Show these to others, and not email addresses.
   pub names: store.Table<Text, UserName> = store.Table(),
   pub elections: store.Table<Text, Election> = store.Table(),  // by id
+
+  // These are by election id and user id. Each row's owner is that user, and only access.stet can
+  // look inside one.
+  pub submissions: store.Table<(Text, Text), Private<Submission>> = store.Table(),
+  pub sheets: store.Table<(Text, Text), Private<Sheet>> = store.Table(),
 }
 
 pub State is store.Tables
@@ -36,14 +43,58 @@ pub State is saved_state.Stored {
   // This runs after every change, whichever mutation, job or sign-up made it. If a rule is broken,
   // nothing is saved. Each `proved require` has `stet prove` show that no mutation can break it.
   fn rules(before: State, after: State, edit tx: saved_state.Tx) {
-    State { names, elections } = after
-    is_secretary = tx.role >= Role.secretary.rank()
+    State { names, elections: _, submissions: _, sheets: _ } = after
 
     only_own_name = names.all_changes(before.names, (member_id, _, _) => member_id == tx.user_id)
-    tx.guard_rule("only a secretary can set someone else's name", only_own_name or is_secretary)
+    tx.guard_rule(
+      "only a secretary can set someone else's name",
+      only_own_name or tx.role >= Role.secretary.rank(),
+    )
 
-    run_by_secretary = elections.all_changes(before.elections, (_, _, _) => is_secretary)
-    kept_run_by_secretary = tx.keeps_rule("only a secretary runs an election", run_by_secretary)
+    kept_run_by_secretary = tx.keeps_rule(
+      "only a secretary who isn't standing runs an election",
+      change_rules.is_run_by_secretary(before, after, tx),
+    )
     proved require kept_run_by_secretary
+
+    kept_moves_forward =
+      tx.keeps_rule("an election only moves forward", change_rules.moves_forward(before, after))
+    proved require kept_moves_forward
+
+    kept_statements = tx.keeps_rule(
+      "statements don't change once they can be answered",
+      change_rules.statements_stay(before, after),
+    )
+    proved require kept_statements
+
+    kept_candidates = tx.keeps_rule(
+      "candidates don't change after publication",
+      change_rules.candidates_stay(before, after),
+    )
+    proved require kept_candidates
+
+    kept_replies = tx.keeps_rule(
+      "replies don't change after publication",
+      change_rules.replies_stay(before, after),
+    )
+    proved require kept_replies
+
+    kept_own_replies = tx.keeps_rule(
+      "only a candidate writes their replies, while they're collected",
+      change_rules.replies_are_own(before, after, tx),
+    )
+    proved require kept_own_replies
+
+    kept_own_answers = tx.keeps_rule(
+      "only a member changes their answers",
+      change_rules.answers_are_own(before, after, tx),
+    )
+    proved require kept_own_answers
+
+    kept_answers_follow = tx.keeps_rule(
+      "members answer only after publication",
+      change_rules.answers_follow_publication(before, after),
+    )
+    proved require kept_answers_follow
   }
 }

@@ -1,21 +1,45 @@
 // These tests break each rule in `State.rules` on purpose. The mutations never do, so nothing else
 // would notice if a rule were weakened or removed.
 import ../share/details { Details, Stage }
+import ../share/questionnaire { Answer, Statement, Wording }
+import ./election { Candidate }
 
 fn election_at(stage: Stage) -> Election {
-  Election { details: Details { title: "Board 2027" }, stage }
+  Election {
+    details: Details { title: "Board 2027" },
+    stage,
+    statements: [Statement { id: "s", wording: Wording { text: "Dues should rise." } }],
+    candidates: ["ana", "bia", "sam"].map(id => Candidate { id, name: id }),
+  }
 }
 
-// Returns the rule that this edit breaks, or "". It starts from a State whose one election, "e", is
-// at `stage`. Sol is a secretary, and everyone else is a member.
+fn submission_by(author: Str, pitch: Literal = "Changed") -> Private<Submission> {
+  Private(author, Submission { pitch })
+}
+
+fn sheet_by(member: Str, is_double: Bool = true) -> Private<Sheet> {
+  Private(member, Sheet { answers: Map.of(["s"], id => (Text(id), Answer { is_double })) })
+}
+
+// Returns the rule that this edit breaks, or "". It starts from one election, "e", which is at
+// `stage`, and in which Ana has a submission and Mel has a sheet. Sol and Sam are secretaries, and
+// Ana, Bia and Sam are standing.
 fn broken_rule(user_id: Str, stage: Stage, make_edit: fn(edit State)) -> Text {
   var before = State {}
   before.elections.insert("e", election_at(stage))
-  role = if user_id == "sol" { Role.secretary } else { Role.member }
+  before.submissions.insert(("e", "ana"), submission_by("ana", "Hello"))
+  before.sheets.insert(("e", "mel"), sheet_by("mel", is_double: false))
+  role = if user_id is "sol" | "sam" { Role.secretary } else { Role.member }
   var after = copy before, tx = saved_state.fake_tx(user_id, Moment.epoch(), role.rank())
   make_edit(edit after)
   saved_state.run_rules(before, after, edit tx)
   if tx.broken_rule is some(rule) { "{rule.text()}" } else { "" }
+}
+
+fn broken_by_editing(user_id: Str, stage: Stage, make_edit: fn(edit Election)) -> Text {
+  var edited = election_at(stage)
+  make_edit(edit edited)
+  broken_rule(user_id, stage, db => db.elections.put("e", edited))
 }
 
 test "only a secretary can set someone else's name" {
@@ -24,9 +48,72 @@ test "only a secretary can set someone else's name" {
     == "only a secretary can set someone else's name"
 }
 
-test "only a secretary runs an election" {
-  rule = "only a secretary runs an election"
+test "only a secretary who isn't standing runs an election" {
+  rule = "only a secretary who isn't standing runs an election"
   expect broken_rule("sol", :draft, db => db.elections.put("new", election_at(:draft))) == ""
   expect broken_rule("mel", :draft, db => db.elections.put("new", election_at(:draft))) == rule
-  expect broken_rule("mel", :draft, db => db.elections.remove("e")) == rule
+  expect broken_rule(each("mel", "sam"), :draft, db => db.elections.remove("e")) == rule
+  expect broken_by_editing("sam", :collecting, it => { it.stage = :published }) == rule
+  expect broken_by_editing("sam", :draft, it => it.candidates.clear()) == rule
+  sol = Candidate { id: "sol", name: "Sol" }
+  expect broken_by_editing("sol", :draft, it => it.candidates.push(sol)) == rule
+}
+
+test "an election only moves forward, a step at a time" {
+  rule = "an election only moves forward"
+  (was, now) = (Stage.all[each(0..3)], Stage.all[each(0..3)])
+  expected = if Int(now) - Int(was) is 0 | 1 { "" } else { rule }
+  expect broken_by_editing("sol", was, it => { it.stage = now }) == expected
+  expect broken_rule("sol", :draft, db => db.elections.put("new", election_at(:collecting))) == rule
+  expect broken_rule("sol", :collecting, db => db.elections.remove("e")) == ""
+  expect broken_rule("sol", :published, db => db.elections.remove("e")) == rule
+}
+
+test "statements don't change once they can be answered" {
+  stage = Stage.all[each(0..3)]
+  expect broken_by_editing("sol", stage, it => { it.statements[0].wording.text = "Dues must go." })
+    == if stage == :draft { "" } else { "statements don't change once they can be answered" }
+}
+
+test "candidates don't change after publication" {
+  stage = Stage.all[each(0..3)]
+  expect broken_by_editing("sol", stage, it => { _ = it.candidates.pop() })
+    == if stage == :published { "candidates don't change after publication" } else { "" }
+}
+
+test "replies don't change after publication" {
+  rule = "replies don't change after publication"
+  who = each("ana", "bia")
+  expect broken_rule(who, :published, db => db.submissions.put(("e", who), submission_by(who)))
+    == rule
+  expect broken_rule("sol", :published, db => db.submissions.remove(("e", "ana"))) == rule
+}
+
+test "only a candidate writes their replies, while they're collected" {
+  rule = "only a candidate writes their replies, while they're collected"
+  anas: (Text, Text) = ("e", "ana")
+  mels: (Text, Text) = ("e", "mel")
+  expect broken_rule("ana", :collecting, db => db.submissions.put(anas, submission_by("ana"))) == ""
+  expect broken_rule("ana", :draft, db => db.submissions.put(anas, submission_by("ana"))) == rule
+  expect broken_rule("ana", :collecting, db => db.submissions.put(anas, submission_by("bia")))
+    == rule
+  expect broken_rule("mel", :collecting, db => db.submissions.put(mels, submission_by("mel")))
+    == rule
+
+  other = each("bia", "sol")
+  expect broken_rule(other, :collecting, db => db.submissions.put(anas, submission_by("ana")))
+    == rule
+  expect broken_rule(other, :collecting, db => db.submissions.remove(anas)) == rule
+}
+
+test "only a member changes their answers, and only after publication" {
+  rule = "only a member changes their answers"
+  mels: (Text, Text) = ("e", "mel")
+  expect broken_rule("mel", :published, db => db.sheets.put(mels, sheet_by("mel"))) == ""
+  expect broken_rule("mel", :published, db => db.sheets.remove(mels)) == ""
+  expect broken_rule("mel", :published, db => db.sheets.put(mels, sheet_by("sol"))) == rule
+  expect broken_rule("sol", :published, db => db.sheets.put(mels, sheet_by("mel"))) == rule
+  expect broken_rule("sol", :published, db => db.sheets.remove(mels)) == rule
+  expect broken_rule("mel", :collecting, db => db.sheets.put(mels, sheet_by("mel")))
+    == "members answer only after publication"
 }
