@@ -1,0 +1,115 @@
+// How close a candidate's replies come to a member's answers.
+import ./questionnaire { Answer, Reply, Statement }
+import ./scale { Position, Steps, widest_gap }
+
+// One statement, with what the member and the candidate each said about it.
+pub data Comparison { statement: Statement, answer: Answer, reply: Reply? }
+
+// Gives a comparison for each statement, in order. Both maps are by statement id.
+pub fn compare(
+  statements: [Statement],
+  answers: Map<Text, Answer>,
+  replies: Map<Text, Reply>,
+) -> List<Comparison> {
+  claim result.size == statements.size
+  claim every i in 0..statements.size {
+    result[i].statement == statements[i]
+      and result[i].reply == replies.get(statements[i].id)
+      and result[i].answer == (answers.get(statements[i].id) else Answer {})
+  }
+
+  statements.map(statement => Comparison {
+    statement,
+    answer: answers.get(statement.id) else Answer {},
+    reply: replies.get(statement.id),
+  })
+}
+
+// The steps between two positions. A candidate who skipped is as far away as anyone can be.
+pub fn gap(member: Position, candidate: Position?) -> Steps {
+  claim if candidate is some(position) {
+    result == (Int(member) - Int(position)).abs()
+  } else {
+    result == 4
+  }
+
+  theirs = candidate else return widest_gap
+  (member.step() - theirs.step()).abs()
+}
+
+// How many times a statement counts. One that the member left out counts for no candidate.
+pub table weight(position: Position?, is_double: Bool) -> Int {
+  none    | _     => 0
+  some(_) | false => 1
+  some(_) | true  => 2
+}
+
+pub fn Comparison.distance(self) -> Int {
+  claim 0 <= result <= @greatest_distance()
+  claim if @reply is none { result == @greatest_distance() }
+
+  mine = @answer.position else return 0
+  gap(mine, @reply?.position) * weight(mine, @answer.is_double)
+}
+
+pub fn Comparison.greatest_distance(self) -> Int {
+  claim result == if @answer.position is none { 0 } else if @answer.is_double { 8 } else { 4 }
+
+  widest_gap * weight(@answer.position, @answer.is_double)
+}
+
+// A candidate's distance from a member, out of the greatest that it could have been.
+pub data Score { distance: Int, out_of: Int }
+
+pub fn score(comparisons: [Comparison]) -> Score {
+  claim 0 <= result.distance <= result.out_of
+
+  Score {
+    distance: comparisons.sum(it => it.distance()),
+    out_of: comparisons.sum(it => it.greatest_distance()),
+  }
+}
+
+// This rounds down, so that 100% is never shown for a candidate who differs at all.
+pub fn Score.percent(self) -> Int {
+  claim if 0 <= @distance <= @out_of {
+    0 <= result <= 100 and (result == 100) == (@distance == 0 and @out_of > 0)
+  }
+
+  if @out_of == 0 { 0 } else { (@out_of - @distance) * 100 / @out_of }
+}
+
+// Returns where the two are farthest apart, or none if they agree on everything. Of equals, a real
+// answer comes before a skip, since it has an explanation, and then the earlier statement wins.
+pub fn biggest_disagreement(comparisons: [Comparison]) -> Comparison? {
+  claim if result is some(biggest) {
+    comparisons.has(biggest)
+      and biggest.distance() > 0
+      and (every other in comparisons { other.distance() <= biggest.distance() })
+  } else {
+    every other in comparisons { other.distance() == 0 }
+  }
+
+  farthest = try comparisons.map(it => it.distance()).max()
+  if farthest == 0 { return none }
+  answered = comparisons.first_where(it => it.distance() == farthest and it.reply is not none)
+  if answered is some(found) { return found }
+  comparisons.first_where(it => it.distance() == farthest)
+}
+
+// Whatever a member has answered, a candidate who leaves out any of their replies comes no closer.
+pub proof fn dodging_never_helps(
+  statements: [Statement],
+  answers: Map<Text, Answer>,
+  replies: Map<Text, Reply>,
+  fewer: Map<Text, Reply>,
+) {
+  require every it in statements {
+    fewer.get(it.id) is none or fewer.get(it.id) == replies.get(it.id)
+  }
+
+  spec honest = score(compare(statements, answers, replies))
+  spec dodging = score(compare(statements, answers, fewer))
+  claim dodging.distance >= honest.distance
+  claim dodging.percent() <= honest.percent()
+}

@@ -1,0 +1,41 @@
+// Puts the candidates in order for one member.
+import ../share/closeness { Comparison, Score }
+import ./election { Candidate }
+
+// A candidate, compared with the member on every statement.
+pub data Contender { candidate: Candidate, comparisons: List<Comparison> }
+
+pub data Match {
+  candidate: Candidate,
+  place: Int,  // The closest is 1. Candidates who are equally close share a place.
+  score: Score,
+  skipped_count: Int,  // Of the statements that the member answered.
+  biggest_disagreement: Comparison?,
+}
+
+// Lists the closest first. Those who are equally close stay in the order that they were given in.
+pub fn rank(contenders: [Contender]) -> List<Match> {
+  // Everyone is listed once, with their own score and their own biggest disagreement.
+  claim is_permutation(result, contenders.map(it => match_for(it, contenders)))
+  claim every i in 1..result.size { result[i - 1].score.distance <= result[i].score.distance }
+
+  var matches = contenders.map(it => match_for(it, contenders))
+  matches.sort_by(it => it.score.distance)
+  matches
+}
+
+fn match_for(contender: Contender, everyone: [Contender]) -> Match {
+  claim result.candidate == contender.candidate
+  claim result.score == closeness.score(contender.comparisons)
+  claim result.biggest_disagreement == closeness.biggest_disagreement(contender.comparisons)
+
+  comparisons = contender.comparisons
+  score = closeness.score(comparisons)
+  Match {
+    candidate: contender.candidate,
+    place: 1 + everyone.count(it => closeness.score(it.comparisons).distance < score.distance),
+    score,
+    skipped_count: comparisons.count(it => it.answer.position is not none and it.reply is none),
+    biggest_disagreement: closeness.biggest_disagreement(comparisons),
+  }
+}
