@@ -10,3 +10,12 @@
 .sign-in-again > .row { order: -1 }
 .sign-in-again::backdrop { background: var(--background) }
 fieldset[name=code] { display: contents }
+
+:root {
+  --font-size: 15px;
+  --font-heading: "Iowan Old Style", Charter, "Bitstream Charter", "Sitka Text", Cambria, Georgia, serif;
+}
+
+/* Text that someone has typed keeps its line breaks, and can't widen the page. */
+.prose { max-width: 70ch; white-space: pre-line; overflow-wrap: anywhere }
+.lead { font-size: 1.05rem; line-height: 1.6 }

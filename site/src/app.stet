@@ -5,7 +5,9 @@ import messages { translate }
 import site
 import ./layout { Layout }
 import ./account_screen
+import ./desk_screen
 import ./home_screen
+import ./overview_screen
 import ./people_screen
 import ./reset_screens
 import ./sign_in { SignInForm }

@@ -12,7 +12,7 @@ pub view DetailsFields(edit details: Draft<Details>) {
       <textarea rows="3" value={edit @details.introduction}></textarea>
     </label>
   </div>
-  <div class="columns dates">
+  <div class="columns">
     <Field label={translate("Replies due")} type="date" value={edit @details.replies_due}/>
     <Field label={translate("Day of the vote")} type="date" value={edit @details.vote_on}/>
   </div>

@@ -2,16 +2,19 @@
 import editing { Draft }
 import icons { Icon }
 import messages { translate }
+import router
 import widgets/dialog
 import ../../share/details { Details }
 import ../../src/account
-import ../../src/elections { Summary }
+import ../../src/desk
+import ../../src/elections { Overview }
 import ./details_fields { DetailsFields }
+import ./election_layout { Dates, StageBadge }
 import ./layout { Shell }
 
 view HomeScreen() at "/" in Shell {
   live profile = await Server.account.profile()
-  live summaries = await Server.elections.list()
+  live overviews = await Server.elections.list()
   var is_creating = false
 
   <header>
@@ -23,15 +26,21 @@ view HomeScreen() at "/" in Shell {
       </button>
     }
   </header>
-  if @summaries.is_empty() {
+  if @overviews.is_empty() {
     <p class="empty">{translate("There are no elections yet.")}</p>
   }
-  for summary in @summaries { <ElectionCard summary={summary}/> }
+  for overview in @overviews { <ElectionCard overview={overview}/> }
   if @is_creating { <NewElection on.close={@is_creating = false}/> }
 }
 
-view ElectionCard(summary: Summary) {
-  <article class="card election"><h2>{summary.details.title}</h2></article>
+view ElectionCard(overview: Overview) {
+  <article class="card stack election">
+    <div class="row">
+      <h2><a href="/elections/{overview.id}">{overview.details.title}</a></h2>
+      <StageBadge stage={overview.stage}/>
+    </div>
+    <Dates overview={overview}/>
+  </article>
 }
 
 view NewElection(on.close) {
@@ -43,8 +52,8 @@ view NewElection(on.close) {
       edits={edit @draft}
       key={1}
       on.submit={
-        _ = await Server.elections.create(form)
-        on.close()
+        id = await Server.desk.create(form)
+        router.push("/elections/{id}/desk")
       }
     >
       <DetailsFields details={edit @draft}/>

@@ -1,0 +1,46 @@
+// The secretary's desk for one election.
+import editing { Draft }
+import icons { Icon }
+import messages { translate }
+import widgets/dialog
+import ../../share/details { Details }
+import ../../src/desk
+import ./details_fields { DetailsFields }
+import ./election_layout { ElectionLayout }
+
+view DeskScreen(id: Text) at "/elections/{id}/desk" in ElectionLayout {
+  live desk = await Server.desk.get(id)
+  var is_editing = false
+
+  <div class="row">
+    <button on.click={@is_editing = true}>
+      <Icon name={icons.pencil}/>
+      {translate("Edit details")}
+    </button>
+  </div>
+  if @is_editing {
+    <DetailsEditor id={id} details={@desk.details} on.close={@is_editing = false}/>
+  }
+}
+
+view DetailsEditor(id: Text, details: Details, on.close) {
+  var draft = Draft.of(details)
+
+  <dialog.Dialog aria-label={translate("Edit details")} on.close={on.close()}>
+    <h2>{translate("Edit details")}</h2>
+    <form
+      edits={edit @draft}
+      key={id}
+      on.submit={
+        await Server.desk.update(id, form)
+        on.close()
+      }
+    >
+      <DetailsFields details={edit @draft}/>
+      <footer>
+        <button type="button" on.click={on.close()}>{translate("Cancel")}</button>
+        <button class="primary">{translate("Save")}</button>
+      </footer>
+    </form>
+  </dialog.Dialog>
+}

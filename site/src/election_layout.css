@@ -1,0 +1,21 @@
+.masthead { display: grid; gap: 0.5rem }
+.masthead h1 { margin: 0; overflow-wrap: anywhere }
+
+nav { display: flex; gap: 1.5rem; overflow-x: auto; box-shadow: inset 0 -1px var(--border) }
+nav a {
+  padding-block: 0.75rem;
+  border-bottom: 3px solid transparent;
+  color: var(--muted-foreground);
+  font-weight: 550;
+  text-decoration: none;
+  white-space: nowrap;
+}
+nav a:hover { color: var(--foreground) }
+nav a[aria-current] { border-color: var(--primary); color: var(--foreground) }
+
+.dates { gap: 0.25rem 1.25rem }
+.dates:empty { display: none }
+.dates span { display: inline-flex; align-items: center; gap: 0.4em }
+.dates time { color: var(--foreground); font-weight: 550 }
+
+@media (width < 40rem) { nav { gap: 1rem } }
