@@ -19,3 +19,15 @@ fieldset[name=code] { display: contents }
 /* Text that someone has typed keeps its line breaks, and can't widen the page. */
 .prose { max-width: 70ch; white-space: pre-line; overflow-wrap: anywhere }
 .lead { font-size: 1.05rem; line-height: 1.6 }
+
+.eyebrow {
+  display: block;
+  color: var(--primary-text);
+  font-size: 0.75rem;
+  font-weight: 650;
+  letter-spacing: 0.06em;
+  text-transform: uppercase;
+}
+
+.statement { min-width: 0; overflow-wrap: anywhere }
+.statement p { margin: 0; font-family: var(--font-heading); font-size: 1.15rem; line-height: 1.35 }

@@ -2,22 +2,34 @@
 import calls { Edit }
 import server/backend { Staff, Tx }
 import ../share/details { Details, Stage }
+import ../share/questionnaire { Statement }
 import ./access
 import ./election { Election }
 import ./state { State }
 
-pub data Desk { details: Details, stage: Stage }
+pub data Desk { details: Details, stage: Stage, statements: List<Statement> }
 
 export query get(secretary: Staff, db: State, id: Text) -> Desk {
   saved = access.election_to_run(db, secretary, id)
-  Desk { details: saved.details, stage: saved.stage }
+  Desk { details: saved.details, stage: saved.stage, statements: saved.statements }
 }
 
-// Returns the new draft's id.
-export mutation create(_: Staff, edit db: State, edit tx: Tx, details: Details) -> Text {
+// Returns the new draft's id. `copy_from` is an election whose statements it starts with.
+export mutation create(
+  secretary: Staff,
+  edit db: State,
+  edit tx: Tx,
+  details: Details,
+  copy_from: Text? = none,
+) -> Text {
   check_dates(details)
+  var draft = Election { details }
+  if copy_from is some(earlier) {
+    draft.statements = access.election_to_run(db, secretary, earlier).statements
+  }
+
   id = tx.new_id()
-  db.elections.insert(id, Election { details })
+  db.elections.insert(id, draft)
   id
 }
 

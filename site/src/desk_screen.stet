@@ -7,6 +7,7 @@ import ../../share/details { Details }
 import ../../src/desk
 import ./details_fields { DetailsFields }
 import ./election_layout { ElectionLayout }
+import ./statement_list { StatementList }
 
 view DeskScreen(id: Text) at "/elections/{id}/desk" in ElectionLayout {
   live desk = await Server.desk.get(id)
@@ -18,6 +19,10 @@ view DeskScreen(id: Text) at "/elections/{id}/desk" in ElectionLayout {
       {translate("Edit details")}
     </button>
   </div>
+  <section>
+    <h2>{translate("Statements")}</h2>
+    <StatementList id={id} saved={@desk.statements}/>
+  </section>
   if @is_editing {
     <DetailsEditor id={id} details={@desk.details} on.close={@is_editing = false}/>
   }

@@ -30,7 +30,9 @@ view HomeScreen() at "/" in Shell {
     <p class="empty">{translate("There are no elections yet.")}</p>
   }
   for overview in @overviews { <ElectionCard overview={overview}/> }
-  if @is_creating { <NewElection on.close={@is_creating = false}/> }
+  if @is_creating {
+    <NewElection earlier={@overviews.filter(it => it.may_run)} on.close={@is_creating = false}/>
+  }
 }
 
 view ElectionCard(overview: Overview) {
@@ -43,7 +45,7 @@ view ElectionCard(overview: Overview) {
   </article>
 }
 
-view NewElection(on.close) {
+view NewElection(earlier: List<Overview>, on.close) {
   var draft = Draft<Details>.blank()
 
   <dialog.Dialog aria-label={translate("New election")} on.close={on.close()}>
@@ -57,6 +59,17 @@ view NewElection(on.close) {
       }
     >
       <DetailsFields details={edit @draft}/>
+      if not earlier.is_empty() {
+        <label>
+          {translate("Copy the statements of")}
+          <select name="copy_from">
+            <option value="">{translate("No other election")}</option>
+            for overview in earlier {
+              <option value={overview.id}>{overview.details.title}</option>
+            }
+          </select>
+        </label>
+      }
       <footer>
         <button type="button" on.click={on.close()}>{translate("Cancel")}</button>
         <button class="primary">{translate("Create draft")}</button>

@@ -1,0 +1,138 @@
+// The statements on the secretary's desk, while they can still be written and put in order.
+import calls
+import editing { Draft }
+import icons { Icon }
+import messages { translate }
+import extra/sortable { Sortable }
+import widgets/dialog
+import ../../share/questionnaire { Statement, Wording }
+import ../../src/statements
+import ./layout { Field }
+import ./statement_text { StatementLine }
+
+table Say            | text: Literal? {
+  reword(text: Text) | `Edit “{text}”`
+  remove(text: Text) | `Remove “{text}”`
+}
+
+Say is translated
+
+pub view StatementList(id: Text, saved: List<Statement>) {
+  // A row that has been dropped stays there while its move is on the way to the server.
+  live moves = Server.statements.move.pending.map(it => (it.args.statement_id, it.args.before))
+  live shown = with_moves(saved, @moves)
+
+  if saved.is_empty() {
+    <p class="empty">
+      {translate(
+        "Write one idea in each statement, so that a candidate can plainly agree or disagree with it."
+      )}
+    </p>
+  } else {
+    <Sortable
+      items={@shown}
+      id={it => it.id}
+      name={it => it.wording.text}
+      label={translate("Statements")}
+      by_handle_only
+      on.move={Server.statements.move(id, value.id, value.before)}
+    >
+      view row(statement) { <StatementRow id={id} statement={statement}/> }
+    </Sortable>
+  }
+  <NewStatement id={id}/>
+}
+
+fn with_moves(saved: [Statement], moves: [(Text, Text?)]) -> List<Statement> {
+  var ordered: List<Statement> = copy saved
+  for (statement_id, before) in moves {
+    from = ordered.find_where(it => it.id == statement_id) else continue
+    moved = ordered.remove(from)
+    ordered.insert(ordered.find_where(it => it.id == before) else ordered.size, moved)
+  }
+
+  ordered
+}
+
+view StatementRow(id: Text, statement: Statement) {
+  live decision = calls.deciding_on(statement)
+  live text = statement.wording.text
+  var is_editing = false
+
+  if @is_editing {
+    <StatementEditor id={id} statement={statement} on.close={@is_editing = false}/>
+  } else {
+    <div class="statement-row">
+      <StatementLine wording={statement.wording}/>
+      <button class="ghost icon" aria-label={say(:reword(@text))} on.click={@is_editing = true}>
+        <Icon name={icons.pencil}/>
+      </button>
+      <button
+        class="ghost icon"
+        aria-label={say(:remove(@text))}
+        on.click={
+          question = translate("Remove this statement?")
+          if await dialog.confirm(
+            question,
+            detail: @text,
+            accept: translate("Remove"),
+            is_destructive: true,
+          ) {
+            await Server.statements.remove(id, @decision.seen)
+          }
+        }
+      >
+        <Icon name={icons.trash}/>
+      </button>
+    </div>
+  }
+}
+
+view StatementEditor(id: Text, statement: Statement, on.close) {
+  var draft = Draft.of(statement.wording)
+
+  <form
+    class="rewording"
+    edits={edit @draft}
+    key={statement.id}
+    on.submit={
+      await Server.statements.reword(id, statement.id, form)
+      on.close()
+    }
+  >
+    <WordingFields label={translate("Statement")} wording={edit @draft} is_focused/>
+    <footer>
+      <button type="button" on.click={on.close()}>{translate("Cancel")}</button>
+      <button class="primary">{translate("Save")}</button>
+    </footer>
+  </form>
+}
+
+view NewStatement(id: Text) {
+  var draft = Draft<Wording>.blank()
+
+  <form
+    class="card"
+    edits={edit @draft}
+    key={id}
+    on.submit={
+      await Server.statements.add(id, form)
+      form.reset()
+    }
+  >
+    <WordingFields label={translate("New statement")} wording={edit @draft}/>
+    <footer>
+      <button><Icon name={icons.plus}/>{translate("Add statement")}</button>
+    </footer>
+  </form>
+}
+
+view WordingFields(label: Str, edit wording: Draft<Wording>, is_focused: Bool = false) {
+  <div>
+    <label>
+      {label}
+      <textarea rows="2" value={edit @wording.text} required autofocus={is_focused}></textarea>
+    </label>
+  </div>
+  <Field label={translate("Topic (optional)")} value={edit @wording.topic}/>
+}

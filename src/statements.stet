@@ -1,0 +1,67 @@
+// Writing the statements, which a secretary can do while the election is a draft.
+import calls { Edit, Seen }
+import server/backend { Staff, Tx }
+import ../share/questionnaire { Statement, Wording }
+import ./access
+import ./election { Election }
+import ./state { State }
+
+export mutation add(secretary: Staff, edit db: State, edit tx: Tx, id: Text, wording: Wording) {
+  var saved = draft(db, secretary, id)
+  saved.statements.push(Statement { id: tx.new_id(), wording })
+  db.elections.put(id, saved)
+}
+
+export mutation reword(
+  secretary: Staff,
+  edit db: State,
+  id: Text,
+  statement_id: Text,
+  change: Edit<Wording>,
+) -> Wording {
+  var saved = draft(db, secretary, id)
+  at = index_of(saved, statement_id)
+  wording = change.over(saved.statements[at].wording)
+  saved.statements[at].wording = wording
+  db.elections.put(id, saved)
+  wording
+}
+
+export mutation remove(secretary: Staff, edit db: State, id: Text, seen: Seen<Statement>) {
+  var saved = draft(db, secretary, id)
+  at = saved.statements.find_where(it => it.id == seen.value.id) else return
+  seen.check_unchanged(saved.statements[at])
+  _ = saved.statements.remove(at)
+  db.elections.put(id, saved)
+}
+
+// Puts a statement ahead of the one whose id is `before`, or else last.
+export mutation move(
+  secretary: Staff,
+  edit db: State,
+  id: Text,
+  statement_id: Text,
+  before: Text?,
+) {
+  var saved = draft(db, secretary, id)
+  if before == statement_id { return }
+  moved = saved.statements.remove(index_of(saved, statement_id))
+  place = if before is some(next) { index_of(saved, next) } else { saved.statements.size }
+  saved.statements.insert(place, moved)
+  db.elections.put(id, saved)
+}
+
+// Rewording a statement that has been answered would put words in a candidate's mouth.
+fn draft(db: State, secretary: Staff, id: Str) -> Election {
+  saved = access.election_to_run(db, secretary, id)
+  if saved.stage != :draft {
+    fail calls.invalid("The statements have gone to the candidates, so they can't be changed.")
+  }
+
+  saved
+}
+
+fn index_of(saved: Election, statement_id: Str) -> Size {
+  saved.statements.find_where(it => it.id == statement_id)
+    else fail calls.invalid("That statement has been removed.")
+}

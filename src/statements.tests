@@ -1,0 +1,75 @@
+import test_tabs { css }
+import server/scenarios { TestClient }
+import ../share/details { Details }
+import ./desk
+import ./main { play }
+import ./people { invited }
+
+fn draft_with(secretary: TestClient, texts: [Literal]) -> Text {
+  id = secretary.send(Server.desk.create(Details { title: "Board 2027" }))
+  for text in texts { secretary.send(Server.statements.add(id, Wording { text })) }
+  id
+}
+
+fn texts_in(secretary: TestClient, id: Str) -> List<Text> {
+  secretary.send(Server.desk.get(id)).statements.map(it => it.wording.text)
+}
+
+test "a secretary writes, rewords, reorders and removes statements" with scenarios, test_tabs {
+  play(() => {
+    (sol, _) = invited("sol", :secretary)
+    id = draft_with(sol, ["One", "Two"])
+    tab = sol.open_tab("/elections/{id}/desk")
+    tab.type("New statement", " ")
+    tab.click("Add statement")
+    expect tab.is_visible("Write a statement of up to 300 characters.")
+    tab.type("New statement", "Three")
+    tab.type("Topic (optional)", "Money")
+    tab.click("Add statement")
+    expect tab.texts(css(".statement .eyebrow")) == ["Money"] and tab.value("New statement") == ""
+
+    tab.click("Edit “One”")
+    tab.type("Statement", "First")
+    tab.click("Save")
+    tab.focus("Move Three")
+    for key in ["space", "up", "up", "space"] { tab.press(key) }
+    expect tab.texts(css(".statement p")) == ["Three", "First", "Two"]
+
+    tab.click("Remove “First”")
+    tab.click("Remove")
+    expect texts_in(sol, id) == ["Three", "Two"]
+  })
+}
+
+test "a secretary whose screen is out of date doesn't undo another's work" with scenarios {
+  play(() => {
+    ((sol, _), (sam, _)) = (invited("sol", :secretary), invited("sam", :secretary))
+    id = draft_with(sol, ["One", "Two", "Three"])
+    [one, two, three] = sol.send(Server.desk.get(id)).statements else panic("three were added")
+    reworded = Edit.of(one.wording, Wording { text: "First" })
+    _ = sam.send(Server.statements.reword(id, one.id, reworded))
+    sam.send(Server.statements.remove(id, Seen.of(two)))
+
+    expect sol.send(Server.statements.remove(id, Seen.of(one))) fails e
+      and e.message.contains("changed")
+    expect sol.send(Server.statements.move(id, three.id, two.id)) fails e
+      and e.message == "That statement has been removed."
+    sol.send(Server.statements.remove(id, Seen.of(two)))
+    sol.send(Server.statements.move(id, one.id, none))
+    expect texts_in(sol, id) == ["Three", "First"]
+  })
+}
+
+test "a new election can start from an earlier one's statements" with scenarios, test_tabs {
+  play(() => {
+    (sol, _) = invited("sol", :secretary)
+    _ = draft_with(sol, ["One", "Two"])
+    tab = sol.open_tab("/")
+    tab.click("New election")
+    tab.type("Title", "Board 2028")
+    tab.type("Copy the statements of", "Board 2027")
+    tab.click("Create draft")
+    expect tab.texts(css("h1")) == ["Board 2028"]
+    expect tab.texts(css(".statement p")) == ["One", "Two"]
+  })
+}
