@@ -37,6 +37,12 @@ pub fn election_to_run(db: State, secretary: Staff, id: Str) -> Election {
   saved
 }
 
+pub fn check_may_nominate(secretary: Staff, user_id: Str) {
+  if user_id == secretary.id {
+    fail calls.forbidden("You can't stand in an election that you're running.")
+  }
+}
+
 fn no_such_election() -> calls.CallError {
   calls.not_found("There's no such election. It may have been deleted.")
 }

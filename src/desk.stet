@@ -7,11 +7,27 @@ import ./access
 import ./election { Election }
 import ./state { State }
 
-pub data Desk { details: Details, stage: Stage, statements: List<Statement> }
+pub data Progress { key id: Text, name: Text }
+
+pub data Desk {
+  details: Details,
+  stage: Stage,
+  statements: List<Statement>,
+  candidates: List<Progress>,
+}
 
 export query get(secretary: Staff, db: State, id: Text) -> Desk {
   saved = access.election_to_run(db, secretary, id)
-  Desk { details: saved.details, stage: saved.stage, statements: saved.statements }
+  Desk {
+    details: saved.details,
+    stage: saved.stage,
+    statements: saved.statements,
+    candidates: progress(saved),
+  }
+}
+
+fn progress(saved: Election) -> List<Progress> {
+  saved.candidates_by_name().map(it => Progress { id: it.id, name: it.name })
 }
 
 // Returns the new draft's id. `copy_from` is an election whose statements it starts with.

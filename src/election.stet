@@ -1,4 +1,5 @@
 // An election, and what people write for it, as they're saved.
+import extra/text_order
 import ../share/details { Details, Stage }
 import ../share/questionnaire { Answer, Pitch, Reply, Statement }
 
@@ -17,6 +18,12 @@ pub fn Election.has_candidate(self, user_id: Str) -> Bool {
   claim result == (any candidate in @candidates { candidate.id == user_id })
 
   @candidates.any(candidate => candidate.id == user_id)
+}
+
+pub fn Election.candidates_by_name(self) -> List<Candidate> {
+  var sorted = copy @candidates
+  text_order.sort_by(edit sorted, candidate => candidate.name)
+  sorted
 }
 
 // All that one candidate has written. The replies are by statement id, and a skip has none.

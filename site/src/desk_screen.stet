@@ -5,12 +5,15 @@ import messages { translate }
 import widgets/dialog
 import ../../share/details { Details }
 import ../../src/desk
+import ../../src/people
+import ./candidate_list { CandidateList }
 import ./details_fields { DetailsFields }
 import ./election_layout { ElectionLayout }
 import ./statement_list { StatementList }
 
 view DeskScreen(id: Text) at "/elections/{id}/desk" in ElectionLayout {
   live desk = await Server.desk.get(id)
+  live everyone = await Server.people.list()
   var is_editing = false
 
   <div class="row">
@@ -19,10 +22,16 @@ view DeskScreen(id: Text) at "/elections/{id}/desk" in ElectionLayout {
       {translate("Edit details")}
     </button>
   </div>
-  <section>
-    <h2>{translate("Statements")}</h2>
-    <StatementList id={id} saved={@desk.statements}/>
-  </section>
+  <div class="columns">
+    <section class="wide stack">
+      <h2>{translate("Statements")}</h2>
+      <StatementList id={id} saved={@desk.statements}/>
+    </section>
+    <section class="stack">
+      <h2>{translate("Candidates")}</h2>
+      <CandidateList id={id} desk={@desk} everyone={@everyone}/>
+    </section>
+  </div>
   if @is_editing {
     <DetailsEditor id={id} details={@desk.details} on.close={@is_editing = false}/>
   }

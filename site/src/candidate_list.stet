@@ -1,0 +1,89 @@
+// The candidates on the secretary's desk.
+import avatar { Avatar }
+import icons { Icon }
+import messages { translate }
+import text_search
+import widgets/combobox { Combobox }
+import widgets/dialog
+import ../../src/candidates
+import ../../src/desk { Desk, Progress }
+import ../../src/people { Person }
+
+table Say                | text: Literal? {
+  remove(name: Text)     | `Remove {name}`
+  ask_remove(name: Text) | `Remove {name} from this election?`
+}
+
+Say is translated
+
+const most_suggestions = 8
+
+pub view CandidateList(id: Text, desk: Desk, everyone: List<Person>) {
+  live may_change = desk.stage != :published
+
+  if desk.candidates.is_empty() {
+    <p class="empty">{translate("Nobody is standing yet.")}</p>
+  } else {
+    <ul class="list standing" tabindex="-1">
+      for candidate in desk.candidates {
+        <li>
+          <Avatar name={candidate.name}/>
+          <div>{candidate.name}</div>
+          if @may_change { <RemoveButton id={id} candidate={candidate}/> }
+        </li>
+      }
+    </ul>
+  }
+  if @may_change {
+    <CandidatePicker id={id} people={everyone.filter(person => may_stand(person, desk))}/>
+  }
+}
+
+fn may_stand(person: Person, desk: Desk) -> Bool {
+  not (person.is_me or person.is_disabled or desk.candidates.any(it => it.id == person.id))
+}
+
+view RemoveButton(id: Text, candidate: Progress) {
+  <button
+    class="ghost icon"
+    aria-label={say(:remove(candidate.name))}
+    on.click={
+      is_sure = await dialog.confirm(
+        say(:ask_remove(candidate.name)),
+        detail: translate("Anything that they've written will be deleted."),
+        accept: translate("Remove"),
+        is_destructive: true,
+      )
+      if is_sure { await Server.candidates.remove(id, candidate.id) }
+    }
+  >
+    <Icon name={icons.x}/>
+  </button>
+}
+
+// Two people can have the same name, so each is shown with their address.
+view CandidatePicker(id: Text, people: List<Person>) {
+  var typed = ""
+  live found = people.filter(it => text_search.contains("{it.name} {it.email}", @typed))
+
+  <label>
+    {translate("Add a candidate")}
+    <Combobox
+      placeholder={translate("Name or email")}
+      text={@typed}
+      options={@found[..min(@found.size, most_suggestions)]}
+      mode={:auto_highlight}
+      no_options={translate("Nobody was found.")}
+      on.input={@typed = value}
+      on.pick={
+        @typed = ""
+        Server.candidates.add(id, value.id)
+      }
+    >
+      view row(person) {
+        <span>{person.name}" "<small class="muted">{person.email}</small></span>
+      }
+    </Combobox>
+  </label>
+  <a href="/people">{translate("Invite someone who has no account")}</a>
+}

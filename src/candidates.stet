@@ -1,0 +1,35 @@
+// Choosing who is standing, which a secretary can do until the replies are published.
+import calls
+import server/backend { Staff, Tx }
+import ./access
+import ./account
+import ./election { Candidate, Election }
+import ./state { State }
+
+// Someone who has been invited can be added before they've chosen a password.
+export mutation add(secretary: Staff, edit db: State, edit tx: Tx, id: Text, user_id: Text) {
+  var saved = unpublished(db, secretary, id)
+  access.check_may_nominate(secretary, user_id)
+  member = tx.members.get(user_id) else fail calls.invalid("That person has no account.")
+  if member.disabled { fail calls.invalid("That person's account is disabled.") }
+  if saved.has_candidate(user_id) { return }
+  saved.candidates.push(Candidate { id: user_id, name: account.name_of(db, user_id) })
+  db.elections.put(id, saved)
+}
+
+// Whatever they've written goes too.
+export mutation remove(secretary: Staff, edit db: State, id: Text, user_id: Text) {
+  var saved = unpublished(db, secretary, id)
+  saved.candidates.retain(candidate => candidate.id != user_id)
+  db.elections.put(id, saved)
+  db.submissions.remove((id, user_id))
+}
+
+fn unpublished(db: State, secretary: Staff, id: Str) -> Election {
+  saved = access.election_to_run(db, secretary, id)
+  if saved.stage == :published {
+    fail calls.invalid("The replies have been published, so the candidates can't be changed.")
+  }
+
+  saved
+}

@@ -1,0 +1,69 @@
+import test_tabs { css }
+import server/scenarios
+import ../share/details { Details }
+import ./account { signed_in }
+import ./desk
+import ./main { play }
+import ./people { id_of, invited }
+
+test "a secretary finds candidates by name, and removes one" with scenarios, test_tabs {
+  play(() => {
+    (sol, _) = invited("sol", :secretary)
+    for name in ["caio", "ana", "bia"] { _ = invited(name) }
+    id = sol.send(Server.desk.create(Details { title: "Board 2027" }))
+    tab = sol.open_tab("/elections/{id}/desk")
+    for name in ["caio", "ana", "bia"] {
+      tab.type("Add a candidate", "{name}@")
+      tab.press("enter")
+    }
+
+    expect tab.texts(css(".standing li > div")) == ["ana", "bia", "caio"]
+    tab.type("Add a candidate", "example")
+    expect tab.texts(css("[role=option]")) == ["Admin admin@example.com"]
+    tab.press("escape")
+    tab.click("Remove bia")
+    tab.click("Remove")
+    expect tab.texts(css(".standing li > div")) == ["ana", "caio"]
+  })
+}
+
+test "a candidate is listed once, and needs an account that works" with scenarios {
+  play(() => {
+    (admin, (_, ana), (_, bia)) = (signed_in("admin"), invited("ana"), invited("bia"))
+    id = admin.send(Server.desk.create(Details { title: "Board 2027" }))
+    for _ in 0..2 { admin.send(Server.candidates.add(id, ana)) }
+    admin.send(Server.people.set_disabled(bia, true))
+    expect admin.send(Server.candidates.add(id, bia)) fails e
+      and e.message == "That person's account is disabled."
+    expect admin.send(Server.candidates.add(id, "nobody")) fails e
+      and e.message == "That person has no account."
+    expect admin.send(Server.desk.get(id)).candidates.map(it => it.name) == ["ana"]
+  })
+}
+
+test "nobody runs an election that they're standing in" with scenarios, test_tabs {
+  play(() => {
+    (admin, (sol, sol_id)) = (signed_in("admin"), invited("sol", :secretary))
+    id = sol.send(Server.desk.create(Details { title: "Board 2027" }))
+    expect sol.send(Server.candidates.add(id, sol_id)) fails e and e.kind is :forbidden
+    admin.send(Server.candidates.add(id, sol_id))
+
+    expect not sol.open_tab("/elections/{id}").is_visible("Secretary's desk")
+    expect sol.send(Server.desk.get(id)) fails e and e.kind is :forbidden
+    expect sol.send(Server.candidates.remove(id, sol_id)) fails e
+      and e.message == "You're standing in this election, so another secretary has to run it."
+  })
+}
+
+test "a candidate's invitation can't be withdrawn from under them" with scenarios {
+  play(() => {
+    admin = signed_in("admin")
+    admin.send(Server.people.invite("ana", "ana@example.com", :member))
+    ana = id_of(admin, "ana")
+    id = admin.send(Server.desk.create(Details { title: "Board 2027" }))
+    admin.send(Server.candidates.add(id, ana))
+    expect admin.send(Server.people.withdraw(ana)) fails e and e.message.contains("candidate")
+    admin.send(Server.candidates.remove(id, ana))
+    admin.send(Server.people.withdraw(ana))
+  })
+}
