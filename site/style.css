@@ -31,3 +31,14 @@ fieldset[name=code] { display: contents }
 
 .statement { min-width: 0; overflow-wrap: anywhere }
 .statement p { margin: 0; font-family: var(--font-heading); font-size: 1.15rem; line-height: 1.35 }
+
+.ordinal {
+  display: grid;
+  flex: none;
+  place-items: center;
+  width: 2rem;
+  height: 2rem;
+  border-radius: 50%;
+  background: var(--secondary);
+  font-weight: 600;
+}

@@ -1,5 +1,5 @@
 // The secretary's desk, from which an election is started and moved along.
-import calls { Edit }
+import calls { Edit, Seen }
 import server/backend { Staff, Tx }
 import ../share/details { Details, Stage }
 import ../share/questionnaire { Statement }
@@ -17,17 +17,16 @@ pub data Desk {
 }
 
 export query get(secretary: Staff, db: State, id: Text) -> Desk {
-  saved = access.election_to_run(db, secretary, id)
+  shown(access.election_to_run(db, secretary, id))
+}
+
+fn shown(saved: Election) -> Desk {
   Desk {
     details: saved.details,
     stage: saved.stage,
     statements: saved.statements,
-    candidates: progress(saved),
+    candidates: saved.candidates_by_name().map(it => Progress { id: it.id, name: it.name }),
   }
-}
-
-fn progress(saved: Election) -> List<Progress> {
-  saved.candidates_by_name().map(it => Progress { id: it.id, name: it.name })
 }
 
 // Returns the new draft's id. `copy_from` is an election whose statements it starts with.
@@ -67,4 +66,37 @@ fn check_dates(details: Details) {
   if (details.replies_due, details.vote_on) is (some(due), some(vote)) and vote < due {
     fail calls.invalid("The vote can't come before the replies are due.", field: "vote_on")
   }
+}
+
+// ## Steps that can't be undone
+// Each takes the desk as the secretary saw it, and is refused if that has changed since.
+
+export mutation open(secretary: Staff, edit db: State, id: Text, seen: Seen<Desk>) {
+  var saved = access.election_to_run(db, secretary, id)
+  if saved.stage != :draft { fail calls.invalid("This election has already been opened.") }
+  seen.check_unchanged(shown(saved))
+  if saved.statements.is_empty() { fail calls.invalid("Write at least one statement first.") }
+  saved.stage = :collecting
+  db.elections.put(id, saved)
+}
+
+export mutation publish(secretary: Staff, edit db: State, id: Text, seen: Seen<Desk>) {
+  var saved = access.election_to_run(db, secretary, id)
+  match saved.stage {
+    :draft => fail calls.invalid("Open the election to the candidates first.")
+    :published => fail calls.invalid("The replies have already been published.")
+    :collecting => seen.check_unchanged(shown(saved))
+  }
+
+  if saved.candidates.is_empty() { fail calls.invalid("Add at least one candidate first.") }
+  saved.stage = :published
+  db.elections.put(id, saved)
+}
+
+export mutation delete(secretary: Staff, edit db: State, id: Text, seen: Seen<Desk>) {
+  saved = access.election_to_run(db, secretary, id)
+  if saved.stage == :published { fail calls.invalid("A published election can't be deleted.") }
+  seen.check_unchanged(shown(saved))
+  db.elections.remove(id)
+  for candidate in saved.candidates { db.submissions.remove((id, candidate.id)) }
 }

@@ -1,8 +1,12 @@
-import test_tabs { css }
+import test_tabs { becomes_true, css, wait }
 import server/scenarios
-import ./account { joined }
+import ../share/questionnaire { Wording }
+import ./account { joined, signed_in }
+import ./board { refusal, seen_desk }
+import ./candidates
 import ./main { play }
 import ./people { invited }
+import ./statements
 
 test "a secretary edits the details, without undoing another's edit" with scenarios, test_tabs {
   play(() => {
@@ -20,5 +24,85 @@ test "a secretary edits the details, without undoing another's edit" with scenar
     late = Server.desk.update(id, Edit.of(first, Details { title: "Council" }))
     expect sol.send(late) fails e and e.message.contains("changed")
     expect joined("mel").send(late) fails e and e.kind is :forbidden
+  })
+}
+
+test "a secretary opens an election and then publishes it" with scenarios, test_tabs {
+  play(() => {
+    (race, mel) = (board.drafted(), joined("mel"))
+    (tab, members_tab) = (race.sol.open_tab("/elections/{race.id}/desk"), mel.open_tab("/"))
+    expect members_tab.is_visible("There are no elections yet.")
+    tab.click("Open to candidates")
+    tab.click("Open")
+    expect not tab.is_visible("Add statement") and tab.count(css(".statement")) == 4
+    expect becomes_true(2s, () => members_tab.is_visible("Candidates are replying"))
+
+    wait(1s)
+    tab.click("Publish the replies")
+    tab.click("Publish")
+    expect becomes_true(2s, () => members_tab.is_visible("Replies published"))
+    expect not tab.is_visible("Add a candidate") and not tab.is_visible("Delete election")
+  })
+}
+
+test "each step is refused out of turn, or with nothing to send" with scenarios {
+  play(() => {
+    ((sol, _), (_, ana)) = (invited("sol", :secretary), invited("ana"))
+    id = sol.send(Server.desk.create(Details { title: "Board 2027" }))
+    expect refusal(sol, Server.desk.open(id, seen_desk(sol, id)))
+      == "Write at least one statement first."
+    sol.send(Server.statements.add(id, Wording { text: "Dues should rise." }))
+    expect refusal(sol, Server.desk.publish(id, seen_desk(sol, id)))
+      == "Open the election to the candidates first."
+
+    sol.send(Server.desk.open(id, seen_desk(sol, id)))
+    expect refusal(sol, Server.desk.publish(id, seen_desk(sol, id)))
+      == "Add at least one candidate first."
+    sol.send(Server.candidates.add(id, ana))
+    sol.send(Server.desk.publish(id, seen_desk(sol, id)))
+
+    seen = seen_desk(sol, id)
+    expect refusal(sol, Server.desk.open(id, seen)) == "This election has already been opened."
+    expect refusal(sol, Server.desk.publish(id, seen)) == "The replies have already been published."
+    expect refusal(sol, Server.desk.delete(id, seen)) == "A published election can't be deleted."
+    fixed = "The replies have been published, so the candidates can't be changed."
+    expect refusal(sol, Server.candidates.add(id, ana)) == fixed
+    expect refusal(sol, Server.candidates.remove(id, ana)) == fixed
+  })
+}
+
+test "the statements are fixed once they've gone to the candidates" with scenarios {
+  play(() => {
+    race = board.opened()
+    (id, first) = (race.id, race.statements[0])
+    other = Wording { text: "Dues should fall." }
+    fixed = "The statements have gone to the candidates, so they can't be changed."
+    expect refusal(race.sol, Server.statements.add(id, other)) == fixed
+    expect refusal(race.sol, Server.statements.remove(id, Seen.of(first))) == fixed
+    expect refusal(race.sol, Server.statements.move(id, first.id, none)) == fixed
+    rewording = Server.statements.reword(id, first.id, Edit.of(first.wording, other))
+    expect refusal(race.sol, rewording) == fixed
+  })
+}
+
+test "an election isn't opened or deleted by someone who missed a change" with scenarios {
+  play(() => {
+    race = board.drafted()
+    seen = seen_desk(race.sol, race.id)
+    signed_in("admin").send(Server.statements.add(race.id, Wording { text: "Unfinished" }))
+    expect refusal(race.sol, Server.desk.open(race.id, seen)).contains("changed")
+    expect refusal(race.sol, Server.desk.delete(race.id, seen)).contains("changed")
+  })
+}
+
+test "a secretary deletes an election that isn't published" with scenarios, test_tabs {
+  play(() => {
+    race = board.opened()
+    tab = race.sol.open_tab("/elections/{race.id}/desk")
+    tab.click("Delete election")
+    tab.click("Delete")
+    expect tab.address() == "/" and tab.is_visible("There are no elections yet.")
+    expect race.ana.open_tab("/elections/{race.id}")
+      .is_visible("There's no such election. It may have been deleted.")
   })
 }

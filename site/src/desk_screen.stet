@@ -9,23 +9,29 @@ import ../../src/people
 import ./candidate_list { CandidateList }
 import ./details_fields { DetailsFields }
 import ./election_layout { ElectionLayout }
+import ./next_step { NextStep }
 import ./statement_list { StatementList }
+import ./statement_text { NumberedStatements }
 
 view DeskScreen(id: Text) at "/elections/{id}/desk" in ElectionLayout {
   live desk = await Server.desk.get(id)
   live everyone = await Server.people.list()
   var is_editing = false
 
-  <div class="row">
-    <button on.click={@is_editing = true}>
+  <NextStep id={id} desk={@desk}>
+    <button class="ghost" on.click={@is_editing = true}>
       <Icon name={icons.pencil}/>
       {translate("Edit details")}
     </button>
-  </div>
+  </NextStep>
   <div class="columns">
     <section class="wide stack">
       <h2>{translate("Statements")}</h2>
-      <StatementList id={id} saved={@desk.statements}/>
+      if @desk.stage == :draft {
+        <StatementList id={id} saved={@desk.statements}/>
+      } else {
+        <NumberedStatements statements={@desk.statements}/>
+      }
     </section>
     <section class="stack">
       <h2>{translate("Candidates")}</h2>

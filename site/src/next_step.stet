@@ -1,0 +1,110 @@
+// The top of the secretary's desk, which says where an election stands and moves it along.
+import calls
+import icons { Icon }
+import messages { translate }
+import router
+import widgets/dialog
+import ../../share/details { Stage }
+import ../../src/desk { Desk }
+
+// `children` are more buttons.
+pub view NextStep(id: Text, desk: Desk, children: view()) {
+  live decision = calls.deciding_on(desk)
+
+  <div class="card stack">
+    <ol class="stages">
+      for i, stage in Stage.all key stage {
+        <li aria-current={if stage == desk.stage { "step" }}>
+          <span class="ordinal">
+            if i < Int(desk.stage) { <Icon name={icons.check}/> } else { "{i + 1}" }
+          </span>
+          {stage_task(stage)}
+        </li>
+      }
+    </ol>
+    <p class="muted prose">{stage_advice(desk.stage)}</p>
+    <div class="row">
+      if desk.stage == :draft {
+        <button
+          class="primary"
+          on.click={if await confirm_opening() { await Server.desk.open(id, @decision.seen) }}
+        >
+          <Icon name={icons.send}/>
+          {translate("Open to candidates")}
+        </button>
+      }
+      if desk.stage == :collecting {
+        <button
+          class="primary"
+          on.click={if await confirm_publishing() { await Server.desk.publish(id, @decision.seen) }}
+        >
+          <Icon name={icons.megaphone}/>
+          {translate("Publish the replies")}
+        </button>
+      }
+      children()
+      if desk.stage != :published {
+        <button
+          class="ghost end"
+          on.click={
+            if await confirm_deleting() {
+              await Server.desk.delete(id, @decision.seen)
+              router.push("/")
+            }
+          }
+        >
+          <Icon name={icons.trash}/>
+          {translate("Delete election")}
+        </button>
+      }
+    </div>
+  </div>
+}
+
+fn stage_task(stage: Stage) -> Text {
+  match stage {
+    :draft => translate("Write the statements")
+    :collecting => translate("Candidates reply")
+    :published => translate("Members compare")
+  }
+}
+
+fn stage_advice(stage: Stage) -> Text {
+  match stage {
+    :draft => translate("Only secretaries can see a draft. Open it when the statements are final.")
+    :collecting =>
+      translate("The replies are sealed until you publish them. Not even you can read them.")
+    :published => translate(
+      "The replies are final. Members' answers are private, so there are no results to see here."
+    )
+  }
+}
+
+fn confirm_opening() -> Bool {
+  await dialog.confirm(
+    translate("Open this election to the candidates?"),
+    detail: translate(
+      "After this, the statements can't be changed. You can still add or remove candidates."
+    ),
+    accept: translate("Open"),
+  )
+}
+
+fn confirm_publishing() -> Bool {
+  await dialog.confirm(
+    translate("Publish the replies?"),
+    detail: translate(
+      "Every member will see them, and no candidate can change theirs. This can't be undone."
+    ),
+    accept: translate("Publish"),
+  )
+}
+
+fn confirm_deleting() -> Bool {
+  await dialog.confirm(
+    translate("Delete this election?"),
+    detail: translate("Its statements, and all that the candidates have written, will be lost."),
+    accept: translate("Delete"),
+    is_destructive: true,
+  )
+}

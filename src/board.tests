@@ -1,0 +1,58 @@
+// An election for the scenes to share. Sol is its secretary, and Ana, Bia and Caio are standing.
+import calls { ExportCall, Seen }
+import server/scenarios { TestClient }
+import ../share/details { Details }
+import ../share/questionnaire { Statement, Wording }
+import ./candidates
+import ./desk { Desk }
+import ./people { id_of, invited }
+import ./statements
+
+pub data Race {
+  id: Text,
+  statements: List<Statement>,
+  sol: TestClient,
+  ana: TestClient,
+  bia: TestClient,
+  caio: TestClient,
+}
+
+pub const dues = "Dues should rise."
+pub const sponsors = "We should refuse proprietary sponsors."
+pub const travel = "The conference should travel."
+pub const minutes = "Minutes should be public."
+
+pub fn drafted() -> Race {
+  (sol, _) = invited("sol", :secretary)
+  id = sol.send(Server.desk.create(Details { title: "Board 2027" }))
+  for text in [dues, sponsors, travel, minutes] {
+    sol.send(Server.statements.add(id, Wording { text }))
+  }
+
+  // They're added out of alphabetical order, so that a list which isn't sorted gets noticed.
+  (caio, ana, bia) =
+    (nominated(sol, id, "caio"), nominated(sol, id, "ana"), nominated(sol, id, "bia"))
+  Race { id, statements: sol.send(Server.desk.get(id)).statements, sol, ana, bia, caio }
+}
+
+fn nominated(secretary: TestClient, id: Str, name: Str) -> TestClient {
+  (client, user_id) = invited(name)
+  secretary.send(Server.candidates.add(id, user_id))
+  client
+}
+
+pub fn opened() -> Race {
+  race = drafted()
+  race.sol.send(Server.desk.open(race.id, seen_desk(race.sol, race.id)))
+  race
+}
+
+pub fn seen_desk(secretary: TestClient, id: Str) -> Seen<Desk> {
+  Seen.of(secretary.send(Server.desk.get(id)))
+}
+
+// Returns the words with which a call is refused.
+pub fn refusal<T: Owned>(client: TestClient, call: ExportCall<T>) -> Text {
+  _ = client.send(call) catch error { return copy error.message }
+  "It wasn't refused."
+}
