@@ -42,3 +42,26 @@ fieldset[name=code] { display: contents }
   background: var(--secondary);
   font-weight: 600;
 }
+
+/* The scale runs from rust to blue, which color-blind readers can tell apart too. */
+.tone-strongly_disagree { --tone: light-dark(#a32d10, #ff9a7a) }
+.tone-disagree { --tone: light-dark(#96590a, #f0b962) }
+.tone-neutral { --tone: light-dark(#605d58, #bdb9b2) }
+.tone-agree { --tone: light-dark(#0b6e82, #6fd0e3) }
+.tone-strongly_agree { --tone: light-dark(#1c4aa8, #96b7ff) }
+
+.question { display: flex; align-items: center; gap: 0.75rem }
+.question .statement { flex: 1 }
+
+/* A narrow column that stays in view beside the main one, and comes first on a phone. */
+.with-aside { display: grid; gap: 1.5rem; align-items: start; grid-template-columns: minmax(0, 1fr) }
+@media (width >= 56rem) {
+  .with-aside { grid-template-columns: minmax(0, 1fr) 18rem }
+  .with-aside > aside { position: sticky; top: 4.5rem; order: 1 }
+}
+
+.note { display: flex; gap: 0.5rem; color: var(--muted-foreground); font-size: 0.9rem }
+.note svg { flex: none; margin-top: 0.2em }
+
+.card form, form.card { max-width: none }
+.card form > footer, form.card > footer { padding-top: 0; border-top: 0 }

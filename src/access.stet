@@ -2,7 +2,8 @@
 // test the user themselves.
 import calls
 import server/backend { Staff, User }
-import ./election { Election }
+import server/private_rows { Private }
+import ./election { Election, Submission }
 import ./roles { Role }
 import ./state { State }
 
@@ -21,6 +22,19 @@ pub fn elections(db: State, user: User) -> List<(Text, Election)> {
 pub fn election(db: State, user: User, id: Str) -> Election {
   if db.elections.get(id) is some(saved) and may_see(user, saved) { return saved }
   fail no_such_election()
+}
+
+pub fn is_candidate(user: User, saved: Election) -> Bool {
+  saved.stage != :draft and saved.has_candidate(user.id)
+}
+
+pub fn election_as_candidate(db: State, user: User, id: Str) -> Election {
+  saved = election(db, user, id)
+  if not is_candidate(user, saved) {
+    fail calls.forbidden("You aren't a candidate in this election.")
+  }
+
+  saved
 }
 
 pub fn may_run(user: User, saved: Election) -> Bool {
@@ -45,4 +59,28 @@ pub fn check_may_nominate(secretary: Staff, user_id: Str) {
 
 fn no_such_election() -> calls.CallError {
   calls.not_found("There's no such election. It may have been deleted.")
+}
+
+// ## Private rows
+// A claim in main.stet lists the functions that can look inside one. They're all here.
+
+// Returns none if the row is someone else's.
+pub fn own<T>(user: User, stored: Private<T>) -> read T? {
+  from stored
+
+  claim (result is not none) == (stored.owner == user.id)
+
+  stored.read(private_rows.read_as(user.id))
+}
+
+pub fn own_submission(db: State, user: User, id: Str) -> Submission {
+  stored = db.submissions.get((id, user.id)) else return Submission {}
+  own(user, stored) else panic("a row's owner is in its key")
+}
+
+// This is all that a secretary learns of a candidate's replies before they're published.
+pub fn reply_count(db: State, _secretary: Staff, id: Str, candidate_id: Str) -> Int {
+  stored = db.submissions.get((id, candidate_id)) else return 0
+  stored.read(private_rows.read_as(candidate_id))?.replies.size
+    else panic("a row's owner is in its key")
 }

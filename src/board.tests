@@ -1,11 +1,13 @@
 // An election for the scenes to share. Sol is its secretary, and Ana, Bia and Caio are standing.
-import calls { ExportCall, Seen }
+import calls { Edit, ExportCall, Seen }
 import server/scenarios { TestClient }
 import ../share/details { Details }
-import ../share/questionnaire { Statement, Wording }
+import ../share/questionnaire { Explanation, Reply, Statement, Wording }
+import ../share/scale { Position }
 import ./candidates
 import ./desk { Desk }
 import ./people { id_of, invited }
+import ./replies
 import ./statements
 
 pub data Race {
@@ -46,6 +48,21 @@ pub fn opened() -> Race {
   race.sol.send(Server.desk.open(race.id, seen_desk(race.sol, race.id)))
   race
 }
+
+// The call for a candidate's first reply to the statement at `index`.
+pub fn Race.replying(
+  self,
+  index: Int,
+  position: Position,
+  explanation: Explanation,
+) -> ExportCall<Reply?> {
+  Server.replies.write(@id, @statements[index].id, Edit.of(none, some(Reply {
+    position,
+    explanation,
+  })))
+}
+
+pub fn Race.publish(self) { @sol.send(Server.desk.publish(@id, seen_desk(@sol, @id))) }
 
 pub fn seen_desk(secretary: TestClient, id: Str) -> Seen<Desk> {
   Seen.of(secretary.send(Server.desk.get(id)))

@@ -17,13 +17,13 @@ test "a secretary finds candidates by name, and removes one" with scenarios, tes
       tab.press("enter")
     }
 
-    expect tab.texts(css(".standing li > div")) == ["ana", "bia", "caio"]
+    expect tab.texts(css(".standing strong")) == ["ana", "bia", "caio"]
     tab.type("Add a candidate", "example")
     expect tab.texts(css("[role=option]")) == ["Admin admin@example.com"]
     tab.press("escape")
     tab.click("Remove bia")
     tab.click("Remove")
-    expect tab.texts(css(".standing li > div")) == ["ana", "caio"]
+    expect tab.texts(css(".standing strong")) == ["ana", "caio"]
   })
 }
 

@@ -7,7 +7,7 @@ import ./access
 import ./election { Election }
 import ./state { State }
 
-pub data Progress { key id: Text, name: Text }
+pub data Progress { key id: Text, name: Text, reply_count: Int }
 
 pub data Desk {
   details: Details,
@@ -16,16 +16,19 @@ pub data Desk {
   candidates: List<Progress>,
 }
 
-export query get(secretary: Staff, db: State, id: Text) -> Desk {
-  shown(access.election_to_run(db, secretary, id))
-}
+export query get(secretary: Staff, db: State, id: Text) -> Desk { shown(db, secretary, id) }
 
-fn shown(saved: Election) -> Desk {
+fn shown(db: State, secretary: Staff, id: Str) -> Desk {
+  saved = access.election_to_run(db, secretary, id)
   Desk {
     details: saved.details,
     stage: saved.stage,
     statements: saved.statements,
-    candidates: saved.candidates_by_name().map(it => Progress { id: it.id, name: it.name }),
+    candidates: saved.candidates_by_name().map(it => Progress {
+      id: it.id,
+      name: it.name,
+      reply_count: access.reply_count(db, secretary, id, it.id),
+    }),
   }
 }
 
@@ -74,7 +77,7 @@ fn check_dates(details: Details) {
 export mutation open(secretary: Staff, edit db: State, id: Text, seen: Seen<Desk>) {
   var saved = access.election_to_run(db, secretary, id)
   if saved.stage != :draft { fail calls.invalid("This election has already been opened.") }
-  seen.check_unchanged(shown(saved))
+  seen.check_unchanged(shown(db, secretary, id))
   if saved.statements.is_empty() { fail calls.invalid("Write at least one statement first.") }
   saved.stage = :collecting
   db.elections.put(id, saved)
@@ -85,7 +88,7 @@ export mutation publish(secretary: Staff, edit db: State, id: Text, seen: Seen<D
   match saved.stage {
     :draft => fail calls.invalid("Open the election to the candidates first.")
     :published => fail calls.invalid("The replies have already been published.")
-    :collecting => seen.check_unchanged(shown(saved))
+    :collecting => seen.check_unchanged(shown(db, secretary, id))
   }
 
   if saved.candidates.is_empty() { fail calls.invalid("Add at least one candidate first.") }
@@ -96,7 +99,7 @@ export mutation publish(secretary: Staff, edit db: State, id: Text, seen: Seen<D
 export mutation delete(secretary: Staff, edit db: State, id: Text, seen: Seen<Desk>) {
   saved = access.election_to_run(db, secretary, id)
   if saved.stage == :published { fail calls.invalid("A published election can't be deleted.") }
-  seen.check_unchanged(shown(saved))
+  seen.check_unchanged(shown(db, secretary, id))
   db.elections.remove(id)
   for candidate in saved.candidates { db.submissions.remove((id, candidate.id)) }
 }

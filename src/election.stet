@@ -1,4 +1,5 @@
 // An election, and what people write for it, as they're saved.
+import calls
 import extra/text_order
 import ../share/details { Details, Stage }
 import ../share/questionnaire { Answer, Pitch, Reply, Statement }
@@ -18,6 +19,12 @@ pub fn Election.has_candidate(self, user_id: Str) -> Bool {
   claim result == (any candidate in @candidates { candidate.id == user_id })
 
   @candidates.any(candidate => candidate.id == user_id)
+}
+
+pub fn Election.check_has_statement(self, statement_id: Str) {
+  if not @statements.any(statement => statement.id == statement_id) {
+    fail calls.not_found("That statement isn't in this election.")
+  }
 }
 
 pub fn Election.candidates_by_name(self) -> List<Candidate> {

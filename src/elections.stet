@@ -5,7 +5,13 @@ import ./access
 import ./election { Election }
 import ./state { State }
 
-pub data Overview { key id: Text, details: Details, stage: Stage, may_run: Bool }
+pub data Overview {
+  key id: Text,
+  details: Details,
+  stage: Stage,
+  may_run: Bool,
+  is_candidate: Bool,
+}
 
 export query list(user: User, db: State) -> List<Overview> {
   access.elections(db, user).map(((id, saved)) => describe(user, id, saved))
@@ -16,5 +22,11 @@ export query overview(user: User, db: State, id: Text) -> Overview {
 }
 
 fn describe(user: User, id: Str, saved: Election) -> Overview {
-  Overview { id, details: saved.details, stage: saved.stage, may_run: access.may_run(user, saved) }
+  Overview {
+    id,
+    details: saved.details,
+    stage: saved.stage,
+    may_run: access.may_run(user, saved),
+    is_candidate: access.is_candidate(user, saved),
+  }
 }

@@ -7,6 +7,7 @@ import ./candidates
 import ./desk
 import ./elections
 import ./people
+import ./replies
 import ./reset
 import ./state { database }
 import ./statements
@@ -25,6 +26,7 @@ pub fn add(edit router: backend.Router) {
   desk.add_routes(edit router)
   elections.add_routes(edit router)
   people.add_routes(edit router)
+  replies.add_routes(edit router)
   reset.add_routes(edit router)
   statements.add_routes(edit router)
   backend.add_sign_out(edit router, database)

@@ -9,6 +9,7 @@ import ./desk_screen
 import ./home_screen
 import ./overview_screen
 import ./people_screen
+import ./replies_screen
 import ./reset_screens
 import ./sign_in { SignInForm }
 

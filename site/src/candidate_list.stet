@@ -8,6 +8,7 @@ import widgets/dialog
 import ../../src/candidates
 import ../../src/desk { Desk, Progress }
 import ../../src/people { Person }
+import ./meter { Meter }
 
 table Say                | text: Literal? {
   remove(name: Text)     | `Remove {name}`
@@ -28,7 +29,12 @@ pub view CandidateList(id: Text, desk: Desk, everyone: List<Person>) {
       for candidate in desk.candidates {
         <li>
           <Avatar name={candidate.name}/>
-          <div>{candidate.name}</div>
+          <div>
+            <strong>{candidate.name}</strong>
+            if desk.stage != :draft {
+              <Meter done={candidate.reply_count} total={desk.statements.size}/>
+            }
+          </div>
           if @may_change { <RemoveButton id={id} candidate={candidate}/> }
         </li>
       }
