@@ -12,6 +12,7 @@
 fieldset[name=code] { display: contents }
 
 :root {
+  --gold: #f6c945;
   --font-size: 15px;
   --font-heading: "Iowan Old Style", Charter, "Bitstream Charter", "Sitka Text", Cambria, Georgia, serif;
 }

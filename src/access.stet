@@ -3,7 +3,7 @@
 import calls
 import server/backend { Staff, User }
 import server/private_rows { Private }
-import ./election { Election, Submission }
+import ./election { Election, Sheet, Submission }
 import ./roles { Role }
 import ./state { State }
 
@@ -22,6 +22,15 @@ pub fn elections(db: State, user: User) -> List<(Text, Election)> {
 pub fn election(db: State, user: User, id: Str) -> Election {
   if db.elections.get(id) is some(saved) and may_see(user, saved) { return saved }
   fail no_such_election()
+}
+
+pub fn published_election(db: State, user: User, id: Str) -> Election {
+  saved = election(db, user, id)
+  if saved.stage != :published {
+    fail calls.forbidden("The candidates' replies haven't been published yet.")
+  }
+
+  saved
 }
 
 pub fn is_candidate(user: User, saved: Election) -> Bool {
@@ -75,6 +84,11 @@ pub fn own<T>(user: User, stored: Private<T>) -> read T? {
 
 pub fn own_submission(db: State, user: User, id: Str) -> Submission {
   stored = db.submissions.get((id, user.id)) else return Submission {}
+  own(user, stored) else panic("a row's owner is in its key")
+}
+
+pub fn own_sheet(db: State, user: User, id: Str) -> Sheet {
+  stored = db.sheets.get((id, user.id)) else return Sheet {}
   own(user, stored) else panic("a row's owner is in its key")
 }
 

@@ -4,6 +4,7 @@ import server/scenarios { TestClient }
 import ../share/details { Details }
 import ../share/questionnaire { Explanation, Reply, Statement, Wording }
 import ../share/scale { Position }
+import ./answers
 import ./candidates
 import ./desk { Desk }
 import ./people { id_of, invited }
@@ -60,6 +61,39 @@ pub fn Race.replying(
     position,
     explanation,
   })))
+}
+
+// The replies that `published` has each candidate give. Caio skips the second statement.
+const positions: List<(Position, Position, Position?)> = [
+  // Ana, Bia, Caio
+  (:strongly_agree, :disagree, :agree),
+  (:agree, :strongly_agree, none),
+  (:strongly_disagree, :neutral, :agree),
+  (:agree, :agree, :agree),
+]
+
+pub fn published() -> Race {
+  race = opened()
+  for index, (anas, bias, caios) in positions {
+    _ = race.ana.send(race.replying(index, anas, "Ana's reason {index + 1}"))
+    _ = race.bia.send(race.replying(index, bias, "Bia's reason {index + 1}"))
+    if caios is some(position) {
+      _ = race.caio.send(race.replying(index, position, "Caio's reason {index + 1}"))
+    }
+  }
+
+  _ = race.ana.send(Server.replies.write_pitch(race.id, Edit.of("", "I pack for Debian.")))
+  race.publish()
+  race
+}
+
+// The call for a member's answer to the statement at `index`.
+pub fn Race.answering(self, index: Int, position: Position?) -> ExportCall<()> {
+  Server.answers.set_position(@statements[index].id, @id, position)
+}
+
+pub fn Race.doubling(self, index: Int) -> ExportCall<()> {
+  Server.answers.set_double(@statements[index].id, @id, true)
 }
 
 pub fn Race.publish(self) { @sol.send(Server.desk.publish(@id, seen_desk(@sol, @id))) }

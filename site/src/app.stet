@@ -5,6 +5,7 @@ import messages { translate }
 import site
 import ./layout { Layout }
 import ./account_screen
+import ./answers_screen
 import ./desk_screen
 import ./home_screen
 import ./overview_screen

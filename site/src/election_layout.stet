@@ -20,6 +20,11 @@ pub view ElectionLayout(id: Text, children: view()) at "/elections/{id}" in Shel
     <Dates overview={@overview}/>
     <nav aria-label={translate("This election")}>
       <a href="/elections/{id}" aria-current={current("")}>{translate("Overview")}</a>
+      if @overview.stage == :published {
+        <a href="/elections/{id}/answer" aria-current={current("answer")}>
+          {translate("Your answers")}
+        </a>
+      }
       if @overview.is_candidate {
         <a href="/elections/{id}/reply" aria-current={current("reply")}>
           {translate("Your replies")}

@@ -1,0 +1,207 @@
+// Where a member answers the statements, one at a time. Each choice is saved as it's made.
+import icons { Icon }
+import messages { translate }
+import widgets/dialog
+import widgets/shortcuts { Command }
+import ../../share/questionnaire { Answer }
+import ../../share/scale { Position }
+import ../../src/answers { Question }
+import ./election_layout { ElectionLayout }
+import ./meter { Meter }
+import ./positions { Choice, Scale, position_name }
+import ./statement_text { StatementLine }
+
+table Say                                   | text: Literal? {
+  counter(number: Int, total: Int)          | `Statement {number} of {total}`
+  go_to(number: Int, position: Text)        | `Statement {number}: {position}`
+  go_to_double(number: Int, position: Text) | `Statement {number}: {position}, counts double`
+}
+
+Say is translated
+
+type Shortcut = choose(Position) | double | next | previous
+
+view AnswersScreen(
+  id: Text,
+  edit number: Int? = none,
+) at "/elections/{id}/answer" in ElectionLayout {
+  live saved = await Server.answers.mine(id)
+  live questions = @saved.map(question => with_unsaved(question))
+  var resume_at = @saved.find_where(it => it.answer.position is none) else 0
+  var listener = shortcuts.Listener()
+
+  // An election isn't opened without a statement, so there's always one to show.
+  live shown = (@number else @resume_at + 1).clamp(1, @questions.size)
+  live question = @questions[@shown - 1]
+
+  fn run(shortcut: Shortcut) {
+    statement_id = @question.statement.id
+    match shortcut {
+      :choose(position) => Server.answers.set_position(statement_id, id, position)
+      :double => Server.answers.set_double(statement_id, id, not @question.answer.is_double)
+      :next => @number = min(@shown + 1, @questions.size)
+      :previous => @number = max(@shown - 1, 1)
+    }
+  }
+
+  <div
+    class="with-aside answering"
+    data-never-store=""
+    on.keydown={if @listener.press(event, commands()) is some(shortcut) { run(shortcut) }}
+  >
+    <article class="card stack quiz">
+      <div class="stack asked" aria-live="polite">
+        <small class="muted">{say(:counter(@shown, @questions.size))}</small>
+        <StatementLine wording={@question.statement.wording}/>
+      </div>
+      <AnswerFields id={id} question={@question} key={@question.statement.id}/>
+      <div class="row">
+        <button disabled={@shown == 1} on.click={run(:previous)}>
+          <Icon name={icons.arrow_left}/>
+          {translate("Back")}
+        </button>
+        if @shown < @questions.size {
+          <button
+            class="end"
+            class.primary={@question.answer.position is not none}
+            on.click={run(:next)}
+          >
+            if @question.answer.position is none {
+              {translate("Skip")}
+            } else {
+              {translate("Next")}
+            }
+            <Icon name={icons.arrow_right}/>
+          </button>
+        }
+      </div>
+    </article>
+    <aside class="card stack">
+      <Meter done={@questions.count(it => it.answer.position is not none)} total={@questions.size}/>
+      <div class="jumps">
+        for i, other in @questions key other.statement.id {
+          <Jump
+            number={i + 1}
+            answer={other.answer}
+            is_shown={i + 1 == @shown}
+            on.click={@number = i + 1}
+          />
+        }
+      </div>
+      <p class="note">
+        <Icon name={icons.lock}/>
+        {translate(
+          "Only you can see your answers. Any statement that you skip is left out of your matches."
+        )}
+      </p>
+      if @questions.any(it => it.answer != Answer {}) {
+        <EraseButton id={id} on.erase={@number = 1}/>
+      }
+      <details class="wide-only">
+        <summary>{translate("Keyboard shortcuts")}</summary>
+        <shortcuts.Sheet commands={commands()}/>
+      </details>
+    </aside>
+  </div>
+}
+
+// A choice shows at once, while it's on its way to the server.
+fn with_unsaved(question: Question) -> Question {
+  var shown = copy question
+  if Server.answers.set_position.pending_for(question.statement.id) is some(sent) {
+    shown.answer.position = sent.position
+  }
+
+  if Server.answers.set_double.pending_for(question.statement.id) is some(sent) {
+    shown.answer.is_double = sent.is_double
+  }
+
+  shown
+}
+
+fn commands() -> List<Command<Shortcut>> {
+  choices = Position.all.map(position => Command {
+    id: Shortcut.choose(position),
+    label: position_name(position),
+    keys: "{position.step() + 1}",
+  })
+
+  choices + [
+    Command { id: Shortcut.double, label: translate("Counts double"), keys: "d" },
+    Command { id: Shortcut.next, label: translate("Next"), keys: "n" },
+    Command { id: Shortcut.previous, label: translate("Back"), keys: "b" },
+  ]
+}
+
+view AnswerFields(id: Text, question: Question) {
+  live statement_id = question.statement.id
+
+  <Scale>
+    for position in Position.all key position {
+      <Choice position={position}>
+        <input
+          type="radio"
+          name="position"
+          checked={question.answer.position == position}
+          on.change={Server.answers.set_position(@statement_id, id, position)}
+        />
+      </Choice>
+    }
+  </Scale>
+  <div class="row weight">
+    <label>
+      <input
+        type="checkbox"
+        role="switch"
+        checked={question.answer.is_double}
+        on.change={Server.answers.set_double(@statement_id, id, checked)}
+      />
+      {translate("This matters double to me")}
+    </label>
+    if question.answer.position is not none {
+      <button
+        class="ghost small end"
+        on.click={Server.answers.set_position(@statement_id, id, none)}
+      >
+        {translate("Clear answer")}
+      </button>
+    }
+  </div>
+}
+
+// A statement's number, in the color of its answer.
+view Jump(number: Int, answer: Answer, is_shown: Bool, on.click) {
+  live said = if answer.position is some(position) {
+    position_name(position)
+  } else {
+    translate("No answer")
+  }
+
+  <button
+    class="plain jump tone-{answer.position?.name else "none"}"
+    class.double={answer.is_double}
+    aria-label={
+      if answer.is_double { say(:go_to_double(number, @said)) } else { say(:go_to(number, @said)) }
+    }
+    aria-current={if is_shown { "step" }}
+    on.click={on.click()}
+  >
+    "{number}"
+  </button>
+}
+
+view EraseButton(id: Text, on.erase) {
+  <button
+    class="small"
+    on.click={
+      question = translate("Erase all your answers for this election?")
+      if await dialog.confirm(question, accept: translate("Erase"), is_destructive: true) {
+        await on.erase()
+        await Server.answers.erase(id)
+      }
+    }
+  >
+    <Icon name={icons.eraser}/>
+    {translate("Erase my answers")}
+  </button>
+}
