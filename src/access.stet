@@ -92,6 +92,17 @@ pub fn own_sheet(db: State, user: User, id: Str) -> Sheet {
   own(user, stored) else panic("a row's owner is in its key")
 }
 
+// This is the only way to someone else's replies. It finds none until they're published.
+pub fn published_submission(db: State, id: Str, candidate_id: Str) -> Submission {
+  claim if db.elections.row(id)?.stage != :published {
+    result.replies.size == 0 and result.pitch.is_empty()
+  }
+
+  if db.elections.get(id)?.stage != :published { return Submission {} }
+  stored = db.submissions.get((id, candidate_id)) else return Submission {}
+  stored.read(private_rows.read_as(candidate_id)) else panic("a row's owner is in its key")
+}
+
 // This is all that a secretary learns of a candidate's replies before they're published.
 pub fn reply_count(db: State, _secretary: Staff, id: Str, candidate_id: Str) -> Int {
   stored = db.submissions.get((id, candidate_id)) else return 0

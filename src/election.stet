@@ -38,3 +38,7 @@ pub data Submission { pitch: Pitch = "", replies: Map<Text, Reply> = Map() }
 
 // One member's answers, by statement id.
 pub data Sheet { answers: Map<Text, Answer> = Map() }
+
+pub fn Sheet.answer_count(self) -> Int {
+  @answers.count((_, answer) => answer.position is not none)
+}

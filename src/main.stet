@@ -18,7 +18,11 @@ import ./routes
 import ./state { database }
 
 // Only these can look inside a candidate's replies or a member's answers.
-claim never uses private_rows.read_as except [access.own, access.reply_count]
+claim never uses private_rows.read_as except [
+  access.own,
+  access.published_submission,
+  access.reply_count,
+]
 
 fn main() {
   system.private_file_modes()  // so that this machine's other users can't read what it saves

@@ -7,6 +7,7 @@ import ./answers
 import ./candidates
 import ./desk
 import ./elections
+import ./matches
 import ./people
 import ./replies
 import ./reset
@@ -27,6 +28,7 @@ pub fn add(edit router: backend.Router) {
   candidates.add_routes(edit router)
   desk.add_routes(edit router)
   elections.add_routes(edit router)
+  matches.add_routes(edit router)
   people.add_routes(edit router)
   replies.add_routes(edit router)
   reset.add_routes(edit router)

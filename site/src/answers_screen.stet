@@ -73,6 +73,11 @@ view AnswersScreen(
             }
             <Icon name={icons.arrow_right}/>
           </button>
+        } else {
+          <a class="button primary end" href="/elections/{id}/matches">
+            {translate("See your matches")}
+            <Icon name={icons.arrow_right}/>
+          </a>
         }
       </div>
     </article>

@@ -8,6 +8,7 @@ import ./account_screen
 import ./answers_screen
 import ./desk_screen
 import ./home_screen
+import ./matches_screen
 import ./overview_screen
 import ./people_screen
 import ./replies_screen

@@ -24,6 +24,9 @@ pub view ElectionLayout(id: Text, children: view()) at "/elections/{id}" in Shel
         <a href="/elections/{id}/answer" aria-current={current("answer")}>
           {translate("Your answers")}
         </a>
+        <a href="/elections/{id}/matches" aria-current={current("matches")}>
+          {translate("Your matches")}
+        </a>
       }
       if @overview.is_candidate {
         <a href="/elections/{id}/reply" aria-current={current("reply")}>

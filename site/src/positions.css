@@ -30,3 +30,5 @@
   .scale { grid-template-columns: 1fr; gap: 0.375rem }
   .choice { flex-direction: row; gap: 0.5rem; padding: 0.6rem 0.75rem }
 }
+
+.double { background: var(--gold); color: #2b2200 }

@@ -35,6 +35,10 @@ pub view PositionBadge(position: Position?) {
   }
 }
 
+pub view DoubleBadge() {
+  <span class="badge double">{translate("Counts double")}</span>
+}
+
 // Goes around a `Choice` for each position.
 pub view Scale(children: view()) {
   <fieldset class="scale">

@@ -1,0 +1,84 @@
+import test_tabs { css }
+import server/scenarios
+import ./account { joined }
+import ./board { refusal }
+import ./main { play }
+
+// The figures here were worked out by hand, from the replies in board.tests.
+//
+//   Statement | Mel                 | Ana | Bia | Caio
+//   dues      | agree               | 1   | 2   | 0
+//   sponsors  | neutral             | 1   | 2   | 4, for skipping it
+//   travel    | strongly agree (×2) | 8   | 4   | 2
+//   minutes   | skipped (×2)        | 0   | 0   | 0
+test "a member sees the candidates in order, with each biggest disagreement"
+    with scenarios, test_tabs {
+  play(() => {
+    (race, mel) = (board.published(), joined("mel"))
+    tab = mel.open_tab("/elections/{race.id}/matches")
+    tab.click("Start answering")
+    for step in ["Agree", "Next", "Neutral", "Next", "Strongly agree"] { tab.click(step) }
+    for step in ["This matters double to me", "Next", "This matters double to me"] {
+      tab.click(step)
+    }
+
+    tab.click("See your matches")
+
+    expect tab.texts(css(".match :is(.place, h2)")) == ["1", "caio", "2", "bia", "3", "ana"]
+    expect tab.texts(css(".closeness strong")) == ["62%", "50%", "37%"]
+    expect tab.texts(css(".closeness small"))
+      == ["6 of 16 points apart", "8 of 16 points apart", "10 of 16 points apart"]
+    expect tab.attribute(css(".closest progress"), "value") == "62"
+    expect tab.texts(css(".skipped")) == ["Skipped 1 statement that you answered"]
+    expect tab.texts(css(".disagreement .statement p"))
+      == [board.sponsors, board.travel, board.travel]
+    expect tab.texts(css(".disagreement .position")) == [
+      "Neutral", "No answer", "Strongly agree", "Neutral", "Strongly agree", "Strongly disagree",
+    ]
+    expect tab.texts(css("blockquote")) == ["Bia's reason 3", "Ana's reason 3"]
+    expect tab.count(css(".double")) == 2 and tab.is_visible("3 of 4 answered")
+  })
+}
+
+test "candidates who agree with a member on everything share first place"
+    with scenarios, test_tabs {
+  play(() => {
+    (race, mel) = (board.published(), joined("mel"))
+    mel.send(race.answering(3, :agree))
+    tab = mel.open_tab("/elections/{race.id}/matches")
+    expect tab.texts(css(".match :is(.place, h2)")) == ["1", "ana", "1", "bia", "1", "caio"]
+    expect tab.texts(css(".closeness strong")) == ["100%", "100%", "100%"]
+    expect tab.count(css("blockquote, .skipped")) == 0
+    expect tab.is_visible("You gave the same answer to every statement that you answered.")
+  })
+}
+
+test "marking a statement double can change who is closest" with scenarios {
+  play(() => {
+    (race, mel) = (board.published(), joined("mel"))
+    mel.send(race.answering(0, :strongly_agree))
+    mel.send(race.answering(2, :neutral))
+    expect mel.send(Server.matches.mine(race.id)).matches
+        .map(it => "{it.place} {it.candidate.name}")
+      == ["1 ana", "1 caio", "3 bia"]
+    mel.send(race.doubling(2))
+    expect mel.send(Server.matches.mine(race.id)).matches
+        .map(it => "{it.place} {it.candidate.name}")
+      == ["1 bia", "1 caio", "3 ana"]
+  })
+}
+
+test "a candidate who wrote nothing is last, and nobody is matched early" with scenarios {
+  play(() => {
+    (race, mel) = (board.opened(), joined("mel"))
+    _ = race.bia.send(race.replying(0, :strongly_agree, "Yes."))
+    _ = race.caio.send(race.replying(0, :strongly_disagree, "No."))
+    expect refusal(race.ana, Server.matches.mine(race.id))
+      == "The candidates' replies haven't been published yet."
+    race.publish()
+    mel.send(race.answering(0, :neutral))
+    matches = mel.send(Server.matches.mine(race.id)).matches
+    expect matches.map(it => "{it.candidate.name} {it.score.percent()}")
+      == ["bia 50", "caio 50", "ana 0"]
+  })
+}
