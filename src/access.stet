@@ -1,7 +1,7 @@
 // Who may see and do what. Queries and mutations get their rows from these functions, and don't
 // test the user themselves.
 import calls
-import server/backend { Staff, User }
+import server/backend { Staff, Tx, User }
 import server/private_rows { Private }
 import ./election { Election, Sheet, Submission }
 import ./roles { Role }
@@ -50,18 +50,25 @@ pub fn may_run(user: User, saved: Election) -> Bool {
   is_secretary(user) and not saved.has_candidate(user.id)
 }
 
-// A candidate who ran their own election could drop a rival, or publish before one had answered.
 pub fn election_to_run(db: State, secretary: Staff, id: Str) -> Election {
+  run_by(db, secretary.id, id)
+}
+
+// The same for a mutation that takes `Staff`. It goes by `tx`, since that's who the rules judge.
+pub fn election_to_change(db: State, tx: Tx, id: Str) -> Election { run_by(db, tx.user_id, id) }
+
+// A candidate who ran their own election could drop a rival, or publish before one had answered.
+fn run_by(db: State, secretary_id: Str, id: Str) -> Election {
   saved = db.elections.get(id) else fail no_such_election()
-  if saved.has_candidate(secretary.id) {
+  if saved.has_candidate(secretary_id) {
     fail calls.forbidden("You're standing in this election, so another secretary has to run it.")
   }
 
   saved
 }
 
-pub fn check_may_nominate(secretary: Staff, user_id: Str) {
-  if user_id == secretary.id {
+pub fn check_may_nominate(tx: Tx, user_id: Str) {
+  if user_id == tx.user_id {
     fail calls.forbidden("You can't stand in an election that you're running.")
   }
 }

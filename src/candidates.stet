@@ -7,9 +7,9 @@ import ./election { Candidate, Election }
 import ./state { State }
 
 // Someone who has been invited can be added before they've chosen a password.
-export mutation add(secretary: Staff, edit db: State, edit tx: Tx, id: Text, user_id: Text) {
-  var saved = unpublished(db, secretary, id)
-  access.check_may_nominate(secretary, user_id)
+export mutation add(_: Staff, edit db: State, edit tx: Tx, id: Text, user_id: Text) {
+  var saved = unpublished(db, tx, id)
+  access.check_may_nominate(tx, user_id)
   member = tx.members.get(user_id) else fail calls.invalid("That person has no account.")
   if member.disabled { fail calls.invalid("That person's account is disabled.") }
   if saved.has_candidate(user_id) { return }
@@ -18,15 +18,15 @@ export mutation add(secretary: Staff, edit db: State, edit tx: Tx, id: Text, use
 }
 
 // Whatever they've written goes too.
-export mutation remove(secretary: Staff, edit db: State, id: Text, user_id: Text) {
-  var saved = unpublished(db, secretary, id)
+export mutation remove(_: Staff, edit db: State, edit tx: Tx, id: Text, user_id: Text) {
+  var saved = unpublished(db, tx, id)
   saved.candidates.retain(candidate => candidate.id != user_id)
   db.elections.put(id, saved)
   db.submissions.remove((id, user_id))
 }
 
-fn unpublished(db: State, secretary: Staff, id: Str) -> Election {
-  saved = access.election_to_run(db, secretary, id)
+fn unpublished(db: State, tx: Tx, id: Str) -> Election {
+  saved = access.election_to_change(db, tx, id)
   if saved.stage == :published {
     fail calls.invalid("The replies have been published, so the candidates can't be changed.")
   }

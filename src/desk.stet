@@ -53,12 +53,13 @@ export mutation create(
 
 // The details can be changed at any stage, since they play no part in anyone's match.
 export mutation update(
-  secretary: Staff,
+  _: Staff,
   edit db: State,
+  edit tx: Tx,
   id: Text,
   change: Edit<Details>,
 ) -> Details {
-  var saved = access.election_to_run(db, secretary, id)
+  var saved = access.election_to_change(db, tx, id)
   saved.details = change.over(saved.details)
   check_dates(saved.details)
   db.elections.put(id, saved)
@@ -74,8 +75,8 @@ fn check_dates(details: Details) {
 // ## Steps that can't be undone
 // Each takes the desk as the secretary saw it, and is refused if that has changed since.
 
-export mutation open(secretary: Staff, edit db: State, id: Text, seen: Seen<Desk>) {
-  var saved = access.election_to_run(db, secretary, id)
+export mutation open(secretary: Staff, edit db: State, edit tx: Tx, id: Text, seen: Seen<Desk>) {
+  var saved = access.election_to_change(db, tx, id)
   if saved.stage != :draft { fail calls.invalid("This election has already been opened.") }
   seen.check_unchanged(shown(db, secretary, id))
   if saved.statements.is_empty() { fail calls.invalid("Write at least one statement first.") }
@@ -83,8 +84,8 @@ export mutation open(secretary: Staff, edit db: State, id: Text, seen: Seen<Desk
   db.elections.put(id, saved)
 }
 
-export mutation publish(secretary: Staff, edit db: State, id: Text, seen: Seen<Desk>) {
-  var saved = access.election_to_run(db, secretary, id)
+export mutation publish(secretary: Staff, edit db: State, edit tx: Tx, id: Text, seen: Seen<Desk>) {
+  var saved = access.election_to_change(db, tx, id)
   match saved.stage {
     :draft => fail calls.invalid("Open the election to the candidates first.")
     :published => fail calls.invalid("The replies have already been published.")
@@ -96,8 +97,8 @@ export mutation publish(secretary: Staff, edit db: State, id: Text, seen: Seen<D
   db.elections.put(id, saved)
 }
 
-export mutation delete(secretary: Staff, edit db: State, id: Text, seen: Seen<Desk>) {
-  saved = access.election_to_run(db, secretary, id)
+export mutation delete(secretary: Staff, edit db: State, edit tx: Tx, id: Text, seen: Seen<Desk>) {
+  saved = access.election_to_change(db, tx, id)
   if saved.stage == :published { fail calls.invalid("A published election can't be deleted.") }
   seen.check_unchanged(shown(db, secretary, id))
   db.elections.remove(id)

@@ -6,20 +6,21 @@ import ./access
 import ./election { Election }
 import ./state { State }
 
-export mutation add(secretary: Staff, edit db: State, edit tx: Tx, id: Text, wording: Wording) {
-  var saved = draft(db, secretary, id)
+export mutation add(_: Staff, edit db: State, edit tx: Tx, id: Text, wording: Wording) {
+  var saved = draft(db, tx, id)
   saved.statements.push(Statement { id: tx.new_id(), wording })
   db.elections.put(id, saved)
 }
 
 export mutation reword(
-  secretary: Staff,
+  _: Staff,
   edit db: State,
+  edit tx: Tx,
   id: Text,
   statement_id: Text,
   change: Edit<Wording>,
 ) -> Wording {
-  var saved = draft(db, secretary, id)
+  var saved = draft(db, tx, id)
   at = index_of(saved, statement_id)
   wording = change.over(saved.statements[at].wording)
   saved.statements[at].wording = wording
@@ -27,8 +28,8 @@ export mutation reword(
   wording
 }
 
-export mutation remove(secretary: Staff, edit db: State, id: Text, seen: Seen<Statement>) {
-  var saved = draft(db, secretary, id)
+export mutation remove(_: Staff, edit db: State, edit tx: Tx, id: Text, seen: Seen<Statement>) {
+  var saved = draft(db, tx, id)
   at = saved.statements.find_where(it => it.id == seen.value.id) else return
   seen.check_unchanged(saved.statements[at])
   _ = saved.statements.remove(at)
@@ -37,13 +38,14 @@ export mutation remove(secretary: Staff, edit db: State, id: Text, seen: Seen<St
 
 // Puts a statement ahead of the one whose id is `before`, or else last.
 export mutation move(
-  secretary: Staff,
+  _: Staff,
   edit db: State,
+  edit tx: Tx,
   id: Text,
   statement_id: Text,
   before: Text?,
 ) {
-  var saved = draft(db, secretary, id)
+  var saved = draft(db, tx, id)
   if before == statement_id { return }
   moved = saved.statements.remove(index_of(saved, statement_id))
   place = if before is some(next) { index_of(saved, next) } else { saved.statements.size }
@@ -52,8 +54,8 @@ export mutation move(
 }
 
 // Rewording a statement that has been answered would put words in a candidate's mouth.
-fn draft(db: State, secretary: Staff, id: Str) -> Election {
-  saved = access.election_to_run(db, secretary, id)
+fn draft(db: State, tx: Tx, id: Str) -> Election {
+  saved = access.election_to_change(db, tx, id)
   if saved.stage != :draft {
     fail calls.invalid("The statements have gone to the candidates, so they can't be changed.")
   }

@@ -44,6 +44,7 @@ view RepliesScreen(id: Text) at "/elections/{id}/reply" in ElectionLayout {
         <p class="card prose">{@mine.pitch}</p>
       }
       for i, question in @mine.questions key question.statement.id {
+        // allow(old-index): the statements never move once an election is open.
         <ReplyCard id={id} number={i + 1} question={question} may_write={@may_write}/>
       }
     </div>
