@@ -66,3 +66,15 @@ fieldset[name=code] { display: contents }
 
 .card form, form.card { max-width: none }
 .card form > footer, form.card > footer { padding-top: 0; border-top: 0 }
+
+/* Marks where the reader stands on a scale. */
+.you {
+  padding: 0.1rem 0.55rem;
+  border-radius: 1rem;
+  background: var(--foreground);
+  color: var(--background);
+  font-size: 0.85rem;
+  font-weight: 600;
+}
+
+blockquote.prose { margin: 0; color: var(--foreground) }

@@ -1,8 +1,10 @@
 import test_tabs { css }
-import server/scenarios
+import server/scenarios { TestClient }
+import ../share/scale { Position }
 import ./account { joined }
-import ./board { refusal }
+import ./board { Race, refusal }
 import ./main { play }
+import ./people { id_of }
 
 // The figures here were worked out by hand, from the replies in board.tests.
 //
@@ -80,5 +82,71 @@ test "a candidate who wrote nothing is last, and nobody is matched early" with s
     matches = mel.send(Server.matches.mine(race.id)).matches
     expect matches.map(it => "{it.candidate.name} {it.score.percent()}")
       == ["bia 50", "caio 50", "ana 0"]
+  })
+}
+
+// Mel's answers are the ones in the table above.
+fn mel_in(race: Race) -> TestClient {
+  mel = joined("mel")
+  for index, position in [Position.agree, Position.neutral, Position.strongly_agree] {
+    mel.send(race.answering(index, position))
+  }
+
+  mel.send(race.doubling(2))
+  mel
+}
+
+test "a member compares every answer with one candidate's" with scenarios, test_tabs {
+  play(() => {
+    race = board.published()
+    tab = mel_in(race).open_tab("/elections/{race.id}/matches")
+    tab.click("Compare all answers with ana")
+    expect tab.is_visible("I pack for Debian.") and tab.texts(css(".closeness strong")) == ["37%"]
+    expect tab.texts(css(".points"))
+      == ["1 point apart", "1 point apart", "8 points apart", "Not counted"]
+    expect tab.texts(css("blockquote")) == [1, 2, 3, 4].map(n => "Ana's reason {n}")
+
+    // The drawing of the third statement has Ana at one end, and Mel at the other.
+    expect tab.texts(css("#statement-3 .stop")) == ["a", "", "", "", "You"]
+    tab.click("Farthest first")
+    expect tab.texts(css(".statement p"))
+      == [board.travel, board.dues, board.sponsors, board.minutes]
+  })
+}
+
+test "someone who hasn't answered can still read a candidate's replies" with scenarios, test_tabs {
+  play(() => {
+    (race, mel) = (board.published(), joined("mel"))
+    tab = mel.open_tab("/elections/{race.id}/candidates/{id_of(race.sol, "caio")}")
+    expect tab.texts(css(".position")) == ["Agree", "No answer", "Agree", "Agree"]
+    expect tab.count(css(".closeness, .points")) == 0
+    expect refusal(mel, Server.matches.with_candidate(race.id, id_of(race.sol, "mel")))
+      == "That person isn't a candidate in this election."
+  })
+}
+
+test "each statement shows who stands where, and why" with scenarios, test_tabs {
+  play(() => {
+    race = board.published()
+    tab = mel_in(race).open_tab("/elections/{race.id}")
+    tab.click("All replies")
+    expect tab.texts(css("#statement-1 .camp ul")) == ["", "bia", "", "You caio", "ana"]
+    expect tab.texts(css("#statement-2 .camp ul")) == ["", "", "You", "ana", "bia"]
+    expect tab.texts(css(".silent")) == ["No answer from caio"]
+    tab.click(css("#statement-2 summary"))
+    expect tab.texts(css("#statement-2 blockquote")) == ["Ana's reason 2", "Bia's reason 2"]
+  })
+}
+
+test "before publication, everyone sees the statements and no reply" with scenarios, test_tabs {
+  play(() => {
+    race = board.opened()
+    _ = race.ana.send(race.replying(0, :agree, "A sealed reason"))
+    for reader in [race.bia, race.sol, joined("mel")] {
+      tab = reader.open_tab("/elections/{race.id}/statements")
+      expect tab.count(css(".statement")) == 4 and not tab.received_text().contains("sealed reason")
+      expect refusal(reader, Server.matches.with_candidate(race.id, id_of(race.sol, "ana")))
+        == "The candidates' replies haven't been published yet."
+    }
   })
 }

@@ -6,6 +6,7 @@ import site
 import ./layout { Layout }
 import ./account_screen
 import ./answers_screen
+import ./candidate_screen
 import ./desk_screen
 import ./home_screen
 import ./matches_screen
@@ -14,6 +15,7 @@ import ./people_screen
 import ./replies_screen
 import ./reset_screens
 import ./sign_in { SignInForm }
+import ./statements_screen
 
 // The page's settings, which an ordinary app leaves as they are.
 const config = site.Config {}

@@ -28,6 +28,15 @@ pub view ElectionLayout(id: Text, children: view()) at "/elections/{id}" in Shel
           {translate("Your matches")}
         </a>
       }
+      if @overview.stage != :draft {
+        <a href="/elections/{id}/statements" aria-current={current("statements")}>
+          if @overview.stage == :published {
+            {translate("All replies")}
+          } else {
+            {translate("Statements")}
+          }
+        </a>
+      }
       if @overview.is_candidate {
         <a href="/elections/{id}/reply" aria-current={current("reply")}>
           {translate("Your replies")}

@@ -8,8 +8,6 @@
 .who h2 { margin: 0; font-size: 1.3rem; overflow-wrap: anywhere }
 
 .disagreement { --gap: 0.6rem; max-width: none; padding: 1rem; border-radius: var(--radius); background: var(--muted) }
-.sides { gap: 0.4rem 1.5rem; color: var(--muted-foreground) }
-.sides > span { display: inline-flex; flex-wrap: wrap; align-items: center; gap: 0.4rem }
 
 .method { display: grid; gap: 0.4rem; margin: 0; padding-inline-start: 1.1rem; font-size: 0.9rem }
 .method li { margin: 0 }

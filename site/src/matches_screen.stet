@@ -7,11 +7,11 @@ import ../../src/matches
 import ../../src/ranking { Match }
 import ./election_layout { ElectionLayout }
 import ./meter { Closeness, Meter }
-import ./positions { DoubleBadge, PositionBadge }
+import ./sides { Sides }
 
 table Say             | text: Literal? {
   skipped(count: Int) | `{count, plural, one {Skipped # statement that you answered} other {Skipped # statements that you answered}}`
-  said(name: Text)    | `{name} said`
+  compare(name: Text) | `Compare all answers with {name}`
 }
 
 Say is translated
@@ -69,6 +69,7 @@ view MatchCard(id: Text, found: Match) {
         {translate("You gave the same answer to every statement that you answered.")}
       </p>
     }
+    <a href="/elections/{id}/candidates/{found.candidate.id}">{say(:compare(@name))}</a>
   </li>
 }
 
@@ -78,21 +79,7 @@ view Disagreement(name: Text, biggest: Comparison) {
       <small class="eyebrow">{translate("Your biggest disagreement")}</small>
       <p>{biggest.statement.wording.text}</p>
     </div>
-    <div class="row sides">
-      <span>
-        {translate("You said")}
-        <PositionBadge position={biggest.answer.position}/>
-        if biggest.answer.is_double { <DoubleBadge/> }
-      </span>
-      <span>{say(:said(name))}<PositionBadge position={biggest.reply?.position}/></span>
-    </div>
-    if biggest.reply is some(reply) {
-      <blockquote class="prose">{reply.explanation}</blockquote>
-    } else {
-      <p class="muted">
-        {translate("They skipped this, which counts as the greatest possible distance.")}
-      </p>
-    }
+    <Sides name={name} comparison={biggest}/>
   </div>
 }
 
