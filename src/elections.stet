@@ -1,32 +1,50 @@
 // What any member sees of the elections, and of their own part in each.
 import server/backend { User }
 import ../share/details { Details, Stage }
+import ../share/questionnaire { Pitch }
 import ./access
 import ./election { Election }
 import ./state { State }
+
+// The pitch is empty until the replies are published.
+pub data Standing { key id: Text, name: Text, pitch: Pitch }
 
 pub data Overview {
   key id: Text,
   details: Details,
   stage: Stage,
+  statement_count: Int,
+  candidates: List<Standing>,
+
+  // The rest are about the caller.
   may_run: Bool,
   is_candidate: Bool,
+  reply_count: Int,
+  answer_count: Int,
 }
 
 export query list(user: User, db: State) -> List<Overview> {
-  access.elections(db, user).map(((id, saved)) => describe(user, id, saved))
+  access.elections(db, user).map(((id, saved)) => describe(db, user, id, saved))
 }
 
 export query overview(user: User, db: State, id: Text) -> Overview {
-  describe(user, id, access.election(db, user, id))
+  describe(db, user, id, access.election(db, user, id))
 }
 
-fn describe(user: User, id: Str, saved: Election) -> Overview {
+fn describe(db: State, user: User, id: Str, saved: Election) -> Overview {
   Overview {
     id,
     details: saved.details,
     stage: saved.stage,
+    statement_count: saved.statements.size,
+    candidates: saved.candidates_by_name().map(it => Standing {
+      id: it.id,
+      name: it.name,
+      pitch: access.published_submission(db, id, it.id).pitch,
+    }),
     may_run: access.may_run(user, saved),
     is_candidate: access.is_candidate(user, saved),
+    reply_count: access.own_submission(db, user, id).replies.size,
+    answer_count: access.own_sheet(db, user, id).answer_count(),
   }
 }

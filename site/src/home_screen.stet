@@ -11,6 +11,13 @@ import ../../src/elections { Overview }
 import ./details_fields { DetailsFields }
 import ./election_layout { Dates, StageBadge }
 import ./layout { Shell }
+import ./prompt { Prompt }
+
+table Say                                  | text: Literal? {
+  counts(candidates: Int, statements: Int) | `{candidates, plural, one {# candidate} other {# candidates}} · {statements, plural, one {# statement} other {# statements}}`
+}
+
+Say is translated
 
 view HomeScreen() at "/" in Shell {
   live profile = await Server.account.profile()
@@ -18,7 +25,10 @@ view HomeScreen() at "/" in Shell {
   var is_creating = false
 
   <header>
-    <h1>{translate("Board elections")}</h1>
+    <hgroup>
+      <h1>{translate("Board elections")}</h1>
+      <p>{translate("See whose positions come closest to your own.")}</p>
+    </hgroup>
     if @profile.is_secretary {
       <button on.click={@is_creating = true}>
         <Icon name={icons.plus}/>
@@ -42,6 +52,8 @@ view ElectionCard(overview: Overview) {
       <StageBadge stage={overview.stage}/>
     </div>
     <Dates overview={overview}/>
+    <p class="muted counts">{say(:counts(overview.candidates.size, overview.statement_count))}</p>
+    <Prompt overview={overview}/>
   </article>
 }
 

@@ -1,11 +1,19 @@
 // The top of the secretary's desk, which says where an election stands and moves it along.
 import calls
 import icons { Icon }
+import locale
 import messages { translate }
 import router
 import widgets/dialog
 import ../../share/details { Stage }
 import ../../src/desk { Desk }
+
+table Say                 | text: Literal? {
+  not_due(day: Text)      | `The candidates were given until {day}.`
+  unfinished(names: Text) | `Some statements still have no answer from {names}.`
+}
+
+Say is translated
 
 // `children` are more buttons.
 pub view NextStep(id: Text, desk: Desk, children: view()) {
@@ -36,7 +44,9 @@ pub view NextStep(id: Text, desk: Desk, children: view()) {
       if desk.stage == :collecting {
         <button
           class="primary"
-          on.click={if await confirm_publishing() { await Server.desk.publish(id, @decision.seen) }}
+          on.click={
+            if await confirm_publishing(desk) { await Server.desk.publish(id, @decision.seen) }
+          }
         >
           <Icon name={icons.megaphone}/>
           {translate("Publish the replies")}
@@ -90,12 +100,23 @@ fn confirm_opening() -> Bool {
   )
 }
 
-fn confirm_publishing() -> Bool {
+fn confirm_publishing(desk: Desk) -> Bool {
+  var warnings = List<Text>()
+  today = locale.local_date(Clock.now())
+  if (desk.details.replies_due, today) is (some(due), some(day)) and day <= due {
+    warnings.push(say(:not_due(locale.date(due))))
+  }
+
+  behind = desk.candidates.filter(it => it.reply_count < desk.statements.size).map(it => it.name)
+  if not behind.is_empty() { warnings.push(say(:unfinished(locale.list(behind)))) }
+  warnings.push(
+    translate(
+      "Every member will see the replies, and no candidate can change theirs. This can't be undone."
+    )
+  )
   await dialog.confirm(
     translate("Publish the replies?"),
-    detail: translate(
-      "Every member will see them, and no candidate can change theirs. This can't be undone."
-    ),
+    detail: warnings.join(" "),
     accept: translate("Publish"),
   )
 }

@@ -1,6 +1,9 @@
-// An election's first screen.
-import ../../src/elections
+// An election's first screen: what it's about, what to do next, and who is standing.
+import avatar { Avatar }
+import messages { translate }
+import ../../src/elections { Standing }
 import ./election_layout { ElectionLayout }
+import ./prompt { Prompt }
 
 view OverviewScreen(id: Text) at "/elections/{id}" in ElectionLayout {
   live overview = await Server.elections.overview(id)
@@ -8,4 +11,28 @@ view OverviewScreen(id: Text) at "/elections/{id}" in ElectionLayout {
   if not @overview.details.introduction.is_blank() {
     <p class="prose lead">{@overview.details.introduction}</p>
   }
+  <Prompt overview={@overview}/>
+  <h2>{translate("Candidates")}</h2>
+  if @overview.candidates.is_empty() {
+    <p class="empty">{translate("Nobody is standing yet.")}</p>
+  }
+  <ul class="candidates">
+    for candidate in @overview.candidates {
+      <CandidateCard id={id} candidate={candidate} has_replies={@overview.stage == :published}/>
+    }
+  </ul>
+}
+
+view CandidateCard(id: Text, candidate: Standing, has_replies: Bool) {
+  <li class="card">
+    <Avatar name={candidate.name}/>
+    <h3>
+      if has_replies {
+        <a href="/elections/{id}/candidates/{candidate.id}">{candidate.name}</a>
+      } else {
+        {candidate.name}
+      }
+    </h3>
+    if not candidate.pitch.is_blank() { <p class="prose muted">{candidate.pitch}</p> }
+  </li>
 }
