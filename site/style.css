@@ -64,6 +64,13 @@ fieldset[name=code] { display: contents }
 .note { display: flex; gap: 0.5rem; color: var(--muted-foreground); font-size: 0.9rem }
 .note svg { flex: none; margin-top: 0.2em }
 
+/* A card's gap is all the spacing that its parts need. */
+.card.stack { --gap: 1rem }
+.card.stack > *, .card .stack > * { margin-block: 0 }
+.card details { border: 0 }
+.card summary { padding-block: 0; color: var(--primary-text); font-weight: 550 }
+.card details[open] > summary { margin-bottom: 1rem }
+
 .card form, form.card { max-width: none }
 .card form > footer, form.card > footer { padding-top: 0; border-top: 0 }
 
@@ -77,4 +84,9 @@ fieldset[name=code] { display: contents }
   font-weight: 600;
 }
 
-blockquote.prose { margin: 0; color: var(--foreground) }
+blockquote.prose {
+  margin: 0;
+  padding-inline-start: 0.85rem;
+  border-inline-start: 3px solid var(--border);
+  color: var(--foreground);
+}

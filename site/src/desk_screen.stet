@@ -24,7 +24,7 @@ view DeskScreen(id: Text) at "/elections/{id}/desk" in ElectionLayout {
       {translate("Edit details")}
     </button>
   </NextStep>
-  <div class="columns">
+  <div class="columns" style.--column-width="19rem">
     <section class="wide stack">
       <h2>{translate("Statements")}</h2>
       if @desk.stage == :draft {

@@ -1,4 +1,4 @@
-.masthead { display: grid; gap: 0.5rem }
+.masthead { display: grid; gap: 0.5rem; margin-bottom: 1.5rem }
 .masthead h1 { margin: 0; overflow-wrap: anywhere }
 
 nav { display: flex; gap: 1.5rem; overflow-x: auto; box-shadow: inset 0 -1px var(--border) }

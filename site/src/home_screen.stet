@@ -1,4 +1,5 @@
 // The list of elections, where a secretary also starts a new one.
+import avatar { Avatar }
 import editing { Draft }
 import icons { Icon }
 import messages { translate }
@@ -51,8 +52,15 @@ view ElectionCard(overview: Overview) {
       <h2><a href="/elections/{overview.id}">{overview.details.title}</a></h2>
       <StageBadge stage={overview.stage}/>
     </div>
-    <Dates overview={overview}/>
-    <p class="muted counts">{say(:counts(overview.candidates.size, overview.statement_count))}</p>
+    <div class="row facts">
+      <div class="faces" aria-hidden="true">
+        for candidate in overview.candidates { <Avatar name={candidate.name}/> }
+      </div>
+      <span class="muted counts">
+        {say(:counts(overview.candidates.size, overview.statement_count))}
+      </span>
+      <Dates overview={overview}/>
+    </div>
     <Prompt overview={overview}/>
   </article>
 }

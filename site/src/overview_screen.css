@@ -17,6 +17,8 @@
 .card h3 { margin: 0; font-size: 1.15rem; overflow-wrap: anywhere }
 .card p { grid-column: 1 / -1; margin: 0 }
 
+.card a { color: inherit; text-decoration: none }
+
 /* The name's link covers its whole card. */
 .card a::after { content: ""; position: absolute; inset: 0 }
 .card:has(a):hover { border-color: var(--primary) }

@@ -1,7 +1,15 @@
 .position { background: color-mix(in oklab, var(--tone) 14%, var(--card)); color: var(--tone) }
 .unanswered { outline: 1px dashed var(--input); outline-offset: -1px; background: none; color: var(--muted-foreground) }
 
-.scale { display: grid; grid-template-columns: repeat(5, 1fr); gap: 0.5rem; margin: 0; padding: 0; border: 0 }
+.scale {
+  display: grid;
+  grid-template-columns: repeat(5, minmax(0, 1fr));
+  gap: 0.5rem;
+  max-width: none;
+  margin: 0;
+  padding: 0;
+  border: 0;
+}
 
 .choice {
   position: relative;

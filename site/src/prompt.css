@@ -9,3 +9,4 @@
 }
 .prompt p { flex: 1 1 16rem; max-width: none; margin: 0; font-size: 1.05rem }
 .prompt strong { display: block }
+.prompt:not(:has(a)) { background: var(--muted); color: var(--muted-foreground) }
