@@ -14,22 +14,25 @@ import ./overview_screen
 import ./people_screen
 import ./replies_screen
 import ./reset_screens
-import ./sign_in { SignInForm }
 import ./statements_screen
+import ./welcome { Welcome }
 
-// The page's settings, which an ordinary app leaves as they are.
-const config = site.Config {}
+// A sign-out erases a candidate's unsent drafts, so that the next person at a shared computer can't
+// read them.
+const config = site.Config { erase_unsent_at_sign_out: true }
 
 // This takes a screen's place if there's no such address, or if a query that the screen awaits is
 // refused.
 view ErrorPage(error: CallError) at else in Layout {
   // If a session has just ended, the layout is already offering a sign-in.
-  <main class="flow narrow">
-    if error.kind is :signed_out and not Server.session_ended {
-      <SignInForm/>
-    } else {
-      <h1>{error.message}</h1>
-      <a href="/">{translate("Go to the elections")}</a>
-    }
-  </main>
+  if error.kind is :signed_out and not Server.session_ended {
+    <Welcome/>
+  } else {
+    <main class="flow narrow">
+      <div class="empty">
+        <h1>{error.message}</h1>
+        <a class="button" href="/">{translate("Go to the elections")}</a>
+      </div>
+    </main>
+  }
 }

@@ -1,0 +1,1 @@
+form.card { max-width: 28rem }
