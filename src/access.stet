@@ -91,12 +91,12 @@ pub fn own<T>(user: User, stored: Private<T>) -> read T? {
 
 pub fn own_submission(db: State, user: User, id: Str) -> Submission {
   stored = db.submissions.get((id, user.id)) else return Submission {}
-  own(user, stored) else panic("a row's owner is in its key")
+  own(user, stored) else Submission {}
 }
 
 pub fn own_sheet(db: State, user: User, id: Str) -> Sheet {
   stored = db.sheets.get((id, user.id)) else return Sheet {}
-  own(user, stored) else panic("a row's owner is in its key")
+  own(user, stored) else Sheet {}
 }
 
 // This is the only way to someone else's replies. It finds none until they're published.
@@ -107,12 +107,11 @@ pub fn published_submission(db: State, id: Str, candidate_id: Str) -> Submission
 
   if db.elections.get(id)?.stage != :published { return Submission {} }
   stored = db.submissions.get((id, candidate_id)) else return Submission {}
-  stored.read(private_rows.read_as(candidate_id)) else panic("a row's owner is in its key")
+  stored.read(private_rows.read_as(stored.owner)) else panic("its owner can read it")
 }
 
 // This is all that a secretary learns of a candidate's replies before they're published.
 pub fn reply_count(db: State, _secretary: Staff, id: Str, candidate_id: Str) -> Int {
   stored = db.submissions.get((id, candidate_id)) else return 0
-  stored.read(private_rows.read_as(candidate_id))?.replies.size
-    else panic("a row's owner is in its key")
+  stored.read(private_rows.read_as(stored.owner))?.replies.size else panic("its owner can read it")
 }

@@ -1,0 +1,106 @@
+// Proofs that no query gives a secret away. Each asks a query, changes the secret, and asks again.
+// Nothing calls these. When you add a query about elections, add it to `Query` too.
+import calls { CallError }
+import error
+import server/backend { Staff, User }
+import server/private_rows { Private }
+import ./answers
+import ./desk
+import ./election { Sheet, Submission }
+import ./elections { Overview }
+import ./matches { Debate, Platform, Ranking }
+import ./replies { Questionnaire }
+import ./state { State }
+
+pub type Query = list | overview | replies | answers | ranking | platform | debates
+
+type Shown =
+  | list(List<Overview>)
+  | overview(Overview)
+  | replies(Questionnaire)
+  | answers(List<answers.Question>)
+  | ranking(Ranking)
+  | platform(Platform)
+  | debates(List<Debate>)
+
+fn ask(db: State, user: User, query: Query, id: Text, candidate_id: Text) -> Shown {
+  match query {
+    :list => :list(elections.list(user, db))
+    :overview => :overview(elections.overview(user, db, id))
+    :replies => :replies(replies.mine(user, db, id))
+    :answers => :answers(answers.mine(user, db, id))
+    :ranking => :ranking(matches.mine(user, db, id))
+    :platform => :platform(matches.with_candidate(user, db, id, candidate_id))
+    :debates => :debates(matches.by_statement(user, db, id))
+  }
+}
+
+// A refusal can give a secret away too, so it's compared as well.
+type Outcome<T> = replied(T) | refused(CallError) | failed(error.Error)
+
+fn outcome<T>(call: fn() -> T fails CallError | error.Error) -> Outcome<T> {
+  reply = call() catch failure {
+    return match failure {
+      CallError(refusal) => :refused(refusal)
+      error.Error(fault) => :failed(fault)
+    }
+  }
+
+  :replied(reply)
+}
+
+// Whatever a member answers, in any election, nobody else is shown anything different.
+pub fn answers_stay_private(
+  edit db: State,
+  user: User,
+  query: Query,
+  id: Text,
+  candidate_id: Text,
+  secret_key: (Text, Text),
+  secret: Private<Sheet>,
+) -> ProofOnly<Bool> fails nothing {
+  claim result
+
+  if secret_key.1 == user.id { return proof_only(true) }
+  before = outcome(() => ask(db, user, query, id, candidate_id))
+  db.sheets.put(secret_key, secret)
+  after = outcome(() => ask(db, user, query, id, candidate_id))
+  proof_only(identical(before, after))
+}
+
+// Nor does the secretary's desk show anything different.
+pub fn answers_stay_off_the_desk(
+  edit db: State,
+  secretary: Staff,
+  id: Text,
+  secret_key: (Text, Text),
+  secret: Private<Sheet>,
+) -> ProofOnly<Bool> fails nothing {
+  claim result
+
+  before = outcome(() => desk.get(secretary, db, id))
+  db.sheets.put(secret_key, secret)
+  after = outcome(() => desk.get(secretary, db, id))
+  proof_only(identical(before, after))
+}
+
+// Whatever a candidate writes before publication, nobody else is shown anything different. This
+// leaves out the secretary's desk, which counts the replies.
+pub fn replies_stay_sealed(
+  edit db: State,
+  user: User,
+  query: Query,
+  id: Text,
+  candidate_id: Text,
+  secret_key: (Text, Text),
+  secret: Private<Submission>,
+) -> ProofOnly<Bool> fails nothing {
+  claim result
+
+  is_published = db.elections.get(secret_key.0)?.stage == :published
+  if is_published or secret_key.1 == user.id { return proof_only(true) }
+  before = outcome(() => ask(db, user, query, id, candidate_id))
+  db.submissions.put(secret_key, secret)
+  after = outcome(() => ask(db, user, query, id, candidate_id))
+  proof_only(identical(before, after))
+}
