@@ -1,9 +1,18 @@
+import calls { Edit }
 import server/access_test { Customer }
-import server/scenarios { anonymous }
+import server/scenarios { TestClient, anonymous }
 import server/two_worlds
+import ../share/details { Details }
+import ../share/questionnaire { Reply, Wording }
 import ./account { joined, signed_in }
+import ./board { seen_desk }
 import ./main { play }
-import ./people { invited }
+import ./people { id_of, invited }
+import ./desk
+import ./statements
+import ./candidates
+import ./replies
+import ./answers
 
 // This fails if a user can see or change what's another's, or use what's only for staff. It finds
 // each export by itself. What the app is meant to share is listed here.
@@ -12,13 +21,20 @@ test "each route keeps users apart" with scenarios {
   access_test.run(play, set_up_users, [
     :shared("/_calls/account/join"),
     :shared("/_calls/reset/*"),
+
+    // Every member may see who is standing, and what has been published.
+    :shared("/_calls/elections/*"),
+    :shared("/_calls/matches/*"),
+
+    // Every member may answer a published election. Each still has their own answers.
+    :shared_input("/_calls/answers/*", "id"),
+    :shared_input("/_calls/answers/*", "statement_id"),
   ])
 }
 
-// The test above lets a `:shared` route send anything. This one plays a scene twice, changing only
-// a secret, and fails if any route then sends an outsider something different. Copy it for each
-// thing that your app hides, such as a private title or a bid.
-test "only staff can tell what a member's email address is" with scenarios {
+// The test above lets a `:shared` route send anything. Each of these plays a scene twice, changing
+// only a secret, and fails if any route then sends an outsider something different.
+test "only a secretary can tell what a member's email address is" with scenarios {
   set_time_limit(5m)
   two_worlds.run(play, worlds => {
     (admin, (bo, _)) = (signed_in("admin"), invited("bo"))
@@ -27,6 +43,31 @@ test "only staff can tell what a member's email address is" with scenarios {
       outsiders: [bo, anonymous()],
       () => admin.post_call(Server.people.invite("Ann", "ann@example.com", :member)),
       () => admin.post_call(Server.people.invite("Ann", "amy@example.com", :member)),
+    )
+  })
+}
+
+test "nobody else can tell what a candidate has replied, before publication" with scenarios {
+  set_time_limit(5m)
+  two_worlds.run(play, worlds => {
+    race = board.opened()
+    _ = worlds.secretly_either(
+      owner: race.ana,
+      outsiders: [race.bia, signed_in("admin"), anonymous()],
+      () => race.ana.post_call(race.replying(0, :agree, "We need the money.")),
+      () => race.ana.post_call(race.replying(1, :disagree, "We need them.")),
+    )
+  })
+}
+
+test "nobody else can tell whether a member has answered, or how" with scenarios {
+  set_time_limit(5m)
+  two_worlds.run(play, worlds => {
+    (race, mel) = (board.published(), joined("mel"))
+    _ = worlds.secretly(
+      owner: mel,
+      outsiders: [race.ana, signed_in("admin"), anonymous()],
+      () => mel.post_call(race.answering(0, :agree)),
     )
   })
 }
@@ -44,6 +85,7 @@ fn set_up_users(name: Str) -> Customer {
   expect signed_out.post("/_calls/sign_out", "").status() == 204
   ((clerk, _), (leaver, leaver_id)) =
     (invited("clerk-{name}", :secretary), invited("left-{name}", :secretary))
+  take_part(admin, user, name)
   Customer {
     people: [user],
     staff: [copy admin, copy clerk],  // They may see every user's data.
@@ -52,5 +94,21 @@ fn set_up_users(name: Str) -> Customer {
     ],
     refused: [(signed_out, "/_calls/account/profile"), (clerk, only_for_admins)],
     leavers: [(leaver, admin.new_call(Server.people.set_disabled(leaver_id, true)))],
+  }
+}
+
+// Gives the user a sealed reply in one election, and a published reply and an answer in another.
+fn take_part(admin: TestClient, user: TestClient, name: Str) {
+  for is_published in [false, true] {
+    id = admin.send(Server.desk.create(Details { title: "Board" }))
+    admin.send(Server.statements.add(id, Wording { text: board.dues }))
+    admin.send(Server.candidates.add(id, id_of(admin, name)))
+    admin.send(Server.desk.open(id, seen_desk(admin, id)))
+    statement_id = copy user.send(Server.replies.mine(id)).questions[0].statement.id
+    reply = Reply { position: :agree, explanation: "Because {name} says so." }
+    _ = user.send(Server.replies.write(id, statement_id, Edit.of(none, some(reply))))
+    if not is_published { continue }
+    admin.send(Server.desk.publish(id, seen_desk(admin, id)))
+    user.send(Server.answers.set_position(statement_id, id, :agree))
   }
 }
