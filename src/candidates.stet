@@ -3,6 +3,7 @@ import calls
 import server/backend { Staff, Tx }
 import ./access
 import ./account
+import ./candidate_mail
 import ./election { Candidate, Election }
 import ./state { State }
 
@@ -15,6 +16,7 @@ export mutation add(_: Staff, edit db: State, edit tx: Tx, id: Text, user_id: Te
   if saved.has_candidate(user_id) { return }
   saved.candidates.push(Candidate { id: user_id, name: account.name_of(db, user_id) })
   db.elections.put(id, saved)
+  if saved.stage == :collecting { candidate_mail.summon(edit tx, id, user_id) }
 }
 
 // Whatever they've written goes too.

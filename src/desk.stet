@@ -4,6 +4,7 @@ import server/backend { Staff, Tx }
 import ../share/details { Details, Stage }
 import ../share/questionnaire { Statement }
 import ./access
+import ./candidate_mail
 import ./election { Election }
 import ./state { State }
 
@@ -82,6 +83,7 @@ export mutation open(secretary: Staff, edit db: State, edit tx: Tx, id: Text, se
   if saved.statements.is_empty() { fail calls.invalid("Write at least one statement first.") }
   saved.stage = :collecting
   db.elections.put(id, saved)
+  for candidate in saved.candidates { candidate_mail.summon(edit tx, id, candidate.id) }
 }
 
 export mutation publish(secretary: Staff, edit db: State, edit tx: Tx, id: Text, seen: Seen<Desk>) {

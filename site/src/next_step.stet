@@ -94,7 +94,7 @@ fn confirm_opening() -> Bool {
   await dialog.confirm(
     translate("Open this election to the candidates?"),
     detail: translate(
-      "After this, the statements can't be changed. You can still add or remove candidates."
+      "Each gets an email. After this, the statements can't be changed, but you can still add or remove candidates."
     ),
     accept: translate("Open"),
   )
