@@ -150,3 +150,17 @@ test "before publication, everyone sees the statements and no reply" with scenar
     }
   })
 }
+
+test "a member can read it all in Portuguese, refusals too" with scenarios, test_tabs {
+  play(() => {
+    race = board.published()
+    tab = mel_in(race).open_tab("/elections/{race.id}/matches")
+    tab.click("Account menu")
+    tab.click("Português")
+    expect tab.is_visible("Pulou 1 afirmação que você respondeu")
+    expect tab.texts(css(".closest :is(.closeness small, .position)"))
+      == ["Distância: 6 de 16 pontos", "Neutro", "Sem resposta"]
+    tab.visit("/elections/{race.id}/reply")
+    expect tab.is_visible("Você não concorre nesta eleição.")
+  })
+}

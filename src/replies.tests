@@ -13,7 +13,7 @@ test "a candidate writes a reply, changes it and withdraws it" with scenarios, t
   play(() => {
     race = board.opened()
     tab = race.ana.open_tab("/elections/{race.id}")
-    tab.click("Your replies")
+    tab.click("Your candidacy")
     tab.type("Introduce yourself (optional)", "I pack for Debian.")
     tab.click("Save introduction")
     tab.click(css("#statement-2 .tone-agree input"))

@@ -39,7 +39,7 @@ pub view ElectionLayout(id: Text, children: view()) at "/elections/{id}" in Shel
       }
       if @overview.is_candidate {
         <a href="/elections/{id}/reply" aria-current={current("reply")}>
-          {translate("Your replies")}
+          {translate("Your candidacy")}
         </a>
       }
       if @overview.may_run {

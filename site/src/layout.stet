@@ -1,6 +1,7 @@
 // What the screens share.
 import avatar { Avatar }
 import icons { Icon }
+import locale
 import messages { translate }
 import router
 import widgets/dialog
@@ -64,9 +65,16 @@ view AccountMenu(name: Str) {
       <span class="wide-only">{name}</span>
     }
     <menus.MenuLink href="/account">{translate("Your account")}</menus.MenuLink>
+    if is_portuguese() {
+      <menus.MenuLink href="?lang=en" lang="en">"English"</menus.MenuLink>
+    } else {
+      <menus.MenuLink href="?lang=pt" lang="pt">"Português"</menus.MenuLink>
+    }
     <menus.MenuItem on.click={Server.sign_out("/")}>{translate("Sign out")}</menus.MenuItem>
   </menus.Menu>
 }
+
+fn is_portuguese() -> Bool { locale.language().starts_with("pt") }
 
 // An input and its label. If what's typed is refused, Stet puts the reason after the label, inside
 // the div.

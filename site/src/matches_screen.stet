@@ -91,7 +91,7 @@ view Method() {
         "Each step between your answer and a candidate's is one point, so opposite ends are 4 points apart."
       )}
     </li>
-    <li>{translate("A statement that the candidate skipped is always 4 points.")}</li>
+    <li>{translate("A statement that the candidate skipped is 4 points, wherever you stand.")}</li>
     <li>
       {translate("What matters double to you counts twice, and what you skipped doesn't count.")}
     </li>

@@ -23,3 +23,5 @@
 .how { display: grid; align-content: start; gap: 0.9rem; margin: 0; padding: 0; list-style: none }
 .how li { display: flex; gap: 0.75rem; margin: 0 }
 .how :global(svg) { flex: none; width: 1.3rem; height: 1.3rem; color: var(--primary-text) }
+
+.languages { justify-content: center; gap: 1.5rem }

@@ -15,7 +15,13 @@ pub view Welcome() {
         {translate("Before you vote for the board, see whose positions come closest to your own.")}
       </p>
     </div>
-    <div class="stack door"><SignInForm/></div>
+    <div class="stack door">
+      <SignInForm/>
+      <div class="row languages">
+        <a href="?lang=pt" lang="pt">"Português"</a>
+        <a href="?lang=en" lang="en">"English"</a>
+      </div>
+    </div>
     <ul class="how">
       <li>
         <Icon name={icons.message_square_quote}/>
