@@ -4,6 +4,7 @@
 @palette { color: #0b7a4b; gray: warm }
 
 .sign-in { width: 100%; max-width: 24rem; margin-inline: auto }
+.sign-in button { width: 100% }
 .signed-out { visibility: hidden }
 .sign-in-again { width: 26rem; border: 0; background: none; box-shadow: none }
 .sign-in-again[open] { display: grid; gap: 1rem }
@@ -13,6 +14,7 @@ fieldset[name=code] { display: contents }
 
 :root {
   --gold: #f6c945;
+  --on-gold: #2b2200;
   --font-size: 15px;
   --font-heading: "Iowan Old Style", Charter, "Bitstream Charter", "Sitka Text", Cambria, Georgia, serif;
 }
@@ -54,8 +56,13 @@ fieldset[name=code] { display: contents }
 .question { display: flex; align-items: center; gap: 0.75rem }
 .question .statement { flex: 1 }
 
-/* A narrow column that stays in view beside the main one, and comes first on a phone. */
-.with-aside { display: grid; gap: 1.5rem; align-items: start; grid-template-columns: minmax(0, 1fr) }
+/* A narrow column that stays in view beside the main one. On a phone, the two are stacked. */
+.with-aside {
+  display: grid;
+  gap: 1.5rem;
+  align-items: start;
+  grid-template-columns: minmax(0, 1fr);
+}
 @media (width >= 56rem) {
   .with-aside { grid-template-columns: minmax(0, 1fr) 18rem }
   .with-aside > aside { position: sticky; top: 4.5rem; order: 1 }
@@ -90,3 +97,6 @@ blockquote.prose {
   border-inline-start: 3px solid var(--border);
   color: var(--foreground);
 }
+
+/* On a phone each person is a card, in which their address gets a whole line. */
+.email { flex-basis: 100% }

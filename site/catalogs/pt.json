@@ -38,9 +38,9 @@
   "deps/extra/sortable/sortable.Say.sortable_lifted: Picked up {row}, {at} of {count} in {list}. The arrow keys move it, Space drops it, and Escape cancels.": "Você pegou {row}, {at} de {count} em {list}. As setas movem, Espaço solta e Esc cancela.",
   "deps/extra/sortable/sortable.Say.sortable_moved: {row} is {at} of {count} in {list}.": "{row} está na posição {at} de {count} em {list}.",
   "document: Questions for the Candidates": "Perguntas às Candidaturas",
+  "site/src/answer_progress.Say.go_to: Statement {number}: {position}": "Afirmação {number}: {position}",
+  "site/src/answer_progress.Say.go_to_double: Statement {number}: {position}, counts double": "Afirmação {number}: {position}, vale em dobro",
   "site/src/answers_screen.Say.counter: Statement {number} of {total}": "Afirmação {number} de {total}",
-  "site/src/answers_screen.Say.go_to: Statement {number}: {position}": "Afirmação {number}: {position}",
-  "site/src/answers_screen.Say.go_to_double: Statement {number}: {position}, counts double": "Afirmação {number}: {position}, vale em dobro",
   "site/src/candidate_list.Say.ask_remove: Remove {name} from this election?": "Remover {name} desta eleição?",
   "site/src/candidate_list.Say.remove: Remove {name}": "Remover {name}",
   "site/src/candidate_screen.Say.apart: {points, plural, =0 {Same answer} one {# point apart} other {# points apart}}": "{points, plural, =0 {Mesma resposta} one {# ponto de distância} other {# pontos de distância}}",

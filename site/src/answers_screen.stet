@@ -1,20 +1,16 @@
 // Where a member answers the statements, one at a time. Each choice is saved as it's made.
 import icons { Icon }
 import messages { translate }
-import widgets/dialog
 import widgets/shortcuts { Command }
-import ../../share/questionnaire { Answer }
 import ../../share/scale { Position }
 import ../../src/answers { Question }
+import ./answer_progress { AnswerProgress }
 import ./election_layout { ElectionLayout }
-import ./meter { Meter }
 import ./positions { Choice, Scale, position_name }
 import ./statement_text { StatementLine }
 
-table Say                                   | text: Literal? {
-  counter(number: Int, total: Int)          | `Statement {number} of {total}`
-  go_to(number: Int, position: Text)        | `Statement {number}: {position}`
-  go_to_double(number: Int, position: Text) | `Statement {number}: {position}, counts double`
+table Say                          | text: Literal? {
+  counter(number: Int, total: Int) | `Statement {number} of {total}`
 }
 
 Say is translated
@@ -45,7 +41,7 @@ view AnswersScreen(
   }
 
   <div
-    class="with-aside answering"
+    class="with-aside"
     data-never-store=""
     on.keydown={if @listener.press(event, commands()) is some(shortcut) { run(shortcut) }}
   >
@@ -61,18 +57,7 @@ view AnswersScreen(
           {translate("Back")}
         </button>
         if @shown < @questions.size {
-          <button
-            class="end"
-            class.primary={@question.answer.position is not none}
-            on.click={run(:next)}
-          >
-            if @question.answer.position is none {
-              {translate("Skip")}
-            } else {
-              {translate("Next")}
-            }
-            <Icon name={icons.arrow_right}/>
-          </button>
+          <NextButton is_answered={@question.answer.position is not none} on.click={run(:next)}/>
         } else {
           <a class="button primary end" href="/elections/{id}/matches">
             {translate("See your matches")}
@@ -82,26 +67,7 @@ view AnswersScreen(
       </div>
     </article>
     <aside class="card stack">
-      <Meter done={@questions.count(it => it.answer.position is not none)} total={@questions.size}/>
-      <div class="jumps">
-        for i, other in @questions key other.statement.id {
-          <Jump
-            number={i + 1}
-            answer={other.answer}
-            is_shown={i + 1 == @shown}
-            on.click={@number = i + 1}
-          />
-        }
-      </div>
-      <p class="note">
-        <Icon name={icons.lock}/>
-        {translate(
-          "Only you can see your answers. Any statement that you skip is left out of your matches."
-        )}
-      </p>
-      if @questions.any(it => it.answer != Answer {}) {
-        <EraseButton id={id} on.erase={@number = 1}/>
-      }
+      <AnswerProgress id={id} questions={@questions} shown={@shown} on.jump={@number = value}/>
       <details class="wide-only">
         <summary>{translate("Keyboard shortcuts")}</summary>
         <shortcuts.Sheet commands={commands()}/>
@@ -163,50 +129,19 @@ view AnswerFields(id: Text, question: Question) {
       />
       {translate("This matters double to me")}
     </label>
-    if question.answer.position is not none {
-      <button
-        class="ghost small end"
-        on.click={Server.answers.set_position(@statement_id, id, none)}
-      >
-        {translate("Clear answer")}
-      </button>
-    }
+    <button
+      class="ghost small end"
+      disabled={question.answer.position is none}
+      on.click={Server.answers.set_position(@statement_id, id, none)}
+    >
+      {translate("Clear answer")}
+    </button>
   </div>
 }
 
-// A statement's number, in the color of its answer.
-view Jump(number: Int, answer: Answer, is_shown: Bool, on.click) {
-  live said = if answer.position is some(position) {
-    position_name(position)
-  } else {
-    translate("No answer")
-  }
-
-  <button
-    class="plain jump tone-{answer.position?.name else "none"}"
-    class.double={answer.is_double}
-    aria-label={
-      if answer.is_double { say(:go_to_double(number, @said)) } else { say(:go_to(number, @said)) }
-    }
-    aria-current={if is_shown { "step" }}
-    on.click={on.click()}
-  >
-    "{number}"
-  </button>
-}
-
-view EraseButton(id: Text, on.erase) {
-  <button
-    class="small"
-    on.click={
-      question = translate("Erase all your answers for this election?")
-      if await dialog.confirm(question, accept: translate("Erase"), is_destructive: true) {
-        await on.erase()
-        await Server.answers.erase(id)
-      }
-    }
-  >
-    <Icon name={icons.eraser}/>
-    {translate("Erase my answers")}
+view NextButton(is_answered: Bool, on.click) {
+  <button class="end" class.primary={is_answered} on.click={on.click()}>
+    if is_answered { {translate("Next")} } else { {translate("Skip")} }
+    <Icon name={icons.arrow_right}/>
   </button>
 }

@@ -1,4 +1,9 @@
-.election h2 { margin: 0; font-family: var(--font-heading); font-size: 1.5rem; overflow-wrap: anywhere }
+.election h2 {
+  margin: 0;
+  font-family: var(--font-heading);
+  font-size: 1.5rem;
+  overflow-wrap: anywhere;
+}
 .election h2 a { color: inherit; text-decoration: none }
 .election h2 a:hover { color: var(--primary-text); text-decoration: underline }
 

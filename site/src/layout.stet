@@ -40,18 +40,18 @@ pub view Shell(children: view()) in Layout {
         <Icon name={icons.vote}/>
         {translate("Questions for the Candidates")}
       </a>
-      <nav>
-        <a href="/" aria-current={if @section == "elections" { "page" }}>
-          <Icon name={icons.list_checks}/>
-          {translate("Elections")}
-        </a>
-        if @profile.is_secretary {
+      if @profile.is_secretary {
+        <nav>
+          <a href="/" aria-current={if @section == "elections" { "page" }}>
+            <Icon name={icons.list_checks}/>
+            {translate("Elections")}
+          </a>
           <a href="/people" aria-current={if @section == "people" { "page" }}>
             <Icon name={icons.users}/>
             {translate("People")}
           </a>
-        }
-      </nav>
+        </nav>
+      }
       <AccountMenu name={@profile.name}/>
     </header>
     <main class="flow">children()</main>
@@ -59,11 +59,12 @@ pub view Shell(children: view()) in Layout {
 }
 
 view AccountMenu(name: Str) {
-  <menus.Menu class="ghost" aria-label={translate("Account menu")}>
+  <menus.Menu class="ghost end" aria-label={translate("Account menu")}>
     view label() {
       <Avatar name={name}/>
       <span class="wide-only">{name}</span>
     }
+    <menus.MenuLink href="/">{translate("Elections")}</menus.MenuLink>
     <menus.MenuLink href="/account">{translate("Your account")}</menus.MenuLink>
     if is_portuguese() {
       <menus.MenuLink href="?lang=en" lang="en">"English"</menus.MenuLink>

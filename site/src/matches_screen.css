@@ -1,16 +1,19 @@
 .matches { margin: 0; padding: 0; list-style: none }
 .match { margin: 0 }
 .closest { border-color: var(--primary); box-shadow: 0 0 0 1px var(--primary) }
-.closest .place { background: var(--gold); color: #2b2200 }
+.closest .place { background: var(--gold); color: var(--on-gold) }
 
 .who { display: flex; flex-wrap: wrap; align-items: center; gap: 0.75rem }
 .who > div { flex: 1 1 9rem; min-width: 0 }
 .who h2 { margin: 0; font-size: 1.3rem; overflow-wrap: anywhere }
 
-.disagreement { --gap: 0.6rem; max-width: none; padding: 1rem; border-radius: var(--radius); background: var(--muted) }
+.disagreement {
+  --gap: 0.6rem;
+  max-width: none;
+  padding: 1rem;
+  border-radius: var(--radius);
+  background: var(--muted);
+}
 
 .method { display: grid; gap: 0.4rem; margin: 0; padding-inline-start: 1.1rem; font-size: 0.9rem }
 .method li { margin: 0 }
-
-/* On a phone, the matches come before the explanation. */
-aside { order: 1 }

@@ -27,7 +27,7 @@ view PeopleScreen() at "/people" in Shell {
   live profile = await Server.account.profile()
   live columns = [
     data_table.column("name", translate("Name")),
-    data_table.column("email", translate("Email")),
+    data_table.column("email", translate("Email"), cell_class: "email"),
     data_table.column("role", translate("Role"), filter: true),
     data_table.column("status", translate("Status"), filter: true),
     data_table.actions_column(translate("Actions")),

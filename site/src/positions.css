@@ -1,5 +1,10 @@
 .position { background: color-mix(in oklab, var(--tone) 14%, var(--card)); color: var(--tone) }
-.unanswered { outline: 1px dashed var(--input); outline-offset: -1px; background: none; color: var(--muted-foreground) }
+.unanswered {
+  outline: 1px dashed var(--input);
+  outline-offset: -1px;
+  background: none;
+  color: var(--muted-foreground);
+}
 
 .scale {
   display: grid;
@@ -28,15 +33,27 @@
 }
 .choice :global(svg) { width: 1.4rem; height: 1.4rem }
 .choice:hover { background: color-mix(in oklab, var(--tone) 16%, var(--card)) }
-.choice:has(:global(:checked)) { border-color: var(--tone); background: var(--tone); color: var(--card) }
+.choice:has(:global(:checked)) {
+  border-color: var(--tone);
+  background: var(--tone);
+  color: var(--card);
+}
 .choice:has(:global(:focus-visible)) { outline: 2px solid var(--ring); outline-offset: 2px }
 
 /* The radio button covers its label unseen, so it still takes clicks, keys and the focus. */
-.choice :global(input) { position: absolute; inset: 0; width: 100%; height: 100%; margin: 0; opacity: 0; cursor: pointer }
+.choice :global(input) {
+  position: absolute;
+  inset: 0;
+  width: 100%;
+  height: 100%;
+  margin: 0;
+  opacity: 0;
+  cursor: pointer;
+}
 
 @media (width < 40rem) {
   .scale { grid-template-columns: 1fr; gap: 0.375rem }
   .choice { flex-direction: row; gap: 0.5rem; padding: 0.6rem 0.75rem }
 }
 
-.double { background: var(--gold); color: #2b2200 }
+.double { background: var(--gold); color: var(--on-gold) }

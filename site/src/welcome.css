@@ -14,7 +14,11 @@
   .door { grid-area: 1 / 2 / 3; align-self: center }
 }
 
-.headline h1 { margin-block: 1.25rem 1rem; font-size: clamp(2.2rem, 5vw, 3.6rem); line-height: 1.05 }
+.headline h1 {
+  margin-block: 1.25rem 1rem;
+  font-size: clamp(2.2rem, 5vw, 3.6rem);
+  line-height: 1.05;
+}
 .headline p { color: var(--muted-foreground); font-size: 1.25rem }
 
 .spectrum { display: flex; gap: 0.25rem }
