@@ -6,7 +6,7 @@ import ../share/questionnaire { Explanation, Reply, Statement, Wording }
 import ../share/scale { Position }
 import ./answers
 import ./candidates
-import ./desk { Desk }
+import ./desk { Desk, Progress }
 import ./people { id_of, invited }
 import ./replies
 import ./statements
@@ -100,6 +100,11 @@ pub fn Race.publish(self) { @sol.send(Server.desk.publish(@id, seen_desk(@sol, @
 
 pub fn seen_desk(secretary: TestClient, id: Str) -> Seen<Desk> {
   Seen.of(secretary.send(Server.desk.get(id)))
+}
+
+pub fn seen_candidate(secretary: TestClient, id: Str, name: Str) -> Seen<Progress> {
+  candidates = secretary.send(Server.desk.get(id)).candidates
+  Seen.of(candidates.first_where(it => it.name == name) else panic("they aren't standing"))
 }
 
 // Returns the words with which a call is refused.

@@ -3,7 +3,7 @@ import ./board { seen_desk }
 import ./candidates
 import ./desk
 import ./main { play }
-import ./people { id_of, invited }
+import ./people { invited }
 
 fn mail_counts(since: Checkpoint, names: [Str]) -> List<Int> {
   names.map(name => since.outgoing_calls("MAIL {name}@example.com").size)
@@ -31,7 +31,7 @@ test "mail that's held up still arrives, unless its candidate was removed" with 
     race = board.drafted()
     set_peer("smtp", :down)
     race.sol.send(Server.desk.open(race.id, seen_desk(race.sol, race.id)))
-    race.sol.send(Server.candidates.remove(race.id, id_of(race.sol, "bia")))
+    race.sol.send(Server.candidates.remove(race.id, board.seen_candidate(race.sol, race.id, "bia")))
     wait(1m)
     since = checkpoint()
     set_peer("smtp", :ok)

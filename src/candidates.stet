@@ -1,9 +1,10 @@
 // Choosing who is standing, which a secretary can do until the replies are published.
-import calls
+import calls { Seen }
 import server/backend { Staff, Tx }
 import ./access
 import ./account
 import ./candidate_mail
+import ./desk { Progress }
 import ./election { Candidate, Election }
 import ./state { State }
 
@@ -19,12 +20,20 @@ export mutation add(_: Staff, edit db: State, edit tx: Tx, id: Text, user_id: Te
   if saved.stage == :collecting { candidate_mail.summon(edit tx, id, user_id) }
 }
 
-// Whatever they've written goes too.
-export mutation remove(_: Staff, edit db: State, edit tx: Tx, id: Text, user_id: Text) {
+// Whatever they've written goes too, so this is refused if they've answered more since it was seen.
+export mutation remove(
+  secretary: Staff,
+  edit db: State,
+  edit tx: Tx,
+  id: Text,
+  seen: Seen<Progress>,
+) {
   var saved = unpublished(db, tx, id)
-  saved.candidates.retain(candidate => candidate.id != user_id)
+  candidate = copy (saved.candidates.first_where(it => it.id == seen.value.id) else return)
+  seen.check_unchanged(desk.progress(db, secretary, id, candidate))
+  saved.candidates.retain(other => other.id != candidate.id)
   db.elections.put(id, saved)
-  db.submissions.remove((id, user_id))
+  db.submissions.remove((id, candidate.id))
 }
 
 fn unpublished(db: State, tx: Tx, id: Str) -> Election {

@@ -2,6 +2,7 @@ import test_tabs { css }
 import server/scenarios
 import ../share/details { Details }
 import ./account { signed_in }
+import ./board { seen_candidate }
 import ./desk
 import ./main { play }
 import ./people { id_of, invited }
@@ -50,7 +51,7 @@ test "nobody runs an election that they're standing in" with scenarios, test_tab
 
     expect not sol.open_tab("/elections/{id}").is_visible("Secretary's desk")
     expect sol.send(Server.desk.get(id)) fails e and e.kind is :forbidden
-    expect sol.send(Server.candidates.remove(id, sol_id)) fails e
+    expect sol.send(Server.candidates.remove(id, seen_candidate(admin, id, "sol"))) fails e
       and e.message == "You're standing in this election, so another secretary has to run it."
   })
 }
@@ -63,7 +64,7 @@ test "a candidate's invitation can't be withdrawn from under them" with scenario
     id = admin.send(Server.desk.create(Details { title: "Board 2027" }))
     admin.send(Server.candidates.add(id, ana))
     expect admin.send(Server.people.withdraw(ana)) fails e and e.message.contains("candidate")
-    admin.send(Server.candidates.remove(id, ana))
+    admin.send(Server.candidates.remove(id, seen_candidate(admin, id, "ana")))
     admin.send(Server.people.withdraw(ana))
   })
 }

@@ -5,7 +5,7 @@ import ../share/details { Details, Stage }
 import ../share/questionnaire { Statement }
 import ./access
 import ./candidate_mail
-import ./election { Election }
+import ./election { Candidate, Election }
 import ./state { State }
 
 pub data Progress { key id: Text, name: Text, reply_count: Int }
@@ -25,12 +25,13 @@ fn shown(db: State, secretary: Staff, id: Str) -> Desk {
     details: saved.details,
     stage: saved.stage,
     statements: saved.statements,
-    candidates: saved.candidates_by_name().map(it => Progress {
-      id: it.id,
-      name: it.name,
-      reply_count: access.reply_count(db, secretary, id, it.id),
-    }),
+    candidates: saved.candidates_by_name().map(it => progress(db, secretary, id, it)),
   }
+}
+
+pub fn progress(db: State, secretary: Staff, id: Str, candidate: Candidate) -> Progress {
+  reply_count = access.reply_count(db, secretary, id, candidate.id)
+  Progress { id: candidate.id, name: candidate.name, reply_count }
 }
 
 // Returns the new draft's id. `copy_from` is an election whose statements it starts with.

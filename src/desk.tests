@@ -67,7 +67,7 @@ test "each step is refused out of turn, or with nothing to send" with scenarios 
     expect refusal(sol, Server.desk.delete(id, seen)) == "A published election can't be deleted."
     fixed = "The replies have been published, so the candidates can't be changed."
     expect refusal(sol, Server.candidates.add(id, ana)) == fixed
-    expect refusal(sol, Server.candidates.remove(id, ana)) == fixed
+    expect refusal(sol, Server.candidates.remove(id, Seen.of(seen.value.candidates[0]))) == fixed
   })
 }
 

@@ -5,7 +5,6 @@ import ./board { refusal, seen_desk }
 import ./candidates
 import ./desk
 import ./main { play }
-import ./people { id_of }
 
 const too_late = "The replies have been published, so yours can't be changed any more."
 
@@ -116,7 +115,7 @@ test "replies go when their candidate is removed, or their election is deleted" 
   play(() => {
     race = board.opened()
     for candidate in [race.ana, race.bia] { _ = candidate.send(race.replying(0, :agree, "Yes.")) }
-    race.sol.send(Server.candidates.remove(race.id, id_of(race.sol, "ana")))
+    race.sol.send(Server.candidates.remove(race.id, board.seen_candidate(race.sol, race.id, "ana")))
     expect race.ana.send(race.replying(1, :agree, "Yes.")) fails e and e.kind is :forbidden
     expect stored_rows("submissions").size == 1
     race.sol.send(Server.desk.delete(race.id, seen_desk(race.sol, race.id)))

@@ -43,6 +43,24 @@ test "the secretary is asked again if a reply arrives while they decide" with sc
   })
 }
 
+test "an open question doesn't publish or remove what has changed behind it"
+    with scenarios, test_tabs {
+  play(() => {
+    race = board.opened()
+    tab = race.sol.open_tab("/elections/{race.id}/desk")
+    for index, (button, accept) in [("Publish the replies", "Publish"), ("Remove ana", "Remove")] {
+      tab.click(button)
+      _ = race.ana.send(race.replying(index, :agree, "Just in time."))
+      wait(3s)
+      tab.click(accept)
+      expect tab.has_text(css("body"), "has changed since")
+    }
+
+    desk = race.sol.send(Server.desk.get(race.id))
+    expect desk.stage == :collecting and desk.candidates[0].reply_count == 2
+  })
+}
+
 test "members who answer at once, from several devices, each keep all their own" with scenarios {
   set_time_limit(2m)
   play(() => {
@@ -113,7 +131,7 @@ test "only a secretary who isn't standing can use the desk" with scenarios {
         Server.desk.publish(id, seen),
         Server.desk.delete(id, seen),
         Server.candidates.add(id, bia),
-        Server.candidates.remove(id, bia),
+        Server.candidates.remove(id, Seen.of(seen.value.candidates[2])),
         Server.statements.add(id, Wording { text: "Elect me." }),
         Server.statements.remove(id, Seen.of(first)),
         Server.statements.move(id, first.id, none),

@@ -1,5 +1,6 @@
 // The candidates on the secretary's desk.
 import avatar { Avatar }
+import calls
 import icons { Icon }
 import messages { translate }
 import text_search
@@ -50,6 +51,8 @@ fn may_stand(person: Person, desk: Desk) -> Bool {
 }
 
 view RemoveButton(id: Text, candidate: Progress) {
+  live decision = calls.deciding_on(candidate)
+
   <button
     class="ghost icon"
     aria-label={say(:remove(candidate.name))}
@@ -60,7 +63,7 @@ view RemoveButton(id: Text, candidate: Progress) {
         accept: translate("Remove"),
         is_destructive: true,
       )
-      if is_sure { await Server.candidates.remove(id, candidate.id) }
+      if is_sure { await Server.candidates.remove(id, @decision.seen) }
     }
   >
     <Icon name={icons.x}/>
