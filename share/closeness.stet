@@ -26,7 +26,7 @@ pub fn compare(
 }
 
 // The steps between two positions. A candidate who skipped is as far away as anyone can be.
-pub fn gap(member: Position, candidate: Position?) -> Steps {
+fn gap(member: Position, candidate: Position?) -> Steps {
   claim if candidate is some(position) {
     result == (Int(member) - Int(position)).abs()
   } else {
@@ -38,7 +38,7 @@ pub fn gap(member: Position, candidate: Position?) -> Steps {
 }
 
 // How many times a statement counts. One that the member left out counts for no candidate.
-pub table weight(position: Position?, is_double: Bool) -> Int {
+table weight(position: Position?, is_double: Bool) -> Int {
   none    | _     => 0
   some(_) | false => 1
   some(_) | true  => 2
@@ -47,6 +47,9 @@ pub table weight(position: Position?, is_double: Bool) -> Int {
 pub fn Comparison.distance(self) -> Int {
   claim 0 <= result <= @greatest_distance()
   claim if @reply is none { result == @greatest_distance() }
+  claim if @answer.position is some(position) {
+    result == gap(position, @reply?.position) * (if @answer.is_double { 2 } else { 1 })
+  }
 
   mine = @answer.position else return 0
   gap(mine, @reply?.position) * weight(mine, @answer.is_double)
@@ -63,6 +66,7 @@ pub data Score { distance: Int, out_of: Int }
 
 pub fn score(comparisons: [Comparison]) -> Score {
   claim 0 <= result.distance <= result.out_of
+  claim result.distance == comparisons.sum(it => it.distance())
 
   Score {
     distance: comparisons.sum(it => it.distance()),
@@ -112,4 +116,12 @@ pub proof fn dodging_never_helps(
   spec dodging = score(compare(statements, answers, fewer))
   claim dodging.distance >= honest.distance
   claim dodging.percent() <= honest.percent()
+
+  prove dodging.out_of == honest.out_of
+  farther_is_lower(honest, dodging)
+}
+
+proof fn farther_is_lower(near: Score, far: Score) {
+  require near.out_of == far.out_of and 0 <= near.distance <= far.distance <= far.out_of
+  claim far.percent() <= near.percent()
 }

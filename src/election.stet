@@ -12,7 +12,7 @@ pub data Election {
   stage: Stage = :draft,
   statements: List<Statement> = [],
   candidates: List<Candidate> = [],
-}
+} where @stage == :draft or not @statements.is_empty()
 
 pub fn Election.has_candidate(self, user_id: Str) -> Bool {
   // The rules and the code both call this, so only this claim would notice a mistake in it.

@@ -102,5 +102,8 @@ pub fn replies_stay_sealed(
   before = outcome(() => ask(db, user, query, id, candidate_id))
   db.submissions.put(secret_key, secret)
   after = outcome(() => ask(db, user, query, id, candidate_id))
+
+  // Taking the queries one at a time keeps the proof quick.
+  prove identical(before, after) by { cases query }
   proof_only(identical(before, after))
 }
