@@ -42,3 +42,22 @@ is a draft, then collects replies, and then is published.
 10. Candidates are listed closest first, and a statement that matters double counts twice.
 11. A skipped statement counts as the greatest distance, so dodging never improves a match.
 12. Each match shows the member's biggest disagreement with that candidate, if they have any.
+
+## Other rules that a user would notice
+- A statement that a member skips counts for no candidate, even if it's marked double. With no answers, there are no matches.
+- Closeness is 100% less the distance's share of the greatest possible one, rounded down.
+- The order goes by distance, and not by the rounded percentage. Candidates at the same distance share a place, and are listed by name.
+- The biggest disagreement counts the double marks. Of equal ones that were answered, the earlier statement is shown.
+- Candidates and secretaries answer as members too, and those answers are separate from any replies.
+- An election can't be opened without a statement, or published without a candidate. It can be published with replies missing, after a warning.
+- The due date and the day of the vote are only announced, and the vote can't be the earlier one. A late reply is accepted until publication.
+- The title, the introduction and the dates can be changed at any stage.
+- To mend a statement after opening, start a new election that copies the statements, and delete the old one. The candidates then answer again.
+- Opening, publishing, deleting and removing a candidate are stopped if what the desk showed has changed meanwhile.
+- Removing a candidate, or deleting an election, deletes what they wrote for it.
+- Each candidate is emailed when the election opens, or when they're added to an open one. Members aren't emailed.
+- A candidate may introduce themselves. That's sealed, published and fixed along with their replies.
+- A candidate is listed under the name that their account had when they were added, and their invitation can't be withdrawn.
+- A candidate's unsent typing stays on their device until they save it or their session ends.
+- A statement has up to 300 characters and its topic 30. An explanation has up to 1,000, and a candidate's introduction 600.
+- The page follows the browser's language until someone picks one. What people write isn't translated, and mail is in both languages.
