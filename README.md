@@ -6,7 +6,7 @@ A web app for an association's board elections, in Portuguese and English. The e
     stet test      # needs Node 22.15 or later, and Chromium
     stet prove
 
-Sign in as that admin, and either run an election yourself or invite a secretary under People. Anyone can join as a member. `stet run` prints the mail, with its codes and links. The server also starts with no settings, but then has nobody who can start an election. Admins can demote or disable each other.
+Sign in as that admin, and either run an election yourself or invite a secretary under People. Anyone can join as a member. `stet run` prints the mail, with its codes and links, and so does a built server if SMTP is `log`. The server also starts with no settings, but then has no admin and sends no mail. Admins can demote or disable each other.
 
 ## What's proved
 - **No mutation can break these,** even one that's added later (src/state.stet).
