@@ -24,6 +24,7 @@ test "a candidate writes a reply, changes it and withdraws it" with scenarios, t
     expect tab.texts(css("#statement-2 :is(.position, .prose)"))
       == ["Agree", "They set the agenda."]
     expect tab.is_visible("1 of 4 answered")
+    expect ["value", "max"].map(it => tab.attribute(css("progress"), it) else "") == ["1", "4"]
 
     tab.click("Change")
     tab.click(css("#statement-2 .tone-neutral input"))

@@ -1,4 +1,4 @@
-import test_tabs { css }
+import test_tabs { css, wait }
 import server/scenarios { TestClient }
 import ../share/details { Details }
 import ./desk
@@ -38,6 +38,23 @@ test "a secretary writes, rewords, reorders and removes statements" with scenari
     tab.click("Remove “First”")
     tab.click("Remove")
     expect texts_in(sol, id) == ["Three", "Two"]
+  })
+}
+
+test "a statement stays where it was dropped while the move is on its way"
+    with scenarios, test_tabs {
+  play(() => {
+    (sol, _) = invited("sol", :secretary)
+    id = draft_with(sol, ["One", "Two", "Three"])
+    tab = sol.open_tab("/elections/{id}/desk")
+    tab.set_network(:late_request(10s))
+    tab.focus("Move Two")
+    for key in ["space", "down", "space"] { tab.press(key) }
+    expect tab.texts(css(".statement p")) == ["One", "Three", "Two"]
+    expect texts_in(sol, id) == ["One", "Two", "Three"]
+    tab.set_network(:ok)
+    wait(30s)
+    expect texts_in(sol, id) == ["One", "Three", "Two"]
   })
 }
 
