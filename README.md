@@ -22,7 +22,7 @@ The proofs take Stet's store and sign-in on trust.
 
 ## What's only tested
 - That a call which should work does, saves what was sent, and is otherwise refused in plain words.
-- That the desk shows no more than a count, that no mutation's result leaks a secret, and that drafts and email addresses are only for secretaries.
+- That the desk shows no more than a count, that no mutation's result leaks a secret, and that drafts and email addresses are only for secretaries. The test for leaks doesn't reach four mutations, which `stet test --thorough` names.
 - That the ranking is given the right member's answers and each candidate's own replies. So are the percentage's formula, the numbers of the places, and how ties are settled.
 - Everything on the page, the mail, and what happens after a race, a lost reply or a power cut.
 
