@@ -68,6 +68,11 @@ pub fn score(comparisons: [Comparison]) -> Score {
   claim 0 <= result.distance <= result.out_of
   claim result.distance == comparisons.sum(it => it.distance())
 
+  // That's 4 for each statement that the member answered, and 4 more if it counts double.
+  claim result.out_of
+    == 4 * comparisons.count(it => it.answer.position is not none)
+      + 4 * comparisons.count(it => it.answer.position is not none and it.answer.is_double)
+
   Score {
     distance: comparisons.sum(it => it.distance()),
     out_of: comparisons.sum(it => it.greatest_distance()),
@@ -79,6 +84,13 @@ pub fn Score.percent(self) -> Int {
   claim if 0 <= @distance <= @out_of {
     0 <= result <= 100 and (result == 100) == (@distance == 0 and @out_of > 0)
   }
+
+  // It's 100 less the distance's share, to the whole number at or below that.
+  claim if 0 <= @distance <= @out_of and @out_of > 0 {
+    result * @out_of <= 100 * @out_of - 100 * @distance < (result + 1) * @out_of
+  }
+
+  claim if @out_of == 0 { result == 0 }
 
   if @out_of == 0 { 0 } else { (@out_of - @distance) * 100 / @out_of }
 }
@@ -92,6 +104,21 @@ pub fn biggest_disagreement(comparisons: [Comparison]) -> Comparison? {
       and (every other in comparisons { other.distance() <= biggest.distance() })
   } else {
     every other in comparisons { other.distance() == 0 }
+  }
+
+  // A skip is only shown if no real answer is as far away, and then it's the first of its kind.
+  claim if result is some(biggest) {
+    every other in comparisons {
+      if other.distance() == biggest.distance() and other.reply is not none {
+        biggest.reply is not none
+      }
+    }
+  }
+
+  claim if result is some(biggest) {
+    biggest == comparisons.first_where(it => {
+      it.distance() == biggest.distance() and (it.reply is none) == (biggest.reply is none)
+    })
   }
 
   farthest = try comparisons.map(it => it.distance()).max()

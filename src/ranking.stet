@@ -19,6 +19,13 @@ pub fn rank(contenders: [Contender]) -> List<Match> {
   claim is_permutation(result, contenders.map(it => match_for(it, contenders)))
   claim every i in 1..result.size { result[i - 1].score.distance <= result[i].score.distance }
 
+  // A place is one more than the number of candidates who are closer.
+  claim every it in result {
+    it.place
+      == 1
+        + contenders.count(other => closeness.score(other.comparisons).distance < it.score.distance)
+  }
+
   var matches = contenders.map(it => match_for(it, contenders))
   matches.sort_by(it => it.score.distance)
   matches
@@ -28,6 +35,10 @@ fn match_for(contender: Contender, everyone: [Contender]) -> Match {
   claim result.candidate == contender.candidate
   claim result.score == closeness.score(contender.comparisons)
   claim result.biggest_disagreement == closeness.biggest_disagreement(contender.comparisons)
+  claim result.skipped_count
+    == contender.comparisons.count(it => it.answer.position is not none and it.reply is none)
+  claim result.place
+    == 1 + everyone.count(it => closeness.score(it.comparisons).distance < result.score.distance)
 
   comparisons = contender.comparisons
   score = closeness.score(comparisons)
