@@ -5,6 +5,7 @@ import server/backend { Staff, Tx, User }
 import server/private_rows { Private }
 import ./election { Election, Sheet, Submission }
 import ./roles { Role }
+import ./rows
 import ./state { State }
 
 pub fn is_secretary(user: User) -> Bool { user.role >= Role.secretary.rank() }
@@ -95,6 +96,8 @@ pub fn own_submission(db: State, user: User, id: Str) -> Submission {
 }
 
 pub fn own_sheet(db: State, user: User, id: Str) -> Sheet {
+  claim identical(result, rows.sheet(db, id, user.id))
+
   stored = db.sheets.get((id, user.id)) else return Sheet {}
   own(user, stored) else Sheet {}
 }
@@ -103,6 +106,8 @@ pub fn own_sheet(db: State, user: User, id: Str) -> Sheet {
 pub fn published_submission(db: State, id: Str, candidate_id: Str) -> Submission {
   claim if db.elections.row(id)?.stage != :published {
     result.replies.size == 0 and result.pitch.is_empty()
+  } else {
+    identical(result, rows.submission(db, id, candidate_id))
   }
 
   if db.elections.get(id)?.stage != :published { return Submission {} }

@@ -28,6 +28,13 @@ pub fn Election.check_has_statement(self, statement_id: Str) {
 }
 
 pub fn Election.candidates_by_name(self) -> List<Candidate> {
+  claim is_permutation(result, @candidates)
+  claim every later in 0..result.size {
+    every earlier in 0..later {
+      text_order.sort_key(result[earlier].name) <= text_order.sort_key(result[later].name)
+    }
+  }
+
   var sorted = copy @candidates
   text_order.sort_by(edit sorted, candidate => candidate.name)
   sorted

@@ -17,7 +17,20 @@ pub data Match {
 pub fn rank(contenders: [Contender]) -> List<Match> {
   // Everyone is listed once, with their own score and their own biggest disagreement.
   claim is_permutation(result, contenders.map(it => match_for(it, contenders)))
+  claim is_permutation(result.map(it => it.candidate), contenders.map(it => it.candidate))
+
+  // The closest comes first, and ties keep their order.
   claim every i in 1..result.size { result[i - 1].score.distance <= result[i].score.distance }
+  claim every i in 1..result.size {
+    if result[i - 1].score.distance == result[i].score.distance {
+      any later in 0..contenders.size {
+        any earlier in 0..later {
+          contenders[earlier].candidate == result[i - 1].candidate
+            and contenders[later].candidate == result[i].candidate
+        }
+      }
+    }
+  }
 
   // A place is one more than the number of candidates who are closer.
   claim every it in result {

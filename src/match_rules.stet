@@ -1,0 +1,106 @@
+// What a match has to be, written from NOTES.md. Only claims use these. They call none of the code
+// that they judge, so that one slip can't change both.
+import extra/text_order
+import ../share/closeness { Comparison }
+import ../share/questionnaire { Answer, Reply, Statement }
+import ./election { Election, Sheet, Submission }
+import ./ranking { Match }
+import ./rows
+import ./state { State }
+
+// Every figure in the match comes from this sheet, and from what its own candidate wrote.
+pub spec fn is_right(found: Match, db: State, id: Str, saved: Election, sheet: Sheet) -> Bool {
+  statements = saved.statements
+  submission = rows.submission(db, id, found.candidate.id)
+  found.score.distance == distance(statements, sheet, submission)
+    and found.score.out_of == greatest_distance(statements, sheet)
+    and found.place == place(db, id, saved, sheet, found.candidate.id)
+    and found.skipped_count == skipped_count(statements, sheet, submission)
+    and is_biggest_disagreement(found.biggest_disagreement, statements, sheet, submission)
+}
+
+// ## One statement
+
+pub spec fn answer_to(statement: Statement, sheet: Sheet) -> Answer {
+  sheet.answers.get(statement.id) else Answer {}
+}
+
+pub spec fn side_by_side(statement: Statement, sheet: Sheet, submission: Submission) -> Comparison {
+  Comparison {
+    statement,
+    answer: answer_to(statement, sheet),
+    reply: submission.replies.get(statement.id),
+  }
+}
+
+spec fn points_apart(answer: Answer, reply: Reply?) -> Int {
+  mine = answer.position else return 0
+  steps = if reply is some(theirs) { (Int(mine) - Int(theirs.position)).abs() } else { 4 }
+  if answer.is_double { 2 * steps } else { steps }
+}
+
+spec fn points_on(statement: Statement, sheet: Sheet, submission: Submission) -> Int {
+  points_apart(answer_to(statement, sheet), submission.replies.get(statement.id))
+}
+
+// ## One candidate
+
+pub spec fn distance(statements: [Statement], sheet: Sheet, submission: Submission) -> Int {
+  statements.sum(it => points_on(it, sheet, submission))
+}
+
+// The distance of a candidate who skipped everything.
+pub spec fn greatest_distance(statements: [Statement], sheet: Sheet) -> Int {
+  statements.sum(it => points_apart(answer_to(it, sheet), none))
+}
+
+pub spec fn skipped_count(statements: [Statement], sheet: Sheet, submission: Submission) -> Int {
+  statements.count(it => {
+    answer_to(it, sheet).position is not none and submission.replies.get(it.id) is none
+  })
+}
+
+pub spec fn is_biggest_disagreement(
+  shown: Comparison?,
+  statements: [Statement],
+  sheet: Sheet,
+  submission: Submission,
+) -> Bool {
+  biggest = shown else return every it in statements { points_on(it, sheet, submission) == 0 }
+  points = points_on(biggest.statement, sheet, submission)
+  statements.has(biggest.statement)
+    and biggest == side_by_side(biggest.statement, sheet, submission)
+    and points > 0
+    and (every it in statements { points_on(it, sheet, submission) <= points })
+}
+
+// ## All the candidates
+
+// The closest comes first, and those who are equally close go by name.
+pub spec fn is_in_order(matches: [Match]) -> Bool {
+  every i in 1..matches.size {
+    (above, below) = (matches[i - 1], matches[i])
+    above.score.distance < below.score.distance
+      or (above.score.distance == below.score.distance
+        and text_order.sort_key(above.candidate.name) <= text_order.sort_key(below.candidate.name))
+  }
+}
+
+// One more than the number of candidates who are closer to the member.
+pub spec fn place(db: State, id: Str, saved: Election, sheet: Sheet, candidate_id: Str) -> Int {
+  1 + closer_than(distance_to(db, id, saved, sheet, candidate_id), db, id, saved, sheet)
+}
+
+pub spec fn distance_to(
+  db: State,
+  id: Str,
+  saved: Election,
+  sheet: Sheet,
+  candidate_id: Str,
+) -> Int {
+  distance(saved.statements, sheet, rows.submission(db, id, candidate_id))
+}
+
+pub spec fn closer_than(limit: Int, db: State, id: Str, saved: Election, sheet: Sheet) -> Int {
+  saved.candidates.count(it => distance_to(db, id, saved, sheet, it.id) < limit)
+}
