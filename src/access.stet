@@ -91,6 +91,8 @@ pub fn own<T>(user: User, stored: Private<T>) -> read T? {
 }
 
 pub fn own_submission(db: State, user: User, id: Str) -> Submission {
+  claim identical(result, rows.submission(db, id, user.id))
+
   stored = db.submissions.get((id, user.id)) else return Submission {}
   own(user, stored) else Submission {}
 }
@@ -112,11 +114,12 @@ pub fn published_submission(db: State, id: Str, candidate_id: Str) -> Submission
 
   if db.elections.get(id)?.stage != :published { return Submission {} }
   stored = db.submissions.get((id, candidate_id)) else return Submission {}
-  stored.read(private_rows.read_as(stored.owner)) else panic("its owner can read it")
+  stored.read(private_rows.read_as(candidate_id)) else panic("a candidate owns their row")
 }
 
 // This is all that a secretary learns of a candidate's replies before they're published.
 pub fn reply_count(db: State, _secretary: Staff, id: Str, candidate_id: Str) -> Int {
   stored = db.submissions.get((id, candidate_id)) else return 0
-  stored.read(private_rows.read_as(stored.owner))?.replies.size else panic("its owner can read it")
+  stored.read(private_rows.read_as(candidate_id))?.replies.size
+    else panic("a candidate owns their row")
 }

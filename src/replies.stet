@@ -6,12 +6,22 @@ import ../share/details { Stage }
 import ../share/questionnaire { Pitch, Reply, Statement }
 import ./access
 import ./election { Election, Submission }
+import ./rows
 import ./state { State }
 
 pub data Question { statement: Statement, reply: Reply? }
 pub data Questionnaire { stage: Stage, pitch: Pitch, questions: List<Question> }
 
 export query mine(user: User, db: State, id: Text) -> Questionnaire {
+  spec own = rows.submission(db, id, user.id)
+  claim if succeeds and db.elections.row(id) is some(stored) {
+    result.pitch == own.pitch
+      and result.questions == stored.statements.map(statement => Question {
+        statement,
+        reply: own.replies.get(statement.id),
+      })
+  }
+
   saved = access.election_as_candidate(db, user, id)
   submission = access.own_submission(db, user, id)
   Questionnaire {
@@ -32,6 +42,20 @@ export mutation write(
   statement_id: Text,
   change: Edit<Reply?>,
 ) -> Reply? {
+  spec was = rows.submission(old db, id, user.id)
+  claim succeeds
+    == (may_write(old db, id, user.id)
+      and rows.has_statement(old db, id, statement_id)
+      and change.over(was.replies.get(statement_id)) returns some(_))
+  claim if succeeds {
+    now = rows.submission(db, id, user.id)
+    now.replies.get(statement_id) == change.over(was.replies.get(statement_id))
+      and result == now.replies.get(statement_id)
+      and keeps_the_rest(now, was, statement_id)
+  }
+
+  claim rows.differ_only_in_submission(db, old db, id, user.id)
+
   collecting(db, user, id).check_has_statement(statement_id)
   var submission = access.own_submission(db, user, id)
   reply = change.over(submission.replies.get(statement_id))
@@ -42,6 +66,21 @@ export mutation write(
 }
 
 export mutation withdraw(user: User, edit db: State, id: Text, seen: Seen<Question>) {
+  spec was = rows.submission(old db, id, user.id)
+  spec withdrawn = seen.value.statement.id
+  claim if may_write(old db, id, user.id) and was.replies.get(withdrawn) == seen.value.reply {
+    succeeds
+  }
+
+  claim if succeeds {
+    now = rows.submission(db, id, user.id)
+    now.replies.get(withdrawn) is none
+      and keeps_the_rest(now, was, withdrawn)
+      and (was.replies.get(withdrawn) is none or was.replies.get(withdrawn) == seen.value.reply)
+  }
+
+  claim rows.differ_only_in_submission(db, old db, id, user.id)
+
   _ = collecting(db, user, id)
   var submission = access.own_submission(db, user, id)
   reply = submission.replies.swap_remove(seen.value.statement.id) else return
@@ -50,6 +89,17 @@ export mutation withdraw(user: User, edit db: State, id: Text, seen: Seen<Questi
 }
 
 export mutation write_pitch(user: User, edit db: State, id: Text, change: Edit<Pitch>) -> Pitch {
+  spec was = rows.submission(old db, id, user.id)
+  claim succeeds == (may_write(old db, id, user.id) and change.over(was.pitch) returns _)
+  claim if succeeds {
+    now = rows.submission(db, id, user.id)
+    now.pitch == change.over(was.pitch)
+      and result == now.pitch
+      and identical(now.replies, was.replies)
+  }
+
+  claim rows.differ_only_in_submission(db, old db, id, user.id)
+
   _ = collecting(db, user, id)
   var submission = access.own_submission(db, user, id)
   submission.pitch = change.over(submission.pitch)
@@ -69,4 +119,19 @@ fn collecting(db: State, user: User, id: Str) -> Election {
 
 fn save(edit db: State, user: User, id: Str, submission: Submission) {
   db.submissions.put((id, user.id), Private(user.id, submission))
+}
+
+// ## For the claims above
+
+spec fn may_write(db: State, id: Str, user_id: Str) -> Bool {
+  db.elections.row(id) is some(saved)
+    and saved.stage == :collecting
+    and saved.has_candidate(user_id)
+}
+
+spec fn keeps_the_rest(now: Submission, was: Submission, statement_id: Str) -> Bool {
+  now.pitch == was.pitch
+    and (every other: Text {
+      other == statement_id or now.replies.get(other) == was.replies.get(other)
+    })
 }

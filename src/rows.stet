@@ -11,5 +11,21 @@ pub spec fn sheet(db: State, id: Str, member_id: Str) -> Sheet {
 
 pub spec fn submission(db: State, id: Str, candidate_id: Str) -> Submission {
   row = db.submissions.row((id, candidate_id)) else return Submission {}
-  row.read(private_rows.read_as(row.owner)) else Submission {}
+  row.read(private_rows.read_as(candidate_id)) else Submission {}
+}
+
+pub spec fn has_statement(db: State, id: Str, statement_id: Str) -> Bool {
+  db.elections.row(id) is some(saved) and (any it in saved.statements { it.id == statement_id })
+}
+
+// Nothing differs between the two but this candidate's submission in this election.
+pub spec fn differ_only_in_submission(now: State, was: State, id: Str, candidate_id: Str) -> Bool {
+  now.submissions.differs_only_at(was.submissions, (id, candidate_id))
+    and identical(now, State { ..was, submissions: now.submissions })
+}
+
+// Nothing differs between the two but this member's sheet in this election.
+pub spec fn differ_only_in_sheet(now: State, was: State, id: Str, member_id: Str) -> Bool {
+  now.sheets.differs_only_at(was.sheets, (id, member_id))
+    and identical(now, State { ..was, sheets: now.sheets })
 }
