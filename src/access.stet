@@ -119,6 +119,8 @@ pub fn published_submission(db: State, id: Str, candidate_id: Str) -> Submission
 
 // This is all that a secretary learns of a candidate's replies before they're published.
 pub fn reply_count(db: State, _secretary: Staff, id: Str, candidate_id: Str) -> Int {
+  claim result == rows.submission(db, id, candidate_id).replies.size
+
   stored = db.submissions.get((id, candidate_id)) else return 0
   stored.read(private_rows.read_as(candidate_id))?.replies.size
     else panic("a candidate owns their row")

@@ -60,6 +60,21 @@ test "nobody else can tell what a candidate has replied, before publication" wit
   })
 }
 
+test "nobody else can tell whether a candidate has an introduction, before publication"
+    with scenarios {
+  set_time_limit(5m)
+  two_worlds.run(play, worlds => {
+    race = board.opened()
+    _ = worlds.secretly(
+      owner: race.ana,
+      outsiders: [race.bia, signed_in("admin"), anonymous()],
+      () => race.ana.post_call(
+        Server.replies.write_pitch(race.id, Edit.of("", "I pack for Debian."))
+      ),
+    )
+  })
+}
+
 test "nobody else can tell whether a member has answered, or how" with scenarios {
   set_time_limit(5m)
   two_worlds.run(play, worlds => {

@@ -6,6 +6,7 @@ import ../share/questionnaire { Statement }
 import ./access
 import ./candidate_mail
 import ./election { Candidate, Election }
+import ./rows
 import ./state { State }
 
 pub data Progress { key id: Text, name: Text, reply_count: Int }
@@ -17,7 +18,18 @@ pub data Desk {
   candidates: List<Progress>,
 }
 
-export query get(secretary: Staff, db: State, id: Text) -> Desk { shown(db, secretary, id) }
+export query get(secretary: Staff, db: State, id: Text) -> Desk {
+  // A secretary who is standing doesn't learn even a count of their rivals' replies.
+  claim succeeds
+    == (db.elections.row(id) is some(stored) and not stored.has_candidate(secretary.id))
+  claim if succeeds {
+    every it in result.candidates {
+      it.reply_count == rows.submission(db, id, it.id).replies.size
+    }
+  }
+
+  shown(db, secretary, id)
+}
 
 fn shown(db: State, secretary: Staff, id: Str) -> Desk {
   saved = access.election_to_run(db, secretary, id)

@@ -10,6 +10,7 @@ import ./election { Sheet, Submission }
 import ./elections { Overview }
 import ./matches { Debate, Platform, Ranking }
 import ./replies { Questionnaire }
+import ./rows
 import ./state { State }
 
 pub type Query = list | overview | replies | answers | ranking | platform | debates
@@ -84,8 +85,8 @@ pub fn answers_stay_off_the_desk(
   proof_only(identical(before, after))
 }
 
-// Whatever a candidate writes before publication, nobody else is shown anything different. This
-// leaves out the secretary's desk, which counts the replies.
+// Whatever a candidate writes before publication, nobody else is shown anything different. The
+// secretary's desk counts the replies, so it has the next proof.
 pub fn replies_stay_sealed(
   edit db: State,
   user: User,
@@ -106,4 +107,29 @@ pub fn replies_stay_sealed(
   // Taking the queries one at a time keeps the proof quick.
   prove identical(before, after) by { cases query }
   proof_only(identical(before, after))
+}
+
+// The desk shows how many replies a candidate has written, and nothing more: not which statements
+// they're to, nor what they say, nor the introduction, nor whether there is one.
+pub fn the_desk_shows_only_a_count(
+  edit db: State,
+  secretary: Staff,
+  id: Text,
+  secret_key: (Text, Text),
+  secret: Submission,
+) -> ProofOnly<Bool> fails nothing {
+  claim result
+
+  spec count = rows.submission(db, secret_key.0, secret_key.1).replies.size
+  before = outcome(() => desk.get(secretary, db, id))
+  db.submissions.put(secret_key, Private(secret_key.1, secret))
+  after = outcome(() => desk.get(secretary, db, id))
+  prove if secret.replies.size == count {
+    every candidate_id: Text {
+      rows.submission(db, id, candidate_id).replies.size
+        == rows.submission(old db, id, candidate_id).replies.size
+    }
+  }
+
+  proof_only(secret.replies.size != count or identical(before, after))
 }
