@@ -1,17 +1,17 @@
-import calls { Edit }
+import calls { Edit, Seen }
 import server/access_test { Customer }
 import server/scenarios { TestClient, anonymous }
 import server/two_worlds
 import ../share/details { Details }
 import ../share/questionnaire { Reply, Wording }
 import ./account { joined, signed_in }
-import ./board { seen_desk }
+import ./board { Race, seen_desk }
 import ./main { play }
 import ./people { id_of, invited }
 import ./desk
 import ./statements
 import ./candidates
-import ./replies
+import ./replies { Question }
 import ./answers
 
 // This fails if a user can see or change what's another's, or use what's only for staff. It finds
@@ -48,43 +48,89 @@ test "only a secretary can tell what a member's email address is" with scenarios
 }
 
 test "nobody else can tell what a candidate has replied, before publication" with scenarios {
-  set_time_limit(5m)
+  set_time_limit(10m)
   two_worlds.run(play, worlds => {
     race = board.opened()
+    outsiders = [race.bia, signed_in("admin"), anonymous()]
     _ = worlds.secretly_either(
       owner: race.ana,
-      outsiders: [race.bia, signed_in("admin"), anonymous()],
+      outsiders: outsiders,
       () => race.ana.post_call(race.replying(0, :agree, "We need the money.")),
       () => race.ana.post_call(race.replying(1, :disagree, "We need them.")),
     )
+    pry(race, outsiders)
   })
 }
 
 test "nobody else can tell whether a candidate has an introduction, before publication"
     with scenarios {
-  set_time_limit(5m)
+  set_time_limit(10m)
   two_worlds.run(play, worlds => {
     race = board.opened()
+    outsiders = [race.bia, signed_in("admin"), anonymous()]
     _ = worlds.secretly(
       owner: race.ana,
-      outsiders: [race.bia, signed_in("admin"), anonymous()],
+      outsiders: outsiders,
       () => race.ana.post_call(
         Server.replies.write_pitch(race.id, Edit.of("", "I pack for Debian."))
       ),
     )
+    pry(race, outsiders)
   })
 }
 
 test "nobody else can tell whether a member has answered, or how" with scenarios {
-  set_time_limit(5m)
+  set_time_limit(10m)
   two_worlds.run(play, worlds => {
     (race, mel) = (board.published(), joined("mel"))
+    outsiders = [race.ana, signed_in("admin"), anonymous()]
     _ = worlds.secretly(
       owner: mel,
-      outsiders: [race.ana, signed_in("admin"), anonymous()],
+      outsiders: outsiders,
       () => mel.post_call(race.answering(0, :agree)),
     )
+    pry(race, outsiders)
   })
+}
+
+// two_worlds can't make up these calls, since their arguments have to agree. So each outsider sends
+// them for the election that has the secret, and for a second one, in which they can work.
+fn pry(race: Race, outsiders: [TestClient]) {
+  admin = signed_in("admin")
+  other = admin.send(Server.desk.create(Details { title: "Council" }, copy_from: race.id))
+  first = race.statements[0]
+  rewording = Edit.of(first.wording, Wording { text: "Dues should fall." })
+  for outsider in outsiders {
+    for id in [race.id, other] {
+      _ = outsider.post_call(Server.statements.reword(id, first.id, rewording))
+      _ = outsider.post_call(Server.statements.move(id, first.id, none))
+    }
+  }
+
+  for name in ["ana", "bia"] { admin.send(Server.candidates.add(other, id_of(admin, name))) }
+  admin.send(Server.desk.open(other, seen_desk(admin, other)))
+
+  // In one world, this is an exact guess at what Ana wrote.
+  guess = some(Reply { position: :agree, explanation: "We need the money." })
+  for outsider in outsiders {
+    _ = outsider.post_call(Server.replies.write(other, first.id, Edit.of(none, guess)))
+    for id in [race.id, other] {
+      _ = outsider.post_call(Server.replies.withdraw(id, Seen.of(Question {
+        statement: first,
+        reply: guess,
+      })))
+    }
+  }
+
+  // This is the second election's desk, so the first isn't published, which would end its secret.
+  seen = seen_desk(admin, other)
+  for outsider in outsiders {
+    for id in [race.id, other] { _ = outsider.post_call(Server.desk.publish(id, seen)) }
+  }
+
+  desk = admin.send(Server.desk.get(other))
+  expect desk.stage == :published and desk.candidates.all(it => it.reply_count == 0)
+  expect desk.statements.last()?.wording.text == "Dues should fall."
 }
 
 // List what a lower role may use after `except`, so that a route that's added later is refused too.
@@ -114,16 +160,19 @@ fn set_up_users(name: Str) -> Customer {
 
 // Gives the user a sealed reply in one election, and a published reply and an answer in another.
 fn take_part(admin: TestClient, user: TestClient, name: Str) {
-  for is_published in [false, true] {
-    id = admin.send(Server.desk.create(Details { title: "Board" }))
-    admin.send(Server.statements.add(id, Wording { text: board.dues }))
-    admin.send(Server.candidates.add(id, id_of(admin, name)))
-    admin.send(Server.desk.open(id, seen_desk(admin, id)))
-    statement_id = copy user.send(Server.replies.mine(id)).questions[0].statement.id
-    reply = Reply { position: :agree, explanation: "Because {name} says so." }
+  sealed_id = admin.send(Server.desk.create(Details { title: "Board" }))
+  admin.send(Server.statements.add(sealed_id, Wording { text: board.dues }))
+  published_id = admin.send(Server.desk.create(Details { title: "Board" }, copy_from: sealed_id))
+  ids = [sealed_id, published_id]
+  for id in ids { admin.send(Server.candidates.add(id, id_of(admin, name))) }
+  for id in ids { admin.send(Server.desk.open(id, seen_desk(admin, id))) }
+
+  statement_id = copy user.send(Server.replies.mine(sealed_id)).questions[0].statement.id
+  reply = Reply { position: :agree, explanation: "Because {name} says so." }
+  for id in ids {
     _ = user.send(Server.replies.write(id, statement_id, Edit.of(none, some(reply))))
-    if not is_published { continue }
-    admin.send(Server.desk.publish(id, seen_desk(admin, id)))
-    user.send(Server.answers.set_position(statement_id, id, :agree))
   }
+
+  admin.send(Server.desk.publish(published_id, seen_desk(admin, published_id)))
+  user.send(Server.answers.set_position(statement_id, published_id, :agree))
 }
