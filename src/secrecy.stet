@@ -1,9 +1,11 @@
 // Proofs that no query gives a secret away. Each asks a query, changes the secret, and asks again.
 // Nothing calls these. When you add a query about elections, add it to `Query` too.
-import calls { CallError }
+import calls { CallError, Edit, Seen }
 import error
 import server/backend { Staff, User }
 import server/private_rows { Private }
+import ../share/questionnaire { Pitch, Reply }
+import ../share/scale { Position }
 import ./answers
 import ./desk
 import ./election { Sheet, Submission }
@@ -132,4 +134,59 @@ pub fn the_desk_shows_only_a_count(
   }
 
   proof_only(secret.replies.size != count or identical(before, after))
+}
+
+// ## Mutations
+// A write can give a secret away too, by its result or its refusal. These are the
+// ones with which members and candidates write their own rows.
+
+pub type Mutation =
+  | set_position(statement_id: Text, position: Position?)
+  | set_double(statement_id: Text, is_double: Bool)
+  | erase
+  | write(statement_id: Text, change: Edit<Reply?>)
+  | withdraw(Seen<replies.Question>)
+  | write_pitch(Edit<Pitch>)
+
+type Returned = nothing | reply(Reply?) | pitch(Pitch)
+
+fn send(edit db: State, user: User, mutation: Mutation, id: Text) -> Returned {
+  match mutation {
+    :set_position(statement_id, position) =>
+      answers.set_position(user, edit db, statement_id, id, position)
+    :set_double(statement_id, is_double) =>
+      answers.set_double(user, edit db, statement_id, id, is_double)
+    :erase => answers.erase(user, edit db, id)
+    :write(statement_id, change) =>
+      return :reply(replies.write(user, edit db, id, statement_id, change))
+    :withdraw(seen) => replies.withdraw(user, edit db, id, seen)
+    :write_pitch(change) => return :pitch(replies.write_pitch(user, edit db, id, change))
+  }
+
+  :nothing
+}
+
+// Whatever anyone else has replied or answered, a call ends the same way. Each mutation's own
+// claims say what it saves.
+pub fn writing_reveals_nothing(
+  edit one: State,
+  edit other: State,
+  user: User,
+  mutation: Mutation,
+  id: Text,
+) -> ProofOnly<Bool> fails nothing {
+  proved require identical(other, State {
+    ..one,
+    sheets: other.sheets,
+    submissions: other.submissions,
+  })
+
+  proved require identical(other.sheets.row((id, user.id)), one.sheets.row((id, user.id)))
+  proved require identical(other.submissions.row((id, user.id)), one.submissions.row((id, user.id)))
+  claim result
+
+  first = outcome(() => send(edit one, user, mutation, id))
+  second = outcome(() => send(edit other, user, mutation, id))
+  prove identical(first, second) by { cases mutation }
+  proof_only(identical(first, second))
 }
