@@ -1,5 +1,6 @@
 // How the candidates' published replies compare with the caller's own answers.
 import calls
+import extra/text_order
 import server/backend { User }
 import ../share/closeness { Comparison }
 import ../share/questionnaire { Answer, Pitch, Reply, Statement }
@@ -45,6 +46,16 @@ fn ranked(db: State, id: Str, saved: Election, sheet: Sheet) -> List<Match> {
   claim every it in result { match_rules.is_right(it, db, id, saved, sheet) }
   claim match_rules.is_in_order(result)
 
+  // For the proofs of secrecy: this is all that it reads from the store.
+  claim identical(result, ranking.rank(saved.candidates_by_name().map(candidate => Contender {
+    candidate,
+    comparisons: closeness.compare(
+      saved.statements,
+      sheet.answers,
+      rows.submission(db, id, candidate.id).replies,
+    ),
+  })))
+
   by_name = saved.candidates_by_name()
   contenders = by_name.map(it => contender(db, id, saved, sheet, it))
   prove contenders.map(it => it.candidate) == by_name
@@ -61,6 +72,14 @@ fn ranked(db: State, id: Str, saved: Election, sheet: Sheet) -> List<Match> {
   prove every limit: Int {
     match_rules.closer_than(limit, db, id, saved, sheet)
       == by_name.count(it => match_rules.distance_to(db, id, saved, sheet, it.id) < limit)
+  }
+
+  // This step keeps the proof of the order quick.
+  prove every later in 0..contenders.size {
+    every earlier in 0..later {
+      text_order.sort_key(contenders[earlier].candidate.name)
+        <= text_order.sort_key(contenders[later].candidate.name)
+    }
   }
 
   ranking.rank(contenders)

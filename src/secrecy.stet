@@ -1,11 +1,12 @@
 // Proofs that no query gives a secret away. Each asks a query, changes the secret, and asks again.
-// Nothing calls these. When you add a query about elections, add it to `Query` too.
+// Nothing calls these. secrecy.tests fails if the server has a query that isn't covered here.
 import calls { CallError, Edit, Seen }
 import error
 import server/backend { Staff, User }
 import server/private_rows { Private }
 import ../share/questionnaire { Pitch, Reply }
 import ../share/scale { Position }
+import ./account { Profile }
 import ./answers
 import ./desk
 import ./election { Sheet, Submission }
@@ -15,9 +16,20 @@ import ./replies { Questionnaire }
 import ./rows
 import ./state { State }
 
-pub type Query = list | overview | replies | answers | ranking | platform | debates
+// Every query that a member can call. The desk is only for secretaries, and has its own proofs.
+pub table Query | route: Str {
+  profile       | "account/profile"
+  list          | "elections/list"
+  overview      | "elections/overview"
+  replies       | "replies/mine"
+  answers       | "answers/mine"
+  ranking       | "matches/mine"
+  platform      | "matches/with_candidate"
+  debates       | "matches/by_statement"
+}
 
 type Shown =
+  | profile(Profile)
   | list(List<Overview>)
   | overview(Overview)
   | replies(Questionnaire)
@@ -28,6 +40,7 @@ type Shown =
 
 fn ask(db: State, user: User, query: Query, id: Text, candidate_id: Text) -> Shown {
   match query {
+    :profile => :profile(account.profile(user, db))
     :list => :list(elections.list(user, db))
     :overview => :overview(elections.overview(user, db, id))
     :replies => :replies(replies.mine(user, db, id))
@@ -68,6 +81,7 @@ pub fn answers_stay_private(
   before = outcome(() => ask(db, user, query, id, candidate_id))
   db.sheets.put(secret_key, secret)
   after = outcome(() => ask(db, user, query, id, candidate_id))
+  prove identical(before, after) by { cases query }
   proof_only(identical(before, after))
 }
 
@@ -106,7 +120,30 @@ pub fn replies_stay_sealed(
   db.submissions.put(secret_key, secret)
   after = outcome(() => ask(db, user, query, id, candidate_id))
 
+  prove every election_id: Text {
+    every author: Text {
+      if author == user.id or db.elections.row(election_id)?.stage == :published {
+        identical(
+          db.submissions.row((election_id, author)),
+          (old db).submissions.row((election_id, author)),
+        )
+          and identical(
+            rows.submission(db, election_id, author),
+            rows.submission(old db, election_id, author),
+          )
+      }
+    }
+  }
+
   // Taking the queries one at a time keeps the proof quick.
+  prove if query == :profile { identical(before, after) }
+  prove if query == :replies { identical(before, after) }
+  prove if query == :answers { identical(before, after) }
+  prove if query == :platform { identical(before, after) }
+  prove if query == :overview { identical(before, after) }
+  prove if query == :debates { identical(before, after) }
+  prove if query == :list { identical(before, after) }
+  prove if query == :ranking { identical(before, after) }
   prove identical(before, after) by { cases query }
   proof_only(identical(before, after))
 }
