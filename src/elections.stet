@@ -4,6 +4,7 @@ import ../share/details { Details, Stage }
 import ../share/questionnaire { Pitch }
 import ./access
 import ./election { Election }
+import ./roles { Role }
 import ./state { State }
 
 // The pitch is empty until the replies are published.
@@ -24,6 +25,12 @@ pub data Overview {
 }
 
 export query list(user: User, db: State) -> List<Overview> {
+  claim if succeeds and user.role < Role.secretary.rank() {
+    every it in result {
+      db.elections.row(it.id) is some(stored) and stored.stage != :draft
+    }
+  }
+
   access.elections(db, user).map(((id, saved)) => describe(db, user, id, saved))
 }
 

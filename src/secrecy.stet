@@ -9,10 +9,11 @@ import ../share/scale { Position }
 import ./account { Profile }
 import ./answers
 import ./desk
-import ./election { Sheet, Submission }
+import ./election { Election, Sheet, Submission }
 import ./elections { Overview }
 import ./matches { Debate, Platform, Ranking }
 import ./replies { Questionnaire }
+import ./roles { Role }
 import ./rows
 import ./state { State }
 
@@ -171,6 +172,31 @@ pub fn the_desk_shows_only_a_count(
   }
 
   proof_only(secret.replies.size != count or identical(before, after))
+}
+
+// To anyone but a secretary, a draft is the same as no election at all. A proof can't compare two
+// walks of a table, so `elections.list` has a claim of its own.
+pub fn drafts_stay_hidden(
+  edit db: State,
+  user: User,
+  query: Query,
+  id: Text,
+  candidate_id: Text,
+  draft_id: Text,
+  draft: Election,
+) -> ProofOnly<Bool> fails nothing {
+  claim result
+
+  is_secretary = user.role >= Role.secretary.rank()
+  if is_secretary or query == :list or db.elections.has(draft_id) or draft.stage != :draft {
+    return proof_only(true)
+  }
+
+  before = outcome(() => ask(db, user, query, id, candidate_id))
+  db.elections.put(draft_id, draft)
+  after = outcome(() => ask(db, user, query, id, candidate_id))
+  prove identical(before, after) by { cases query }
+  proof_only(identical(before, after))
 }
 
 // ## Mutations
