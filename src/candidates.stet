@@ -6,10 +6,26 @@ import ./account
 import ./candidate_mail
 import ./desk { Progress }
 import ./election { Candidate, Election }
+import ./rows
 import ./state { State }
 
 // Someone who has been invited can be added before they've chosen a password.
 export mutation add(_: Staff, edit db: State, edit tx: Tx, id: Text, user_id: Text) {
+  // Nobody is listed twice.
+  claim if succeeds and (old db).elections.row(id) is some(was) {
+    added = Candidate { id: user_id, name: db.names.row(user_id) else "" }
+    if was.has_candidate(user_id) {
+      identical(db, old db)
+    } else {
+      db.elections.row(id) is some(now)
+        and now.candidates == was.candidates + [added]
+        and rows.differ_only_in_election(db, old db, id, Election {
+          ..was,
+          candidates: now.candidates,
+        })
+    }
+  }
+
   var saved = unpublished(db, tx, id)
   access.check_may_nominate(tx, user_id)
   member = tx.members.get(user_id) else fail calls.invalid("That person has no account.")
@@ -28,6 +44,15 @@ export mutation remove(
   id: Text,
   seen: Seen<Progress>,
 ) {
+  // Their replies go with them, and their rivals stay, with all of theirs.
+  spec removed = seen.value.id
+  claim if succeeds and (old db).elections.row(id) is some(was) {
+    db.elections.row(id) is some(now)
+      and now.candidates == was.candidates.filter(it => it.id != removed)
+      and (not was.has_candidate(removed) or db.submissions.row((id, removed)) is none)
+      and db.submissions.differs_only_at((old db).submissions, (id, removed))
+  }
+
   var saved = unpublished(db, tx, id)
   candidate = copy (saved.candidates.first_where(it => it.id == seen.value.id) else return)
   seen.check_unchanged(desk.progress(db, secretary, id, candidate))

@@ -73,6 +73,11 @@ export mutation update(
   id: Text,
   change: Edit<Details>,
 ) -> Details {
+  claim if succeeds and (old db).elections.row(id) is some(was) {
+    result == change.over(was.details)
+      and rows.differ_only_in_election(db, old db, id, Election { ..was, details: result })
+  }
+
   var saved = access.election_to_change(db, tx, id)
   saved.details = change.over(saved.details)
   check_dates(saved.details)
@@ -90,6 +95,11 @@ fn check_dates(details: Details) {
 // Each takes the desk as the secretary saw it, and is refused if that has changed since.
 
 export mutation open(secretary: Staff, edit db: State, edit tx: Tx, id: Text, seen: Seen<Desk>) {
+  claim if succeeds and (old db).elections.row(id) is some(was) {
+    was.statements == seen.value.statements
+      and rows.differ_only_in_election(db, old db, id, Election { ..was, stage: :collecting })
+  }
+
   var saved = access.election_to_change(db, tx, id)
   if saved.stage != :draft { fail calls.invalid("This election has already been opened.") }
   seen.check_unchanged(shown(db, secretary, id))
@@ -100,6 +110,11 @@ export mutation open(secretary: Staff, edit db: State, edit tx: Tx, id: Text, se
 }
 
 export mutation publish(secretary: Staff, edit db: State, edit tx: Tx, id: Text, seen: Seen<Desk>) {
+  claim if succeeds and (old db).elections.row(id) is some(was) {
+    not was.candidates.is_empty()
+      and rows.differ_only_in_election(db, old db, id, Election { ..was, stage: :published })
+  }
+
   var saved = access.election_to_change(db, tx, id)
   match saved.stage {
     :draft => fail calls.invalid("Open the election to the candidates first.")
@@ -113,6 +128,15 @@ export mutation publish(secretary: Staff, edit db: State, edit tx: Tx, id: Text,
 }
 
 export mutation delete(secretary: Staff, edit db: State, edit tx: Tx, id: Text, seen: Seen<Desk>) {
+  claim if succeeds and (old db).elections.row(id) is some(was) {
+    db.elections.row(id) is none
+      and db.elections.differs_only_at((old db).elections, id)
+      and (every it in was.candidates { db.submissions.row((id, it.id)) is none })
+      and (every key: (Text, Text) {
+        key.0 == id or identical(db.submissions.row(key), (old db).submissions.row(key))
+      })
+  }
+
   saved = access.election_to_change(db, tx, id)
   if saved.stage == :published { fail calls.invalid("A published election can't be deleted.") }
   seen.check_unchanged(shown(db, secretary, id))

@@ -1,7 +1,7 @@
 // What the store holds for one person, for claims to read. These aren't compiled, so no query can
 // use them to look inside a row. They don't call access.stet, since they're used to judge it.
 import server/private_rows
-import ./election { Sheet, Submission }
+import ./election { Election, Sheet, Submission }
 import ./state { State }
 
 pub spec fn sheet(db: State, id: Str, member_id: Str) -> Sheet {
@@ -28,4 +28,11 @@ pub spec fn differ_only_in_submission(now: State, was: State, id: Str, candidate
 pub spec fn differ_only_in_sheet(now: State, was: State, id: Str, member_id: Str) -> Bool {
   now.sheets.differs_only_at(was.sheets, (id, member_id))
     and identical(now, State { ..was, sheets: now.sheets })
+}
+
+// Nothing differs between the two but this election, which is now `changed`.
+pub spec fn differ_only_in_election(now: State, was: State, id: Str, changed: Election) -> Bool {
+  now.elections.row(id) == changed
+    and now.elections.differs_only_at(was.elections, id)
+    and identical(now, State { ..was, elections: now.elections })
 }
