@@ -15,22 +15,38 @@ Sign in as that admin, and either run an election yourself or invite a secretary
   - Its statements are fixed once it's open. Its candidates and their replies are fixed once it's published.
   - Only a candidate writes their replies, and only while they're being collected.
   - Only a member changes their answers, and they can only answer a published election.
-- **None of today's queries about elections shows anyone another member's answers, or a reply before it's published** (src/secrecy.stet). For replies, that leaves out the secretary's desk, which counts them.
-- **The arithmetic of a match** (share/closeness.stet and src/ranking.stet). A skip is the whole scale away, and a double statement counts twice. Leaving out replies never shortens a candidate's distance or raises their percentage. Every candidate is listed once, closest first, and no statement is farther apart than the biggest disagreement.
+- **A reply or an answer is saved as it was sent** (src/replies.stet and src/answers.stet). Writing, withdrawing or marking one leaves the person's others alone, and everyone else's. A valid one is accepted, and its author reads back what's saved.
+- **The secretary's steps change only what they're about** (src/desk.stet and src/candidates.stet). Opening and publishing change just the stage, and editing changes just the details. Adding a candidate never lists them twice. Removing one, or deleting an election, deletes those candidates' replies and nobody else's. That these steps are accepted is only tested.
+- **The ranking that a member is sent** (src/matches.stet, against the definitions in src/match_rules.stet).
+  - Once an election is published and the member has answered, it lists each candidate once, closest first and then by name.
+  - Each distance comes from that member's saved answers and that candidate's own replies. A skip is 4 points, a double statement counts twice, and the greatest distance is that of skipping everything.
+  - A place is one more than the number of closer candidates, and no statement is farther apart than the biggest disagreement.
+  - Leaving out replies never improves a candidate's place, distance or percentage, and never worsens a rival's place (src/dodging.stet).
+  - The comparison with one candidate, and the replies by statement, put each published reply under its own author.
+- **The percentage's formula, and which of two equal disagreements is shown** (share/closeness.stet). These are proved of the two functions that work them out. That the page passes on the right score is only tested.
+- **Secrets don't change what others are sent,** not even a refusal (src/secrecy.stet).
+  - No query that a member can call depends on another member's answers, or on someone else's replies or introduction before publication.
+  - The secretary's desk depends on no member's answers, and only on how many replies each candidate has written. A secretary who is standing is refused it.
+  - Writing a reply or an answer ends the same way whatever anyone else has written.
+  - A draft makes no difference to what a member is sent about an election, and is never in their list.
 
-The proofs take Stet's store and sign-in on trust.
+The proofs take Stet's store, sign-in and order of names on trust, and that the server passes each export its real caller. They say nothing about timing, or about a call that panics. The store's rules are about changes, so they don't vouch for rows that were restored or that another release saved. The proofs of secrecy cover the routes that are listed for them, and src/secrecy.tests fails if the server has a route that's neither there nor in its list of those left out.
+
+## What's checked as it runs
+- That a reply has a position and an explanation, that each text is within its length, and that an open election has a statement. These are in the types.
+- That only a secretary sets someone else's name (a `guard_rule` in src/state.stet).
 
 ## What's only tested
-- That a call which should work does, saves what was sent, and is otherwise refused in plain words.
-- That the desk shows no more than a count, that no mutation's result leaks a secret, and that drafts and email addresses are only for secretaries. The test for leaks doesn't reach four mutations, which `stet test --thorough` names.
-- That the ranking is given the right member's answers and each candidate's own replies. So are the percentage's formula, the numbers of the places, and how ties are settled.
+- That the secretary's mutations, the list of people and the routes about accounts leak no reply, introduction or answer, and that email addresses are only for secretaries. src/access.tests plays each scene twice, with different secrets, and compares what outsiders are sent. It leaves out Stet's own routes, such as the one that tells an open page that something has changed.
+- That the secretary's calls work when they should, that statements are saved as they're written and ordered, and that refusals are in plain words.
+- That the whole server, from sign-in to a restart, agrees with a plain model on generated elections (src/model.tests).
 - Everything on the page, the mail, and what happens after a race, a lost reply or a power cut.
 
 Nothing is encrypted. Whoever can read the server's files or backups can read sealed replies and members' answers, even erased ones until the log is compacted, and its log shows who has been answering. So it shouldn't be hosted by a candidate.
 
 ## Where things are
 - share/ has the scale and the arithmetic, which the server and the page both use.
-- src/ is the server. Start at state.stet for the data and its rules, and access.stet for who may see what. The .tests files are the tests, and board.tests has the election that they share.
+- src/ is the server. Start at state.stet for the data and its rules, and access.stet for who may see what. rows.stet and match_rules.stet are only for claims. The .tests files are the tests, and board.tests has the election that they share.
 - site/ is the page, which starts in site/src/app.stet. Its Portuguese is in site/catalogs/pt.json, and `stet build` lists any sentence that's missing there. No native speaker has reviewed it.
 
 The page uses Stet's look, data table, sortable list, combobox, dialogs, menus, toasts and shortcuts. It leaves out the tabs widget, since each of an election's sections has an address and so is a link. It leaves out MultiSelect too, since removing a candidate deletes their replies and has to be confirmed, and each has a progress bar that wouldn't fit in a chip.

@@ -1,5 +1,5 @@
 // Proofs that no query gives a secret away. Each asks a query, changes the secret, and asks again.
-// Nothing calls these. secrecy.tests fails if the server has a query that isn't covered here.
+// Nothing calls these. secrecy.tests fails if the server has a route that isn't accounted for.
 import calls { CallError, Edit, Seen }
 import error
 import server/backend { Staff, User }
