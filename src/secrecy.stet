@@ -82,6 +82,16 @@ pub fn answers_stay_private(
   before = outcome(() => ask(db, user, query, id, candidate_id))
   db.sheets.put(secret_key, secret)
   after = outcome(() => ask(db, user, query, id, candidate_id))
+
+  // Taking the queries one at a time keeps the proof quick.
+  prove if query == :profile { identical(before, after) }
+  prove if query == :replies { identical(before, after) }
+  prove if query == :answers { identical(before, after) }
+  prove if query == :platform { identical(before, after) }
+  prove if query == :overview { identical(before, after) }
+  prove if query == :debates { identical(before, after) }
+  prove if query == :list { identical(before, after) }
+  prove if query == :ranking { identical(before, after) }
   prove identical(before, after) by { cases query }
   proof_only(identical(before, after))
 }
