@@ -49,6 +49,9 @@ export mutation remove(
   claim if succeeds and (old db).elections.row(id) is some(was) {
     db.elections.row(id) is some(now)
       and now.candidates == was.candidates.filter(it => it.id != removed)
+      and now == Election { ..was, candidates: now.candidates }
+      and db.elections.differs_only_at((old db).elections, id)
+      and identical(db, State { ..old db, elections: db.elections, submissions: db.submissions })
       and (not was.has_candidate(removed) or db.submissions.row((id, removed)) is none)
       and db.submissions.differs_only_at((old db).submissions, (id, removed))
   }

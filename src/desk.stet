@@ -131,6 +131,7 @@ export mutation delete(secretary: Staff, edit db: State, edit tx: Tx, id: Text, 
   claim if succeeds and (old db).elections.row(id) is some(was) {
     db.elections.row(id) is none
       and db.elections.differs_only_at((old db).elections, id)
+      and identical(db, State { ..old db, elections: db.elections, submissions: db.submissions })
       and (every it in was.candidates { db.submissions.row((id, it.id)) is none })
       and (every key: (Text, Text) {
         key.0 == id or identical(db.submissions.row(key), (old db).submissions.row(key))

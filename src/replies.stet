@@ -14,6 +14,10 @@ pub data Questionnaire { stage: Stage, pitch: Pitch, questions: List<Question> }
 
 export query mine(user: User, db: State, id: Text) -> Questionnaire {
   spec own = rows.submission(db, id, user.id)
+  claim succeeds
+    == (db.elections.row(id) is some(stored)
+      and stored.stage != :draft
+      and stored.has_candidate(user.id))
   claim if succeeds and db.elections.row(id) is some(stored) {
     result.pitch == own.pitch
       and result.questions == stored.statements.map(statement => Question {
