@@ -1,6 +1,8 @@
 import test_tabs { css, wait }
 import server/scenarios { TestClient, anonymous, checkpoint }
 import ./account { mailed_code, signed_in }
+import ./board { refusal }
+import ./candidates
 import ./main { play }
 import ./people
 import ./reset
@@ -62,5 +64,24 @@ test "an admin can disable another, even the first, but not themselves" with sce
     ann.send(Server.people.set_disabled(id_of(ann, "admin"), true))
     expect first.send(Server.people.list()) fails e and e.kind is :signed_out
     expect ann.send(Server.people.set_disabled(ann_id, true)) fails e and e.kind is :forbidden
+  })
+}
+
+const hands_off = "You're standing against them, so someone else has to manage their account."
+
+test "a candidate who is a secretary can't lock a rival out of replying" with scenarios {
+  play(() => {
+    (race, admin) = (board.opened(), signed_in("admin"))
+    admin.send(Server.people.set_role(id_of(admin, "ana"), :secretary))
+    expect refusal(race.ana, Server.people.set_disabled(id_of(admin, "bia"), true)) == hands_off
+    _ = race.bia.send(race.replying(0, :agree, "Still here."))
+
+    // Inviting someone again ends the link that they have.
+    since = checkpoint()
+    race.sol.send(Server.people.invite("Dora", "dora@example.com", :member))
+    race.sol.send(Server.candidates.add(race.id, id_of(admin, "dora")))
+    code = mailed_code("dora", since)
+    expect refusal(race.ana, Server.people.invite("Dodo", "DORA@example.com", :member)) == hands_off
+    anonymous().send(Server.reset.set_password(code, "a-password"))
   })
 }
