@@ -2,6 +2,7 @@
 // test the user themselves.
 import calls
 import server/backend { Staff, Tx, User }
+import server/members
 import server/private_rows { Private }
 import ./election { Election, Sheet, Submission }
 import ./roles { Role }
@@ -76,6 +77,16 @@ pub fn check_may_nominate(tx: Tx, user_id: Str) {
 
 fn no_such_election() -> calls.CallError {
   calls.not_found("There's no such election. It may have been deleted.")
+}
+
+// ## Accounts
+
+// Changing someone else's account takes a permission. A claim in main.stet has them all come from
+// here.
+pub fn permission_over(db: State, staff: Staff, member_id: Str) -> members.Permission {
+  claim succeeds == not rows.are_rivals(db, staff.id, member_id)
+
+  members.as_staff(staff)
 }
 
 // ## Private rows

@@ -10,6 +10,7 @@ import server/compression
 import server/config
 import server/earlier_pages
 import server/http
+import server/members
 import server/private_rows
 import server/saved_state
 import ./access
@@ -25,6 +26,10 @@ claim never uses private_rows.read_as except [
   access.published_submission,
   access.reply_count,
 ]
+
+// Staff can only change an account if this lets them.
+claim never uses members.as_staff except [access.permission_over]
+claim never uses members.allowed_by_app
 
 fn main() {
   system.private_file_modes()  // so that this machine's other users can't read what it saves

@@ -8,6 +8,7 @@ import calls
 import server/backend { After, Staff, Tx }
 import server/members
 import server/password_reset
+import ./access
 import ./account
 import ./account { UserName }
 import ./account_mail
@@ -65,8 +66,11 @@ data Invitation { name: UserName, email: Text, role: Role }
 Invitation is backend.Change {
   fn save(self, staff: Staff, edit db: State, edit tx: Tx) {
     if @role is not :member { roles.check_at_least(staff.role, :admin) }
-    member = password_reset.invite(edit tx, @email, members.as_staff(staff), database)
-    members.set_role(edit tx, member.id, @role.rank(), members.as_staff(staff), database)
+
+    // If they've been invited before, this changes the account that they have.
+    permission = access.permission_over(db, staff, tx.members.by_name(@email)?.id else "")
+    member = password_reset.invite(edit tx, @email, permission, database)
+    members.set_role(edit tx, member.id, @role.rank(), permission, database)
     db.names.put(member.id, @name)
   }
 }
@@ -77,26 +81,26 @@ export mutation withdraw(staff: Staff, edit db: State, edit tx: Tx, id: Text) {
     fail calls.invalid("They're a candidate, so their invitation can't be withdrawn.")
   }
 
-  members.withdraw_invitation(edit tx, id, members.as_staff(staff), database)
+  members.withdraw_invitation(edit tx, id, access.permission_over(db, staff, id), database)
   db.names.remove(id)
 }
 
-export mutation set_role(staff: Staff, edit _db: State, edit tx: Tx, id: Text, role: Role) {
+export mutation set_role(staff: Staff, edit db: State, edit tx: Tx, id: Text, role: Role) {
   roles.check_at_least(staff.role, :admin)
-  members.set_role(edit tx, id, role.rank(), members.as_staff(staff), database)
+  members.set_role(edit tx, id, role.rank(), access.permission_over(db, staff, id), database)
 }
 
 // For someone who has left. They're signed out and can't sign in, and their rows stay.
 export mutation set_disabled(
   staff: Staff,
-  edit _db: State,
+  edit db: State,
   edit tx: Tx,
   id: Text,
   is_disabled: Bool,
 ) {
   if is_disabled {
-    members.disable(edit tx, id, members.as_staff(staff), database)
+    members.disable(edit tx, id, access.permission_over(db, staff, id), database)
   } else {
-    members.enable(edit tx, id, members.as_staff(staff), database)
+    members.enable(edit tx, id, access.permission_over(db, staff, id), database)
   }
 }

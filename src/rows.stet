@@ -18,6 +18,17 @@ pub spec fn has_statement(db: State, id: Str, statement_id: Str) -> Bool {
   db.elections.row(id) is some(saved) and (any it in saved.statements { it.id == statement_id })
 }
 
+// They're two candidates in one election, whose replies haven't been published.
+pub spec fn are_rivals(db: State, one_id: Str, other_id: Str) -> Bool {
+  one_id != other_id
+    and (any id: Text {
+      db.elections.row(id) is some(saved)
+        and saved.stage != :published
+        and saved.has_candidate(one_id)
+        and saved.has_candidate(other_id)
+    })
+}
+
 // Nothing differs between the two but this candidate's submission in this election.
 pub spec fn differ_only_in_submission(now: State, was: State, id: Str, candidate_id: Str) -> Bool {
   now.submissions.differs_only_at(was.submissions, (id, candidate_id))
