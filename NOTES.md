@@ -15,8 +15,9 @@ Each says what the app does today.
 - **What if a candidate drops out after publication?** They stay in the matches. The secretary can
   say so in the election's introduction.
 - **May a candidate hold the secretary's or the admin's role?** Yes, but they can't run that
-  election. They can still manage accounts, and so could disable a rival's. The association should
-  take the role away for as long as they stand.
+  election or change a rival's account. They can still read its statements while it's a draft.
+  An admin who is standing can also disable its secretary, or make a second account a secretary and
+  remove a rival with that. So the association should take the role away for as long as they stand.
 
 ## Rules that must always hold
 There are three roles: member, secretary and admin. An admin can do all that a secretary can, and
@@ -42,6 +43,7 @@ is a draft, then collects replies, and then is published.
 10. Candidates are listed closest first, and a statement that matters double counts twice.
 11. A skipped statement counts as the greatest distance, so dodging never improves a match.
 12. Each match shows the member's biggest disagreement with that candidate, if they have any.
+13. Until publication, no candidate disables, re-invites or otherwise changes a rival's account.
 
 ## Other rules that a user would notice
 - A statement that a member skips counts for no candidate, even if it's marked double. With no answers, there are no matches.

@@ -17,6 +17,7 @@ Sign in as that admin, and either run an election yourself or invite a secretary
   - Only a member changes their answers, and they can only answer a published election.
 - **A reply or an answer is saved as it was sent** (src/replies.stet and src/answers.stet). Writing, withdrawing or marking one leaves the person's others alone, and everyone else's. A valid one is accepted, and its author reads back what's saved.
 - **The secretary's steps change only what they're about** (src/desk.stet and src/candidates.stet). Opening and publishing change just the stage, and editing changes just the details. Adding a candidate never lists them twice. Removing one, or deleting an election, deletes those candidates' replies and nobody else's. That these steps are accepted is only tested.
+- **A candidate who is a secretary or an admin gets no permission to change a rival's account** until publication (src/access.stet). Every change that staff make to an account has to ask for one. That each route asks about the right account is only tested.
 - **The ranking that a member is sent** (src/matches.stet, against the definitions in src/match_rules.stet).
   - Once an election is published and the member has answered, it lists each candidate once, closest first and then by name.
   - Each distance comes from that member's saved answers and that candidate's own replies. A skip is 4 points, a double statement counts twice, and the greatest distance is that of skipping everything.

@@ -86,7 +86,22 @@ fn no_such_election() -> calls.CallError {
 pub fn permission_over(db: State, staff: Staff, member_id: Str) -> members.Permission {
   claim succeeds == not rows.are_rivals(db, staff.id, member_id)
 
+  if is_rival(db, staff, member_id) {
+    fail calls.forbidden(
+      "You're standing against them, so someone else has to manage their account."
+    )
+  }
+
   members.as_staff(staff)
+}
+
+// Rivalry lasts until publication, since a candidate who was locked out would skip every statement.
+pub fn is_rival(db: State, staff: Staff, member_id: Str) -> Bool {
+  member_id != staff.id and db.elections.all().keys().any(id => {
+    db.elections.read(id, saved => {
+      saved.stage != :published and saved.has_candidate(staff.id) and saved.has_candidate(member_id)
+    }) else false
+  })
 }
 
 // ## Private rows

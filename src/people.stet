@@ -1,6 +1,6 @@
 // What secretaries and admins do to other people's accounts. Each can change those of a lower rank,
 // and admins can also demote or disable each other. Nobody can change their own, so an admin is
-// always left.
+// always left. Nor can a candidate change a rival's.
 //
 // Nothing here sets a password or an address, since whoever can do that can sign in as anyone, and
 // read what's private to them. People choose their own passwords, by a link that's mailed to them.
@@ -48,9 +48,14 @@ export query list(staff: Staff) -> List<Person> {
     is_me: member.id == staff.id,
     is_invited: member.invited,
     is_disabled: member.disabled,
-    may_change: member.role < staff.role
-      or (member.role == staff.role and staff.role >= Role.admin.rank() and member.id != staff.id),
+    may_change: has_rank_for(staff, member)
+      and not access.is_rival(database.state(), staff, member.id),
   })
+}
+
+fn has_rank_for(staff: Staff, member: members.Member) -> Bool {
+  member.role < staff.role
+    or (member.role == staff.role and staff.role >= Role.admin.rank() and member.id != staff.id)
 }
 
 // Adds a member, and mails them a link. Until they've used it, inviting them again sends a new one.

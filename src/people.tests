@@ -79,9 +79,25 @@ test "a candidate who is a secretary can't lock a rival out of replying" with sc
     // Inviting someone again ends the link that they have.
     since = checkpoint()
     race.sol.send(Server.people.invite("Dora", "dora@example.com", :member))
-    race.sol.send(Server.candidates.add(race.id, id_of(admin, "dora")))
     code = mailed_code("dora", since)
+    race.sol.send(Server.candidates.add(race.id, id_of(admin, "dora")))
     expect refusal(race.ana, Server.people.invite("Dodo", "DORA@example.com", :member)) == hands_off
     anonymous().send(Server.reset.set_password(code, "a-password"))
+  })
+}
+
+test "a candidate manages everyone but their rivals, until publication" with scenarios, test_tabs {
+  play(() => {
+    (race, admin, (_, mel)) = (board.opened(), signed_in("admin"), invited("mel"))
+    bia = id_of(admin, "bia")
+    race.sol.send(Server.candidates.add(race.id, id_of(admin, "admin")))
+    expect refusal(admin, Server.people.set_role(bia, :secretary)) == hands_off
+    admin.send(Server.people.set_disabled(mel, true))
+    for is_disabled in [true, false] { race.sol.send(Server.people.set_disabled(bia, is_disabled)) }
+
+    tab = admin.open_tab("/people")
+    expect tab.is_visible("Manage mel@example.com") and not tab.is_visible("Manage bia@example.com")
+    race.publish()
+    admin.send(Server.people.set_disabled(bia, true))
   })
 }

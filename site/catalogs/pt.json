@@ -355,6 +355,7 @@
   "text: You typed this in another tab, and it hasn't been saved.": "Você digitou isto em outra aba, e ainda não foi salvo.",
   "text: You're signed in now. Please try again.": "Agora você já entrou. Tente novamente.",
   "text: You're signed out on this device. Waiting for the server.": "Você saiu neste dispositivo. Aguardando o servidor.",
+  "text: You're standing against them, so someone else has to manage their account.": "Você concorre contra essa pessoa, então outra pessoa precisa gerenciar a conta dela.",
   "text: You're standing in this election, so another secretary has to run it.": "Você concorre nesta eleição, então outra pessoa da secretaria precisa conduzi-la.",
   "text: You've already been invited. To choose a password, open the link in your invitation. If that's lost or has expired, ask to be invited again.": "Você já recebeu um convite. Para escolher uma senha, abra o link dele. Se o perdeu ou se ele expirou, peça um novo.",
   "text: You've answered every statement. You can make changes until publication.": "Você respondeu a todas as afirmações. Pode fazer alterações até a publicação.",
