@@ -2,7 +2,7 @@ import test_tabs { css }
 import server/scenarios
 import ../share/details { Details }
 import ./account { signed_in }
-import ./board { seen_candidate }
+import ./board { Race, seen_candidate }
 import ./desk
 import ./main { play }
 import ./people { id_of, invited }
@@ -66,5 +66,26 @@ test "a candidate's invitation can't be withdrawn from under them" with scenario
     expect admin.send(Server.people.withdraw(ana)) fails e and e.message.contains("candidate")
     admin.send(Server.candidates.remove(id, seen_candidate(admin, id, "ana")))
     admin.send(Server.people.withdraw(ana))
+  })
+}
+
+// Adds a second candidate who is called "ana", as happens if she's invited at another address.
+fn add_namesake(race: Race) {
+  race.sol.send(Server.people.invite("ana", "other@example.com", :member))
+  race.sol.send(Server.candidates.add(race.id, id_of(race.sol, "other")))
+}
+
+test "the secretary can tell which of two namesakes they're removing" with scenarios, test_tabs {
+  play(() => {
+    race = board.opened()
+    add_namesake(race)
+    tab = race.sol.open_tab("/elections/{race.id}/desk")
+    expect tab.texts(css(".standing li"))[..2]
+      == ["a ana ana@example.com 0 of 4 answered", "a ana other@example.com 0 of 4 answered"]
+    tab.click("Remove ana (other@example.com)")
+    expect tab.is_visible("Remove ana (other@example.com) from this election?")
+    tab.click("Remove")
+    expect race.sol.send(Server.desk.get(race.id)).candidates.map(it => it.id)
+      == ["ana", "bia", "caio"].map(name => id_of(race.sol, name))
   })
 }
