@@ -89,3 +89,19 @@ test "the secretary can tell which of two namesakes they're removing" with scena
       == ["ana", "bia", "caio"].map(name => id_of(race.sol, name))
   })
 }
+
+test "no two of a secretary's controls read alike, if people share a name"
+    with scenarios, test_tabs {
+  is_open = each(false, true)
+  is_desk = each(false, true)
+  play(() => {
+    race = if is_open { board.opened() } else { board.drafted() }
+    add_namesake(race)
+    tab = race.sol.open_tab(if is_desk { "/elections/{race.id}/desk" } else { "/people" })
+
+    // A screen's text has each button's and link's label in square brackets.
+    labels = tab.screen().split('[').list()[1..].map(it => Text(it.cut(']').0))
+    expect labels.count(it => it.contains("ana")) > 0
+    expect labels.filter(label => labels.count(it => it == label) > 1) == []
+  })
+}
