@@ -22,7 +22,7 @@ test "a secretary finds candidates by name, and removes one" with scenarios, tes
     tab.type("Add a candidate", "example")
     expect tab.texts(css("[role=option]")) == ["Admin admin@example.com"]
     tab.press("escape")
-    tab.click("Remove bia")
+    tab.click("Remove bia (bia@example.com)")
     tab.click("Remove")
     expect tab.texts(css(".standing strong")) == ["ana", "caio"]
   })

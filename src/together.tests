@@ -48,7 +48,10 @@ test "an open question doesn't publish or remove what has changed behind it"
   play(() => {
     race = board.opened()
     tab = race.sol.open_tab("/elections/{race.id}/desk")
-    for index, (button, accept) in [("Publish the replies", "Publish"), ("Remove ana", "Remove")] {
+    for index, (button, accept) in [
+      ("Publish the replies", "Publish"),
+      ("Remove ana (ana@example.com)", "Remove"),
+    ] {
       tab.click(button)
       _ = race.ana.send(race.replying(index, :agree, "Just in time."))
       wait(3s)

@@ -41,8 +41,8 @@
   "site/src/answer_progress.Say.go_to: Statement {number}: {position}": "Afirmação {number}: {position}",
   "site/src/answer_progress.Say.go_to_double: Statement {number}: {position}, counts double": "Afirmação {number}: {position}, vale em dobro",
   "site/src/answers_screen.Say.counter: Statement {number} of {total}": "Afirmação {number} de {total}",
-  "site/src/candidate_list.Say.ask_remove: Remove {name} from this election?": "Remover {name} desta eleição?",
-  "site/src/candidate_list.Say.remove: Remove {name}": "Remover {name}",
+  "site/src/candidate_list.Say.ask_remove: Remove {name} ({email}) from this election?": "Remover {name} ({email}) desta eleição?",
+  "site/src/candidate_list.Say.remove: Remove {name} ({email})": "Remover {name} ({email})",
   "site/src/candidate_screen.Say.apart: {points, plural, =0 {Same answer} one {# point apart} other {# points apart}}": "{points, plural, =0 {Mesma resposta} one {# ponto de distância} other {# pontos de distância}}",
   "site/src/home_screen.Say.counts: {candidates, plural, one {# candidate} other {# candidates}} · {statements, plural, one {# statement} other {# statements}}": "{candidates, plural, =0 {# candidaturas} one {# candidatura} other {# candidaturas}} · {statements, plural, =0 {# afirmações} one {# afirmação} other {# afirmações}}",
   "site/src/matches_screen.Say.compare: Compare all answers with {name}": "Comparar todas as respostas com {name}",

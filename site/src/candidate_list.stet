@@ -1,4 +1,5 @@
-// The candidates on the secretary's desk.
+// The candidates on the secretary's desk. Two people can have the same name, so each is shown with
+// their address.
 import avatar { Avatar }
 import calls
 import icons { Icon }
@@ -12,8 +13,8 @@ import ../../src/people { Person }
 import ./meter { Meter }
 
 table Say                | text: Literal? {
-  remove(name: Text)     | `Remove {name}`
-  ask_remove(name: Text) | `Remove {name} from this election?`
+  remove(name: Text, email: Text) | `Remove {name} ({email})`
+  ask_remove(name: Text, email: Text) | `Remove {name} ({email}) from this election?`
 }
 
 Say is translated
@@ -28,15 +29,18 @@ pub view CandidateList(id: Text, desk: Desk, everyone: List<Person>) {
   } else {
     <ul class="list standing" tabindex="-1">
       for candidate in desk.candidates {
+        // The list of people can be a moment behind the desk.
+        email = everyone.first_where(it => it.id == candidate.id)?.email else "…"
         <li>
           <Avatar name={candidate.name}/>
           <div>
             <strong>{candidate.name}</strong>
+            <small class="muted address">{email}</small>
             if desk.stage != :draft {
               <Meter done={candidate.reply_count} total={desk.statements.size}/>
             }
           </div>
-          if @may_change { <RemoveButton id={id} candidate={candidate}/> }
+          if @may_change { <RemoveButton id={id} candidate={candidate} email={email}/> }
         </li>
       }
     </ul>
@@ -50,15 +54,15 @@ fn may_stand(person: Person, desk: Desk) -> Bool {
   not (person.is_me or person.is_disabled or desk.candidates.any(it => it.id == person.id))
 }
 
-view RemoveButton(id: Text, candidate: Progress) {
+view RemoveButton(id: Text, candidate: Progress, email: Text) {
   live decision = calls.deciding_on(candidate)
 
   <button
     class="ghost icon"
-    aria-label={say(:remove(candidate.name))}
+    aria-label={say(:remove(candidate.name, email))}
     on.click={
       is_sure = await dialog.confirm(
-        say(:ask_remove(candidate.name)),
+        say(:ask_remove(candidate.name, email)),
         detail: translate("Anything that they've written will be deleted."),
         accept: translate("Remove"),
         is_destructive: true,
@@ -70,7 +74,6 @@ view RemoveButton(id: Text, candidate: Progress) {
   </button>
 }
 
-// Two people can have the same name, so each is shown with their address.
 view CandidatePicker(id: Text, people: List<Person>) {
   var typed = ""
   live found = people.filter(it => text_search.contains("{it.name} {it.email}", @typed))

@@ -1,0 +1,1 @@
+.address { display: block; overflow-wrap: anywhere }
