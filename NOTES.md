@@ -60,6 +60,7 @@ is a draft, then collects replies, and then is published.
 - Each candidate is emailed when the election opens, or when they're added to an open one. Members aren't emailed.
 - A candidate may introduce themselves. That's sealed, published and fixed along with their replies.
 - A candidate is listed under the name that their account had when they were added, and their invitation can't be withdrawn.
-- A candidate's unsent typing stays on their device until they save it or their session ends.
+- A candidate's unsent typing stays on their device until they save or discard it, or their session ends. They can still read it at the same address if they're removed or the election is deleted.
+- An election's unsent details are kept in the same way, unless the secretary presses Cancel.
 - A statement has up to 300 characters and its topic 30. An explanation has up to 1,000, and a candidate's introduction 600.
 - The page follows the browser's language until someone picks one. What people write isn't translated, and mail is in both languages.

@@ -1,6 +1,7 @@
 // What someone has typed and not sent, when its form goes away.
 import test_tabs { css, wait }
 import server/scenarios
+import ./account { signed_in }
 import ./board { seen_candidate, seen_desk }
 import ./candidates
 import ./desk
@@ -80,5 +81,21 @@ test "only Cancel throws away what a secretary has typed in a dialog" with scena
 
     tab.click(opener)
     expect tab.value("Introduction") == if closing == :cancel { "" } else { "Half a thought" }
+  })
+}
+
+test "an election's details aren't offered again once they're saved" with scenarios, test_tabs {
+  play(() => {
+    tab = signed_in("admin").open_tab("/")
+    tab.click("New election")
+    tab.type("Title", "Board")
+    tab.click("Create draft")
+    tab.click("Edit details")
+    tab.type("Title", "Council")
+    tab.click("Save")
+    expect not tab.screen().contains("hasn't been saved")
+    tab.visit("/")
+    tab.click("New election")
+    expect tab.value("Title") == "" and not tab.screen().contains("hasn't been saved")
   })
 }

@@ -17,8 +17,7 @@ import ./reset_screens
 import ./statements_screen
 import ./welcome { Welcome }
 
-// A sign-out erases a candidate's unsent drafts, so that the next person at a shared computer can't
-// read them.
+// A sign-out erases unsent drafts, so that the next person at a shared computer can't read them.
 const config = site.Config { erase_unsent_at_sign_out: true }
 
 // This takes a screen's place if there's no such address, or if a query that the screen awaits is

@@ -1,4 +1,5 @@
 // The secretary's desk for one election.
+import drafts
 import editing { Draft }
 import icons { Icon }
 import messages { translate }
@@ -57,8 +58,9 @@ view DetailsEditor(id: Text, details: Details, on.close) {
       }
     >
       <DetailsFields details={edit @draft}/>
+      <drafts.Autosave name="details"/>
       <footer>
-        <button type="button" on.click={on.close()}>{translate("Cancel")}</button>
+        <button type="button" on.click={form.reset(); on.close()}>{translate("Cancel")}</button>
         <button class="primary">{translate("Save")}</button>
       </footer>
     </form>

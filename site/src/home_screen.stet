@@ -1,5 +1,6 @@
 // The list of elections, where a secretary also starts a new one.
 import avatar { Avatar }
+import drafts
 import editing { Draft }
 import icons { Icon }
 import messages { translate }
@@ -90,8 +91,9 @@ view NewElection(earlier: List<Overview>, on.close) {
           </select>
         </label>
       }
+      <drafts.Autosave name="new election"/>
       <footer>
-        <button type="button" on.click={on.close()}>{translate("Cancel")}</button>
+        <button type="button" on.click={form.reset(); on.close()}>{translate("Cancel")}</button>
         <button class="primary">{translate("Create draft")}</button>
       </footer>
     </form>

@@ -1,5 +1,6 @@
 // What the screens share.
 import avatar { Avatar }
+import drafts
 import icons { Icon }
 import locale
 import messages { translate }
@@ -54,7 +55,11 @@ pub view Shell(children: view()) in Layout {
       }
       <AccountMenu name={@profile.name}/>
     </header>
-    <main class="flow">children()</main>
+    <main class="flow">
+      // This is outside the screens, so that it still shows if their election has gone.
+      <drafts.UnsavedDrafts/>
+      children()
+    </main>
   </div>
 }
 

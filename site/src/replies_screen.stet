@@ -37,7 +37,6 @@ view RepliesScreen(id: Text) at "/elections/{id}/reply" in ElectionLayout {
       </p>
     </aside>
     <div class="stack">
-      <drafts.UnsavedDrafts/>
       if @may_write {
         <PitchForm id={id} pitch={@mine.pitch}/>
       } else if not @mine.pitch.is_blank() {
