@@ -6,7 +6,8 @@ Each says what the app does today.
 - **How far is "the greatest possible distance"?** It's the whole scale, 4 steps, wherever the
   member stands. So for a neutral member, a skip is farther than any answer could have been.
 - **Can a skipped statement be the biggest disagreement?** Yes, and the member is told that the
-  candidate didn't answer. If a real answer is just as far away, that's shown instead.
+  candidate didn't answer. If a real answer is just as far away, that's shown instead. So one skip
+  can keep a real disagreement of up to 3 steps off that card, though it never improves the score.
 - **Who counts as a member?** Anyone who confirms an email address. A stranger who joins can read
   what's published and get matches of their own, and affects nobody else's. The association can
   make it invitation only, in share/joining.stet.
@@ -18,6 +19,14 @@ Each says what the app does today.
   election or change a rival's account. They can still read its statements while it's a draft.
   An admin who is standing can also disable its secretary, or make a second account a secretary and
   remove a rival with that. So the association should take the role away for as long as they stand.
+- **Should a name be correctable?** It isn't, once someone has a password. To mend an invited
+  candidate's, invite them again, and then remove and add them. Members see only a name and an
+  introduction, so two candidates of one name look alike to them.
+- **Should the desk warn that a candidate can't sign in?** It doesn't. One who is disabled, or whose
+  invitation ran out after its week, just shows no replies, and would come last if they're published.
+- **Should saved replies outlast a mended statement?** They don't. The old election is deleted with
+  all its replies, and the candidates get no copy and no mail about that.
+- **Should signing out warn of unsent typing?** It doesn't, and erases it, for shared computers.
 
 ## Rules that must always hold
 There are three roles: member, secretary and admin. An admin can do all that a secretary can, and

@@ -31,7 +31,7 @@ Sign in as that admin, and either run an election yourself or invite a secretary
   - Writing a reply or an answer ends the same way whatever anyone else has written.
   - A draft makes no difference to what a member is sent about an election, and is never in their list.
 
-The proofs take Stet's store, sign-in and order of names on trust, and that the server passes each export its real caller. They say nothing about timing, or about a call that panics. The store's rules are about changes, so they don't vouch for rows that were restored or that another release saved. The proofs of secrecy cover the routes that are listed for them, and src/secrecy.tests fails if the server has a route that's neither there nor in its list of those left out.
+The proofs take Stet's store, sign-in and order of names on trust, and that the server passes each export its real caller. They go by account, so they don't stop an admin who is standing from running the election with a second one. They say nothing about timing, or about a call that panics. The store's rules are about changes, so they don't vouch for rows that were restored or that another release saved. The proofs of secrecy cover the routes that are listed for them, and src/secrecy.tests fails if the server has a route that's neither there nor in its list of those left out.
 
 ## What's checked as it runs
 - That a reply has a position and an explanation, that each text is within its length, and that an open election has a statement. These are in the types.
@@ -40,10 +40,11 @@ The proofs take Stet's store, sign-in and order of names on trust, and that the 
 ## What's only tested
 - That the secretary's mutations, the list of people and the routes about accounts leak no reply, introduction or answer, and that email addresses are only for secretaries. src/access.tests plays each scene twice, with different secrets, and compares what outsiders are sent. It leaves out Stet's own routes, such as the one that tells an open page that something has changed.
 - That the secretary's calls work when they should, that statements are saved as they're written and ordered, and that refusals are in plain words.
+- That an election's overview lists its candidates, each with their own introduction.
 - That the whole server, from sign-in to a restart, agrees with a plain model on generated elections (src/model.tests).
 - Everything on the page, the mail, and what happens after a race, a lost reply or a power cut.
 
-Nothing is encrypted. Whoever can read the server's files or backups can read sealed replies and members' answers, even erased ones until the log is compacted, and its log shows who has been answering. So it shouldn't be hosted by a candidate.
+Nothing is encrypted. Whoever can read the server's files or backups can read sealed replies and members' answers, even erased ones until the log is compacted, and its log shows who has been answering, and how often they've changed a double mark. So it shouldn't be hosted by a candidate.
 
 ## Where things are
 - share/ has the scale and the arithmetic, which the server and the page both use.
