@@ -12,8 +12,8 @@ import ../../src/desk { Desk, Progress }
 import ../../src/people { Person }
 import ./meter { Meter }
 
-table Say                | text: Literal? {
-  remove(name: Text, email: Text) | `Remove {name} ({email})`
+table Say                             | text: Literal? {
+  remove(name: Text, email: Text)     | `Remove {name} ({email})`
   ask_remove(name: Text, email: Text) | `Remove {name} ({email}) from this election?`
 }
 
@@ -40,7 +40,9 @@ pub view CandidateList(id: Text, desk: Desk, everyone: List<Person>) {
               <Meter done={candidate.reply_count} total={desk.statements.size}/>
             }
           </div>
-          if @may_change { <RemoveButton id={id} candidate={candidate} email={email}/> }
+          if @may_change {
+            <RemoveButton id={id} candidate={candidate} email={email}/>
+          }
         </li>
       }
     </ul>

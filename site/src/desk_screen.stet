@@ -60,7 +60,15 @@ view DetailsEditor(id: Text, details: Details, on.close) {
       <DetailsFields details={edit @draft}/>
       <drafts.Autosave name="details"/>
       <footer>
-        <button type="button" on.click={form.reset(); on.close()}>{translate("Cancel")}</button>
+        <button
+          type="button"
+          on.click={
+            form.reset()
+            on.close()
+          }
+        >
+          {translate("Cancel")}
+        </button>
         <button class="primary">{translate("Save")}</button>
       </footer>
     </form>

@@ -93,7 +93,15 @@ view NewElection(earlier: List<Overview>, on.close) {
       }
       <drafts.Autosave name="new election"/>
       <footer>
-        <button type="button" on.click={form.reset(); on.close()}>{translate("Cancel")}</button>
+        <button
+          type="button"
+          on.click={
+            form.reset()
+            on.close()
+          }
+        >
+          {translate("Cancel")}
+        </button>
         <button class="primary">{translate("Create draft")}</button>
       </footer>
     </form>
