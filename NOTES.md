@@ -3,29 +3,15 @@
 ## Open questions
 Each says what the app does today.
 
-- **How far is "the greatest possible distance"?** It's the whole scale, 4 steps, wherever the
-  member stands. So for a neutral member, a skip is farther than any answer could have been.
 - **Can a skipped statement be the biggest disagreement?** Yes, and the member is told that the
   candidate didn't answer. If a real answer is just as far away, that's shown instead. So one skip
   can keep a real disagreement of up to 3 steps off that card, though it never improves the score.
-- **Who counts as a member?** Anyone who confirms an email address. A stranger who joins can read
-  what's published and get matches of their own, and affects nobody else's. The association can
-  make it invitation only, in share/joining.stet.
-- **May the secretary read the replies before publishing them?** No, since they could pass them on.
-  They see only how many statements each candidate has answered.
-- **What if a candidate drops out after publication?** They stay in the matches. The secretary can
-  say so in the election's introduction.
 - **May a candidate hold the secretary's or the admin's role?** Yes, but they can't run that
   election or change a rival's account. They can still read its statements while it's a draft.
   An admin who is standing can also disable its secretary, or make a second account a secretary and
   remove a rival with that. So the association should take the role away for as long as they stand.
-- **Should a name be correctable?** It isn't, once someone has a password. To mend an invited
-  candidate's, invite them again, and then remove and add them. Members see only a name and an
-  introduction, so two candidates of one name look alike to them.
 - **Should the desk warn that a candidate can't sign in?** It doesn't. One who is disabled, or whose
   invitation ran out after its week, just shows no replies, and would come last if they're published.
-- **Should saved replies outlast a mended statement?** They don't. The old election is deleted with
-  all its replies, and the candidates get no copy and no mail about that.
 - **Should signing out warn of unsent typing?** It doesn't, and erases it, for shared computers.
 
 ## Rules that must always hold
@@ -40,7 +26,7 @@ is a draft, then collects replies, and then is published.
 | A candidate | The same, and their own replies | The same. Write, change and withdraw their own replies until publication |
 | A secretary | The same as a member, and drafts, accounts, and how many replies each candidate has written | The same as a member. Write statements, choose candidates, and open, publish or delete an election that they aren't standing in. Invite and disable members |
 
-1. Until the replies are published, nobody but its author can read one: no rival, secretary or admin.
+1. Until the replies are published, nobody but its author can read one: no rival, secretary or admin. A secretary sees only how many each candidate has written.
 2. Once they're published, no reply is added, changed or removed, and nor is a candidate.
 3. Only a candidate writes their own replies, and only while the election is collecting them.
 4. Every reply has a position on the five-point scale and an explanation.
@@ -55,6 +41,8 @@ is a draft, then collects replies, and then is published.
 13. Until publication, no candidate disables, re-invites or otherwise changes a rival's account.
 
 ## Other rules that a user would notice
+- Anyone who confirms an email address may join as a member, and so read what's published. share/joining.stet can make it invitation only.
+- A statement that a candidate skips is 4 steps away, wherever the member stands. So for a neutral member, it's farther than any answer could be.
 - A statement that a member skips counts for no candidate, even if it's marked double. With no answers, there are no matches.
 - Closeness is 100% less the distance's share of the greatest possible one, rounded down.
 - The order goes by distance, and not by the rounded percentage. Candidates at the same distance share a place, and are listed by name.
@@ -63,12 +51,15 @@ is a draft, then collects replies, and then is published.
 - An election can't be opened without a statement, or published without a candidate. It can be published with replies missing, after a warning.
 - The due date and the day of the vote are only announced, and the vote can't be the earlier one. A late reply is accepted until publication.
 - The title, the introduction and the dates can be changed at any stage.
-- To mend a statement after opening, start a new election that copies the statements, and delete the old one. The candidates then answer again.
+- To mend a statement after opening, start a new election that copies the statements, and have the candidates answer again. Replies go with a deleted election, with no copy and no mail, so delete the old one only once the candidates have answered its copy.
 - Opening, publishing, deleting and removing a candidate are stopped if what the desk showed has changed meanwhile.
 - Removing a candidate, or deleting an election, deletes what they wrote for it.
 - Each candidate is emailed when the election opens, or when they're added to an open one. Members aren't emailed.
 - A candidate may introduce themselves. That's sealed, published and fixed along with their replies.
 - A candidate is listed under the name that their account had when they were added, and their invitation can't be withdrawn.
+- A candidate who drops out after publication stays in the matches. The secretary can say so in the election's introduction.
+- A name can't be corrected once its owner has a password. To mend an invited candidate's, invite them again, and then remove and add them.
+- Members see only a candidate's name and introduction, so namesakes tell themselves apart by their introductions.
 - A candidate's unsent typing stays on their device until they save or discard it, or their session ends. They can still read it at the same address if they're removed or the election is deleted.
 - An election's unsent details are kept in the same way, unless the secretary presses Cancel.
 - A statement has up to 300 characters and its topic 30. An explanation has up to 1,000, and a candidate's introduction 600.
