@@ -7,7 +7,7 @@ import server/private_rows { Private }
 import ./election { Election, Sheet, Submission }
 import ./roles { Role }
 import ./rows
-import ./state { State }
+import ./state { database, State }
 
 pub fn is_secretary(user: User) -> Bool { user.role >= Role.secretary.rank() }
 pub fn is_admin(user: User) -> Bool { user.role >= Role.admin.rank() }
@@ -102,6 +102,13 @@ pub fn is_rival(db: State, staff: Staff, member_id: Str) -> Bool {
       saved.stage != :published and saved.has_candidate(staff.id) and saved.has_candidate(member_id)
     }) else false
   })
+}
+
+// A claim in main.stet has every role given here.
+pub fn give_role(db: State, edit tx: Tx, staff: Staff, member_id: Str, role: Role) {
+  claim if succeeds and role != :member { not rows.is_standing(db, member_id) }
+
+  members.set_role(edit tx, member_id, role.rank(), permission_over(db, staff, member_id), database)
 }
 
 // ## Private rows

@@ -41,6 +41,28 @@ pub fn candidates_stay(before: State, after: State) -> Bool {
   })
 }
 
+// ## Candidates and roles
+// Someone could come to have both by gaining either, so each has a rule. They only judge what's
+// gained, since an earlier release may have saved a candidate who holds a role.
+
+pub fn new_candidates_are_members(before: State, after: State, tx: Tx) -> Bool {
+  after.elections.all_changes(before.elections, (_, was, now) => {
+    later = now else return true
+    later.candidates.all(candidate => {
+      if was is some(earlier) and earlier.has_candidate(candidate.id) { return true }
+      not (tx.members.get(candidate.id) is some(member) and member.role >= Role.secretary.rank())
+    })
+  })
+}
+
+pub fn candidates_get_no_role(after: State, tx: Tx) -> Bool {
+  tx.members.new_roles().all(given => {
+    given.role < Role.secretary.rank() or after.elections.all().values().all(saved => {
+      saved.stage == :published or not saved.has_candidate(given.id)
+    })
+  })
+}
+
 // ## Candidates' replies
 
 pub fn replies_stay(before: State, after: State) -> Bool {

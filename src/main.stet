@@ -31,6 +31,9 @@ claim never uses private_rows.read_as except [
 claim never uses members.as_staff except [access.permission_over]
 claim never uses members.allowed_by_app
 
+// Only this gives a role, and it gives none to a candidate.
+claim never uses members.set_role except [access.give_role]
+
 fn main() {
   system.private_file_modes()  // so that this machine's other users can't read what it saves
   host = settings.host("HOST") else "127.0.0.1"

@@ -75,7 +75,7 @@ Invitation is backend.Change {
     // If they've been invited before, this changes the account that they have.
     permission = access.permission_over(db, staff, tx.members.by_name(@email)?.id else "")
     member = password_reset.invite(edit tx, @email, permission, database)
-    members.set_role(edit tx, member.id, @role.rank(), permission, database)
+    access.give_role(db, edit tx, staff, member.id, @role)
     db.names.put(member.id, @name)
   }
 }
@@ -92,7 +92,7 @@ export mutation withdraw(staff: Staff, edit db: State, edit tx: Tx, id: Text) {
 
 export mutation set_role(staff: Staff, edit db: State, edit tx: Tx, id: Text, role: Role) {
   roles.check_at_least(staff.role, :admin)
-  members.set_role(edit tx, id, role.rank(), access.permission_over(db, staff, id), database)
+  access.give_role(db, edit tx, staff, id, role)
 }
 
 // For someone who has left. They're signed out and can't sign in, and their rows stay.

@@ -18,6 +18,15 @@ pub spec fn has_statement(db: State, id: Str, statement_id: Str) -> Bool {
   db.elections.row(id) is some(saved) and (any it in saved.statements { it.id == statement_id })
 }
 
+// They're a candidate in an election whose replies haven't been published.
+pub spec fn is_standing(db: State, member_id: Str) -> Bool {
+  any id: Text {
+    db.elections.row(id) is some(saved)
+      and saved.stage != :published
+      and saved.has_candidate(member_id)
+  }
+}
+
 // They're two candidates in one election, whose replies haven't been published.
 pub spec fn are_rivals(db: State, one_id: Str, other_id: Str) -> Bool {
   one_id != other_id

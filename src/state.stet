@@ -73,6 +73,18 @@ pub State is saved_state.Stored {
     )
     proved require kept_candidates
 
+    kept_members_stand = tx.keeps_rule(
+      "a secretary or an admin isn't made a candidate",
+      change_rules.new_candidates_are_members(before, after, tx),
+    )
+    proved require kept_members_stand
+
+    // A proof doesn't know that a change begins with no new roles, so access.give_role has a claim.
+    tx.guard_rule(
+      "a candidate is given no role before publication",
+      change_rules.candidates_get_no_role(after, tx),
+    )
+
     kept_replies = tx.keeps_rule(
       "replies don't change after publication",
       change_rules.replies_stay(before, after),

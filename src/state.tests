@@ -81,6 +81,33 @@ test "candidates don't change after publication" {
     == if stage == :published { "candidates don't change after publication" } else { "" }
 }
 
+// Returns the rule that's broken by a change that gives Mel a role, and after which she's standing.
+fn broken_by_role(role: Role, stage: Stage, was_standing: Bool) -> Text {
+  var tx = saved_state.fake_tx("ada", Moment.epoch(), Role.admin.rank())
+  mel = members.add_account(edit tx, "mel", members.no_password(), database)
+  members.set_role(edit tx, mel.id, role.rank(), members.allowed_by_app(), database)
+  with_mel = Election { ..election_at(stage), candidates: [Candidate { id: mel.id, name: "Mel" }] }
+  var before = State {}, after = State {}
+  before.elections.insert("e", if was_standing { with_mel } else { election_at(stage) })
+  after.elections.insert("e", with_mel)
+  saved_state.run_rules(before, after, edit tx)
+  if tx.broken_rule is some(rule) { "{rule.text()}" } else { "" }
+}
+
+test "a secretary or an admin isn't made a candidate" {
+  stage = each(Stage.draft, Stage.collecting)
+  expect broken_by_role(:member, stage, false) == ""
+  expect broken_by_role(each(Role.secretary, Role.admin), stage, false)
+    == "a secretary or an admin isn't made a candidate"
+}
+
+test "a candidate is given no role before publication" {
+  (role, stage) = (Role.all[each(0..3)], Stage.all[each(0..3)])
+  is_allowed = role == :member or stage == :published
+  expect broken_by_role(role, stage, true)
+    == if is_allowed { "" } else { "a candidate is given no role before publication" }
+}
+
 test "replies don't change after publication" {
   rule = "replies don't change after publication"
   who = each("ana", "bia")
