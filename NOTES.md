@@ -6,17 +6,13 @@ Each says what the app does today.
 - **Can a skipped statement be the biggest disagreement?** Yes, and the member is told that the
   candidate didn't answer. If a real answer is just as far away, that's shown instead. So one skip
   can keep a real disagreement of up to 3 steps off that card, though it never improves the score.
-- **May a candidate hold the secretary's or the admin's role?** Yes, but they can't run that
-  election or change a rival's account. They can still read its statements while it's a draft.
-  An admin who is standing can also disable its secretary, or make a second account a secretary and
-  remove a rival with that. So the association should take the role away for as long as they stand.
 - **Should the desk warn that a candidate can't sign in?** It doesn't. One who is disabled, or whose
   invitation ran out after its week, just shows no replies, and would come last if they're published.
 - **Should signing out warn of unsent typing?** It doesn't, and erases it, for shared computers.
 
 ## Rules that must always hold
 There are three roles: member, secretary and admin. An admin can do all that a secretary can, and
-gives out the roles. A candidate is anyone whom a secretary has added to an election. An election
+gives out the roles. A candidate is a member whom a secretary has added to an election. An election
 is a draft, then collects replies, and then is published.
 
 | Who | May see | May do |
@@ -39,6 +35,7 @@ is a draft, then collects replies, and then is published.
 11. A skipped statement counts as the greatest distance, so dodging never improves a match.
 12. Each match shows the member's biggest disagreement with that candidate, if they have any.
 13. Until publication, no candidate disables, re-invites or otherwise changes a rival's account.
+14. No step, nor two at once, makes anyone both a candidate in an unpublished election, even a draft, and a secretary or an admin.
 
 ## Other rules that a user would notice
 - Anyone who confirms an email address may join as a member, and so read what's published. share/joining.stet can make it invitation only.
@@ -47,6 +44,8 @@ is a draft, then collects replies, and then is published.
 - Closeness is 100% less the distance's share of the greatest possible one, rounded down.
 - The order goes by distance, and not by the rounded percentage. Candidates at the same distance share a place, and are listed by name.
 - The biggest disagreement counts the double marks. Of equal ones that were answered, the earlier statement is shown.
+- A secretary or an admin has to be made a member before they can be added as a candidate.
+- Giving a candidate either role is refused, even by a second invitation, and the message names the oldest unpublished election that they stand in. They may have a role again once each such election is published or deleted, or they're removed from it.
 - Candidates and secretaries answer as members too, and those answers are separate from any replies.
 - An election can't be opened without a statement, or published without a candidate. It can be published with replies missing, after a warning.
 - The due date and the day of the vote are only announced, and the vote can't be the earlier one. A late reply is accepted until publication.

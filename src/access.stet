@@ -11,6 +11,7 @@ import ./state { database, State }
 
 pub fn is_secretary(user: User) -> Bool { user.role >= Role.secretary.rank() }
 pub fn is_admin(user: User) -> Bool { user.role >= Role.admin.rank() }
+pub fn holds_role(member: members.Member) -> Bool { member.role >= Role.secretary.rank() }
 
 // ## Elections
 
@@ -73,6 +74,12 @@ pub fn check_may_nominate(tx: Tx, user_id: Str) {
   if user_id == tx.user_id {
     fail calls.forbidden("You can't stand in an election that you're running.")
   }
+
+  if tx.members.get(user_id) is some(member) and holds_role(member) {
+    fail calls.invalid(
+      "A secretary or an admin can't be a candidate. An admin has to make them a member first."
+    )
+  }
 }
 
 fn no_such_election() -> calls.CallError {
@@ -109,6 +116,21 @@ pub fn give_role(db: State, edit tx: Tx, staff: Staff, member_id: Str, role: Rol
   claim if succeeds and role != :member { not rows.is_standing(db, member_id) }
 
   members.set_role(edit tx, member_id, role.rank(), permission_over(db, staff, member_id), database)
+
+  // Failing undoes the line above, which comes first so that nobody learns the title of a draft
+  // that they're standing in. It refuses their own account and their rivals'.
+  if role != :member and candidacy(db, member_id) is some(saved) {
+    fail calls.invalid(
+      `They're standing in “{election}”, so they can't be a secretary or an admin until it's published.`
+    ).with_value("election", saved.details.title)
+  }
+}
+
+// The oldest unpublished election that they're standing in.
+fn candidacy(db: State, member_id: Str) -> Election? {
+  db.elections.all()
+    .values()
+    .first_where(it => it.stage != :published and it.has_candidate(member_id))
 }
 
 // ## Private rows

@@ -13,6 +13,7 @@ import ./statements
 import ./candidates
 import ./replies { Question }
 import ./answers
+import ./roles { Role }
 
 // This fails if a user can see or change what's another's, or use what's only for staff. It finds
 // each export by itself. What the app is meant to share is listed here.
@@ -146,6 +147,10 @@ fn set_up_users(name: Str) -> Customer {
   expect signed_out.post("/_calls/sign_out", "").status() == 204
   ((clerk, _), (leaver, leaver_id)) =
     (invited("clerk-{name}", :secretary), invited("left-{name}", :secretary))
+
+  // The user will be a candidate, so the test needs someone else to give a role to.
+  (_, spare_id) = invited("spare-{name}")
+  for role in Role.all { admin.send(Server.people.set_role(spare_id, role)) }
   take_part(admin, user, name)
   Customer {
     people: [user],

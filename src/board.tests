@@ -46,7 +46,7 @@ fn nominated(secretary: TestClient, id: Str, name: Str) -> TestClient {
 
 pub fn opened() -> Race {
   race = drafted()
-  race.sol.send(Server.desk.open(race.id, seen_desk(race.sol, race.id)))
+  race.open()
   race
 }
 
@@ -96,6 +96,7 @@ pub fn Race.doubling(self, index: Int) -> ExportCall<()> {
   Server.answers.set_double(@statements[index].id, @id, true)
 }
 
+pub fn Race.open(self) { @sol.send(Server.desk.open(@id, seen_desk(@sol, @id))) }
 pub fn Race.publish(self) { @sol.send(Server.desk.publish(@id, seen_desk(@sol, @id))) }
 
 pub fn seen_desk(secretary: TestClient, id: Str) -> Seen<Desk> {

@@ -5,6 +5,7 @@ import ./account { signed_in }
 import ./board { Race, seen_candidate }
 import ./desk
 import ./main { play }
+import ./old_data { play_on_old_data }
 import ./people { id_of, invited }
 
 test "a secretary finds candidates by name, and removes one" with scenarios, test_tabs {
@@ -43,15 +44,16 @@ test "a candidate is listed once, and needs an account that works" with scenario
 }
 
 test "nobody runs an election that they're standing in" with scenarios, test_tabs {
-  play(() => {
-    (admin, (sol, sol_id)) = (signed_in("admin"), invited("sol", :secretary))
-    id = sol.send(Server.desk.create(Details { title: "Board 2027" }))
-    expect sol.send(Server.candidates.add(id, sol_id)) fails e and e.kind is :forbidden
-    admin.send(Server.candidates.add(id, sol_id))
+  play_on_old_data(race => {
+    (id, sol, sam) = (race.id, race.sol, signed_in("sam"))
+    expect sol.send(Server.candidates.add(id, id_of(sol, "sol"))) fails e and e.kind is :forbidden
 
-    expect not sol.open_tab("/elections/{id}").is_visible("Secretary's desk")
-    expect sol.send(Server.desk.get(id)) fails e and e.kind is :forbidden
-    expect sol.send(Server.candidates.remove(id, seen_candidate(admin, id, "sol"))) fails e
+    expect sam.send(Server.desk.get(id)) fails e and e.kind is :forbidden
+    race.open()
+    tab = sam.open_tab("/elections/{id}")
+    expect tab.is_visible("Your candidacy") and not tab.is_visible("Secretary's desk")
+    expect sam.send(Server.desk.get(id)) fails e and e.kind is :forbidden
+    expect sam.send(Server.candidates.remove(id, seen_candidate(sol, id, "sam"))) fails e
       and e.message == "You're standing in this election, so another secretary has to run it."
   })
 }

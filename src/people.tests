@@ -4,6 +4,7 @@ import ./account { mailed_code, signed_in }
 import ./board { refusal }
 import ./candidates
 import ./main { play }
+import ./old_data { play_on_old_data }
 import ./people
 import ./reset
 import ./roles { Role }
@@ -70,10 +71,10 @@ test "an admin can disable another, even the first, but not themselves" with sce
 const hands_off = "You're standing against them, so someone else has to manage their account."
 
 test "a candidate who is a secretary can't lock a rival out of replying" with scenarios {
-  play(() => {
-    (race, admin) = (board.opened(), signed_in("admin"))
-    admin.send(Server.people.set_role(id_of(admin, "ana"), :secretary))
-    expect refusal(race.ana, Server.people.set_disabled(id_of(admin, "bia"), true)) == hands_off
+  play_on_old_data(race => {
+    (sam, admin) = (signed_in("sam"), signed_in("admin"))
+    race.open()
+    expect refusal(sam, Server.people.set_disabled(id_of(admin, "bia"), true)) == hands_off
     _ = race.bia.send(race.replying(0, :agree, "Still here."))
 
     // Inviting someone again ends the link that they have.
@@ -81,16 +82,16 @@ test "a candidate who is a secretary can't lock a rival out of replying" with sc
     race.sol.send(Server.people.invite("Dora", "dora@example.com", :member))
     code = mailed_code("dora", since)
     race.sol.send(Server.candidates.add(race.id, id_of(admin, "dora")))
-    expect refusal(race.ana, Server.people.invite("Dodo", "DORA@example.com", :member)) == hands_off
+    expect refusal(sam, Server.people.invite("Dodo", "DORA@example.com", :member)) == hands_off
     anonymous().send(Server.reset.set_password(code, "a-password"))
   })
 }
 
 test "a candidate manages everyone but their rivals, until publication" with scenarios, test_tabs {
-  play(() => {
-    (race, admin, (_, mel)) = (board.opened(), signed_in("admin"), invited("mel"))
+  play_on_old_data(race => {
+    (admin, (_, mel)) = (signed_in("admin"), invited("mel"))
     bia = id_of(admin, "bia")
-    race.sol.send(Server.candidates.add(race.id, id_of(admin, "admin")))
+    race.open()
     expect refusal(admin, Server.people.set_role(bia, :secretary)) == hands_off
     admin.send(Server.people.set_disabled(mel, true))
     for is_disabled in [true, false] { race.sol.send(Server.people.set_disabled(bia, is_disabled)) }

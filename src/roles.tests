@@ -1,9 +1,10 @@
 // Nobody is a secretary or an admin while they're standing in an unpublished election.
 import tasks
+import test_tabs
 import server/scenarios { TestClient, anonymous, checkpoint, wait }
 import ../share/details { Details }
 import ./account { mailed_code, signed_in }
-import ./board { refusal, seen_candidate }
+import ./board { refusal, seen_candidate, seen_desk }
 import ./candidates
 import ./desk
 import ./elections
@@ -75,6 +76,25 @@ test "a candidate gets no role until they're in no unpublished election" with sc
     expect person(admin, bia).role == role
     expect race.bia.send(Server.replies.mine(race.id)).questions.map(it => it.reply)
       == [reply, none, none, none]
+  })
+}
+
+test "the refusal names the election in either language, until it's deleted"
+    with scenarios, test_tabs {
+  play(() => {
+    (race, admin) = (board.drafted(), signed_in("admin"))
+    tab = admin.open_tab("/people")
+    tab.click("Manage bia@example.com")
+    tab.click("Change role to Admin")
+    expect tab.is_visible(standing_in("Board 2027"))
+
+    tab.visit("/people?lang=pt")
+    tab.click("Gerenciar bia@example.com")
+    tab.click("Mudar função para Administração")
+    expect tab.screen().contains("Essa pessoa concorre em “Board 2027”")
+
+    race.sol.send(Server.desk.delete(race.id, seen_desk(race.sol, race.id)))
+    admin.send(Server.people.set_role(id_of(admin, "bia"), :admin))
   })
 }
 

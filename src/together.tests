@@ -12,6 +12,7 @@ import ./candidates
 import ./desk
 import ./main { play }
 import ./matches
+import ./old_data { play_on_old_data }
 import ./people { id_of }
 import ./replies
 import ./statements
@@ -119,14 +120,14 @@ test "after a power cut, the matches are the same and the replies are still fina
 }
 
 test "only a secretary who isn't standing can use the desk" with scenarios {
-  play(() => {
-    (race, admin) = (board.drafted(), signed_in("admin"))
+  play_on_old_data(race => {
+    admin = signed_in("admin")
     (id, first, bia) = (race.id, race.statements[0], id_of(admin, "bia"))
-    race.sol.send(Server.candidates.add(id, id_of(admin, "admin")))
     seen = seen_desk(race.sol, id)
     for (caller, kind) in [
       (race.ana, CallErrorKind.forbidden),
       (admin, CallErrorKind.forbidden),
+      (signed_in("sam"), CallErrorKind.forbidden),
       (anonymous(), CallErrorKind.signed_out),
     ] {
       for call in [

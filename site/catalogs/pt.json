@@ -64,6 +64,7 @@
   "text: A change wasn't kept, because its item has been closed, replaced or removed.": "Uma alteração não foi mantida, porque o item foi fechado, substituído ou removido.",
   "text: A password has to be 1 to 4,096 bytes.": "A senha deve ter de 1 a 4.096 bytes.",
   "text: A published election can't be deleted.": "Uma eleição publicada não pode ser excluída.",
+  "text: A secretary or an admin can't be a candidate. An admin has to make them a member first.": "Quem é da secretaria ou da administração não pode concorrer. Antes, a administração precisa mudar a função dessa pessoa para Membro.",
   "text: A service that this site needs isn't available. Please try again.": "Um serviço de que este site precisa está indisponível. Tente novamente.",
   "text: A statement that the candidate skipped is 4 points, wherever you stand.": "Uma afirmação que a candidatura pulou vale 4 pontos, seja qual for a sua posição.",
   "text: A statement that you skip counts as the greatest possible distance from every member.": "Uma afirmação que você pular conta como a maior distância possível de cada associado.",
@@ -294,6 +295,7 @@
   "text: They skipped this, which counts as the greatest possible distance.": "A candidatura pulou esta afirmação, o que conta como a maior distância possível.",
   "text: They're a candidate, so their invitation can't be withdrawn.": "Essa pessoa concorre em uma eleição, então o convite dela não pode ser cancelado.",
   "text: They're overdue, and may be published at any time.": "O prazo já passou, e as respostas podem ser publicadas a qualquer momento.",
+  "text: They're standing in “{election}”, so they can't be a secretary or an admin until it's published.": "Essa pessoa concorre em “{election}”, então não pode ser da secretaria nem da administração até a publicação.",
   "text: This browser is too old for this page, so parts of it may not work.": "Este navegador é antigo demais para esta página, e partes dela podem não funcionar.",
   "text: This changed to “{text}” while you were editing.": "Isto mudou para “{text}” enquanto você editava.",
   "text: This changed while you were editing.": "Isto mudou enquanto você editava.",

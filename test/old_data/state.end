@@ -1,0 +1,2 @@
+
+2005407569 26247 46 2 4722
