@@ -15,7 +15,7 @@ pub fn holds_role(member: members.Member) -> Bool { member.role >= Role.secretar
 
 // ## Elections
 
-fn may_see(user: User, saved: Election) -> Bool { saved.stage != :draft or is_secretary(user) }
+fn may_see(user: User, saved: Election) -> Bool { saved.stage != :draft or may_run(user, saved) }
 
 // The elections that the user may see, with their ids, newest first.
 pub fn elections(db: State, user: User) -> List<(Text, Election)> {

@@ -25,9 +25,11 @@ pub data Overview {
 }
 
 export query list(user: User, db: State) -> List<Overview> {
-  claim if succeeds and user.role < Role.secretary.rank() {
+  claim if succeeds {
     every it in result {
-      db.elections.row(it.id) is some(stored) and stored.stage != :draft
+      db.elections.row(it.id) is some(stored)
+        and (stored.stage != :draft
+          or (user.role >= Role.secretary.rank() and not stored.has_candidate(user.id)))
     }
   }
 

@@ -2,11 +2,14 @@
 // test/old_data in a scene, which ran `board.drafted` and then added two more candidates: Sam, who
 // is a secretary, and the admin.
 import server/scenarios { move_clock }
+import ../share/details { Details }
 import ./account { signed_in }
-import ./board { Race }
+import ./board { Race, refusal }
 import ./desk
 import ./elections
 import ./main { play }
+import ./matches
+import ./people { id_of, invited }
 
 const first_journal: [u8] = embed "../test/old_data/state.0"
 const second_journal: [u8] = embed "../test/old_data/state.1"
@@ -28,5 +31,41 @@ pub fn play_on_old_data(scene: fn(Race)) {
     statements = sol.send(Server.desk.get(id)).statements
     (ana, bia, caio) = (signed_in("ana"), signed_in("bia"), signed_in("caio"))
     scene(Race { id, statements, sol, ana, bia, caio })
+  })
+}
+
+test "a candidate who still holds a role can't see their draft" with scenarios {
+  name = each("sam", "admin")
+  play_on_old_data(race => {
+    (holder, id) = (signed_in(name), race.id)
+    other = race.sol.send(Server.desk.create(Details { title: "Council 2027" }))
+    expect holder.send(Server.elections.list()).map(it => it.id) == [other]
+    expect holder.send(Server.elections.overview(id)) fails e and e.kind is :not_found
+    expect holder.send(Server.matches.by_statement(id)) fails e and e.kind is :not_found
+    copying = Server.desk.create(Details { title: "Mine" }, copy_from: id)
+    expect holder.send(copying) fails e and e.kind is :forbidden
+
+    // Nor does the refusal of a role tell them its title.
+    for candidate in [name, "bia"] {
+      for call in [
+        Server.people.set_role(id_of(holder, candidate), :admin),
+        Server.people.invite("Anyone", "{candidate}@example.com", :admin),
+      ] {
+        expect holder.send(call) fails e and not e.message.contains("Board 2027")
+      }
+    }
+  })
+}
+
+test "a candidate who still holds a role can be made a member, and nothing else" with scenarios {
+  name = each("sam", "admin")
+  play_on_old_data(race => {
+    (ada, _) = invited("ada", :admin)
+    holder = id_of(ada, name)
+    expect refusal(ada, Server.people.set_role(holder, :secretary)).contains("“Board 2027”")
+    expect refusal(ada, Server.people.set_role(holder, :admin)).contains("“Board 2027”")
+    ada.send(Server.people.set_role(holder, :member))
+    expect not signed_in(name).send(Server.account.profile()).is_secretary
+    expect race.sol.send(Server.desk.get(race.id)).candidates.any(it => it.id == holder)
   })
 }

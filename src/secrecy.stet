@@ -184,8 +184,8 @@ pub fn the_desk_shows_only_a_count(
   proof_only(secret.replies.size != count or identical(before, after))
 }
 
-// To anyone but a secretary, a draft is the same as no election at all. A proof can't compare two
-// walks of a table, so `elections.list` has a claim of its own.
+// To anyone but a secretary who isn't standing in it, a draft is the same as no election at all. A
+// proof can't compare two walks of a table, so `elections.list` has a claim of its own.
 pub fn drafts_stay_hidden(
   edit db: State,
   user: User,
@@ -197,8 +197,8 @@ pub fn drafts_stay_hidden(
 ) -> ProofOnly<Bool> fails nothing {
   claim result
 
-  is_secretary = user.role >= Role.secretary.rank()
-  if is_secretary or query == :list or db.elections.has(draft_id) or draft.stage != :draft {
+  runs_it = user.role >= Role.secretary.rank() and not draft.has_candidate(user.id)
+  if runs_it or query == :list or db.elections.has(draft_id) or draft.stage != :draft {
     return proof_only(true)
   }
 
