@@ -44,9 +44,9 @@ is a draft, then collects replies, and then is published.
 - Closeness is 100% less the distance's share of the greatest possible one, rounded down.
 - The order goes by distance, and not by the rounded percentage. Candidates at the same distance share a place, and are listed by name.
 - The biggest disagreement counts the double marks. Of equal ones that were answered, the earlier statement is shown.
-- A secretary or an admin has to be made a member before they can be added as a candidate.
+- A secretary or an admin has to be made a member before they can be added as a candidate. The desk's search lists them last, and says so.
 - Giving a candidate either role is refused, even by a second invitation, and the message names the oldest unpublished election that they stand in. They may have a role again once each such election is published or deleted, or they're removed from it.
-- Older saved data may have a candidate who holds a role. Rules 7 and 13 bind them, they can't see a draft that they stand in, and another admin can make them a member.
+- Older saved data may have a candidate who holds a role. Rules 7 and 13 bind them, they can't see a draft that they stand in, and the desk marks them until another admin makes them a member or the election is published.
 - Candidates and secretaries answer as members too, and those answers are separate from any replies.
 - An election can't be opened without a statement, or published without a candidate. It can be published with replies missing, after a warning.
 - The due date and the day of the vote are only announced, and the vote can't be the earlier one. A late reply is accepted until publication.

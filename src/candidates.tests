@@ -1,4 +1,4 @@
-import test_tabs { css }
+import test_tabs { css, wait }
 import server/scenarios
 import ../share/details { Details }
 import ./account { signed_in }
@@ -21,11 +21,33 @@ test "a secretary finds candidates by name, and removes one" with scenarios, tes
 
     expect tab.texts(css(".standing strong")) == ["ana", "bia", "caio"]
     tab.type("Add a candidate", "example")
-    expect tab.texts(css("[role=option]")) == ["Admin admin@example.com"]
+    expect tab.texts(css("[role=option]")) == [
+      "Admin admin@example.com An admin has to make them a member first.",
+      "sol sol@example.com An admin has to make them a member first.",
+    ]
     tab.press("escape")
     tab.click("Remove bia (bia@example.com)")
     tab.click("Remove")
     expect tab.texts(css(".standing strong")) == ["ana", "caio"]
+  })
+}
+
+test "a secretary who looks for another is told what has to happen first"
+    with scenarios, test_tabs {
+  play(() => {
+    (race, (_, sam)) = (board.drafted(), invited("sam", :secretary))
+    tab = race.sol.open_tab("/elections/{race.id}/desk")
+    tab.type("Add a candidate", "sam")
+    expect tab.is_visible("An admin has to make them a member first.")
+    tab.press("enter")
+    expect tab.texts(css(".standing strong")) == ["ana", "bia", "caio"]
+
+    signed_in("admin").send(Server.people.set_role(sam, :member))
+    wait(2s)
+    tab.type("Add a candidate", "sam@")
+    expect tab.texts(css("[role=option]")) == ["sam sam@example.com"]
+    tab.press("enter")
+    expect tab.texts(css(".standing strong")) == ["ana", "bia", "caio", "sam"]
   })
 }
 

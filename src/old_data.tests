@@ -1,13 +1,14 @@
 // Data that this release can't make, since it has candidates who hold a role. Commit db01fc2 saved
 // test/old_data in a scene, which ran `board.drafted` and then added two more candidates: Sam, who
 // is a secretary, and the admin.
+import test_tabs { css, wait }
 import server/scenarios { move_clock }
 import ../share/details { Details }
 import ./account { signed_in }
 import ./board { Race, refusal }
 import ./desk
 import ./elections
-import ./main { play }
+import ./main { play_on }
 import ./matches
 import ./people { id_of, invited }
 
@@ -23,7 +24,7 @@ pub fn play_on_old_data(scene: fn(Race)) {
     ("data/state.end", journal_end),
   ]
 
-  play(files: files, () => {
+  play_on(files, () => {
     // Every scene uses the same idempotency keys, so the saved ones have to expire first.
     move_clock(48h)
     sol = signed_in("sol")
@@ -67,5 +68,23 @@ test "a candidate who still holds a role can be made a member, and nothing else"
     ada.send(Server.people.set_role(holder, :member))
     expect not signed_in(name).send(Server.account.profile()).is_secretary
     expect race.sol.send(Server.desk.get(race.id)).candidates.any(it => it.id == holder)
+  })
+}
+
+test "the desk marks a candidate who still holds a role, until publication"
+    with scenarios, test_tabs {
+  play_on_old_data(race => {
+    tab = race.sol.open_tab("/elections/{race.id}/desk")
+    rows = css(".standing :is(strong, .badge)")
+    expect tab.texts(rows)
+      == ["Admin", "Still an admin", "ana", "bia", "caio", "sam", "Still a secretary"]
+
+    invited("ada", :admin).0.send(Server.people.set_role(id_of(race.sol, "sam"), :member))
+    race.open()
+    wait(2s)
+    expect tab.texts(rows) == ["Admin", "Still an admin", "ana", "bia", "caio", "sam"]
+    race.publish()
+    wait(2s)
+    expect tab.texts(rows) == ["Admin", "ana", "bia", "caio", "sam"]
   })
 }

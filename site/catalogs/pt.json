@@ -78,6 +78,7 @@
   "text: Agree": "Concordo",
   "text: All replies": "Todas as respostas",
   "text: An admin can demote or disable any other admin, including you.": "Quem administra pode rebaixar ou desativar qualquer outra conta de administração, inclusive a sua.",
+  "text: An admin has to make them a member first.": "Antes, a administração precisa mudar a função dessa pessoa para Membro.",
   "text: Another tab is sending this.": "Outra aba está enviando isto.",
   "text: Answer a statement or more, and you'll see here who comes closest to you.": "Responda a pelo menos uma afirmação para ver aqui quem mais se aproxima de você.",
   "text: Answer the rest": "Responder às restantes",
@@ -231,6 +232,8 @@
   "text: Statement": "Afirmação",
   "text: Statements": "Afirmações",
   "text: Status": "Situação",
+  "text: Still a secretary": "Ainda na secretaria",
+  "text: Still an admin": "Ainda na administração",
   "text: Strongly agree": "Concordo totalmente",
   "text: Strongly disagree": "Discordo totalmente",
   "text: Suggestions": "Sugestões",

@@ -10,6 +10,7 @@ import widgets/dialog
 import ../../src/candidates
 import ../../src/desk { Desk, Progress }
 import ../../src/people { Person }
+import ../../src/roles { Role }
 import ./meter { Meter }
 
 table Say                             | text: Literal? {
@@ -30,12 +31,14 @@ pub view CandidateList(id: Text, desk: Desk, everyone: List<Person>) {
     <ul class="list standing" tabindex="-1">
       for candidate in desk.candidates {
         // The list of people can be a moment behind the desk.
-        email = everyone.first_where(it => it.id == candidate.id)?.email else "…"
+        person = everyone.first_where(it => it.id == candidate.id)
+        email = person?.email else "…"
         <li>
           <Avatar name={candidate.name}/>
           <div>
             <strong>{candidate.name}</strong>
             <small class="muted address">{email}</small>
+            if @may_change and person is some(found) { <RoleMark role={found.role}/> }
             if desk.stage != :draft {
               <Meter done={candidate.reply_count} total={desk.statements.size}/>
             }
@@ -48,12 +51,21 @@ pub view CandidateList(id: Text, desk: Desk, everyone: List<Person>) {
     </ul>
   }
   if @may_change {
-    <CandidatePicker id={id} people={everyone.filter(person => may_stand(person, desk))}/>
+    <CandidatePicker id={id} people={everyone.filter(person => is_offered(person, desk))}/>
   }
 }
 
-fn may_stand(person: Person, desk: Desk) -> Bool {
-  not (person.is_me or person.is_disabled or desk.candidates.any(it => it.id == person.id))
+// Only older saved data can have a candidate who isn't a member.
+view RoleMark(role: Role) {
+  match role {
+    :member => {}
+    :secretary => <span class="badge warning">{translate("Still a secretary")}</span>
+    :admin => <span class="badge warning">{translate("Still an admin")}</span>
+  }
+}
+
+fn is_offered(person: Person, desk: Desk) -> Bool {
+  not (person.is_disabled or desk.candidates.any(it => it.id == person.id))
 }
 
 view RemoveButton(id: Text, candidate: Progress, email: Text) {
@@ -79,6 +91,7 @@ view RemoveButton(id: Text, candidate: Progress, email: Text) {
 view CandidatePicker(id: Text, people: List<Person>) {
   var typed = ""
   live found = people.filter(it => text_search.contains("{it.name} {it.email}", @typed))
+    .sorted_by(it => it.role != :member)
 
   <label>
     {translate("Add a candidate")}
@@ -86,6 +99,8 @@ view CandidatePicker(id: Text, people: List<Person>) {
       placeholder={translate("Name or email")}
       text={@typed}
       options={@found[..min(@found.size, most_suggestions)]}
+      disabled={@found.filter(it => it.role != :member)}
+      option_class="suggestion"
       mode={:auto_highlight}
       no_options={translate("Nobody was found.")}
       on.input={@typed = value}
@@ -95,7 +110,12 @@ view CandidatePicker(id: Text, people: List<Person>) {
       }
     >
       view row(person) {
-        <span>{person.name}" "<small class="muted">{person.email}</small></span>
+        <span>
+          {person.name}" "<small class="muted">{person.email}</small>
+          if person.role != :member {
+            " "<small class="warning member-first">{translate("An admin has to make them a member first.")}</small>
+          }
+        </span>
       }
     </Combobox>
   </label>
