@@ -1,10 +1,13 @@
-import test_tabs { css }
+import calls { Seen }
+import test_tabs { BrowserTab, css }
 import server/scenarios { TestClient }
 import ../share/scale { Position }
 import ./account { joined }
 import ./board { Race, refusal }
+import ./candidates
 import ./main { play }
 import ./people { id_of }
+import ./statements
 
 // The figures here were worked out by hand, from the replies in board.tests.
 //
@@ -162,5 +165,73 @@ test "a member can read it all in Portuguese, refusals too" with scenarios, test
       == ["Distância: 6 de 16 pontos", "Neutro", "Sem resposta"]
     tab.visit("/elections/{race.id}/reply")
     expect tab.is_visible("Você não concorre nesta eleição.")
+  })
+}
+
+// Ana and Bia give the same replies to three statements, except that Bia skips the third.
+fn race_with_a_skip() -> Race {
+  race = board.drafted()
+  race.sol.send(Server.statements.remove(race.id, Seen.of(race.statements[3])))
+  race.sol.send(Server.candidates.remove(race.id, board.seen_candidate(race.sol, race.id, "caio")))
+  race.open()
+  for index, position in [Position.disagree, Position.strongly_agree, Position.strongly_agree] {
+    _ = race.ana.send(race.replying(index, position, "Ana's reason {index + 1}"))
+    if index < 2 {
+      _ = race.bia.send(race.replying(index, position, "Bia's reason {index + 1}"))
+    }
+  }
+
+  race.publish()
+  race
+}
+
+fn matches_of(race: Race, name: Str, positions: [Position], double: Int? = none) -> BrowserTab {
+  member = joined(name)
+  for index, position in positions { member.send(race.answering(index, position)) }
+  if double is some(index) { member.send(race.doubling(index)) }
+  member.open_tab("/elections/{race.id}/matches")
+}
+
+// The name and percentage on a card, and then each label, statement, position and explanation.
+fn card(tab: BrowserTab, number: Int) -> Text {
+  parts = "h2, .closeness strong, .statement > *, .position, blockquote"
+  tab.texts(css(".match:nth-child({number}) :is({parts})")).join(" | ")
+}
+
+const biggest = "Your biggest disagreement"
+const skipped = "Your biggest disagreement: a statement that they skipped"
+const answered = "Your biggest disagreement among those that they answered"
+
+test "a skip doesn't hide a disagreement that was answered" with scenarios, test_tabs {
+  play(() => {
+    race = race_with_a_skip()
+    mels = [Position.strongly_agree; 3]
+    tab = matches_of(race, "mel", mels)
+    on_dues = "{board.dues} | Strongly agree | Disagree"
+    expect card(tab, 1) == "ana | 75% | {biggest} | {on_dues} | Ana's reason 1"
+    expect card(tab, 2)
+      == "bia | 41% | {skipped} | {board.travel} | Strongly agree | No answer | "
+        + "{answered} | {on_dues} | Bia's reason 1"
+
+    doubled = matches_of(race, "mel2", mels, double: 0)
+    expect card(doubled, 1) == "ana | 62% | {biggest} | {on_dues} | Ana's reason 1"
+    expect card(doubled, 2) == "bia | 37% | {biggest} | {on_dues} | Bia's reason 1"
+  })
+}
+
+test "beside a skip goes the biggest answered disagreement, if there's one"
+    with scenarios, test_tabs {
+  play(() => {
+    race = race_with_a_skip()
+    expect card(matches_of(race, "noa", [:disagree, :strongly_agree, :neutral]), 2)
+      == "bia | 66% | {biggest} | {board.travel} | Neutral | No answer"
+
+    skip = "{skipped} | {board.travel} | Neutral | No answer"
+    ruis = [Position.neutral, Position.agree, Position.neutral]
+    expect card(matches_of(race, "rui", ruis), 2)
+      == "bia | 50% | {skip} | {answered} | {board.dues} | Neutral | Disagree | Bia's reason 1"
+    expect card(matches_of(race, "rui2", ruis, double: 1), 2)
+      == "bia | 56% | {skip} | {answered} | {board.sponsors} | Agree | Strongly agree | "
+        + "Bia's reason 2"
   })
 }
