@@ -17,6 +17,7 @@ pub spec fn is_right(found: Match, db: State, id: Str, saved: Election, sheet: S
     and found.place == place(db, id, saved, sheet, found.candidate.id)
     and found.skipped_count == skipped_count(statements, sheet, submission)
     and is_biggest_disagreement(found.biggest_disagreement, statements, sheet, submission)
+    and hides_no_answer(found.biggest_disagreement, found.answered_disagreement, statements, sheet, submission)
 }
 
 // ## One statement
@@ -72,6 +73,40 @@ pub spec fn is_biggest_disagreement(
     and biggest == side_by_side(biggest.statement, sheet, submission)
     and points > 0
     and (every it in statements { points_on(it, sheet, submission) <= points })
+}
+
+// Whatever the candidate skipped, one of the two is the reply that's farthest from the member, if
+// any differs. There's only a second where the first is a skip.
+pub spec fn hides_no_answer(
+  first: Comparison?,
+  second: Comparison?,
+  statements: [Statement],
+  sheet: Sheet,
+  submission: Submission,
+) -> Bool {
+  if first is some(shown) and shown.reply is none {
+    is_farthest_reply(second, statements, sheet, submission)
+  } else {
+    second is none and is_farthest_reply(first, statements, sheet, submission)
+  }
+}
+
+spec fn is_farthest_reply(
+  shown: Comparison?,
+  statements: [Statement],
+  sheet: Sheet,
+  submission: Submission,
+) -> Bool {
+  points = if shown is some(farthest) { points_on(farthest.statement, sheet, submission) } else { 0 }
+  (every it in statements {
+    submission.replies.get(it.id) is none or points_on(it, sheet, submission) <= points
+  })
+    and (if shown is some(farthest) {
+      statements.has(farthest.statement)
+        and farthest == side_by_side(farthest.statement, sheet, submission)
+        and farthest.reply is not none
+        and points > 0
+    })
 }
 
 // ## All the candidates

@@ -58,7 +58,19 @@ fn Model.ranking(self, race: Race, member: Person) -> List<Text> {
     })
 
     biggest = if distance == 0 { "" } else { "{race.statements[Int(worst_first[0])].wording.text}" }
-    "{place} {candidate.name} {distance}/{out_of} {percent}% {biggest}"
+    real = worst_first.first_where(topic => {
+      reply = @replies.get((candidate, topic))
+      reply is not none and @points(member, reply, topic) > 0
+    })
+
+    is_skip = not @replies.has((candidate, worst_first[0]))
+    also = if is_skip and real is some(topic) {
+      "{race.statements[Int(topic)].wording.text}"
+    } else {
+      ""
+    }
+
+    "{place} {candidate.name} {distance}/{out_of} {percent}% {biggest} | {also}"
   })
 }
 
@@ -130,7 +142,8 @@ fn Model.compare(self, race: Race, person: Person) {
   ranking = client.send(Server.matches.mine(race.id)).matches.map(it => {
     score = "{it.score.distance}/{it.score.out_of} {it.score.percent()}%"
     biggest = it.biggest_disagreement?.statement.wording.text else ""
-    "{it.place} {it.candidate.name} {score} {biggest}"
+    also = it.answered_disagreement?.statement.wording.text else ""
+    "{it.place} {it.candidate.name} {score} {biggest} | {also}"
   })
 
   expect ranking == @ranking(race, person)

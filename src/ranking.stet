@@ -11,6 +11,7 @@ pub data Match {
   score: Score,
   skipped_count: Int,  // Of the statements that the member answered.
   biggest_disagreement: Comparison?,
+  answered_disagreement: Comparison?,  // If the biggest is a skip, the biggest that isn't.
 }
 
 // Lists the closest first. Those who are equally close stay in the order that they were given in.
@@ -61,5 +62,6 @@ fn match_for(contender: Contender, everyone: [Contender]) -> Match {
     score,
     skipped_count: comparisons.count(it => it.answer.position is not none and it.reply is none),
     biggest_disagreement: closeness.biggest_disagreement(comparisons),
+    answered_disagreement: none,
   }
 }
