@@ -3,9 +3,6 @@
 ## Open questions
 Each says what the app does today.
 
-- **Can a skipped statement be the biggest disagreement?** Yes, and the member is told that the
-  candidate didn't answer. If a real answer is just as far away, that's shown instead. So one skip
-  can keep a real disagreement of up to 3 steps off that card, though it never improves the score.
 - **Should the desk warn that a candidate can't sign in?** It doesn't. One who is disabled, or whose
   invitation ran out after its week, just shows no replies, and would come last if they're published.
 - **Should signing out warn of unsent typing?** It doesn't, and erases it, for shared computers.
@@ -33,7 +30,7 @@ is a draft, then collects replies, and then is published.
 9. Members answer only after the replies are published.
 10. Candidates are listed closest first, and a statement that matters double counts twice.
 11. A skipped statement counts as the greatest distance, so dodging never improves a match.
-12. Each match shows the member's biggest disagreement with that candidate, if they have any.
+12. Each match shows the member's biggest disagreement with that candidate, if they have any. If the candidate answered any statement differently, it shows the biggest such disagreement, whatever they skipped.
 13. Until publication, no candidate disables, re-invites or otherwise changes a rival's account.
 14. No step, nor two at once, makes anyone both a candidate in an unpublished election, even a draft, and a secretary or an admin.
 
@@ -43,7 +40,8 @@ is a draft, then collects replies, and then is published.
 - A statement that a member skips counts for no candidate, even if it's marked double. With no answers, there are no matches.
 - Closeness is 100% less the distance's share of the greatest possible one, rounded down.
 - The order goes by distance, and not by the rounded percentage. Candidates at the same distance share a place, and are listed by name.
-- The biggest disagreement counts the double marks. Of equal ones that were answered, the earlier statement is shown.
+- The biggest disagreement counts the double marks. Of equals, one that was answered comes before a skip, and then the earlier statement.
+- Where the biggest disagreement is a skip, the card shows it, and then the biggest that was answered, if any, each under its own label.
 - A secretary or an admin has to be made a member before they can be added as a candidate. The desk's search lists them last, and says so.
 - Giving a candidate either role is refused, even by a second invitation, and the message names the oldest unpublished election that they stand in. They may have a role again once each such election is published or deleted, or they're removed from it.
 - Older saved data may have a candidate who holds a role. Rules 7 and 13 bind them, they can't see a draft that they stand in, and the desk marks them until another admin makes them a member or the election is published.

@@ -128,6 +128,19 @@ pub fn biggest_disagreement(comparisons: [Comparison]) -> Comparison? {
   comparisons.first_where(it => it.distance() == farthest)
 }
 
+// Where the biggest disagreement is a skip, returns the biggest among the statements that the
+// candidate did answer, so that dodging one doesn't hide their reply to another.
+pub fn answered_disagreement(comparisons: [Comparison]) -> Comparison? {
+  // Of equals, the earlier statement wins.
+  claim if result is some(biggest) {
+    biggest == comparisons.first_where(it => it.reply is not none and it.distance() == biggest.distance())
+  }
+
+  overall = try biggest_disagreement(comparisons)
+  if overall.reply is not none { return none }
+  biggest_disagreement(comparisons.filter(it => it.reply is not none))
+}
+
 // Whatever a member has answered, a candidate who leaves out any of their replies comes no closer.
 pub proof fn dodging_never_helps(
   statements: [Statement],

@@ -103,6 +103,14 @@ fn contender(db: State, id: Str, saved: Election, sheet: Sheet, candidate: Candi
     theirs,
   )
 
+  claim match_rules.hides_no_answer(
+    closeness.biggest_disagreement(result.comparisons),
+    closeness.answered_disagreement(result.comparisons),
+    statements,
+    sheet,
+    theirs,
+  )
+
   replies = access.published_submission(db, id, candidate.id).replies
   comparisons = closeness.compare(saved.statements, sheet.answers, replies)
   prove comparisons == statements.map(it => match_rules.side_by_side(it, sheet, theirs))

@@ -36,12 +36,13 @@ test "a member sees the candidates in order, with each biggest disagreement"
     expect tab.attribute(css(".closest progress"), "value") == "62"
     expect tab.texts(css(".skipped")) == ["Skipped 1 statement that you answered"]
     expect tab.texts(css(".disagreement .statement p"))
-      == [board.sponsors, board.travel, board.travel]
+      == [board.sponsors, board.travel, board.travel, board.travel]
     expect tab.texts(css(".disagreement .position")) == [
-      "Neutral", "No answer", "Strongly agree", "Neutral", "Strongly agree", "Strongly disagree",
+      "Neutral", "No answer", "Strongly agree", "Agree",
+      "Strongly agree", "Neutral", "Strongly agree", "Strongly disagree",
     ]
-    expect tab.texts(css("blockquote")) == ["Bia's reason 3", "Ana's reason 3"]
-    expect tab.count(css(".double")) == 2 and tab.is_visible("3 of 4 answered")
+    expect tab.texts(css("blockquote")) == ["Caio's reason 3", "Bia's reason 3", "Ana's reason 3"]
+    expect tab.count(css(".double")) == 3 and tab.is_visible("3 of 4 answered")
   })
 }
 
@@ -162,7 +163,8 @@ test "a member can read it all in Portuguese, refusals too" with scenarios, test
     tab.click("Português")
     expect tab.is_visible("Pulou 1 afirmação que você respondeu")
     expect tab.texts(css(".closest :is(.closeness small, .position)"))
-      == ["Distância: 6 de 16 pontos", "Neutro", "Sem resposta"]
+      == ["Distância: 6 de 16 pontos", "Neutro", "Sem resposta", "Concordo totalmente", "Concordo"]
+    expect tab.is_visible("Sua maior divergência entre as que a candidatura respondeu")
     tab.visit("/elections/{race.id}/reply")
     expect tab.is_visible("Você não concorre nesta eleição.")
   })

@@ -49,6 +49,7 @@ fn match_for(contender: Contender, everyone: [Contender]) -> Match {
   claim result.candidate == contender.candidate
   claim result.score == closeness.score(contender.comparisons)
   claim result.biggest_disagreement == closeness.biggest_disagreement(contender.comparisons)
+  claim result.answered_disagreement == closeness.answered_disagreement(contender.comparisons)
   claim result.skipped_count
     == contender.comparisons.count(it => it.answer.position is not none and it.reply is none)
   claim result.place
@@ -62,6 +63,6 @@ fn match_for(contender: Contender, everyone: [Contender]) -> Match {
     score,
     skipped_count: comparisons.count(it => it.answer.position is not none and it.reply is none),
     biggest_disagreement: closeness.biggest_disagreement(comparisons),
-    answered_disagreement: none,
+    answered_disagreement: closeness.answered_disagreement(comparisons),
   }
 }

@@ -369,6 +369,8 @@
   "text: Your account may have been created. If you can't sign in, try again.": "Sua conta pode ter sido criada. Se não conseguir entrar, tente novamente.",
   "text: Your answers": "Suas respostas",
   "text: Your biggest disagreement": "Sua maior divergência",
+  "text: Your biggest disagreement among those that they answered": "Sua maior divergência entre as que a candidatura respondeu",
+  "text: Your biggest disagreement: a statement that they skipped": "Sua maior divergência: uma afirmação que a candidatura pulou",
   "text: Your candidacy": "Sua candidatura",
   "text: Your earlier try may have been saved, so this one wasn't sent. Please check, and try again if you still need to.": "Sua tentativa anterior pode ter sido salva, então esta não foi enviada. Confira e tente novamente, se ainda precisar.",
   "text: Your earlier try was saved, so this one wasn't sent. Please check.": "Sua tentativa anterior foi salva, então esta não foi enviada. Confira.",

@@ -63,7 +63,12 @@ view MatchCard(id: Text, found: Match) {
       <Closeness score={found.score}/>
     </div>
     if found.biggest_disagreement is some(biggest) {
-      <Disagreement name={@name} biggest={biggest}/>
+      if found.answered_disagreement is some(answered) {
+        <Disagreement label={translate("Your biggest disagreement: a statement that they skipped")} name={@name} biggest={biggest}/>
+        <Disagreement label={translate("Your biggest disagreement among those that they answered")} name={@name} biggest={answered}/>
+      } else {
+        <Disagreement label={translate("Your biggest disagreement")} name={@name} biggest={biggest}/>
+      }
     } else {
       <p class="disagreement">
         {translate("You gave the same answer to every statement that you answered.")}
@@ -73,10 +78,10 @@ view MatchCard(id: Text, found: Match) {
   </li>
 }
 
-view Disagreement(name: Text, biggest: Comparison) {
+view Disagreement(label: Str, name: Text, biggest: Comparison) {
   <div class="stack disagreement">
     <div class="statement">
-      <small class="eyebrow">{translate("Your biggest disagreement")}</small>
+      <small class="eyebrow">{label}</small>
       <p>{biggest.statement.wording.text}</p>
     </div>
     <Sides name={name} comparison={biggest}/>
