@@ -1,9 +1,11 @@
 // What the desk says of a candidate who can't sign in.
 import test_tabs { BrowserTab, css, wait }
-import server/scenarios { anonymous, checkpoint }
+import server/scenarios { anonymous, checkpoint, move_clock }
+import ../share/details { Stage }
 import ./account { mailed_code }
 import ./board { Race }
 import ./candidates
+import ./elections
 import ./main { play }
 import ./people { id_of }
 import ./reset
@@ -48,5 +50,54 @@ test "the desk and its question name those who can't sign in, until they can"
     expect marks(tab) == ["ana", "bia", "caio", "davi"]
     tab.click("Publish the replies")
     expect tab.is_visible("Publish the replies?") and not tab.screen().contains("can't sign in")
+  })
+}
+
+type Invitation = accepted | waiting | expired
+
+test "until publication, a candidate is marked just when they can't sign in"
+    with scenarios, test_tabs {
+  set_time_limit(2m)
+  (stage, invitation) = (Stage.all[each(0..3)], Invitation.all[each(0..3)])
+  is_disabled = each(false, true)
+  play(() => {
+    race = board.drafted()
+    code = add_davi(race)
+    if stage != :draft { race.open() }
+    if invitation == :accepted {
+      anonymous().send(Server.reset.set_password(code, "a-password"))
+    }
+
+    if invitation == :expired { move_clock(192h) }
+    if is_disabled { set_disabled(race, "davi", true) }
+    if stage == :published { race.publish() }
+
+    signing_in = anonymous().post_call(Server.account.sign_in("davi@example.com", "a-password"))
+    var expected: List<Text> = ["ana", "bia", "caio", "davi"]
+    if signing_in.status() != 200 and stage != :published {
+      expected.push(if is_disabled { "Account disabled" } else { "Invitation not accepted" })
+    }
+
+    expect marks(race.sol.open_tab("/elections/{race.id}/desk")) == expected
+  })
+}
+
+test "nobody is published unwarned who was locked out behind the question"
+    with scenarios, test_tabs {
+  play(() => {
+    race = board.opened()
+    members_view = race.ana.send(Server.elections.list())
+    tab = race.sol.open_tab("/elections/{race.id}/desk")
+    tab.click("Publish the replies")
+    set_disabled(race, "caio", true)
+    wait(3s)
+    tab.click("Publish")
+    expect tab.has_text(css("body"), "has changed since")
+    expect race.ana.send(Server.elections.list()) == members_view
+
+    tab.click("Publish the replies")
+    expect tab.has_text(css("dialog"), "caio can't sign in")
+    tab.click("Publish")
+    expect tab.is_visible("Replies published")
   })
 }
