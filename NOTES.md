@@ -3,8 +3,6 @@
 ## Open questions
 Each says what the app does today.
 
-- **Should the desk warn that a candidate can't sign in?** It doesn't. One who is disabled, or whose
-  invitation ran out after its week, just shows no replies, and would come last if they're published.
 - **Should signing out warn of unsent typing?** It doesn't, and erases it, for shared computers.
 
 ## Rules that must always hold
@@ -47,10 +45,11 @@ is a draft, then collects replies, and then is published.
 - Older saved data may have a candidate who holds a role. Rules 7 and 13 bind them, they can't see a draft that they stand in, and the desk marks them until another admin makes them a member or the election is published.
 - Candidates and secretaries answer as members too, and those answers are separate from any replies.
 - An election can't be opened without a statement, or published without a candidate. It can be published with replies missing, after a warning.
+- Until publication, the desk marks each candidate who is disabled, or else hasn't accepted their invitation, expired or not. The question before publishing names them, with the reason, and publishing is still allowed. Members never see these marks.
 - The due date and the day of the vote are only announced, and the vote can't be the earlier one. A late reply is accepted until publication.
 - The title, the introduction and the dates can be changed at any stage.
 - To mend a statement after opening, start a new election that copies the statements, and have the candidates answer again. Replies go with a deleted election, with no copy and no mail, so delete the old one only once the candidates have answered its copy.
-- Opening, publishing, deleting and removing a candidate are stopped if what the desk showed has changed meanwhile.
+- Opening, publishing, deleting and removing a candidate are stopped if what the desk showed has changed meanwhile, including who can't sign in.
 - Removing a candidate, or deleting an election, deletes what they wrote for it.
 - Each candidate is emailed when the election opens, or when they're added to an open one. Members aren't emailed.
 - A candidate may introduce themselves. That's sealed, published and fixed along with their replies.

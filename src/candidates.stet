@@ -58,7 +58,7 @@ export mutation remove(
 
   var saved = unpublished(db, tx, id)
   candidate = copy (saved.candidates.first_where(it => it.id == seen.value.id) else return)
-  seen.check_unchanged(desk.progress(db, secretary, id, candidate))
+  seen.check_unchanged(desk.progress(db, tx.members, secretary, id, saved.stage, candidate))
   saved.candidates.retain(other => other.id != candidate.id)
   db.elections.put(id, saved)
   db.submissions.remove((id, candidate.id))

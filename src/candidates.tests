@@ -104,8 +104,10 @@ test "the secretary can tell which of two namesakes they're removing" with scena
     race = board.opened()
     add_namesake(race)
     tab = race.sol.open_tab("/elections/{race.id}/desk")
-    expect tab.texts(css(".standing li"))[..2]
-      == ["a ana ana@example.com 0 of 4 answered", "a ana other@example.com 0 of 4 answered"]
+    expect tab.texts(css(".standing li"))[..2] == [
+      "a ana ana@example.com 0 of 4 answered",
+      "a ana other@example.com Invitation not accepted 0 of 4 answered",
+    ]
     tab.click("Remove ana (other@example.com)")
     expect tab.is_visible("Remove ana (other@example.com) from this election?")
     tab.click("Remove")

@@ -1,15 +1,19 @@
 // The secretary's desk, from which an election is started and moved along.
 import calls { Edit, Seen }
 import server/backend { Staff, Tx }
+import server/members { Members }
 import ../share/details { Details, Stage }
 import ../share/questionnaire { Statement }
 import ./access
 import ./candidate_mail
 import ./election { Candidate, Election }
 import ./rows
-import ./state { State }
+import ./state { database, State }
 
-pub data Progress { key id: Text, name: Text, reply_count: Int }
+// Why a candidate can't sign in.
+pub type Lockout = disabled | invited
+
+pub data Progress { key id: Text, name: Text, reply_count: Int, lockout: Lockout? }
 
 pub data Desk {
   details: Details,
@@ -18,7 +22,14 @@ pub data Desk {
   candidates: List<Progress>,
 }
 
-export query get(secretary: Staff, db: State, id: Text) -> Desk {
+// A query that takes `db` can't read the accounts, so the other claims are about `shown`.
+export query get(secretary: Staff, id: Text) -> Desk {
+  claim if succeeds { any shown(_, _, _, _) returned desk { identical(desk, result) } }
+
+  shown(database.state(), database.members(), secretary, id)
+}
+
+pub fn shown(db: State, accounts: Members, secretary: Staff, id: Str) -> Desk {
   // A secretary who is standing doesn't learn even a count of their rivals' replies.
   claim succeeds
     == (db.elections.row(id) is some(stored) and not stored.has_candidate(secretary.id))
@@ -28,22 +39,32 @@ export query get(secretary: Staff, db: State, id: Text) -> Desk {
     }
   }
 
-  shown(db, secretary, id)
-}
-
-fn shown(db: State, secretary: Staff, id: Str) -> Desk {
   saved = access.election_to_run(db, secretary, id)
   Desk {
     details: saved.details,
     stage: saved.stage,
     statements: saved.statements,
-    candidates: saved.candidates_by_name().map(it => progress(db, secretary, id, it)),
+    candidates: saved.candidates_by_name()
+      .map(it => progress(db, accounts, secretary, id, saved.stage, it)),
   }
 }
 
-pub fn progress(db: State, secretary: Staff, id: Str, candidate: Candidate) -> Progress {
+pub fn progress(
+  db: State,
+  accounts: Members,
+  secretary: Staff,
+  id: Str,
+  stage: Stage,
+  candidate: Candidate,
+) -> Progress {
   reply_count = access.reply_count(db, secretary, id, candidate.id)
-  Progress { id: candidate.id, name: candidate.name, reply_count }
+  lockout = if stage == :published { none } else { lockout_of(accounts, candidate.id) }
+  Progress { id: candidate.id, name: candidate.name, reply_count, lockout }
+}
+
+fn lockout_of(accounts: Members, candidate_id: Str) -> Lockout? {
+  member = try accounts.get(candidate_id)
+  if member.disabled { :disabled } else if member.invited { :invited } else { none }
 }
 
 // Returns the new draft's id. `copy_from` is an election whose statements it starts with.
@@ -102,7 +123,7 @@ export mutation open(secretary: Staff, edit db: State, edit tx: Tx, id: Text, se
 
   var saved = access.election_to_change(db, tx, id)
   if saved.stage != :draft { fail calls.invalid("This election has already been opened.") }
-  seen.check_unchanged(shown(db, secretary, id))
+  seen.check_unchanged(shown(db, tx.members, secretary, id))
   if saved.statements.is_empty() { fail calls.invalid("Write at least one statement first.") }
   saved.stage = :collecting
   db.elections.put(id, saved)
@@ -119,7 +140,7 @@ export mutation publish(secretary: Staff, edit db: State, edit tx: Tx, id: Text,
   match saved.stage {
     :draft => fail calls.invalid("Open the election to the candidates first.")
     :published => fail calls.invalid("The replies have already been published.")
-    :collecting => seen.check_unchanged(shown(db, secretary, id))
+    :collecting => seen.check_unchanged(shown(db, tx.members, secretary, id))
   }
 
   if saved.candidates.is_empty() { fail calls.invalid("Add at least one candidate first.") }
@@ -140,7 +161,7 @@ export mutation delete(secretary: Staff, edit db: State, edit tx: Tx, id: Text, 
 
   saved = access.election_to_change(db, tx, id)
   if saved.stage == :published { fail calls.invalid("A published election can't be deleted.") }
-  seen.check_unchanged(shown(db, secretary, id))
+  seen.check_unchanged(shown(db, tx.members, secretary, id))
   db.elections.remove(id)
   for candidate in saved.candidates { db.submissions.remove((id, candidate.id)) }
 }

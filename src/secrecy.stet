@@ -3,6 +3,7 @@
 import calls { CallError, Edit, Seen }
 import error
 import server/backend { Staff, User }
+import server/members { Members }
 import server/private_rows { Private }
 import ../share/questionnaire { Pitch, Reply }
 import ../share/scale { Position }
@@ -99,6 +100,7 @@ pub fn answers_stay_private(
 // Nor does the secretary's desk show anything different.
 pub fn answers_stay_off_the_desk(
   edit db: State,
+  accounts: Members,
   secretary: Staff,
   id: Text,
   secret_key: (Text, Text),
@@ -106,9 +108,9 @@ pub fn answers_stay_off_the_desk(
 ) -> ProofOnly<Bool> fails nothing {
   claim result
 
-  before = outcome(() => desk.get(secretary, db, id))
+  before = outcome(() => desk.shown(db, accounts, secretary, id))
   db.sheets.put(secret_key, secret)
-  after = outcome(() => desk.get(secretary, db, id))
+  after = outcome(() => desk.shown(db, accounts, secretary, id))
   proof_only(identical(before, after))
 }
 
@@ -163,6 +165,7 @@ pub fn replies_stay_sealed(
 // they're to, nor what they say, nor the introduction, nor whether there is one.
 pub fn the_desk_shows_only_a_count(
   edit db: State,
+  accounts: Members,
   secretary: Staff,
   id: Text,
   secret_key: (Text, Text),
@@ -171,9 +174,9 @@ pub fn the_desk_shows_only_a_count(
   claim result
 
   spec count = rows.submission(db, secret_key.0, secret_key.1).replies.size
-  before = outcome(() => desk.get(secretary, db, id))
+  before = outcome(() => desk.shown(db, accounts, secretary, id))
   db.submissions.put(secret_key, Private(secret_key.1, secret))
-  after = outcome(() => desk.get(secretary, db, id))
+  after = outcome(() => desk.shown(db, accounts, secretary, id))
   prove if secret.replies.size == count {
     every candidate_id: Text {
       rows.submission(db, id, candidate_id).replies.size

@@ -49,6 +49,8 @@
   "site/src/matches_screen.Say.skipped: {count, plural, one {Skipped # statement that you answered} other {Skipped # statements that you answered}}": "{count, plural, one {Pulou # afirmação que você respondeu} other {Pulou # afirmações que você respondeu}}",
   "site/src/meter.Say.answered: {done} of {total} answered": "{done} de {total} respondidas",
   "site/src/meter.Say.apart: {distance} of {out_of} points apart": "Distância: {distance} de {out_of} pontos",
+  "site/src/next_step.Say.disabled: {name} can't sign in, because their account is disabled.": "{name} não consegue entrar, porque está com a conta desativada.",
+  "site/src/next_step.Say.invited: {name} can't sign in, because they haven't accepted their invitation.": "{name} não consegue entrar, porque não aceitou o convite.",
   "site/src/next_step.Say.not_due: The candidates were given until {day}.": "O prazo anunciado vai até {day}.",
   "site/src/next_step.Say.unfinished: Some statements still have no answer from {names}.": "Ainda faltam respostas de {names}.",
   "site/src/people_screen.Say.give_role: Change role to {role}": "Mudar função para {role}",
@@ -68,6 +70,7 @@
   "text: A service that this site needs isn't available. Please try again.": "Um serviço de que este site precisa está indisponível. Tente novamente.",
   "text: A statement that the candidate skipped is 4 points, wherever you stand.": "Uma afirmação que a candidatura pulou vale 4 pontos, seja qual for a sua posição.",
   "text: A statement that you skip counts as the greatest possible distance from every member.": "Uma afirmação que você pular conta como a maior distância possível de cada associado.",
+  "text: Account disabled": "Conta desativada",
   "text: Account menu": "Menu da conta",
   "text: Actions": "Ações",
   "text: Active": "Ativa",
@@ -145,6 +148,7 @@
   "text: Introduce yourself (optional)": "Apresente-se (opcional)",
   "text: Introduction": "Apresentação",
   "text: Invitation": "Convite",
+  "text: Invitation not accepted": "Convite não aceito",
   "text: Invite": "Convidar",
   "text: Invite someone": "Convidar alguém",
   "text: Invite someone who has no account": "Convidar quem ainda não tem conta",

@@ -8,7 +8,7 @@ import text_search
 import widgets/combobox { Combobox }
 import widgets/dialog
 import ../../src/candidates
-import ../../src/desk { Desk, Progress }
+import ../../src/desk { Desk, Lockout, Progress }
 import ../../src/people { Person }
 import ../../src/roles { Role }
 import ./meter { Meter }
@@ -38,6 +38,7 @@ pub view CandidateList(id: Text, desk: Desk, everyone: List<Person>) {
           <div>
             <strong>{candidate.name}</strong>
             <small class="muted address">{email}</small>
+            if candidate.lockout is some(lockout) { <LockoutMark lockout={lockout}/> }
             if @may_change and person is some(found) { <RoleMark role={found.role}/> }
             if desk.stage != :draft {
               <Meter done={candidate.reply_count} total={desk.statements.size}/>
@@ -52,6 +53,13 @@ pub view CandidateList(id: Text, desk: Desk, everyone: List<Person>) {
   }
   if @may_change {
     <CandidatePicker id={id} people={everyone.filter(person => is_offered(person, desk))}/>
+  }
+}
+
+view LockoutMark(lockout: Lockout) {
+  match lockout {
+    :disabled => <span class="badge warning">{translate("Account disabled")}</span>
+    :invited => <span class="badge warning">{translate("Invitation not accepted")}</span>
   }
 }
 

@@ -11,6 +11,8 @@ import ../../src/desk { Desk }
 table Say                 | text: Literal? {
   not_due(day: Text)      | `The candidates were given until {day}.`
   unfinished(names: Text) | `Some statements still have no answer from {names}.`
+  disabled(name: Text) | `{name} can't sign in, because their account is disabled.`
+  invited(name: Text) | `{name} can't sign in, because they haven't accepted their invitation.`
 }
 
 Say is translated
@@ -105,6 +107,14 @@ fn confirm_publishing(desk: Desk) -> Bool {
   today = locale.local_date(Clock.now())
   if (desk.details.replies_due, today) is (some(due), some(day)) and day <= due {
     warnings.push(say(:not_due(locale.date(due))))
+  }
+
+  for candidate in desk.candidates {
+    lockout = candidate.lockout else continue
+    warnings.push(match lockout {
+      :disabled => say(:disabled(candidate.name))
+      :invited => say(:invited(candidate.name))
+    })
   }
 
   behind = desk.candidates.filter(it => it.reply_count < desk.statements.size).map(it => it.name)
