@@ -3,7 +3,6 @@
 ## Open questions
 Each says what the app does today.
 
-- **Should signing out warn of unsent typing?** It doesn't, and erases it, for shared computers.
 
 ## Rules that must always hold
 There are three roles: member, secretary and admin. An admin can do all that a secretary can, and
@@ -58,6 +57,7 @@ is a draft, then collects replies, and then is published.
 - A name can't be corrected once its owner has a password. To mend an invited candidate's, invite them again, and then remove and add them.
 - Members see only a candidate's name and introduction, so namesakes tell themselves apart by their introductions.
 - A candidate's unsent typing stays on their device until they save or discard it, or their session ends. They can still read it at the same address if they're removed or the election is deleted.
-- An election's unsent details are kept in the same way, unless the secretary presses Cancel.
+- An election's unsent details, a statement and an invitation are kept in the same way, unless the secretary presses Cancel.
+- Signing out erases all of that typing, so it asks first if the device holds any, from any screen or tab. So does “Sign in with it”, after choosing a password.
 - A statement has up to 300 characters and its topic 30. An explanation has up to 1,000, and a candidate's introduction 600.
 - The page follows the browser's language until someone picks one. What people write isn't translated, and mail is in both languages.

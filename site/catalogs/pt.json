@@ -133,6 +133,7 @@
   "text: Enter the year in full.": "Informe o ano completo.",
   "text: Erase": "Apagar",
   "text: Erase all your answers for this election?": "Apagar todas as suas respostas nesta eleição?",
+  "text: Erase and sign out": "Apagar e sair",
   "text: Erase my answers": "Apagar minhas respostas",
   "text: Every member will see the replies, and no candidate can change theirs. This can't be undone.": "Todos os associados verão as respostas, e nenhuma candidatura poderá alterar as suas. Não é possível desfazer.",
   "text: Explain your answer, in up to 1,000 characters.": "Justifique sua resposta, em até 1.000 caracteres.",
@@ -224,6 +225,7 @@
   "text: Sign in again first.": "Antes, entre novamente.",
   "text: Sign in with it": "Entrar com ela",
   "text: Sign out": "Sair",
+  "text: Sign out, and erase what you haven't sent?": "Sair e apagar o que você não enviou?",
   "text: Signing out. Please keep this page open while your changes are sent.": "Saindo. Mantenha esta página aberta enquanto suas alterações são enviadas.",
   "text: Skip": "Pular",
   "text: Some changes haven't been saved. Sign out anyway?": "Algumas alterações não foram salvas. Sair mesmo assim?",
@@ -307,6 +309,7 @@
   "text: This changed to “{text}” while you were editing.": "Isto mudou para “{text}” enquanto você editava.",
   "text: This changed while you were editing.": "Isto mudou enquanto você editava.",
   "text: This device can't store all of your changes, so keep this page open.": "Este dispositivo não consegue guardar todas as suas alterações. Mantenha esta página aberta.",
+  "text: This device has text that you typed and haven't saved, here or on another screen.": "Este dispositivo guarda um texto que você digitou e não salvou, nesta tela ou em outra.",
   "text: This election": "Esta eleição",
   "text: This election has already been opened.": "Esta eleição já foi aberta.",
   "text: This form hasn't finished loading. Please try again.": "Este formulário ainda não terminou de carregar. Tente novamente.",

@@ -10,6 +10,7 @@ import widgets/menus
 import widgets/toasts
 import ../../src/account
 import ./sign_in { SignInAgain }
+import ./sign_out
 
 // Goes around every screen, including the sign-in form.
 pub view Layout(children: view()) {
@@ -76,7 +77,7 @@ view AccountMenu(name: Str) {
     } else {
       <menus.MenuLink href="?lang=pt" lang="pt">"Português"</menus.MenuLink>
     }
-    <menus.MenuItem on.click={Server.sign_out("/")}>{translate("Sign out")}</menus.MenuItem>
+    <menus.MenuItem on.click={sign_out.begin()}>{translate("Sign out")}</menus.MenuItem>
   </menus.Menu>
 }
 

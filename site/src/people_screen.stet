@@ -1,4 +1,6 @@
 // The secretaries' list of accounts. Anyone else is refused, and gets the error page.
+import drafts
+import editing { Draft }
 import fields
 import icons { Icon }
 import messages { translate }
@@ -101,26 +103,43 @@ view PersonMenu(person: Person, is_admin: Bool) {
   </menus.Menu>
 }
 
+data Invitee { name: account.UserName, email: Text, role: Role = :member }
+
+fn invite(invitee: Invitee) {
+  await Server.people.invite(invitee.name, invitee.email, invitee.role)
+}
+
 view Invitation(is_admin: Bool, on.close) {
+  var draft = Draft<Invitee>.blank()
+
   <dialog.Dialog aria-label={translate("Invitation")} on.close={on.close()}>
     <h2>{translate("Invitation")}</h2>
     <form
+      edits={edit @draft}
+      key={1}
       on.submit={
-        await Server.people.invite(form)
+        await invite(form)
+        form.reset()
         on.close()
       }
     >
-      <Field label={translate("Their name")} name="name" required autocomplete="off" autofocus/>
+      <Field
+        label={translate("Their name")}
+        value={edit @draft.name}
+        required
+        autocomplete="off"
+        autofocus
+      />
       <Field
         label={translate("Their email")}
-        name="email"
+        value={edit @draft.email}
         type="email"
         required
         autocomplete="off"
       />
       <label>
         {translate("Their role")}
-        <select name="role">
+        <select value={edit @draft.role}>
           for role in Role.all if is_admin or role is :member key role {
             <option value={role}>{role_name(role)}</option>
           }
@@ -131,8 +150,17 @@ view Invitation(is_admin: Bool, on.close) {
           {translate("An admin can demote or disable any other admin, including you.")}
         </small>
       }
+      <drafts.Autosave name="invitation"/>
       <footer>
-        <button type="button" on.click={on.close()}>{translate("Cancel")}</button>
+        <button
+          type="button"
+          on.click={
+            form.reset()
+            on.close()
+          }
+        >
+          {translate("Cancel")}
+        </button>
         <button class="primary">{translate("Invite")}</button>
       </footer>
     </form>

@@ -3,6 +3,7 @@ import messages { translate }
 import router
 import ../../src/reset
 import ./layout { Doorway, Field }
+import ./sign_out
 
 view ForgotPassword() at "/forgot-password" in Doorway {
   var is_sent = false
@@ -48,7 +49,7 @@ view ChoosePassword() at "/reset" in Doorway {
   if @is_set and router.fragment().is_empty() {
     <p role="status">{translate("Your password has been set.")}</p>
     // Someone else may be signed in on this browser.
-    <button class="primary" autofocus on.click={Server.sign_out("/")}>
+    <button class="primary" autofocus on.click={sign_out.begin()}>
       {translate("Sign in with it")}
     </button>
   } else {

@@ -1,5 +1,6 @@
 // The statements on the secretary's desk, while they can still be written and put in order.
 import calls
+import drafts
 import editing { Draft }
 import icons { Icon }
 import messages { translate }
@@ -101,8 +102,17 @@ view StatementEditor(id: Text, statement: Statement, on.close) {
     }
   >
     <WordingFields label={translate("Statement")} wording={edit @draft} is_focused/>
+    <drafts.Autosave name="rewording {statement.id}"/>
     <footer>
-      <button type="button" on.click={on.close()}>{translate("Cancel")}</button>
+      <button
+        type="button"
+        on.click={
+          form.reset()
+          on.close()
+        }
+      >
+        {translate("Cancel")}
+      </button>
       <button class="primary">{translate("Save")}</button>
     </footer>
   </form>
@@ -121,6 +131,7 @@ view NewStatement(id: Text) {
     }
   >
     <WordingFields label={translate("New statement")} wording={edit @draft}/>
+    <drafts.Autosave name="new statement"/>
     <footer>
       <button><Icon name={icons.plus}/>{translate("Add statement")}</button>
     </footer>
