@@ -133,7 +133,8 @@ pub fn biggest_disagreement(comparisons: [Comparison]) -> Comparison? {
 pub fn answered_disagreement(comparisons: [Comparison]) -> Comparison? {
   // Of equals, the earlier statement wins.
   claim if result is some(biggest) {
-    biggest == comparisons.first_where(it => it.reply is not none and it.distance() == biggest.distance())
+    biggest
+      == comparisons.first_where(it => it.reply is not none and it.distance() == biggest.distance())
   }
 
   overall = try biggest_disagreement(comparisons)

@@ -24,7 +24,9 @@ pub data Desk {
 
 // A query that takes `db` can't read the accounts, so the other claims are about `shown`.
 export query get(secretary: Staff, id: Text) -> Desk {
-  claim if succeeds { any shown(_, _, _, _) returned desk { identical(desk, result) } }
+  claim if succeeds {
+    any shown(_, _, _, _) returned desk { identical(desk, result) }
+  }
 
   shown(database.state(), database.members(), secretary, id)
 }

@@ -17,7 +17,9 @@ pub spec fn is_right(found: Match, db: State, id: Str, saved: Election, sheet: S
     and found.place == place(db, id, saved, sheet, found.candidate.id)
     and found.skipped_count == skipped_count(statements, sheet, submission)
     and is_biggest_disagreement(found.biggest_disagreement, statements, sheet, submission)
-    and hides_no_answer(found.biggest_disagreement, found.answered_disagreement, statements, sheet, submission)
+    and hides_no_answer(
+      found.biggest_disagreement, found.answered_disagreement, statements, sheet, submission,
+    )
 }
 
 // ## One statement
@@ -97,7 +99,12 @@ spec fn is_farthest_reply(
   sheet: Sheet,
   submission: Submission,
 ) -> Bool {
-  points = if shown is some(farthest) { points_on(farthest.statement, sheet, submission) } else { 0 }
+  points = if shown is some(farthest) {
+    points_on(farthest.statement, sheet, submission)
+  } else {
+    0
+  }
+
   (every it in statements {
     submission.replies.get(it.id) is none or points_on(it, sheet, submission) <= points
   })

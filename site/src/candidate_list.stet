@@ -98,7 +98,8 @@ view RemoveButton(id: Text, candidate: Progress, email: Text) {
 
 view CandidatePicker(id: Text, people: List<Person>) {
   var typed = ""
-  live found = people.filter(it => text_search.contains("{it.name} {it.email}", @typed))
+  live found = people
+    .filter(it => text_search.contains("{it.name} {it.email}", @typed))
     .sorted_by(it => it.role != :member)
 
   <label>
@@ -121,7 +122,10 @@ view CandidatePicker(id: Text, people: List<Person>) {
         <span>
           {person.name}" "<small class="muted">{person.email}</small>
           if person.role != :member {
-            " "<small class="warning member-first">{translate("An admin has to make them a member first.")}</small>
+            " "
+            <small class="warning member-first">
+              {translate("An admin has to make them a member first.")}
+            </small>
           }
         </span>
       }

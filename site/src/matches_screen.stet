@@ -64,10 +64,22 @@ view MatchCard(id: Text, found: Match) {
     </div>
     if found.biggest_disagreement is some(biggest) {
       if found.answered_disagreement is some(answered) {
-        <Disagreement label={translate("Your biggest disagreement: a statement that they skipped")} name={@name} biggest={biggest}/>
-        <Disagreement label={translate("Your biggest disagreement among those that they answered")} name={@name} biggest={answered}/>
+        <Disagreement
+          label={translate("Your biggest disagreement: a statement that they skipped")}
+          name={@name}
+          biggest={biggest}
+        />
+        <Disagreement
+          label={translate("Your biggest disagreement among those that they answered")}
+          name={@name}
+          biggest={answered}
+        />
       } else {
-        <Disagreement label={translate("Your biggest disagreement")} name={@name} biggest={biggest}/>
+        <Disagreement
+          label={translate("Your biggest disagreement")}
+          name={@name}
+          biggest={biggest}
+        />
       }
     } else {
       <p class="disagreement">

@@ -11,8 +11,8 @@ import ../../src/desk { Desk }
 table Say                 | text: Literal? {
   not_due(day: Text)      | `The candidates were given until {day}.`
   unfinished(names: Text) | `Some statements still have no answer from {names}.`
-  disabled(name: Text) | `{name} can't sign in, because their account is disabled.`
-  invited(name: Text) | `{name} can't sign in, because they haven't accepted their invitation.`
+  disabled(name: Text)    | `{name} can't sign in, because their account is disabled.`
+  invited(name: Text)     | `{name} can't sign in, because they haven't accepted their invitation.`
 }
 
 Say is translated
