@@ -3,6 +3,9 @@
 ## Open questions
 Each says what the app does today.
 
+- **Should unsent typing outlast a session that ends without a sign-out?** It may not, and nothing
+  asks first. That's when it expires, or after a password reset, unless they sign in again on the
+  page that's still open.
 
 ## Rules that must always hold
 There are three roles: member, secretary and admin. An admin can do all that a secretary can, and

@@ -8,39 +8,46 @@ A web app for an association's board elections, in Portuguese and English. The e
 
 Sign in as that admin, and either run an election yourself or invite a secretary under People. Anyone can join as a member. `stet run` prints the mail, with its codes and links, and so does a built server if SMTP is `log`. The server also starts with no settings, but then has no admin and sends no mail. Admins can demote or disable each other.
 
+Nobody can be a secretary or an admin while standing in an unpublished election. But the app can't know who has two accounts, or what a former secretary remembers of a draft, so the association has to see to those. If older data has a candidate who holds a role, the desk marks them. Have another admin make them a member, since until then one who is an admin can still give roles to others.
+
 ## What's proved
 - **No mutation can break these,** even one that's added later (src/state.stet).
   - Only a secretary or an admin who isn't standing in an election changes it.
+  - A secretary or an admin is never added as a candidate.
   - An election only moves forward, and a published one is never deleted.
   - Its statements are fixed once it's open. Its candidates and their replies are fixed once it's published.
   - Only a candidate writes their replies, and only while they're being collected.
   - Only a member changes their answers, and they can only answer a published election.
 - **A reply or an answer is saved as it was sent** (src/replies.stet and src/answers.stet). Writing, withdrawing or marking one leaves the person's others alone, and everyone else's. A valid one is accepted, and its author reads back what's saved.
 - **The secretary's steps change only what they're about** (src/desk.stet and src/candidates.stet). Opening and publishing change just the stage, and editing changes just the details. Adding a candidate never lists them twice. Removing one, or deleting an election, deletes those candidates' replies and nobody else's. That these steps are accepted is only tested.
-- **A candidate who is a secretary or an admin gets no permission to change a rival's account** until publication (src/access.stet). Every change that staff make to an account has to ask for one. That each route asks about the right account is only tested.
+- **A candidate in an unpublished election is never made a secretary or an admin** (src/access.stet). That's proved of the one function that gives roles. That they can have one again afterwards is only tested.
+- **A candidate who still holds a role gets no permission to change a rival's account** until publication (src/access.stet). Every change that staff make to an account has to ask for one. That each route asks about the right account is only tested.
 - **The ranking that a member is sent** (src/matches.stet, against the definitions in src/match_rules.stet).
   - Once an election is published and the member has answered, it lists each candidate once, closest first and then by name.
   - Each distance comes from that member's saved answers and that candidate's own replies. A skip is 4 points, a double statement counts twice, and the greatest distance is that of skipping everything.
   - A place is one more than the number of closer candidates, and no statement is farther apart than the biggest disagreement.
+  - If a candidate answered any statement differently from the member, the biggest such disagreement is in their match, whatever they skipped. A match only has two disagreements if the biggest is a skip.
   - Leaving out replies never improves a candidate's place, distance or percentage, and never worsens a rival's place (src/dodging.stet).
   - The comparison with one candidate, and the replies by statement, put each published reply under its own author.
-- **The percentage's formula, and which of two equal disagreements is shown** (share/closeness.stet). These are proved of the two functions that work them out. That the page passes on the right score is only tested.
+- **The percentage's formula, and which of two equal disagreements is shown** (share/closeness.stet). These are proved of the functions that work them out. That the page passes on the right score is only tested.
 - **Secrets don't change what others are sent,** not even a refusal (src/secrecy.stet).
   - No query that a member can call depends on another member's answers, or on someone else's replies or introduction before publication.
   - The secretary's desk depends on no member's answers, and only on how many replies each candidate has written. A secretary who is standing is refused it.
   - Writing a reply or an answer ends the same way whatever anyone else has written.
-  - A draft makes no difference to what a member is sent about an election, and is never in their list.
+  - A draft makes no difference to what a member is sent about an election, and is never in their list. That goes for a secretary who is standing in it too, though the desk's refusal tells them that it exists.
 
-The proofs take Stet's store, sign-in and order of names on trust, and that the server passes each export its real caller. They go by account, so they don't stop an admin who is standing from running the election with a second one. They say nothing about timing, or about a call that panics. The store's rules are about changes, so they don't vouch for rows that were restored or that another release saved. The proofs of secrecy cover the routes that are listed for them, and src/secrecy.tests fails if the server has a route that's neither there nor in its list of those left out.
+The proofs take Stet's store, sign-in and order of names on trust, and that the server passes each export its real caller. They go by account, so they don't stop a candidate from running the election with a second one. They say nothing about timing, or about a call that panics. The store's rules are about changes, so they don't vouch for rows that were restored or that another release saved. The proofs of secrecy cover the routes that are listed for them, and src/secrecy.tests fails if the server has a route that's neither there nor in its list of those left out.
 
 ## What's checked as it runs
 - That a reply has a position and an explanation, that each text is within its length, and that an open election has a statement. These are in the types.
-- That only a secretary sets someone else's name (a `guard_rule` in src/state.stet).
+- That only a secretary sets someone else's name, and that no change gives a role to someone who ends it as a candidate in an unpublished election (each a `guard_rule` in src/state.stet).
 
 ## What's only tested
 - That the secretary's mutations, the list of people and the routes about accounts leak no reply, introduction or answer, and that email addresses are only for secretaries. src/access.tests plays each scene twice, with different secrets, and compares what outsiders are sent. It leaves out Stet's own routes, such as the one that tells an open page that something has changed.
 - That the secretary's calls work when they should, that statements are saved as they're written and ordered, and that refusals are in plain words.
 - That an election's overview lists its candidates, each with their own introduction.
+- That the desk marks just the candidates who can't sign in, and that signing out asks before it erases typing.
+- That older data with a candidate who holds a role still opens. test/old_data is a small store that an earlier release saved (src/old_data.tests).
 - That the whole server, from sign-in to a restart, agrees with a plain model on generated elections (src/model.tests).
 - Everything on the page, the mail, and what happens after a race, a lost reply or a power cut.
 
