@@ -51,6 +51,17 @@ test "a secretary who looks for another is told what has to happen first"
   })
 }
 
+test "what has to happen first fits on a phone, in Portuguese too" with scenarios, test_tabs {
+  play(() => {
+    race = board.drafted()
+    tab = race.sol.open_tab("/elections/{race.id}/desk?lang=pt")
+    tab.resize(390, 800)
+    tab.type("Adicionar candidatura", "admin")
+    expect tab.has_text(css("[role=option]"), "mudar a função dessa pessoa para Membro.")
+    expect not tab.overflows_horizontally(css("[role=listbox]"))
+  })
+}
+
 test "a candidate is listed once, and needs an account that works" with scenarios {
   play(() => {
     (admin, (_, ana), (_, bia)) = (signed_in("admin"), invited("ana"), invited("bia"))

@@ -1,5 +1,5 @@
 .address { display: block; overflow-wrap: anywhere }
-.member-first { display: block }
+.member-first { display: block; max-width: 18rem; white-space: normal }
 
-/* One that can't be picked says why, so it isn't dimmed. */
-.suggestion[aria-disabled] { padding-block: 0.3rem; opacity: 1 }
+/* One that can't be picked says why, so it isn't dimmed. The combobox draws this element. */
+:global(.suggestion[aria-disabled]) { padding-block: 0.3rem; opacity: 1 }
