@@ -22,8 +22,12 @@ pub data Desk {
   candidates: List<Progress>,
 }
 
-// A query that takes `db` can't read the accounts, so the other claims are about `shown`.
+// A query that takes `db` can't read the accounts, so the other claims are about `shown`. These
+// carry them over, refusals too.
 export query get(secretary: Staff, id: Text) -> Desk {
+  claim shown.calls.size == 1
+  claim before shown(_, _, asker, election_id) { identical(asker, secretary) and election_id == id }
+  claim succeeds == (shown(_, _, _, _) returned _)
   claim if succeeds {
     any shown(_, _, _, _) returned desk { identical(desk, result) }
   }
