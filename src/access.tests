@@ -45,6 +45,15 @@ test "only a secretary can tell what a member's email address is" with scenarios
       () => admin.post_call(Server.people.invite("Ann", "ann@example.com", :member)),
       () => admin.post_call(Server.people.invite("Ann", "amy@example.com", :member)),
     )
+
+    // two_worlds can't make up this call, since its arguments have to agree.
+    id = admin.send(Server.desk.create(Details { title: "Board 2027" }))
+    admin.send(Server.statements.add(id, Wording { text: board.dues }))
+    first = copy admin.send(Server.desk.get(id)).statements[0]
+    rewording = Edit.of(first.wording, Wording { text: "Dues should fall." })
+    for caller in [bo, anonymous(), admin] {
+      _ = caller.post_call(Server.statements.reword(id, first.id, rewording))
+    }
   })
 }
 
