@@ -3,12 +3,14 @@ import server/access_test { Customer }
 import server/scenarios { TestClient, anonymous }
 import server/two_worlds
 import ../share/details { Details }
+import ../share/office { Office, Terms }
 import ../share/questionnaire { Reply, Wording }
 import ./account { joined, signed_in }
 import ./board { Race, seen_desk }
 import ./main { play }
 import ./people { id_of, invited }
 import ./desk
+import ./offices
 import ./statements
 import ./candidates
 import ./replies { Question }
@@ -54,6 +56,8 @@ test "only a secretary can tell what a member's email address is" with scenarios
     for caller in [bo, anonymous(), admin] {
       _ = caller.post_call(Server.statements.reword(id, first.id, rewording))
     }
+
+    try_an_office(admin, id, [bo, anonymous(), admin])
   })
 }
 
@@ -117,6 +121,7 @@ fn pry(race: Race, outsiders: [TestClient]) {
     }
   }
 
+  try_an_office(admin, other, outsiders)
   for name in ["ana", "bia"] { admin.send(Server.candidates.add(other, id_of(admin, name))) }
   admin.send(Server.desk.open(other, seen_desk(admin, other)))
 
@@ -143,6 +148,20 @@ fn pry(race: Race, outsiders: [TestClient]) {
   expect desk.statements.last()?.wording.text == "Dues should fall."
 }
 
+// Has each outsider rename and move an office in this draft, and then removes it.
+fn try_an_office(admin: TestClient, id: Str, outsiders: [TestClient]) {
+  admin.send(Server.offices.add(id, Terms { name: "Chair" }))
+  chair = copy (admin.send(Server.desk.get(id)).offices.last() else panic("it was added"))
+  renamed = Office { ..chair, terms: Terms { name: "Clerk" } }
+  renaming = Server.offices.update(id, chair.id, Edit.of(chair.terms, renamed.terms))
+  for outsider in outsiders {
+    _ = outsider.post_call(renaming)
+    _ = outsider.post_call(Server.offices.move(id, chair.id, none))
+  }
+
+  admin.send(Server.offices.remove(id, Seen.of(renamed)))
+}
+
 // List what a lower role may use after `except`, so that a route that's added later is refused too.
 const only_for_admins = """
   /_calls/people/* except /_calls/people/list /_calls/people/invite /_calls/people/withdraw
@@ -166,6 +185,7 @@ fn set_up_users(name: Str) -> Customer {
     staff: [copy admin, copy clerk],  // They may see every user's data.
     staff_only: [
       "/_calls/people/*", "/_calls/candidates/*", "/_calls/desk/*", "/_calls/statements/*",
+      "/_calls/offices/*",
     ],
     refused: [(signed_out, "/_calls/account/profile"), (clerk, only_for_admins)],
     leavers: [(leaver, admin.new_call(Server.people.set_disabled(leaver_id, true)))],

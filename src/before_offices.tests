@@ -4,7 +4,6 @@
 import test_tabs { css }
 import server/scenarios { move_clock }
 import ./account { signed_in }
-import ./board
 import ./elections
 import ./main { play_on }
 

@@ -34,6 +34,13 @@ pub fn statements_stay(before: State, after: State) -> Bool {
   })
 }
 
+pub fn offices_stay(before: State, after: State) -> Bool {
+  after.elections.all_changes(before.elections, (_, was, now) => {
+    (some(earlier), some(later)) = (was, now) else return true
+    earlier.stage == :draft or later.offices == earlier.offices
+  })
+}
+
 pub fn candidates_stay(before: State, after: State) -> Bool {
   after.elections.all_changes(before.elections, (_, was, now) => {
     (some(earlier), some(later)) = (was, now) else return true

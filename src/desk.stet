@@ -3,6 +3,7 @@ import calls { Edit, Seen }
 import server/backend { Staff, Tx }
 import server/members { Members }
 import ../share/details { Details, Stage }
+import ../share/office { Office }
 import ../share/questionnaire { Statement }
 import ./access
 import ./candidate_mail
@@ -18,6 +19,7 @@ pub data Progress { key id: Text, name: Text, reply_count: Int, lockout: Lockout
 pub data Desk {
   details: Details,
   stage: Stage,
+  offices: List<Office>,
   statements: List<Statement>,
   candidates: List<Progress>,
 }
@@ -49,6 +51,7 @@ pub fn shown(db: State, accounts: Members, secretary: Staff, id: Str) -> Desk {
   Desk {
     details: saved.details,
     stage: saved.stage,
+    offices: saved.offices,
     statements: saved.statements,
     candidates: saved.candidates_by_name()
       .map(it => progress(db, accounts, secretary, id, saved.stage, it)),
@@ -73,7 +76,8 @@ fn lockout_of(accounts: Members, candidate_id: Str) -> Lockout? {
   if member.disabled { :disabled } else if member.invited { :invited } else { none }
 }
 
-// Returns the new draft's id. `copy_from` is an election whose statements it starts with.
+// Returns the new draft's id. `copy_from` is an election whose offices and statements it starts
+// with.
 export mutation create(
   secretary: Staff,
   edit db: State,
@@ -84,7 +88,8 @@ export mutation create(
   check_dates(details)
   var draft = Election { details }
   if copy_from is some(earlier) {
-    draft.statements = access.election_to_run(db, secretary, earlier).statements
+    original = access.election_to_run(db, secretary, earlier)
+    draft = Election { ..draft, offices: original.offices, statements: original.statements }
   }
 
   id = tx.new_id()
@@ -124,6 +129,7 @@ fn check_dates(details: Details) {
 export mutation open(secretary: Staff, edit db: State, edit tx: Tx, id: Text, seen: Seen<Desk>) {
   claim if succeeds and (old db).elections.row(id) is some(was) {
     was.statements == seen.value.statements
+      and was.offices == seen.value.offices
       and rows.differ_only_in_election(db, old db, id, Election { ..was, stage: :collecting })
   }
 

@@ -2,6 +2,7 @@
 import calls
 import extra/text_order
 import ../share/details { Details, Stage }
+import ../share/office { Office }
 import ../share/questionnaire { Answer, Pitch, Reply, Statement }
 
 // `id` is their account's. The name is a copy, so that a published election never changes.
@@ -12,6 +13,7 @@ pub data Election {
   stage: Stage = :draft,
   statements: List<Statement> = [],
   candidates: List<Candidate> = [],
+  offices: List<Office> = [],
 } where @stage == :draft or not @statements.is_empty()
 
 pub fn Election.has_candidate(self, user_id: Str) -> Bool {
@@ -25,6 +27,11 @@ pub fn Election.check_has_statement(self, statement_id: Str) {
   if not @statements.any(statement => statement.id == statement_id) {
     fail calls.not_found("That statement isn't in this election.")
   }
+}
+
+pub fn Election.index_of_office(self, office_id: Str) -> Size {
+  @offices.find_where(it => it.id == office_id)
+    else fail calls.invalid("That office has been removed.")
 }
 
 pub fn Election.candidates_by_name(self) -> List<Candidate> {

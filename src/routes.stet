@@ -9,6 +9,7 @@ import ./candidates
 import ./desk
 import ./elections
 import ./matches
+import ./offices
 import ./people
 import ./replies
 import ./reset
@@ -30,6 +31,7 @@ pub fn add(edit router: backend.Router) {
   desk.add_routes(edit router)
   elections.add_routes(edit router)
   matches.add_routes(edit router)
+  offices.add_routes(edit router)
   people.add_routes(edit router)
   replies.add_routes(edit router)
   reset.add_routes(edit router)

@@ -14,6 +14,7 @@ const proved_apart: [Str] = [
 const only_tested: [Str] = [
   "candidates/add", "candidates/remove",
   "desk/create", "desk/update", "desk/open", "desk/publish", "desk/delete",
+  "offices/add", "offices/update", "offices/remove", "offices/move",
   "statements/add", "statements/reword", "statements/remove", "statements/move",
   "people/list", "people/invite", "people/withdraw", "people/set_role", "people/set_disabled",
   "account/join", "account/sign_in", "account/change_password",

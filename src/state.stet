@@ -67,6 +67,12 @@ pub State is saved_state.Stored {
     )
     proved require kept_statements
 
+    kept_offices = tx.keeps_rule(
+      "offices don't change once an election is open",
+      change_rules.offices_stay(before, after),
+    )
+    proved require kept_offices
+
     kept_candidates = tx.keeps_rule(
       "candidates don't change after publication",
       change_rules.candidates_stay(before, after),

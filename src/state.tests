@@ -1,6 +1,7 @@
 // These tests break each rule in `State.rules` on purpose. The mutations never do, so nothing else
 // would notice if a rule were weakened or removed.
 import ../share/details { Details, Stage }
+import ../share/office { Office, Terms }
 import ../share/questionnaire { Answer, Statement, Wording }
 import ./election { Candidate }
 
@@ -10,6 +11,7 @@ fn election_at(stage: Stage) -> Election {
     stage,
     statements: [Statement { id: "s", wording: Wording { text: "Dues should rise." } }],
     candidates: ["ana", "bia", "sam"].map(id => Candidate { id, name: id }),
+    offices: ["chair", "clerk"].map(id => Office { id, terms: Terms { name: id } }),
   }
 }
 
@@ -73,6 +75,13 @@ test "statements don't change once they can be answered" {
   stage = Stage.all[each(0..3)]
   expect broken_by_editing("sol", stage, it => { it.statements[0].wording.text = "Dues must go." })
     == if stage == :draft { "" } else { "statements don't change once they can be answered" }
+}
+
+test "offices don't change once an election is open" {
+  stage = Stage.all[each(0..3)]
+  expected = if stage == :draft { "" } else { "offices don't change once an election is open" }
+  expect broken_by_editing("sol", stage, it => { it.offices[0].terms.seats = 2 }) == expected
+  expect broken_by_editing("sol", stage, it => it.offices.reverse()) == expected
 }
 
 test "candidates don't change after publication" {

@@ -53,6 +53,9 @@
   "site/src/next_step.Say.invited: {name} can't sign in, because they haven't accepted their invitation.": "{name} não consegue entrar, porque não aceitou o convite.",
   "site/src/next_step.Say.not_due: The candidates were given until {day}.": "O prazo anunciado vai até {day}.",
   "site/src/next_step.Say.unfinished: Some statements still have no answer from {names}.": "Ainda faltam respostas de {names}.",
+  "site/src/office_list.Say.change: Edit the office “{name}”": "Editar o cargo “{name}”",
+  "site/src/office_list.Say.remove: Remove the office “{name}”": "Remover o cargo “{name}”",
+  "site/src/office_text.Say.seats: {count, plural, one {# seat} other {# seats}}": "{count, plural, one {# vaga} other {# vagas}}",
   "site/src/people_screen.Say.give_role: Change role to {role}": "Mudar função para {role}",
   "site/src/people_screen.Say.manage: Manage {email}": "Gerenciar {email}",
   "site/src/prompt.Say.answered: You've answered {done} of {total}.": "Você respondeu {done} de {total}.",
@@ -75,13 +78,17 @@
   "text: Actions": "Ações",
   "text: Active": "Ativa",
   "text: Add a candidate": "Adicionar candidatura",
+  "text: Add an office": "Adicionar um cargo",
   "text: Add at least one candidate first.": "Antes, adicione pelo menos uma candidatura.",
+  "text: Add office": "Adicionar cargo",
   "text: Add statement": "Adicionar afirmação",
   "text: Admin": "Administração",
   "text: Agree": "Concordo",
   "text: All replies": "Todas as respostas",
   "text: An admin can demote or disable any other admin, including you.": "Quem administra pode rebaixar ou desativar qualquer outra conta de administração, inclusive a sua.",
   "text: An admin has to make them a member first.": "Antes, a administração precisa mudar a função dessa pessoa para Membro.",
+  "text: An office has 1 to 20 seats.": "Um cargo tem de 1 a 20 vagas.",
+  "text: Another office already has that name.": "Outro cargo já tem esse nome.",
   "text: Another tab is sending this.": "Outra aba está enviando isto.",
   "text: Answer a statement or more, and you'll see here who comes closest to you.": "Responda a pelo menos uma afirmação para ver aqui quem mais se aproxima de você.",
   "text: Answer the rest": "Responder às restantes",
@@ -129,6 +136,7 @@
   "text: Enable": "Reativar",
   "text: Enter a date.": "Informe uma data.",
   "text: Enter a name of up to 100 characters.": "Informe um nome de até 100 caracteres.",
+  "text: Enter a name of up to 60 characters.": "Informe um nome de até 60 caracteres.",
   "text: Enter a title of up to 100 characters.": "Informe um título de até 100 caracteres.",
   "text: Enter the year in full.": "Informe o ano completo.",
   "text: Erase": "Apagar",
@@ -171,6 +179,7 @@
   "text: Name or email": "Nome ou e-mail",
   "text: Neutral": "Neutro",
   "text: New election": "Nova eleição",
+  "text: New office": "Novo cargo",
   "text: New password": "Nova senha",
   "text: New statement": "Nova afirmação",
   "text: Next": "Próxima",
@@ -183,6 +192,7 @@
   "text: Not counted": "Fora do cálculo",
   "text: Notifications": "Notificações",
   "text: OK": "OK",
+  "text: Offices": "Cargos",
   "text: Only secretaries can see a draft. Open it when the statements are final.": "Só a secretaria vê um rascunho. Abra a eleição quando as afirmações forem definitivas.",
   "text: Only you can read your replies, and you can change them until the secretary publishes them.": "Só você lê suas respostas, e pode alterá-las até a secretaria publicá-las.",
   "text: Only you can see this. It's a guide, and not a vote.": "Só você vê isto. É uma orientação, não um voto.",
@@ -205,6 +215,7 @@
   "text: Read their explanations": "Ler as justificativas",
   "text: Reload": "Recarregar",
   "text: Remove": "Remover",
+  "text: Remove this office?": "Remover este cargo?",
   "text: Remove this statement?": "Remover esta afirmação?",
   "text: Replies due": "Prazo das respostas",
   "text: Replies published": "Respostas publicadas",
@@ -213,6 +224,7 @@
   "text: Save": "Salvar",
   "text: Save introduction": "Salvar apresentação",
   "text: Save reply": "Salvar resposta",
+  "text: Seats": "Vagas",
   "text: Secretary": "Secretaria",
   "text: Secretary's desk": "Secretaria",
   "text: See it": "Ver",
@@ -256,6 +268,7 @@
   "text: That isn't your password.": "Essa não é a sua senha.",
   "text: That name or email address already has an account.": "Esse nome ou e-mail já tem uma conta.",
   "text: That name or email address already has an account. If it's yours, sign in.": "Esse nome ou e-mail já tem uma conta. Se for sua, entre nela.",
+  "text: That office has been removed.": "Esse cargo foi removido.",
   "text: That password is too common.": "Essa senha é comum demais.",
   "text: That person has no account.": "Essa pessoa não tem conta.",
   "text: That person isn't a candidate in this election.": "Essa pessoa não concorre nesta eleição.",
@@ -312,6 +325,7 @@
   "text: This device has text that you typed and haven't saved, here or on another screen.": "Este dispositivo guarda um texto que você digitou e não salvou, nesta tela ou em outra.",
   "text: This election": "Esta eleição",
   "text: This election has already been opened.": "Esta eleição já foi aberta.",
+  "text: This election has been opened, so its offices can't be changed.": "Esta eleição já foi aberta, então os cargos não podem ser alterados.",
   "text: This form hasn't finished loading. Please try again.": "Este formulário ainda não terminou de carregar. Tente novamente.",
   "text: This is required.": "Este campo é obrigatório.",
   "text: This isn't valid.": "Isto não é válido.",
@@ -341,6 +355,7 @@
   "text: What matters double to you counts twice, and what you skipped doesn't count.": "O que vale em dobro para você conta duas vezes, e o que você pulou não conta.",
   "text: What you had typed here has been put back.": "O que você tinha digitado aqui foi restaurado.",
   "text: Why?": "Por quê?",
+  "text: With no offices, all the candidates are compared in one list.": "Sem cargos, todas as candidaturas são comparadas em uma única lista.",
   "text: Withdraw": "Retirar",
   "text: Withdraw invitation": "Cancelar convite",
   "text: Withdraw reply": "Retirar resposta",

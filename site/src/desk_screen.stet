@@ -11,6 +11,7 @@ import ./candidate_list { CandidateList }
 import ./details_fields { DetailsFields }
 import ./election_layout { ElectionLayout }
 import ./next_step { NextStep }
+import ./office_list { OfficeList }
 import ./statement_list { StatementList }
 import ./statement_text { NumberedStatements }
 
@@ -25,6 +26,12 @@ view DeskScreen(id: Text) at "/elections/{id}/desk" in ElectionLayout {
       {translate("Edit details")}
     </button>
   </NextStep>
+  if @desk.stage == :draft {
+    <section class="stack">
+      <h2>{translate("Offices")}</h2>
+      <OfficeList id={id} saved={@desk.offices}/>
+    </section>
+  }
   <div class="columns" style.--column-width="19rem">
     <section class="wide stack">
       <h2>{translate("Statements")}</h2>

@@ -9,6 +9,7 @@ import widgets/dialog
 import ../../share/questionnaire { Statement, Wording }
 import ../../src/statements
 import ./layout { Field }
+import ./moves { with_moves }
 import ./statement_text { StatementLine }
 
 table Say            | text: Literal? {
@@ -19,9 +20,8 @@ table Say            | text: Literal? {
 Say is translated
 
 pub view StatementList(id: Text, saved: List<Statement>) {
-  // A row that has been dropped stays there while its move is on the way to the server.
-  live moves = Server.statements.move.pending.map(it => (it.args.statement_id, it.args.before))
-  live shown = with_moves(saved, @moves)
+  live pending = Server.statements.move.pending.map(it => (it.args.statement_id, it.args.before))
+  live shown = with_moves(saved, it => it.id, @pending)
 
   if saved.is_empty() {
     <p class="empty">
@@ -42,17 +42,6 @@ pub view StatementList(id: Text, saved: List<Statement>) {
     </Sortable>
   }
   <NewStatement id={id}/>
-}
-
-fn with_moves(saved: [Statement], moves: [(Text, Text?)]) -> List<Statement> {
-  var ordered: List<Statement> = copy saved
-  for (statement_id, before) in moves {
-    from = ordered.find_where(it => it.id == statement_id) else continue
-    moved = ordered.remove(from)
-    ordered.insert(ordered.find_where(it => it.id == before) else ordered.size, moved)
-  }
-
-  ordered
 }
 
 view StatementRow(id: Text, statement: Statement) {

@@ -1,0 +1,147 @@
+// The offices on the secretary's desk, while they can still be set up and put in order.
+import calls
+import drafts
+import editing { Draft }
+import icons { Icon }
+import messages { translate }
+import extra/sortable { Sortable }
+import widgets/dialog
+import ../../share/office { Office, Terms }
+import ../../src/offices
+import ./layout { Field }
+import ./moves { with_moves }
+import ./office_text { OfficeTitle }
+
+table Say            | text: Literal? {
+  change(name: Text) | `Edit the office “{name}”`
+  remove(name: Text) | `Remove the office “{name}”`
+}
+
+Say is translated
+
+pub view OfficeList(id: Text, saved: List<Office>) {
+  live pending = Server.offices.move.pending.map(it => (it.args.office_id, it.args.before))
+  live shown = with_moves(saved, it => it.id, @pending)
+  var is_adding = false
+
+  if saved.is_empty() {
+    <p class="muted">
+      {translate("With no offices, all the candidates are compared in one list.")}
+    </p>
+  } else {
+    <Sortable
+      items={@shown}
+      id={it => it.id}
+      name={it => it.terms.name}
+      label={translate("Offices")}
+      by_handle_only
+      on.move={Server.offices.move(id, value.id, value.before)}
+    >
+      view row(office) { <OfficeRow id={id} office={office}/> }
+    </Sortable>
+  }
+  <div class="row">
+    <button on.click={@is_adding = true}>
+      <Icon name={icons.plus}/>
+      {translate("Add an office")}
+    </button>
+  </div>
+  if @is_adding { <NewOffice id={id} on.close={@is_adding = false}/> }
+}
+
+view OfficeRow(id: Text, office: Office) {
+  live decision = calls.deciding_on(office)
+  live name = office.terms.name
+  var is_editing = false
+
+  if @is_editing {
+    <OfficeEditor id={id} office={office} on.close={@is_editing = false}/>
+  } else {
+    <div class="office-row">
+      <OfficeTitle terms={office.terms}/>
+      <button class="ghost icon" aria-label={say(:change(@name))} on.click={@is_editing = true}>
+        <Icon name={icons.pencil}/>
+      </button>
+      <button
+        class="ghost icon"
+        aria-label={say(:remove(@name))}
+        on.click={
+          is_sure = await dialog.confirm(
+            translate("Remove this office?"),
+            detail: @name,
+            accept: translate("Remove"),
+            is_destructive: true,
+          )
+          if is_sure { await Server.offices.remove(id, @decision.seen) }
+        }
+      >
+        <Icon name={icons.trash}/>
+      </button>
+    </div>
+  }
+}
+
+view OfficeEditor(id: Text, office: Office, on.close) {
+  var draft = Draft.of(office.terms)
+
+  <form
+    class="office-editor"
+    edits={edit @draft}
+    key={office.id}
+    on.submit={
+      await Server.offices.update(id, office.id, form)
+      on.close()
+    }
+  >
+    <TermsFields terms={edit @draft}/>
+    <drafts.Autosave name="office {office.id}"/>
+    <footer>
+      <button
+        type="button"
+        on.click={
+          form.reset()
+          on.close()
+        }
+      >
+        {translate("Cancel")}
+      </button>
+      <button class="primary">{translate("Save")}</button>
+    </footer>
+  </form>
+}
+
+view NewOffice(id: Text, on.close) {
+  var draft = Draft<Terms>.blank()
+
+  <dialog.Dialog aria-label={translate("New office")} on.close={on.close()}>
+    <h2>{translate("New office")}</h2>
+    <form
+      edits={edit @draft}
+      key={id}
+      on.submit={
+        await Server.offices.add(id, form)
+        on.close()
+      }
+    >
+      <TermsFields terms={edit @draft}/>
+      <drafts.Autosave name="new office"/>
+      <footer>
+        <button
+          type="button"
+          on.click={
+            form.reset()
+            on.close()
+          }
+        >
+          {translate("Cancel")}
+        </button>
+        <button class="primary">{translate("Add office")}</button>
+      </footer>
+    </form>
+  </dialog.Dialog>
+}
+
+view TermsFields(edit terms: Draft<Terms>) {
+  <Field label={translate("Name")} value={edit @terms.name} required autofocus/>
+  <Field label={translate("Seats")} inputmode="numeric" value={edit @terms.seats} required/>
+}
