@@ -123,8 +123,11 @@ pub fn biggest_disagreement(comparisons: [Comparison]) -> Comparison? {
 
   farthest = try comparisons.map(it => it.distance()).max()
   if farthest == 0 { return none }
-  answered = comparisons.first_where(it => it.distance() == farthest and it.reply is not none)
-  if answered is some(found) { return found }
+  if comparisons.first_where(it => it.distance() == farthest and it.reply is not none)
+      is some(found) {
+    return found
+  }
+
   comparisons.first_where(it => it.distance() == farthest)
 }
 

@@ -6,8 +6,14 @@ pub type Topic = Text where it.char_count() <= 30, "Keep the topic to 30 charact
 pub type StatementText = Text
   where not it.is_blank() and it.char_count() <= 300, "Write a statement of up to 300 characters."
 
-pub data Wording { topic: Topic = "", text: StatementText }
+// With no `office_ids`, the statement is for everyone.
+pub data Wording { topic: Topic = "", text: StatementText, office_ids: List<Text> = [] }
 pub data Statement { key id: Text, wording: Wording }
+
+// Whether a candidate for this office, or for none, is asked the statement.
+pub fn Wording.is_for(self, office_id: Text?) -> Bool {
+  @office_ids.is_empty() or (office_id is some(theirs) and @office_ids.has(theirs))
+}
 
 pub type Explanation = Text
   where not it.is_blank() and it.char_count() <= 1_000,

@@ -7,7 +7,7 @@ import ../share/office { Office }
 import ../share/questionnaire { Statement }
 import ./access
 import ./candidate_mail
-import ./election { Candidate, Election }
+import ./election { Candidate, Election, is_asked_something }
 import ./rows
 import ./state { database, State }
 
@@ -136,10 +136,18 @@ export mutation open(secretary: Staff, edit db: State, edit tx: Tx, id: Text, se
   var saved = access.election_to_change(db, tx, id)
   if saved.stage != :draft { fail calls.invalid("This election has already been opened.") }
   seen.check_unchanged(shown(db, tx.members, secretary, id))
-  if saved.statements.is_empty() { fail calls.invalid("Write at least one statement first.") }
+  check_is_ready(saved)
   saved.stage = :collecting
   db.elections.put(id, saved)
   for candidate in saved.candidates { candidate_mail.summon(edit tx, id, candidate.id) }
+}
+
+fn check_is_ready(saved: Election) {
+  if saved.statements.is_empty() { fail calls.invalid("Write at least one statement first.") }
+  if saved.offices.first_where(it => not is_asked_something(it, saved.statements)) is some(idle) {
+    fail calls.invalid(`Write a statement for “{office}” first, since it's asked nothing.`)
+      .with_value("office", idle.terms.name)
+  }
 }
 
 export mutation publish(secretary: Staff, edit db: State, edit tx: Tx, id: Text, seen: Seen<Desk>) {

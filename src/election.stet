@@ -14,7 +14,16 @@ pub data Election {
   statements: List<Statement> = [],
   candidates: List<Candidate> = [],
   offices: List<Office> = [],
-} where @stage == :draft or not @statements.is_empty()
+}
+  where (@stage == :draft or not @statements.is_empty())
+    and @statements.all(it => it.wording.office_ids.all(id => is_among(@offices, id)))
+    and (@stage == :draft or @offices.all(it => is_asked_something(it, @statements)))
+
+fn is_among(offices: [Office], office_id: Str) -> Bool { offices.any(it => it.id == office_id) }
+
+pub fn is_asked_something(office: Office, statements: [Statement]) -> Bool {
+  statements.any(it => it.wording.is_for(office.id))
+}
 
 pub fn Election.has_candidate(self, user_id: Str) -> Bool {
   // The rules and the code both call this, so only this claim would notice a mistake in it.
@@ -33,6 +42,8 @@ pub fn Election.index_of_office(self, office_id: Str) -> Size {
   @offices.find_where(it => it.id == office_id)
     else fail calls.invalid("That office has been removed.")
 }
+
+pub fn Election.check_has_office(self, office_id: Str) { _ = @index_of_office(office_id) }
 
 pub fn Election.candidates_by_name(self) -> List<Candidate> {
   claim is_permutation(result, @candidates)

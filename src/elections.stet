@@ -1,6 +1,7 @@
 // What any member sees of the elections, and of their own part in each.
 import server/backend { User }
 import ../share/details { Details, Stage }
+import ../share/office { Office }
 import ../share/questionnaire { Pitch }
 import ./access
 import ./election { Election }
@@ -14,6 +15,7 @@ pub data Overview {
   key id: Text,
   details: Details,
   stage: Stage,
+  offices: List<Office>,
   statement_count: Int,
   candidates: List<Standing>,
 
@@ -45,6 +47,7 @@ fn describe(db: State, user: User, id: Str, saved: Election) -> Overview {
     id,
     details: saved.details,
     stage: saved.stage,
+    offices: saved.offices,
     statement_count: saved.statements.size,
     candidates: saved.candidates_by_name().map(it => Standing {
       id: it.id,

@@ -36,6 +36,7 @@ export mutation remove(_: Staff, edit db: State, edit tx: Tx, id: Text, seen: Se
   var saved = draft(db, tx, id)
   at = saved.offices.find_where(it => it.id == seen.value.id) else return
   seen.check_unchanged(saved.offices[at])
+  check_is_unused(saved, seen.value.id)
   _ = saved.offices.remove(at)
   db.elections.put(id, saved)
 }
@@ -51,9 +52,14 @@ export mutation move(
 ) {
   var saved = draft(db, tx, id)
   if before == office_id { return }
-  moved = saved.offices.remove(saved.index_of_office(office_id))
-  place = if before is some(next) { saved.index_of_office(next) } else { saved.offices.size }
-  saved.offices.insert(place, moved)
+  from = saved.index_of_office(office_id)
+  to = if before is some(next) { saved.index_of_office(next) } else { saved.offices.size }
+
+  // An election can't be without an office that's named, even for a moment.
+  var ordered = copy saved.offices
+  moved = ordered.remove(from)
+  ordered.insert(if from < to { to - 1 } else { to }, moved)
+  saved.offices = ordered
   db.elections.put(id, saved)
 }
 
@@ -70,5 +76,12 @@ fn check_name_is_free(saved: Election, named: Office) {
   wanted = unicode.name_key(named.terms.name)
   if saved.offices.any(it => it.id != named.id and unicode.name_key(it.terms.name) == wanted) {
     fail calls.invalid("Another office already has that name.", field: "name")
+  }
+}
+
+fn check_is_unused(saved: Election, office_id: Text) {
+  if saved.statements.first_where(it => it.wording.office_ids.has(office_id)) is some(named) {
+    fail calls.invalid(`This office can't be removed while “{statement}” is for it.`)
+      .with_value("statement", named.wording.text)
   }
 }

@@ -1,4 +1,4 @@
-import test_tabs { css }
+import test_tabs { css, role, wait }
 import server/scenarios { TestClient }
 import ../share/details { Details }
 import ../share/questionnaire { Wording }
@@ -6,6 +6,7 @@ import ./account { signed_in }
 import ./board { refusal, seen_desk }
 import ./desk
 import ./main { play }
+import ./slate
 import ./statements
 
 fn offices_in(secretary: TestClient, id: Str) -> List<Text> {
@@ -104,5 +105,106 @@ test "the offices are fixed once the election is open" with scenarios, test_tabs
     expect refusal(sol, Server.offices.move(id, first.id, none)) == fixed
     expect refusal(sol, Server.offices.remove(id, Seen.of(first))) == fixed
     expect not sol.open_tab("/elections/{id}/desk").is_visible("Add an office")
+  })
+}
+
+const audiences: List<Text> = [
+  "For all offices",
+  "For all offices",
+  "For President",
+  "For Treasurer and Fiscal council",
+]
+
+test "a secretary chooses whom each statement is for" with scenarios, test_tabs {
+  play(() => {
+    race = slate.drafted()
+    tab = race.sol.open_tab("/elections/{race.id}/desk")
+    expect tab.texts(css(".audience")) == audiences
+    tab.type("New statement", "Audits should be yearly.")
+    for name in ["Fiscal council", "President"] { tab.click(role(:checkbox, name)) }
+    tab.click("Add statement")
+    expect tab.texts(css(".audience"))[4] == "For President and Fiscal council"
+    expect tab.count(css("input:checked")) == 0
+
+    tab.click("Edit “{board.travel}”")
+    tab.click(css(".rewording input:checked"))
+    tab.click("Save")
+    expect tab.texts(css(".audience"))[2] == "For all offices"
+  })
+}
+
+test "an office stays while a statement names it, though it can be reordered" with scenarios {
+  play(() => {
+    race = slate.drafted()
+    removing = Server.offices.remove(race.id, Seen.of(race.offices[1]))
+    expect refusal(race.sol, removing)
+      == "This office can't be removed while “{board.minutes}” is for it."
+    race.sol.send(Server.offices.move(race.id, race.office_id(:president), race.offices[2].id))
+    expect offices_in(race.sol, race.id) == ["Treasurer 1", "President 1", "Fiscal council 2"]
+    race.sol.send(Server.offices.move(race.id, race.office_id(:treasurer), none))
+    expect offices_in(race.sol, race.id) == ["President 1", "Fiscal council 2", "Treasurer 1"]
+
+    race.sol.send(Server.statements.remove(race.id, Seen.of(race.statements[3])))
+    race.sol.send(removing)
+    expect offices_in(race.sol, race.id) == ["President 1", "Fiscal council 2"]
+  })
+}
+
+test "a statement isn't saved for an office that was removed while it was typed"
+    with scenarios, test_tabs {
+  play(() => {
+    sol = signed_in("admin")
+    (id, [only]) = draft_with(sol, ["President"]) else panic("one was added")
+    tab = sol.open_tab("/elections/{id}/desk")
+    tab.type("New statement", board.dues)
+    tab.click(role(:checkbox, "President"))
+    sol.send(Server.offices.remove(id, Seen.of(only)))
+    wait(2s)
+    tab.click("Add statement")
+    expect tab.is_visible("That office has been removed.")
+    tab.click("An office that has been removed")
+    tab.click("Add statement")
+    expect sol.send(Server.desk.get(id)).statements.map(it => it.wording)
+      == [Wording { text: board.dues }]
+  })
+}
+
+test "opening is refused while an office is asked nothing, and then fixes whom each is for"
+    with scenarios {
+  play(() => {
+    sol = signed_in("admin")
+    (id, [first, _]) = draft_with(sol, ["President", "Treasurer"]) else panic("two were added")
+    sol.send(Server.statements.add(id, Wording { text: board.dues, office_ids: [first.id] }))
+    expect refusal(sol, Server.desk.open(id, seen_desk(sol, id)))
+      == "Write a statement for “Treasurer” first, since it's asked nothing."
+
+    only = copy sol.send(Server.desk.get(id)).statements[0]
+    for_all = Wording { text: board.dues }
+    _ = sol.send(Server.statements.reword(id, only.id, Edit.of(only.wording, for_all)))
+    sol.send(Server.desk.open(id, seen_desk(sol, id)))
+    expect refusal(sol, Server.statements.reword(id, only.id, Edit.of(for_all, only.wording)))
+      == "The statements have gone to the candidates, so they can't be changed."
+  })
+}
+
+test "a copy has offices of its own, and each statement is for the same ones"
+    with scenarios, test_tabs {
+  play(() => {
+    race = slate.drafted()
+    race.open()
+    id = race.sol.send(Server.desk.create(Details { title: "Board 2028" }, copy_from: race.id))
+    original = offices_in(race.sol, race.id)
+    expect offices_in(race.sol, id) == original
+    expect race.sol.send(Server.desk.get(id)).candidates.is_empty()
+
+    tab = race.sol.open_tab("/elections/{id}/desk")
+    expect tab.texts(css(".audience")) == audiences
+    tab.click("Edit the office “President”")
+    tab.type("Name", "Chair")
+    tab.click("Save")
+    expect tab.texts(css(".audience"))[2] == "For Chair"
+    expect offices_in(race.sol, race.id) == original
+    tab.visit("/elections/{race.id}/statements")
+    expect tab.texts(css(".audience")) == audiences
   })
 }

@@ -8,6 +8,7 @@ import ./state { State }
 
 export mutation add(_: Staff, edit db: State, edit tx: Tx, id: Text, wording: Wording) {
   var saved = draft(db, tx, id)
+  check_offices(saved, wording)
   saved.statements.push(Statement { id: tx.new_id(), wording })
   db.elections.put(id, saved)
 }
@@ -23,6 +24,7 @@ export mutation reword(
   var saved = draft(db, tx, id)
   at = index_of(saved, statement_id)
   wording = change.over(saved.statements[at].wording)
+  check_offices(saved, wording)
   saved.statements[at].wording = wording
   db.elections.put(id, saved)
   wording
@@ -61,6 +63,10 @@ fn draft(db: State, tx: Tx, id: Str) -> Election {
   }
 
   saved
+}
+
+fn check_offices(saved: Election, wording: Wording) {
+  for office_id in wording.office_ids { saved.check_has_office(office_id) }
 }
 
 fn index_of(saved: Election, statement_id: Str) -> Size {

@@ -63,6 +63,7 @@
   "site/src/prompt.Say.reply: You're a candidate, with {left, plural, one {# statement} other {# statements}} left to answer.": "Você está concorrendo e ainda tem {left, plural, one {# afirmação} other {# afirmações}} para responder.",
   "site/src/statement_list.Say.remove: Remove “{text}”": "Remover “{text}”",
   "site/src/statement_list.Say.reword: Edit “{text}”": "Editar “{text}”",
+  "site/src/statement_text.Say.only_for: For {names}": "Para {names}",
   "site/src/statements_screen.Say.silent: No answer from {names}": "Sem resposta de {names}",
   "text: (what you haven't saved will be lost)": "(o que você não salvou será perdido)",
   "text: A change made by the previous account may or may not have been saved.": "Uma alteração feita pela conta anterior pode ou não ter sido salva.",
@@ -88,6 +89,7 @@
   "text: An admin can demote or disable any other admin, including you.": "Quem administra pode rebaixar ou desativar qualquer outra conta de administração, inclusive a sua.",
   "text: An admin has to make them a member first.": "Antes, a administração precisa mudar a função dessa pessoa para Membro.",
   "text: An office has 1 to 20 seats.": "Um cargo tem de 1 a 20 vagas.",
+  "text: An office that has been removed": "Um cargo que foi removido",
   "text: Another office already has that name.": "Outro cargo já tem esse nome.",
   "text: Another tab is sending this.": "Outra aba está enviando isto.",
   "text: Answer a statement or more, and you'll see here who comes closest to you.": "Responda a pelo menos uma afirmação para ver aqui quem mais se aproxima de você.",
@@ -147,6 +149,7 @@
   "text: Explain your answer, in up to 1,000 characters.": "Justifique sua resposta, em até 1.000 caracteres.",
   "text: Farthest first": "Mais distantes primeiro",
   "text: Follow the candidates' progress, and publish their replies.": "Acompanhe o andamento das candidaturas e publique as respostas.",
+  "text: For all offices": "Para todos os cargos",
   "text: Forgot your password?": "Esqueceu sua senha?",
   "text: Get a new link": "Pedir um novo link",
   "text: Go to the desk": "Ir para a secretaria",
@@ -165,6 +168,7 @@
   "text: It was saved": "Foi salvo",
   "text: It wasn't saved": "Não foi salvo",
   "text: It will keep trying.": "Ela continuará tentando.",
+  "text: Its offices are copied too, but not its candidates.": "Os cargos também são copiados, mas as candidaturas não.",
   "text: Its statements, and all that the candidates have written, will be lost.": "As afirmações e tudo o que as candidaturas escreveram serão perdidos.",
   "text: Join": "Cadastrar",
   "text: Keep mine": "Manter a minha versão",
@@ -193,6 +197,7 @@
   "text: Notifications": "Notificações",
   "text: OK": "OK",
   "text: Offices": "Cargos",
+  "text: Only for these offices (optional)": "Só para estes cargos (opcional)",
   "text: Only secretaries can see a draft. Open it when the statements are final.": "Só a secretaria vê um rascunho. Abra a eleição quando as afirmações forem definitivas.",
   "text: Only you can read your replies, and you can change them until the secretary publishes them.": "Só você lê suas respostas, e pode alterá-las até a secretaria publicá-las.",
   "text: Only you can see this. It's a guide, and not a vote.": "Só você vê isto. É uma orientação, não um voto.",
@@ -333,6 +338,7 @@
   "text: This matters double to me": "Isto vale em dobro para mim",
   "text: This may already have been saved. Please check once you have a connection, and then say which.": "Isto pode já ter sido salvo. Confira quando tiver conexão e depois informe se foi.",
   "text: This may or may not have been saved. Please check.": "Isto pode ou não ter sido salvo. Confira.",
+  "text: This office can't be removed while “{statement}” is for it.": "Este cargo não pode ser removido enquanto “{statement}” for destinada a ele.",
   "text: This page changed as it loaded, so nothing was done. Please try again.": "Esta página mudou enquanto carregava, então nada foi feito. Tente novamente.",
   "text: This page changed before you could answer “{text}”": "Esta página mudou antes que você respondesse a “{text}”",
   "text: This page couldn't be brought up to date. It will keep trying.": "Não foi possível atualizar esta página. Ela continuará tentando.",
@@ -356,10 +362,12 @@
   "text: What you had typed here has been put back.": "O que você tinha digitado aqui foi restaurado.",
   "text: Why?": "Por quê?",
   "text: With no offices, all the candidates are compared in one list.": "Sem cargos, todas as candidaturas são comparadas em uma única lista.",
+  "text: With none ticked, the statement is for everyone.": "Se nenhum for marcado, a afirmação vale para todos os cargos.",
   "text: Withdraw": "Retirar",
   "text: Withdraw invitation": "Cancelar convite",
   "text: Withdraw reply": "Retirar resposta",
   "text: Withdraw this reply?": "Retirar esta resposta?",
+  "text: Write a statement for “{office}” first, since it's asked nothing.": "Antes, escreva uma afirmação para “{office}”, que ainda não tem nenhuma.",
   "text: Write a statement of up to 300 characters.": "Escreva uma afirmação de até 300 caracteres.",
   "text: Write at least one statement first.": "Antes, escreva pelo menos uma afirmação.",
   "text: Write one idea in each statement, so that a candidate can plainly agree or disagree with it.": "Escreva uma ideia por afirmação, para que se possa concordar ou discordar dela com clareza.",

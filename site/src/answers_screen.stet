@@ -4,6 +4,7 @@ import messages { translate }
 import widgets/shortcuts { Command }
 import ../../share/scale { Position }
 import ../../src/answers { Question }
+import ../../src/elections
 import ./answer_progress { AnswerProgress }
 import ./election_layout { ElectionLayout }
 import ./positions { Choice, Scale, position_name }
@@ -21,6 +22,7 @@ view AnswersScreen(
   id: Text,
   edit number: Int? = none,
 ) at "/elections/{id}/answer" in ElectionLayout {
+  live overview = await Server.elections.overview(id)
   live saved = await Server.answers.mine(id)
   live questions = @saved.map(question => with_unsaved(question))
   var resume_at = @saved.find_where(it => it.answer.position is none) else 0
@@ -48,7 +50,7 @@ view AnswersScreen(
     <article class="card stack quiz">
       <div class="stack asked" aria-live="polite">
         <small class="muted">{say(:counter(@shown, @questions.size))}</small>
-        <StatementLine wording={@question.statement.wording}/>
+        <StatementLine wording={@question.statement.wording} offices={@overview.offices}/>
       </div>
       <AnswerFields id={id} question={@question} key={@question.statement.id}/>
       <div class="row">

@@ -36,9 +36,9 @@ view DeskScreen(id: Text) at "/elections/{id}/desk" in ElectionLayout {
     <section class="wide stack">
       <h2>{translate("Statements")}</h2>
       if @desk.stage == :draft {
-        <StatementList id={id} saved={@desk.statements}/>
+        <StatementList id={id} saved={@desk.statements} offices={@desk.offices}/>
       } else {
-        <NumberedStatements statements={@desk.statements}/>
+        <NumberedStatements statements={@desk.statements} offices={@desk.offices}/>
       }
     </section>
     <section class="stack">

@@ -89,6 +89,9 @@ view NewElection(earlier: List<Overview>, on.close) {
               <option value={overview.id}>{overview.details.title}</option>
             }
           </select>
+          if earlier.any(it => not it.offices.is_empty()) {
+            <small>{translate("Its offices are copied too, but not its candidates.")}</small>
+          }
         </label>
       }
       <drafts.Autosave name="new election"/>

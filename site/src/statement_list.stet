@@ -6,6 +6,7 @@ import icons { Icon }
 import messages { translate }
 import extra/sortable { Sortable }
 import widgets/dialog
+import ../../share/office { Office }
 import ../../share/questionnaire { Statement, Wording }
 import ../../src/statements
 import ./layout { Field }
@@ -19,7 +20,7 @@ table Say            | text: Literal? {
 
 Say is translated
 
-pub view StatementList(id: Text, saved: List<Statement>) {
+pub view StatementList(id: Text, saved: List<Statement>, offices: List<Office>) {
   live pending = Server.statements.move.pending.map(it => (it.args.statement_id, it.args.before))
   live shown = with_moves(saved, it => it.id, @pending)
 
@@ -38,22 +39,29 @@ pub view StatementList(id: Text, saved: List<Statement>) {
       by_handle_only
       on.move={Server.statements.move(id, value.id, value.before)}
     >
-      view row(statement) { <StatementRow id={id} statement={statement}/> }
+      view row(statement) {
+        <StatementRow id={id} statement={statement} offices={offices}/>
+      }
     </Sortable>
   }
-  <NewStatement id={id}/>
+  <NewStatement id={id} offices={offices}/>
 }
 
-view StatementRow(id: Text, statement: Statement) {
+view StatementRow(id: Text, statement: Statement, offices: List<Office>) {
   live decision = calls.deciding_on(statement)
   live text = statement.wording.text
   var is_editing = false
 
   if @is_editing {
-    <StatementEditor id={id} statement={statement} on.close={@is_editing = false}/>
+    <StatementEditor
+      id={id}
+      statement={statement}
+      offices={offices}
+      on.close={@is_editing = false}
+    />
   } else {
     <div class="statement-row">
-      <StatementLine wording={statement.wording}/>
+      <StatementLine wording={statement.wording} offices={offices}/>
       <button class="ghost icon" aria-label={say(:reword(@text))} on.click={@is_editing = true}>
         <Icon name={icons.pencil}/>
       </button>
@@ -78,7 +86,7 @@ view StatementRow(id: Text, statement: Statement) {
   }
 }
 
-view StatementEditor(id: Text, statement: Statement, on.close) {
+view StatementEditor(id: Text, statement: Statement, offices: List<Office>, on.close) {
   var draft = Draft.of(statement.wording)
 
   <form
@@ -90,7 +98,12 @@ view StatementEditor(id: Text, statement: Statement, on.close) {
       on.close()
     }
   >
-    <WordingFields label={translate("Statement")} wording={edit @draft} is_focused/>
+    <WordingFields
+      label={translate("Statement")}
+      wording={edit @draft}
+      offices={offices}
+      is_focused
+    />
     <drafts.Autosave name="rewording {statement.id}"/>
     <footer>
       <button
@@ -107,7 +120,7 @@ view StatementEditor(id: Text, statement: Statement, on.close) {
   </form>
 }
 
-view NewStatement(id: Text) {
+view NewStatement(id: Text, offices: List<Office>) {
   var draft = Draft<Wording>.blank()
 
   <form
@@ -119,7 +132,7 @@ view NewStatement(id: Text) {
       form.reset()
     }
   >
-    <WordingFields label={translate("New statement")} wording={edit @draft}/>
+    <WordingFields label={translate("New statement")} wording={edit @draft} offices={offices}/>
     <drafts.Autosave name="new statement"/>
     <footer>
       <button><Icon name={icons.plus}/>{translate("Add statement")}</button>
@@ -127,7 +140,12 @@ view NewStatement(id: Text) {
   </form>
 }
 
-view WordingFields(label: Str, edit wording: Draft<Wording>, is_focused: Bool = false) {
+view WordingFields(
+  label: Str,
+  edit wording: Draft<Wording>,
+  offices: List<Office>,
+  is_focused: Bool = false,
+) {
   <div>
     <label>
       {label}
@@ -135,4 +153,29 @@ view WordingFields(label: Str, edit wording: Draft<Wording>, is_focused: Bool = 
     </label>
   </div>
   <Field label={translate("Topic (optional)")} value={edit @wording.topic}/>
+  <AudienceFields chosen={edit @wording.office_ids} offices={offices}/>
+}
+
+view AudienceFields(edit chosen: Draft<List<Text>>, offices: List<Office>) {
+  // An office may be removed while it's ticked here. It keeps a box, so that it can be unticked.
+  live removed = (@chosen.value() else []).filter(id => not offices.any(it => it.id == id))
+
+  if not (offices.is_empty() and @removed.is_empty()) {
+    <fieldset class="audiences">
+      <legend>{translate("Only for these offices (optional)")}</legend>
+      for office in offices {
+        <label>
+          <input type="checkbox" value={office.id} checked={edit @chosen}/>
+          {office.terms.name}
+        </label>
+      }
+      for office_id in @removed {
+        <label>
+          <input type="checkbox" value={office_id} checked={edit @chosen}/>
+          {translate("An office that has been removed")}
+        </label>
+      }
+      <small class="muted">{translate("With none ticked, the statement is for everyone.")}</small>
+    </fieldset>
+  }
 }

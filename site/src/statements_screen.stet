@@ -2,6 +2,7 @@
 import icons { Icon }
 import locale
 import messages { translate }
+import ../../share/office { Office }
 import ../../share/scale { Position }
 import ../../src/elections
 import ../../src/matches { Debate }
@@ -22,7 +23,7 @@ view StatementsScreen(id: Text) at "/elections/{id}/statements" in ElectionLayou
   if @overview.stage == :published {
     <div class="stack">
       for i, debate in @debates key debate.statement.id {
-        <DebateCard id={id} number={i + 1} debate={debate}/>
+        <DebateCard id={id} number={i + 1} debate={debate} offices={@overview.offices}/>
       }
     </div>
   } else {
@@ -30,17 +31,17 @@ view StatementsScreen(id: Text) at "/elections/{id}/statements" in ElectionLayou
       <Icon name={icons.lock}/>
       {translate("The candidates' replies will be here once the secretary publishes them.")}
     </p>
-    <NumberedStatements statements={@debates.map(it => it.statement)}/>
+    <NumberedStatements statements={@debates.map(it => it.statement)} offices={@overview.offices}/>
   }
 }
 
-view DebateCard(id: Text, number: Int, debate: Debate) {
+view DebateCard(id: Text, number: Int, debate: Debate, offices: List<Office>) {
   live silent = debate.stances.filter(it => it.reply is none).map(it => it.candidate.name)
 
   <article class="card stack" id="statement-{number}">
     <div class="question">
       <span class="ordinal">"{number}"</span>
-      <StatementLine wording={debate.statement.wording}/>
+      <StatementLine wording={debate.statement.wording} offices={offices}/>
     </div>
     <div class="camps">
       for position in Position.all key position {
