@@ -100,3 +100,7 @@ blockquote.prose {
 
 /* On a phone each person is a card, in which their address gets a whole line. */
 .email { flex-basis: 100% }
+
+/* One office's candidates. A link to it leaves its heading clear of the links that stay in view. */
+.office { --gap: 0.75rem; scroll-margin-top: 4.5rem }
+.office > * { margin-block: 0 }

@@ -33,3 +33,23 @@ test "an election that was published before offices still gives one plain list"
     expect not tab.screen().contains("office") and not tab.screen().contains("seat")
   })
 }
+
+test "a draft that was saved before offices can be given some" with scenarios, test_tabs {
+  play_before_offices("Council 2027", id => {
+    tab = signed_in("sol").open_tab("/elections/{id}/desk")
+    tab.click("Add an office")
+    tab.type("Name", "President")
+    tab.click("Add office")
+    tab.click("Open to candidates")
+    tab.click("Open")
+    expect tab.is_visible("Choose an office for ana first.")
+
+    tab.click("Choose an office for ana (ana@example.com)")
+    tab.click(css("dialog button", text: "President 1 seat"))
+    tab.click("Open to candidates")
+    tab.click("Open")
+    expect tab.is_visible("Candidates are replying")
+    expect tab.texts(css(".office :is(h3, strong, .meter)"))
+      == ["President 1 seat", "ana", "0 of 4 answered"]
+  })
+}

@@ -1,19 +1,26 @@
-// Choosing who is standing, which a secretary can do until the replies are published.
+// Choosing who is standing, and for what, which a secretary can do until the replies are published.
 import calls { Seen }
 import server/backend { Staff, Tx }
 import ./access
 import ./account
 import ./candidate_mail
 import ./desk { Progress }
-import ./election { Candidate, Election }
+import ./election { Candidate, Election, needs_an_office }
 import ./rows
 import ./state { State }
 
 // Someone who has been invited can be added before they've chosen a password.
-export mutation add(_: Staff, edit db: State, edit tx: Tx, id: Text, user_id: Text) {
+export mutation add(
+  _: Staff,
+  edit db: State,
+  edit tx: Tx,
+  id: Text,
+  user_id: Text,
+  office_id: Text? = none,
+) {
   // Nobody is listed twice.
   claim if succeeds and (old db).elections.row(id) is some(was) {
-    added = Candidate { id: user_id, name: db.names.row(user_id) else "" }
+    added = Candidate { id: user_id, name: db.names.row(user_id) else "", office_id }
     if was.has_candidate(user_id) {
       identical(db, old db)
     } else {
@@ -30,10 +37,38 @@ export mutation add(_: Staff, edit db: State, edit tx: Tx, id: Text, user_id: Te
   access.check_may_nominate(tx, user_id)
   member = tx.members.get(user_id) else fail calls.invalid("That person has no account.")
   if member.disabled { fail calls.invalid("That person's account is disabled.") }
-  if saved.has_candidate(user_id) { return }
-  saved.candidates.push(Candidate { id: user_id, name: account.name_of(db, user_id) })
+  if saved.candidates.first_where(it => it.id == user_id) is some(listed) {
+    if listed.office_id == office_id { return }
+    fail calls.invalid("They're already a candidate. To change their office, move them.")
+  }
+
+  candidate = Candidate { id: user_id, name: account.name_of(db, user_id), office_id }
+  if office_id is some(chosen) {
+    saved.check_has_office(chosen)
+  } else if not saved.offices.is_empty() {
+    fail needs_an_office(candidate)
+  }
+
+  saved.candidates.push(candidate)
   db.elections.put(id, saved)
   if saved.stage == :collecting { candidate_mail.summon(edit tx, id, user_id) }
+}
+
+// Gives a candidate another office, or their first.
+export mutation move(
+  _: Staff,
+  edit db: State,
+  edit tx: Tx,
+  id: Text,
+  candidate_id: Text,
+  office_id: Text,
+) {
+  var saved = unpublished(db, tx, id)
+  at = saved.index_of_candidate(candidate_id)
+  saved.check_has_office(office_id)
+  if saved.candidates[at].office_id == office_id { return }
+  saved.candidates[at].office_id = office_id
+  db.elections.put(id, saved)
 }
 
 // Whatever they've written goes too, so this is refused if they've answered more since it was seen.

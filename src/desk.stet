@@ -7,14 +7,20 @@ import ../share/office { Office }
 import ../share/questionnaire { Statement }
 import ./access
 import ./candidate_mail
-import ./election { Candidate, Election, is_asked_something }
+import ./election { Candidate, Election, is_asked_something, needs_an_office }
 import ./rows
 import ./state { database, State }
 
 // Why a candidate can't sign in.
 pub type Lockout = disabled | invited
 
-pub data Progress { key id: Text, name: Text, reply_count: Int, lockout: Lockout? }
+pub data Progress {
+  key id: Text,
+  name: Text,
+  office_id: Text?,
+  reply_count: Int,
+  lockout: Lockout?,
+}
 
 pub data Desk {
   details: Details,
@@ -68,7 +74,13 @@ pub fn progress(
 ) -> Progress {
   reply_count = access.reply_count(db, secretary, id, candidate.id)
   lockout = if stage == :published { none } else { lockout_of(accounts, candidate.id) }
-  Progress { id: candidate.id, name: candidate.name, reply_count, lockout }
+  Progress {
+    id: candidate.id,
+    name: candidate.name,
+    office_id: candidate.office_id,
+    reply_count,
+    lockout,
+  }
 }
 
 fn lockout_of(accounts: Members, candidate_id: Str) -> Lockout? {
@@ -144,6 +156,11 @@ export mutation open(secretary: Staff, edit db: State, edit tx: Tx, id: Text, se
 
 fn check_is_ready(saved: Election) {
   if saved.statements.is_empty() { fail calls.invalid("Write at least one statement first.") }
+  if saved.offices.is_empty() { return }
+  if saved.candidates.first_where(it => it.office_id is none) is some(unplaced) {
+    fail needs_an_office(unplaced)
+  }
+
   if saved.offices.first_where(it => not is_asked_something(it, saved.statements)) is some(idle) {
     fail calls.invalid(`Write a statement for “{office}” first, since it's asked nothing.`)
       .with_value("office", idle.terms.name)

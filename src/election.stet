@@ -6,7 +6,7 @@ import ../share/office { Office }
 import ../share/questionnaire { Answer, Pitch, Reply, Statement }
 
 // `id` is their account's. The name is a copy, so that a published election never changes.
-pub data Candidate { key id: Text, name: Text }
+pub data Candidate { key id: Text, name: Text, office_id: Text? = none }
 
 pub data Election {
   details: Details,
@@ -18,6 +18,10 @@ pub data Election {
   where (@stage == :draft or not @statements.is_empty())
     and @statements.all(it => it.wording.office_ids.all(id => is_among(@offices, id)))
     and (@stage == :draft or @offices.all(it => is_asked_something(it, @statements)))
+    and @candidates.all(it => {
+      office_id = it.office_id else return @stage == :draft or @offices.is_empty()
+      is_among(@offices, office_id)
+    })
 
 fn is_among(offices: [Office], office_id: Str) -> Bool { offices.any(it => it.id == office_id) }
 
@@ -43,6 +47,11 @@ pub fn Election.index_of_office(self, office_id: Str) -> Size {
     else fail calls.invalid("That office has been removed.")
 }
 
+pub fn Election.index_of_candidate(self, candidate_id: Str) -> Size {
+  @candidates.find_where(it => it.id == candidate_id)
+    else fail calls.not_found("That person isn't a candidate in this election.")
+}
+
 pub fn Election.check_has_office(self, office_id: Str) { _ = @index_of_office(office_id) }
 
 pub fn Election.candidates_by_name(self) -> List<Candidate> {
@@ -56,6 +65,10 @@ pub fn Election.candidates_by_name(self) -> List<Candidate> {
   var sorted = copy @candidates
   text_order.sort_by(edit sorted, candidate => candidate.name)
   sorted
+}
+
+pub fn needs_an_office(candidate: Candidate) -> calls.CallError {
+  calls.invalid(`Choose an office for {candidate} first.`).with_value("candidate", candidate.name)
 }
 
 // All that one candidate has written. The replies are by statement id, and a skip has none.

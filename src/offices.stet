@@ -80,6 +80,11 @@ fn check_name_is_free(saved: Election, named: Office) {
 }
 
 fn check_is_unused(saved: Election, office_id: Text) {
+  if saved.candidates.first_where(it => it.office_id == office_id) is some(standing) {
+    fail calls.invalid(`This office can't be removed while {candidate} is standing for it.`)
+      .with_value("candidate", standing.name)
+  }
+
   if saved.statements.first_where(it => it.wording.office_ids.has(office_id)) is some(named) {
     fail calls.invalid(`This office can't be removed while “{statement}” is for it.`)
       .with_value("statement", named.wording.text)

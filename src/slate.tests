@@ -1,12 +1,14 @@
 // An election with offices, for the scenes to share. Sol is its secretary.
+import calls { ExportCall }
 import server/scenarios { TestClient }
 import ../share/details { Details }
 import ../share/office { Office, Terms }
 import ../share/questionnaire { Statement, Wording }
 import ./board
+import ./candidates
 import ./desk
 import ./offices
-import ./people { invited }
+import ./people { id_of, invited }
 import ./statements
 
 pub table Post | terms: Terms {
@@ -15,7 +17,24 @@ pub table Post | terms: Terms {
   council      | Terms { name: "Fiscal council", seats: 2 }
 }
 
-pub data Slate { id: Text, offices: List<Office>, statements: List<Statement>, sol: TestClient }
+// Nobody stands for Treasurer.
+pub table Runner | post: Post {
+  ana            | :president
+  bia            | :president
+  caio           | :council
+  davi           | :council
+  eva            | :council
+}
+
+pub data Slate {
+  id: Text,
+  offices: List<Office>,
+  statements: List<Statement>,
+  sol: TestClient,
+  runners: List<TestClient>,
+}
+
+pub fn Slate.client(self, runner: Runner) -> TestClient { @runners[Int(runner)] }
 
 pub fn Slate.office_id(self, post: Post) -> Text { @offices[Int(post)].id }
 
@@ -35,7 +54,23 @@ pub fn drafted() -> Slate {
     sol.send(Server.statements.add(id, wording))
   }
 
-  Slate { id, offices: set_up, statements: sol.send(Server.desk.get(id)).statements, sol }
+  // They're added out of alphabetical order, so that a list which isn't sorted gets noticed.
+  var runners = List<TestClient>()
+  for runner in reverse Runner.all {
+    (client, user_id) = invited(runner.name)
+    sol.send(Server.candidates.add(id, user_id, office_id: ids[Int(runner.post)]))
+    runners.insert(0, client)
+  }
+
+  Slate { id, offices: set_up, statements: sol.send(Server.desk.get(id)).statements, sol, runners }
 }
 
 pub fn Slate.open(self) { @sol.send(Server.desk.open(@id, board.seen_desk(@sol, @id))) }
+
+pub fn Slate.publish(self) {
+  @sol.send(Server.desk.publish(@id, board.seen_desk(@sol, @id)))
+}
+
+pub fn Slate.moving(self, runner: Runner, post: Post) -> ExportCall<()> {
+  Server.candidates.move(@id, id_of(@sol, runner.name), @office_id(post))
+}

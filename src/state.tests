@@ -10,7 +10,7 @@ fn election_at(stage: Stage) -> Election {
     details: Details { title: "Board 2027" },
     stage,
     statements: [Statement { id: "s", wording: Wording { text: "Dues should rise." } }],
-    candidates: ["ana", "bia", "sam"].map(id => Candidate { id, name: id }),
+    candidates: ["ana", "bia", "sam"].map(id => Candidate { id, name: id, office_id: "chair" }),
     offices: ["chair", "clerk"].map(id => Office { id, terms: Terms { name: id } }),
   }
 }
@@ -57,7 +57,7 @@ test "only a secretary who isn't standing runs an election" {
   expect broken_rule(each("mel", "sam"), :draft, db => db.elections.remove("e")) == rule
   expect broken_by_editing("sam", :collecting, it => { it.stage = :published }) == rule
   expect broken_by_editing("sam", :draft, it => it.candidates.clear()) == rule
-  sol = Candidate { id: "sol", name: "Sol" }
+  sol = Candidate { id: "sol", name: "Sol", office_id: "chair" }
   expect broken_by_editing("sol", :draft, it => it.candidates.push(sol)) == rule
 }
 
@@ -86,8 +86,9 @@ test "offices don't change once an election is open" {
 
 test "candidates don't change after publication" {
   stage = Stage.all[each(0..3)]
-  expect broken_by_editing("sol", stage, it => { _ = it.candidates.pop() })
-    == if stage == :published { "candidates don't change after publication" } else { "" }
+  expected = if stage == :published { "candidates don't change after publication" } else { "" }
+  expect broken_by_editing("sol", stage, it => { _ = it.candidates.pop() }) == expected
+  expect broken_by_editing("sol", stage, it => { it.candidates[0].office_id = "clerk" }) == expected
 }
 
 // Returns the rule that's broken by a change that gives Mel a role, and after which she's standing.
@@ -95,7 +96,11 @@ fn broken_by_role(role: Role, stage: Stage, was_standing: Bool) -> Text {
   var tx = saved_state.fake_tx("ada", Moment.epoch(), Role.admin.rank())
   mel = members.add_account(edit tx, "mel", members.no_password(), database)
   members.set_role(edit tx, mel.id, role.rank(), members.allowed_by_app(), database)
-  with_mel = Election { ..election_at(stage), candidates: [Candidate { id: mel.id, name: "Mel" }] }
+  with_mel = Election {
+    ..election_at(stage),
+    candidates: [Candidate { id: mel.id, name: "Mel", office_id: "chair" }],
+  }
+
   var before = State {}, after = State {}
   before.elections.insert("e", if was_standing { with_mel } else { election_at(stage) })
   after.elections.insert("e", with_mel)

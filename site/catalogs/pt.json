@@ -42,6 +42,7 @@
   "site/src/answer_progress.Say.go_to_double: Statement {number}: {position}, counts double": "Afirmação {number}: {position}, vale em dobro",
   "site/src/answers_screen.Say.counter: Statement {number} of {total}": "Afirmação {number} de {total}",
   "site/src/candidate_list.Say.ask_remove: Remove {name} ({email}) from this election?": "Remover {name} ({email}) desta eleição?",
+  "site/src/candidate_list.Say.move: Choose an office for {name} ({email})": "Escolher um cargo para {name} ({email})",
   "site/src/candidate_list.Say.remove: Remove {name} ({email})": "Remover {name} ({email})",
   "site/src/candidate_screen.Say.apart: {points, plural, =0 {Same answer} one {# point apart} other {# points apart}}": "{points, plural, =0 {Mesma resposta} one {# ponto de distância} other {# pontos de distância}}",
   "site/src/home_screen.Say.counts: {candidates, plural, one {# candidate} other {# candidates}} · {statements, plural, one {# statement} other {# statements}}": "{candidates, plural, =0 {# candidaturas} one {# candidatura} other {# candidaturas}} · {statements, plural, =0 {# afirmações} one {# afirmação} other {# afirmações}}",
@@ -53,6 +54,7 @@
   "site/src/next_step.Say.invited: {name} can't sign in, because they haven't accepted their invitation.": "{name} não consegue entrar, porque não aceitou o convite.",
   "site/src/next_step.Say.not_due: The candidates were given until {day}.": "O prazo anunciado vai até {day}.",
   "site/src/next_step.Say.unfinished: Some statements still have no answer from {names}.": "Ainda faltam respostas de {names}.",
+  "site/src/office_choice.Say.ask: Which office does {name} ({email}) stand for?": "A qual cargo {name} ({email}) concorre?",
   "site/src/office_list.Say.change: Edit the office “{name}”": "Editar o cargo “{name}”",
   "site/src/office_list.Say.remove: Remove the office “{name}”": "Remover o cargo “{name}”",
   "site/src/office_text.Say.seats: {count, plural, one {# seat} other {# seats}}": "{count, plural, one {# vaga} other {# vagas}}",
@@ -107,6 +109,7 @@
   "text: Change your answers": "Mudar suas respostas",
   "text: Choose a password": "Escolha uma senha",
   "text: Choose a position, and explain it.": "Escolha uma posição e justifique-a.",
+  "text: Choose an office for {candidate} first.": "Antes, escolha um cargo para {candidate}.",
   "text: Choose one of the options.": "Escolha uma das opções.",
   "text: Clear answer": "Limpar resposta",
   "text: Code": "Código",
@@ -189,8 +192,10 @@
   "text: Next": "Próxima",
   "text: No answer": "Sem resposta",
   "text: No matches": "Nenhum resultado",
+  "text: No office yet": "Ainda sem cargo",
   "text: No other election": "Nenhuma outra eleição",
   "text: No points apart is 100%, and as far apart as possible is 0%.": "Distância zero dá 100%, e a maior distância possível dá 0%.",
+  "text: Nobody is standing for this office.": "Ninguém concorre a este cargo.",
   "text: Nobody is standing yet.": "Ainda não há candidaturas.",
   "text: Nobody was found.": "Ninguém foi encontrado.",
   "text: Not counted": "Fora do cálculo",
@@ -321,6 +326,7 @@
   "text: These couldn't be put back:": "Não foi possível restaurar isto:",
   "text: They skipped this, which counts as the greatest possible distance.": "A candidatura pulou esta afirmação, o que conta como a maior distância possível.",
   "text: They're a candidate, so their invitation can't be withdrawn.": "Essa pessoa concorre em uma eleição, então o convite dela não pode ser cancelado.",
+  "text: They're already a candidate. To change their office, move them.": "Essa pessoa já concorre nesta eleição. Para trocar o cargo, escolha outro na lista de candidaturas.",
   "text: They're overdue, and may be published at any time.": "O prazo já passou, e as respostas podem ser publicadas a qualquer momento.",
   "text: They're standing in “{election}”, so they can't be a secretary or an admin until it's published.": "Essa pessoa concorre em “{election}”, então não pode ser da secretaria nem da administração até a publicação.",
   "text: This browser is too old for this page, so parts of it may not work.": "Este navegador é antigo demais para esta página, e partes dela podem não funcionar.",
@@ -338,6 +344,7 @@
   "text: This matters double to me": "Isto vale em dobro para mim",
   "text: This may already have been saved. Please check once you have a connection, and then say which.": "Isto pode já ter sido salvo. Confira quando tiver conexão e depois informe se foi.",
   "text: This may or may not have been saved. Please check.": "Isto pode ou não ter sido salvo. Confira.",
+  "text: This office can't be removed while {candidate} is standing for it.": "Este cargo não pode ser removido enquanto {candidate} concorrer a ele.",
   "text: This office can't be removed while “{statement}” is for it.": "Este cargo não pode ser removido enquanto “{statement}” for destinada a ele.",
   "text: This page changed as it loaded, so nothing was done. Please try again.": "Esta página mudou enquanto carregava, então nada foi feito. Tente novamente.",
   "text: This page changed before you could answer “{text}”": "Esta página mudou antes que você respondesse a “{text}”",

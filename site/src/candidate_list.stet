@@ -7,14 +7,18 @@ import messages { translate }
 import text_search
 import widgets/combobox { Combobox }
 import widgets/dialog
+import ../../share/office { Office }
 import ../../src/candidates
 import ../../src/desk { Desk, Lockout, Progress }
 import ../../src/people { Person }
 import ../../src/roles { Role }
 import ./meter { Meter }
+import ./office_choice { OfficeChoice }
+import ./office_text { NobodyStanding, OfficeLinks, OfficeTitle }
 
 table Say                             | text: Literal? {
   remove(name: Text, email: Text)     | `Remove {name} ({email})`
+  move(name: Text, email: Text)       | `Choose an office for {name} ({email})`
   ask_remove(name: Text, email: Text) | `Remove {name} ({email}) from this election?`
 }
 
@@ -23,37 +27,71 @@ Say is translated
 const most_suggestions = 8
 
 pub view CandidateList(id: Text, desk: Desk, everyone: List<Person>) {
+  live unplaced = desk.candidates.filter(it => it.office_id is none)
+
+  if desk.offices.is_empty() {
+    if desk.candidates.is_empty() {
+      <p class="empty">{translate("Nobody is standing yet.")}</p>
+    } else {
+      <Rows id={id} desk={desk} shown={desk.candidates} everyone={everyone}/>
+    }
+  } else {
+    <OfficeLinks offices={desk.offices}/>
+    if not @unplaced.is_empty() {
+      <div class="stack office">
+        <h3 class="warning">{translate("No office yet")}</h3>
+        <Rows id={id} desk={desk} shown={@unplaced} everyone={everyone}/>
+      </div>
+    }
+    for office in desk.offices {
+      standing = desk.candidates.filter(it => it.office_id == office.id)
+      <div class="stack office" id="office-{office.id}">
+        <h3><OfficeTitle terms={office.terms}/></h3>
+        if standing.is_empty() {
+          <NobodyStanding/>
+        } else {
+          <Rows id={id} desk={desk} shown={standing} everyone={everyone}/>
+        }
+      </div>
+    }
+  }
+  if desk.stage != :published {
+    <CandidatePicker
+      id={id}
+      people={everyone.filter(person => is_offered(person, desk))}
+      offices={desk.offices}
+    />
+  }
+}
+
+view Rows(id: Text, desk: Desk, shown: List<Progress>, everyone: List<Person>) {
   live may_change = desk.stage != :published
 
-  if desk.candidates.is_empty() {
-    <p class="empty">{translate("Nobody is standing yet.")}</p>
-  } else {
-    <ul class="list standing" tabindex="-1">
-      for candidate in desk.candidates {
-        // The list of people can be a moment behind the desk.
-        person = everyone.first_where(it => it.id == candidate.id)
-        email = person?.email else "…"
-        <li>
-          <Avatar name={candidate.name}/>
-          <div>
-            <strong>{candidate.name}</strong>
-            <small class="muted address">{email}</small>
-            if candidate.lockout is some(lockout) { <LockoutMark lockout={lockout}/> }
-            if @may_change and person is some(found) { <RoleMark role={found.role}/> }
-            if desk.stage != :draft {
-              <Meter done={candidate.reply_count} total={desk.statements.size}/>
-            }
-          </div>
-          if @may_change {
-            <RemoveButton id={id} candidate={candidate} email={email}/>
+  <ul class="list standing" tabindex="-1">
+    for candidate in shown {
+      // The list of people can be a moment behind the desk.
+      person = everyone.first_where(it => it.id == candidate.id)
+      email = person?.email else "…"
+      <li>
+        <Avatar name={candidate.name}/>
+        <div>
+          <strong>{candidate.name}</strong>
+          <small class="muted address">{email}</small>
+          if candidate.lockout is some(lockout) { <LockoutMark lockout={lockout}/> }
+          if @may_change and person is some(found) { <RoleMark role={found.role}/> }
+          if desk.stage != :draft {
+            <Meter done={candidate.reply_count} total={desk.statements.size}/>
           }
-        </li>
-      }
-    </ul>
-  }
-  if @may_change {
-    <CandidatePicker id={id} people={everyone.filter(person => is_offered(person, desk))}/>
-  }
+        </div>
+        if @may_change {
+          if not desk.offices.is_empty() {
+            <MoveButton id={id} desk={desk} candidate={candidate} email={email}/>
+          }
+          <RemoveButton id={id} candidate={candidate} email={email}/>
+        }
+      </li>
+    }
+  </ul>
 }
 
 view LockoutMark(lockout: Lockout) {
@@ -76,6 +114,28 @@ fn is_offered(person: Person, desk: Desk) -> Bool {
   not (person.is_disabled or desk.candidates.any(it => it.id == person.id))
 }
 
+view MoveButton(id: Text, desk: Desk, candidate: Progress, email: Text) {
+  var is_choosing = false
+
+  <button
+    class="ghost icon"
+    aria-label={say(:move(candidate.name, email))}
+    on.click={@is_choosing = true}
+  >
+    <Icon name={icons.arrow_right_left}/>
+  </button>
+  if @is_choosing {
+    <OfficeChoice
+      name={candidate.name}
+      email={email}
+      offices={desk.offices}
+      current={candidate.office_id}
+      on.choose={await Server.candidates.move(id, candidate.id, value)}
+      on.close={@is_choosing = false}
+    />
+  }
+}
+
 view RemoveButton(id: Text, candidate: Progress, email: Text) {
   live decision = calls.deciding_on(candidate)
 
@@ -96,8 +156,9 @@ view RemoveButton(id: Text, candidate: Progress, email: Text) {
   </button>
 }
 
-view CandidatePicker(id: Text, people: List<Person>) {
+view CandidatePicker(id: Text, people: List<Person>, offices: List<Office>) {
   var typed = ""
+  var picked: Person? = none  // They're added once an office has been chosen for them.
   live found = people
     .filter(it => text_search.contains("{it.name} {it.email}", @typed))
     .sorted_by(it => it.role != :member)
@@ -115,7 +176,7 @@ view CandidatePicker(id: Text, people: List<Person>) {
       on.input={@typed = value}
       on.pick={
         @typed = ""
-        Server.candidates.add(id, value.id)
+        if offices.is_empty() { Server.candidates.add(id, value.id) } else { @picked = value }
       }
     >
       view row(person) {
@@ -132,4 +193,13 @@ view CandidatePicker(id: Text, people: List<Person>) {
     </Combobox>
   </label>
   <a href="/people">{translate("Invite someone who has no account")}</a>
+  if @picked is some(person) {
+    <OfficeChoice
+      name={person.name}
+      email={person.email}
+      offices={offices}
+      on.choose={await Server.candidates.add(id, person.id, office_id: value)}
+      on.close={@picked = none}
+    />
+  }
 }

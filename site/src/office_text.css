@@ -6,3 +6,19 @@
   font-weight: 450;
   white-space: nowrap;
 }
+
+.office-links { display: flex; flex-wrap: wrap; gap: 0.375rem }
+.office-links a { flex: none; max-width: 100%; overflow: hidden; justify-content: start }
+
+@media (width < 56rem) {
+  .office-links {
+    position: sticky;
+    top: 0;
+    z-index: 1;
+    flex-wrap: nowrap;
+    overflow-x: auto;
+    padding-block: 0.5rem;
+    background: var(--background);
+  }
+  .office-links a { max-width: 70% }
+}

@@ -1,0 +1,97 @@
+// Which office each candidate stands for.
+import calls { Seen }
+import test_tabs { BrowserTab, css }
+import server/scenarios
+import ../share/details { Details }
+import ../share/office { Terms }
+import ./board { refusal, seen_desk }
+import ./candidates
+import ./desk
+import ./main { play }
+import ./offices
+import ./people { id_of, invited }
+import ./slate
+
+// Each office's heading, followed by its candidates.
+fn groups(tab: BrowserTab) -> List<Text> { tab.texts(css(".office :is(h3, strong, .nobody)")) }
+
+const nobody = "Nobody is standing for this office."
+
+test "a secretary chooses an office as they add a candidate, and can move them"
+    with scenarios, test_tabs {
+  play(() => {
+    race = slate.drafted()
+    _ = invited("fabi")
+    tab = race.sol.open_tab("/elections/{race.id}/desk")
+    tab.type("Add a candidate", "fabi")
+    tab.press("enter")
+    expect tab.is_visible("Which office does fabi (fabi@example.com) stand for?")
+    tab.click(css("dialog button", text: "President 1 seat"))
+    expect groups(tab) == [
+      "President 1 seat", "ana", "bia", "fabi",
+      "Treasurer 1 seat", nobody,
+      "Fiscal council 2 seats", "caio", "davi", "eva",
+    ]
+
+    tab.click("Choose an office for bia (bia@example.com)")
+    expect tab.is_disabled(css("dialog button", text: "President 1 seat"))
+    tab.click(css("dialog button", text: "Treasurer 1 seat"))
+    expect groups(tab)[..5] == ["President 1 seat", "ana", "fabi", "Treasurer 1 seat", "bia"]
+    expect tab.count(css("dialog")) == 0
+  })
+}
+
+test "someone who was added before any office holds up the opening until they have one"
+    with scenarios, test_tabs {
+  play(() => {
+    race = board.drafted()
+    race.sol.send(Server.offices.add(race.id, Terms { name: "President" }))
+    tab = race.sol.open_tab("/elections/{race.id}/desk")
+    expect groups(tab) == ["No office yet", "ana", "bia", "caio", "President 1 seat", nobody]
+    for name in ["caio", "ana", "bia"] {
+      expect refusal(race.sol, Server.desk.open(race.id, seen_desk(race.sol, race.id)))
+        == "Choose an office for {name} first."
+      tab.click("Choose an office for {name} ({name}@example.com)")
+      tab.click(css("dialog button", text: "President 1 seat"))
+    }
+
+    expect groups(tab) == ["President 1 seat", "ana", "bia", "caio"]
+    president = copy race.sol.send(Server.desk.get(race.id)).offices[0]
+    expect refusal(race.sol, Server.offices.remove(race.id, Seen.of(president)))
+      == "This office can't be removed while caio is standing for it."
+    race.open()
+  })
+}
+
+test "a candidate has exactly one of the election's own offices" with scenarios {
+  play(() => {
+    (race, (_, fabi)) = (slate.drafted(), invited("fabi"))
+    (id, sol, ana) = (race.id, race.sol, id_of(race.sol, "ana"))
+    (president, treasurer) = (race.office_id(:president), race.office_id(:treasurer))
+    gone = "That office has been removed."
+    expect refusal(sol, Server.candidates.add(id, fabi)) == "Choose an office for fabi first."
+    expect refusal(sol, Server.candidates.add(id, fabi, office_id: "other")) == gone
+    expect refusal(sol, Server.candidates.move(id, ana, "other")) == gone
+    expect refusal(sol, Server.candidates.move(id, fabi, president))
+      == "That person isn't a candidate in this election."
+    expect refusal(sol, Server.candidates.add(id, ana, office_id: treasurer))
+      == "They're already a candidate. To change their office, move them."
+    sol.send(Server.candidates.add(id, ana, office_id: president))
+    expect sol.send(Server.desk.get(id)).candidates.size == 5
+
+    plain = sol.send(Server.desk.create(Details { title: "No offices" }))
+    expect refusal(sol, Server.candidates.add(plain, fabi, office_id: president)) == gone
+  })
+}
+
+test "nobody is moved after publication" with scenarios, test_tabs {
+  play(() => {
+    race = slate.drafted()
+    race.open()
+    race.publish()
+    expect refusal(race.sol, race.moving(:caio, :president))
+      == "The replies have been published, so the candidates can't be changed."
+    tab = race.sol.open_tab("/elections/{race.id}/desk")
+    expect groups(tab).size == 9 and tab.count(css(".standing button")) == 0
+  })
+}
