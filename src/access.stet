@@ -4,7 +4,7 @@ import calls
 import server/backend { Staff, Tx, User }
 import server/members
 import server/private_rows { Private }
-import ./election { Election, Sheet, Submission }
+import ./election { Candidate, Election, Sheet, Submission }
 import ./roles { Role }
 import ./rows
 import ./state { database, State }
@@ -173,10 +173,17 @@ pub fn published_submission(db: State, id: Str, candidate_id: Str) -> Submission
 }
 
 // This is all that a secretary learns of a candidate's replies before they're published.
-pub fn reply_count(db: State, _secretary: Staff, id: Str, candidate_id: Str) -> Int {
-  claim result == rows.submission(db, id, candidate_id).replies.size
+pub fn reply_count(
+  db: State,
+  _secretary: Staff,
+  id: Str,
+  saved: Election,
+  candidate: Candidate,
+) -> Int {
+  claim result
+    == rows.reply_count(saved, candidate.office_id, rows.submission(db, id, candidate.id))
 
-  stored = db.submissions.get((id, candidate_id)) else return 0
-  stored.read(private_rows.read_as(candidate_id))?.replies.size
-    else panic("a candidate owns their row")
+  stored = db.submissions.get((id, candidate.id)) else return 0
+  written = stored.read(private_rows.read_as(candidate.id)) else panic("a candidate owns their row")
+  written.reply_count(saved, candidate.office_id)
 }

@@ -54,7 +54,7 @@ export mutation add(
   if saved.stage == :collecting { candidate_mail.summon(edit tx, id, user_id) }
 }
 
-// Gives a candidate another office, or their first.
+// Gives a candidate another office, or their first. What they've written stays as it is.
 export mutation move(
   _: Staff,
   edit db: State,
@@ -93,7 +93,7 @@ export mutation remove(
 
   var saved = unpublished(db, tx, id)
   candidate = copy (saved.candidates.first_where(it => it.id == seen.value.id) else return)
-  seen.check_unchanged(desk.progress(db, tx.members, secretary, id, saved.stage, candidate))
+  seen.check_unchanged(desk.progress(db, tx.members, secretary, id, saved, candidate))
   saved.candidates.retain(other => other.id != candidate.id)
   db.elections.put(id, saved)
   db.submissions.remove((id, candidate.id))

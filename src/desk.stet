@@ -18,6 +18,7 @@ pub data Progress {
   key id: Text,
   name: Text,
   office_id: Text?,
+  asked_count: Int,
   reply_count: Int,
   lockout: Lockout?,
 }
@@ -47,9 +48,11 @@ pub fn shown(db: State, accounts: Members, secretary: Staff, id: Str) -> Desk {
   // A secretary who is standing doesn't learn even a count of their rivals' replies.
   claim succeeds
     == (db.elections.row(id) is some(stored) and not stored.has_candidate(secretary.id))
-  claim if succeeds {
+  claim if succeeds and db.elections.row(id) is some(stored) {
     every it in result.candidates {
-      it.reply_count == rows.submission(db, id, it.id).replies.size
+      stored.candidates.has(Candidate { id: it.id, name: it.name, office_id: it.office_id })
+        and it.asked_count == rows.asked(stored, it.office_id).size
+        and it.reply_count == rows.reply_count(stored, it.office_id, rows.submission(db, id, it.id))
     }
   }
 
@@ -60,7 +63,7 @@ pub fn shown(db: State, accounts: Members, secretary: Staff, id: Str) -> Desk {
     offices: saved.offices,
     statements: saved.statements,
     candidates: saved.candidates_by_name()
-      .map(it => progress(db, accounts, secretary, id, saved.stage, it)),
+      .map(it => progress(db, accounts, secretary, id, saved, it)),
   }
 }
 
@@ -69,17 +72,16 @@ pub fn progress(
   accounts: Members,
   secretary: Staff,
   id: Str,
-  stage: Stage,
+  saved: Election,
   candidate: Candidate,
 ) -> Progress {
-  reply_count = access.reply_count(db, secretary, id, candidate.id)
-  lockout = if stage == :published { none } else { lockout_of(accounts, candidate.id) }
   Progress {
     id: candidate.id,
     name: candidate.name,
     office_id: candidate.office_id,
-    reply_count,
-    lockout,
+    asked_count: saved.asked_count(candidate.office_id),
+    reply_count: access.reply_count(db, secretary, id, saved, candidate),
+    lockout: if saved.stage == :published { none } else { lockout_of(accounts, candidate.id) },
   }
 }
 

@@ -36,6 +36,28 @@ pub fn Election.has_candidate(self, user_id: Str) -> Bool {
   @candidates.any(candidate => candidate.id == user_id)
 }
 
+// None if they have no office, or aren't standing.
+pub fn Election.office_of(self, user_id: Str) -> Text? {
+  @candidates.first_where(it => it.id == user_id)?.office_id
+}
+
+pub fn Election.office(self, office_id: Text?) -> Office? {
+  @offices.first_where(it => it.id == office_id)
+}
+
+// The statements for a candidate who has this office, in order.
+pub fn Election.asked_of(self, office_id: Text?) -> List<Statement> {
+  @statements.filter(it => it.wording.is_for(office_id))
+}
+
+pub fn Election.is_asked(self, statement_id: Str, office_id: Text?) -> Bool {
+  @statements.any(it => it.id == statement_id and it.wording.is_for(office_id))
+}
+
+pub fn Election.asked_count(self, office_id: Text?) -> Int {
+  @statements.count(it => it.wording.is_for(office_id))
+}
+
 pub fn Election.check_has_statement(self, statement_id: Str) {
   if not @statements.any(statement => statement.id == statement_id) {
     fail calls.not_found("That statement isn't in this election.")
@@ -71,8 +93,13 @@ pub fn needs_an_office(candidate: Candidate) -> calls.CallError {
   calls.invalid(`Choose an office for {candidate} first.`).with_value("candidate", candidate.name)
 }
 
-// All that one candidate has written. The replies are by statement id, and a skip has none.
+// All that one candidate has written. The replies are by statement id, and a skip has none. A
+// move leaves them all here, so those that are set aside are among them.
 pub data Submission { pitch: Pitch = "", replies: Map<Text, Reply> = Map() }
+
+pub fn Submission.reply_count(self, saved: Election, office_id: Text?) -> Int {
+  saved.statements.count(it => it.wording.is_for(office_id) and @replies.has(it.id))
+}
 
 // One member's answers, by statement id.
 pub data Sheet { answers: Map<Text, Answer> = Map() }

@@ -22,6 +22,8 @@ pub data Overview {
   // The rest are about the caller.
   may_run: Bool,
   is_candidate: Bool,
+  office: Office?,
+  asked_count: Int,
   reply_count: Int,
   answer_count: Int,
 }
@@ -43,6 +45,7 @@ export query overview(user: User, db: State, id: Text) -> Overview {
 }
 
 fn describe(db: State, user: User, id: Str, saved: Election) -> Overview {
+  office_id = saved.office_of(user.id)
   Overview {
     id,
     details: saved.details,
@@ -56,7 +59,9 @@ fn describe(db: State, user: User, id: Str, saved: Election) -> Overview {
     }),
     may_run: access.may_run(user, saved),
     is_candidate: access.is_candidate(user, saved),
-    reply_count: access.own_submission(db, user, id).replies.size,
+    office: saved.office(office_id),
+    asked_count: saved.asked_count(office_id),
+    reply_count: access.own_submission(db, user, id).reply_count(saved, office_id),
     answer_count: access.own_sheet(db, user, id).answer_count(),
   }
 }

@@ -1,6 +1,7 @@
 // What the store holds for one person, for claims to read. These aren't compiled, so no query can
 // use them to look inside a row. They don't call access.stet, since they're used to judge it.
 import server/private_rows
+import ../share/questionnaire { Statement }
 import ./election { Election, Sheet, Submission }
 import ./state { State }
 
@@ -16,6 +17,31 @@ pub spec fn submission(db: State, id: Str, candidate_id: Str) -> Submission {
 
 pub spec fn has_statement(db: State, id: Str, statement_id: Str) -> Bool {
   db.elections.row(id) is some(saved) and (any it in saved.statements { it.id == statement_id })
+}
+
+// The office that they stand for, if any.
+pub spec fn office_of(saved: Election, candidate_id: Str) -> Text? {
+  candidate = try saved.candidates.first_where(it => it.id == candidate_id)
+  candidate.office_id
+}
+
+// It's for everyone, or for this office.
+pub spec fn is_for(statement: Statement, office_id: Text?) -> Bool {
+  named = statement.wording.office_ids
+  named.size == 0 or (any it in named { office_id == it })
+}
+
+pub spec fn asked(saved: Election, office_id: Text?) -> List<Statement> {
+  saved.statements.filter(it => is_for(it, office_id))
+}
+
+pub spec fn is_asked(saved: Election, office_id: Text?, statement_id: Str) -> Bool {
+  any it in saved.statements { it.id == statement_id and is_for(it, office_id) }
+}
+
+// How many of the statements for this office have a reply.
+pub spec fn reply_count(saved: Election, office_id: Text?, written: Submission) -> Int {
+  saved.statements.count(it => is_for(it, office_id) and written.replies.has(it.id))
 }
 
 // They're a candidate in an election whose replies haven't been published.

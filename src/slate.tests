@@ -1,14 +1,16 @@
 // An election with offices, for the scenes to share. Sol is its secretary.
-import calls { ExportCall }
+import calls { Edit, ExportCall }
 import server/scenarios { TestClient }
 import ../share/details { Details }
 import ../share/office { Office, Terms }
-import ../share/questionnaire { Statement, Wording }
+import ../share/questionnaire { Explanation, Reply, Statement, Wording }
+import ../share/scale { Position }
 import ./board
 import ./candidates
 import ./desk
 import ./offices
 import ./people { id_of, invited }
+import ./replies
 import ./statements
 
 pub table Post | terms: Terms {
@@ -63,6 +65,41 @@ pub fn drafted() -> Slate {
   }
 
   Slate { id, offices: set_up, statements: sol.send(Server.desk.get(id)).statements, sol, runners }
+}
+
+// The call for a candidate's first reply to the statement at `index`.
+pub fn Slate.replying(
+  self,
+  index: Int,
+  position: Position,
+  explanation: Explanation,
+) -> ExportCall<Reply?> {
+  reply = Reply { position, explanation }
+  Server.replies.write(@id, @statements[index].id, Edit.of(none, some(reply)))
+}
+
+// Bia skips the third statement. The other gaps are what they aren't asked.
+table positions_of(runner: Runner) -> List<Position?> {
+  :ana  => [:strongly_agree, :agree, :strongly_disagree, none]
+  :bia  => [:disagree, :strongly_agree, none, none]
+  :caio => [:agree, :agree, none, :agree]
+  :davi => [:strongly_agree, :agree, none, :strongly_agree]
+  :eva  => [:strongly_agree, :disagree, none, :strongly_agree]
+}
+
+// It's open, and the candidates have given those replies.
+pub fn answered() -> Slate {
+  race = drafted()
+  race.open()
+  for runner in Runner.all {
+    for index, choice in positions_of(runner) {
+      position = choice else continue
+      reason = "{runner.name}'s reason {index + 1}"
+      _ = race.client(runner).send(race.replying(index, position, reason))
+    }
+  }
+
+  race
 }
 
 pub fn Slate.open(self) { @sol.send(Server.desk.open(@id, board.seen_desk(@sol, @id))) }

@@ -58,11 +58,13 @@
   "site/src/office_list.Say.change: Edit the office “{name}”": "Editar o cargo “{name}”",
   "site/src/office_list.Say.remove: Remove the office “{name}”": "Remover o cargo “{name}”",
   "site/src/office_text.Say.seats: {count, plural, one {# seat} other {# seats}}": "{count, plural, one {# vaga} other {# vagas}}",
+  "site/src/office_text.Say.yours: You're standing for {office}.": "Você concorre a {office}.",
   "site/src/people_screen.Say.give_role: Change role to {role}": "Mudar função para {role}",
   "site/src/people_screen.Say.manage: Manage {email}": "Gerenciar {email}",
   "site/src/prompt.Say.answered: You've answered {done} of {total}.": "Você respondeu {done} de {total}.",
   "site/src/prompt.Say.begin: Answer {total, plural, one {# statement} other {# statements}}, and see which candidates come closest to you.": "Responda a {total, plural, one {# afirmação} other {# afirmações}} e veja quais candidaturas mais se aproximam de você.",
   "site/src/prompt.Say.reply: You're a candidate, with {left, plural, one {# statement} other {# statements}} left to answer.": "Você está concorrendo e ainda tem {left, plural, one {# afirmação} other {# afirmações}} para responder.",
+  "site/src/set_aside.Say.count: {total, plural, one {# reply is} other {# replies are}} set aside": "{total, plural, one {# resposta guardada} other {# respostas guardadas}} à parte",
   "site/src/statement_list.Say.remove: Remove “{text}”": "Remover “{text}”",
   "site/src/statement_list.Say.reword: Edit “{text}”": "Editar “{text}”",
   "site/src/statement_text.Say.only_for: For {names}": "Para {names}",
@@ -284,6 +286,7 @@
   "text: That person isn't a candidate in this election.": "Essa pessoa não concorre nesta eleição.",
   "text: That person's account is disabled.": "A conta dessa pessoa está desativada.",
   "text: That statement has been removed.": "Essa afirmação foi removida.",
+  "text: That statement isn't for your office.": "Essa afirmação não é para o seu cargo.",
   "text: That statement isn't in this election.": "Essa afirmação não faz parte desta eleição.",
   "text: That was saved, but the server's reply was lost. Please reload the page.": "Isso foi salvo, mas a resposta do servidor se perdeu. Recarregue a página.",
   "text: That was saved, but this page couldn't be brought up to date. {reason}": "Isso foi salvo, mas não foi possível atualizar esta página. {reason}",
@@ -395,6 +398,7 @@
   "text: You sign in with your organization's account, so you can't add another way to sign in.": "Você entra com a conta da sua organização, então não pode adicionar outra forma de entrar.",
   "text: You typed this earlier, and it hasn't been saved.": "Você digitou isto antes, e ainda não foi salvo.",
   "text: You typed this in another tab, and it hasn't been saved.": "Você digitou isto em outra aba, e ainda não foi salvo.",
+  "text: You wrote these for another office. They don't count, and only you can read them, even after publication. They come back if you're asked again.": "Você escreveu isto para outro cargo. Essas respostas não contam, e só você pode lê-las, mesmo após a publicação. Elas voltam se as afirmações valerem de novo para você.",
   "text: You're signed in now. Please try again.": "Agora você já entrou. Tente novamente.",
   "text: You're signed out on this device. Waiting for the server.": "Você saiu neste dispositivo. Aguardando o servidor.",
   "text: You're standing against them, so someone else has to manage their account.": "Você concorre contra essa pessoa, então outra pessoa precisa gerenciar a conta dela.",

@@ -80,7 +80,7 @@ view Rows(id: Text, desk: Desk, shown: List<Progress>, everyone: List<Person>) {
           if candidate.lockout is some(lockout) { <LockoutMark lockout={lockout}/> }
           if @may_change and person is some(found) { <RoleMark role={found.role}/> }
           if desk.stage != :draft {
-            <Meter done={candidate.reply_count} total={desk.statements.size}/>
+            <Meter done={candidate.reply_count} total={candidate.asked_count}/>
           }
         </div>
         if @may_change {

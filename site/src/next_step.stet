@@ -117,7 +117,7 @@ fn confirm_publishing(desk: Desk) -> Bool {
     })
   }
 
-  behind = desk.candidates.filter(it => it.reply_count < desk.statements.size).map(it => it.name)
+  behind = desk.candidates.filter(it => it.reply_count < it.asked_count).map(it => it.name)
   if not behind.is_empty() { warnings.push(say(:unfinished(locale.list(behind)))) }
   warnings.push(
     translate(

@@ -1,4 +1,5 @@
 .office-title { min-width: 0; overflow-wrap: anywhere }
+.yours { display: block; overflow-wrap: anywhere }
 .seats {
   margin-inline-start: 0.25rem;
   font-family: var(--font-sans);

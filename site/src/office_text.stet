@@ -2,8 +2,9 @@
 import messages { translate }
 import ../../share/office { Office, Terms }
 
-table Say           | text: Literal? {
-  seats(count: Int) | `{count, plural, one {# seat} other {# seats}}`
+table Say             | text: Literal? {
+  seats(count: Int)   | `{count, plural, one {# seat} other {# seats}}`
+  yours(office: Text) | `You're standing for {office}.`
 }
 
 Say is translated
@@ -12,6 +13,12 @@ pub view OfficeTitle(terms: Terms) {
   <span class="office-title">
     {terms.name}" "<small class="muted seats">{say(:seats(terms.seats))}</small>
   </span>
+}
+
+pub view YourOffice(office: Office?) {
+  if office is some(theirs) {
+    <strong class="yours">{say(:yours(theirs.terms.name))}</strong>
+  }
 }
 
 // A link to each office's section, which needs the id "office-ID". They stay in view on a phone.

@@ -3,6 +3,7 @@ import icons { Icon }
 import locale
 import messages { translate }
 import ../../src/elections { Overview }
+import ./office_text { YourOffice }
 
 table Say                         | text: Literal? {
   reply(left: Int)                | `You're a candidate, with {left, plural, one {# statement} other {# statements}} left to answer.`
@@ -42,13 +43,17 @@ pub view Prompt(overview: Overview) {
 
 view CandidatePrompt(overview: Overview) {
   var today = locale.local_date(Clock.now())
-  live left = overview.statement_count - overview.reply_count
+  live left = overview.asked_count - overview.reply_count
 
   if @left == 0 {
-    <p>{translate("You've answered every statement. You can make changes until publication.")}</p>
+    <p>
+      <YourOffice office={overview.office}/>
+      {translate("You've answered every statement. You can make changes until publication.")}
+    </p>
     <Go to="/elections/{overview.id}/reply" label={translate("Review your replies")}/>
   } else {
     <p>
+      <YourOffice office={overview.office}/>
       {say(:reply(@left))}
       if (overview.details.replies_due, @today) is (some(due), some(day)) and due < day {
         <strong class="warning">

@@ -8,7 +8,10 @@ import ../../share/questionnaire { Pitch }
 import ../../src/replies
 import ./election_layout { ElectionLayout }
 import ./meter { Meter }
+import ./office_text { YourOffice }
 import ./reply_card { ReplyCard }
+import ./set_aside { SetAside }
+import ./statement_text { number_of }
 
 view RepliesScreen(id: Text) at "/elections/{id}/reply" in ElectionLayout {
   live mine = await Server.replies.mine(id)
@@ -16,6 +19,7 @@ view RepliesScreen(id: Text) at "/elections/{id}/reply" in ElectionLayout {
 
   <div class="with-aside">
     <aside class="card stack">
+      <YourOffice office={@mine.office}/>
       <Meter done={@mine.questions.count(it => it.reply is not none)} total={@mine.questions.size}/>
       <p class="note">
         <Icon name={icons.lock}/>
@@ -42,10 +46,11 @@ view RepliesScreen(id: Text) at "/elections/{id}/reply" in ElectionLayout {
       } else if not @mine.pitch.is_blank() {
         <p class="card prose">{@mine.pitch}</p>
       }
-      for i, question in @mine.questions key question.statement.id {
-        // allow(old-index): the statements never move once an election is open.
-        <ReplyCard id={id} number={i + 1} question={question} may_write={@may_write}/>
+      for question in @mine.questions key question.statement.id {
+        number = number_of(question.statement, @mine.statement_ids)
+        <ReplyCard id={id} number={number} question={question} may_write={@may_write}/>
       }
+      if not @mine.set_aside.is_empty() { <SetAside questions={@mine.set_aside}/> }
     </div>
   </div>
 }

@@ -36,3 +36,8 @@ pub view NumberedStatements(statements: List<Statement>, offices: List<Office>) 
     }
   </ol>
 }
+
+// A statement keeps its number among all of the election's, even where only some are shown.
+pub fn number_of(statement: Statement, statement_ids: [Text]) -> Int {
+  1 + (statement_ids.find(statement.id) else panic("it's one of the election's"))
+}
