@@ -4,6 +4,7 @@ import ./candidates
 import ./desk
 import ./main { play }
 import ./people { invited }
+import ./slate
 
 fn mail_counts(since: Checkpoint, names: [Str]) -> List<Int> {
   names.map(name => since.outgoing_calls("MAIL {name}@example.com").size)
@@ -37,5 +38,31 @@ test "mail that's held up still arrives, unless its candidate was removed" with 
     set_peer("smtp", :ok)
     wait(15m)
     expect mail_counts(since, ["ana", "bia", "caio"]) == [1, 0, 1]
+  })
+}
+
+test "the mail gives a candidate's office, and comes again if they're moved once it's open"
+    with scenarios {
+  play(() => {
+    race = slate.drafted()
+    (since, names) = (checkpoint(), ["ana", "bia", "caio"])
+    race.sol.send(race.moving(:bia, :treasurer))
+    wait(1m)
+    expect mail_counts(since, names) == [0, 0, 0]
+    race.open()
+    wait(1m)
+    first = last_as_reply(since.outgoing_calls("MAIL caio")).body
+    expect first.lines()[2] == "Cargo / Office: Fiscal council" and first.contains("can now answer")
+
+    for _ in 0..2 { race.sol.send(race.moving(:caio, :president)) }
+    wait(1m)
+    expect mail_counts(since, names) == [1, 1, 2]
+    second = last_as_reply(since.outgoing_calls("MAIL caio")).body
+    expect second.lines()[..3] == [
+      "Board 2027",
+      "https://app.example/elections/{race.id}/reply",
+      "Cargo / Office: President",
+    ]
+    expect second.contains("mudou o cargo") and second.contains("has changed the office")
   })
 }

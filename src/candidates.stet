@@ -68,7 +68,11 @@ export mutation move(
   saved.check_has_office(office_id)
   if saved.candidates[at].office_id == office_id { return }
   saved.candidates[at].office_id = office_id
+  saved.move_count += 1
   db.elections.put(id, saved)
+  if saved.stage == :collecting {
+    candidate_mail.summon(edit tx, id, candidate_id, is_move: true)
+  }
 }
 
 // Whatever they've written goes too, so this is refused if they've answered more since it was seen.

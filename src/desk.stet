@@ -29,6 +29,7 @@ pub data Desk {
   offices: List<Office>,
   statements: List<Statement>,
   candidates: List<Progress>,
+  move_count: Int,
 }
 
 // A query that takes `db` can't read the accounts, so the other claims are about `shown`. These
@@ -64,6 +65,7 @@ pub fn shown(db: State, accounts: Members, secretary: Staff, id: Str) -> Desk {
     statements: saved.statements,
     candidates: saved.candidates_by_name()
       .map(it => progress(db, accounts, secretary, id, saved, it)),
+    move_count: saved.move_count,
   }
 }
 
@@ -172,6 +174,7 @@ fn check_is_ready(saved: Election) {
 export mutation publish(secretary: Staff, edit db: State, edit tx: Tx, id: Text, seen: Seen<Desk>) {
   claim if succeeds and (old db).elections.row(id) is some(was) {
     not was.candidates.is_empty()
+      and was.move_count == seen.value.move_count
       and rows.differ_only_in_election(db, old db, id, Election { ..was, stage: :published })
   }
 

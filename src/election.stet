@@ -14,6 +14,7 @@ pub data Election {
   statements: List<Statement> = [],
   candidates: List<Candidate> = [],
   offices: List<Office> = [],
+  move_count: Int = 0,  // So that an open question notices a move, even one that's undone.
 }
   where (@stage == :draft or not @statements.is_empty())
     and @statements.all(it => it.wording.office_ids.all(id => is_among(@offices, id)))

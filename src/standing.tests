@@ -1,6 +1,7 @@
 // Which office each candidate stands for.
 import calls { Seen }
-import test_tabs { BrowserTab, css }
+import tasks
+import test_tabs { BrowserTab, css, wait }
 import server/scenarios
 import ../share/details { Details }
 import ../share/office { Terms }
@@ -93,5 +94,56 @@ test "nobody is moved after publication" with scenarios, test_tabs {
       == "The replies have been published, so the candidates can't be changed."
     tab = race.sol.open_tab("/elections/{race.id}/desk")
     expect groups(tab).size == 9 and tab.count(css(".standing button")) == 0
+  })
+}
+
+test "the question before publishing names who is behind, and each empty office"
+    with scenarios, test_tabs {
+  play(() => {
+    race = slate.answered()
+    tab = race.sol.open_tab("/elections/{race.id}/desk")
+    tab.click("Publish the replies")
+    expect tab.has_text(
+      css("dialog"),
+      "Some statements still have no answer from bia. Nobody is standing for Treasurer. Every",
+    )
+    tab.click("Publish")
+    expect tab.is_visible("Replies published")
+  })
+}
+
+test "an open question doesn't publish after a move, even one that was undone"
+    with scenarios, test_tabs {
+  (is_undone, is_heard) = (each(false, true), each(false, true))
+  play(() => {
+    race = slate.answered()
+    seen = seen_desk(race.sol, race.id)
+    tab = race.sol.open_tab("/elections/{race.id}/desk")
+    tab.click("Publish the replies")
+
+    // Treasurer is asked the same statements, so his count doesn't change.
+    race.sol.send(race.moving(:caio, :treasurer))
+    if is_undone { race.sol.send(race.moving(:caio, :council)) }
+    if is_heard { wait(5s) }
+    tab.click("Publish")
+    expect tab.has_text(css("body"), "has changed since")
+    expect refusal(race.sol, Server.desk.publish(race.id, seen)).contains("changed")
+    expect race.sol.send(Server.desk.get(race.id)).stage == :collecting
+  })
+}
+
+test "of a move and a publication that race, just one goes through" with scenarios {
+  set_time_limit(2m)
+  play(() => {
+    race = slate.drafted()
+    race.open()
+    publishing = Server.desk.publish(race.id, seen_desk(race.sol, race.id))
+    sent = [race.moving(:caio, :president), publishing].map(it => race.sol.new_call(it))
+    statuses = simulate(only: [], () => { tasks.map_index(2, i => sent[i].send().status()) })
+
+    expect statuses.count(it => it == 200) == 1 and statuses.all(it => it < 500)
+    after = race.sol.send(Server.desk.get(race.id))
+    expect (after.candidates[2].office_id == race.office_id(:president)) == (statuses[0] == 200)
+    expect (after.stage == :published) == (statuses[1] == 200)
   })
 }

@@ -54,6 +54,7 @@
   "site/src/next_step.Say.invited: {name} can't sign in, because they haven't accepted their invitation.": "{name} não consegue entrar, porque não aceitou o convite.",
   "site/src/next_step.Say.not_due: The candidates were given until {day}.": "O prazo anunciado vai até {day}.",
   "site/src/next_step.Say.unfinished: Some statements still have no answer from {names}.": "Ainda faltam respostas de {names}.",
+  "site/src/next_step.Say.vacant: Nobody is standing for {office}.": "Ninguém concorre a {office}.",
   "site/src/office_choice.Say.ask: Which office does {name} ({email}) stand for?": "A qual cargo {name} ({email}) concorre?",
   "site/src/office_list.Say.change: Edit the office “{name}”": "Editar o cargo “{name}”",
   "site/src/office_list.Say.remove: Remove the office “{name}”": "Remover o cargo “{name}”",
@@ -135,6 +136,7 @@
   "text: Dismiss": "Fechar",
   "text: Done": "Concluído",
   "text: Draft": "Rascunho",
+  "text: Each gets an email. After this, the offices and the statements can't be changed, but you can still add, move or remove candidates.": "Cada uma receberá um e-mail. Depois disso, os cargos e as afirmações não podem ser alterados, mas ainda dá para adicionar, remover ou trocar de cargo as candidaturas.",
   "text: Each gets an email. After this, the statements can't be changed, but you can still add or remove candidates.": "Cada uma receberá um e-mail. Depois disso, as afirmações não podem ser alteradas, mas ainda dá para adicionar ou remover candidaturas.",
   "text: Each step between your answer and a candidate's is one point, so opposite ends are 4 points apart.": "Cada passo entre a sua resposta e a de uma candidatura vale um ponto, então os extremos ficam a 4 pontos.",
   "text: Edit details": "Editar detalhes",
@@ -327,6 +329,7 @@
   "text: There's no such election. It may have been deleted.": "Essa eleição não existe. Ela pode ter sido excluída.",
   "text: There's nothing at this address.": "Não há nada neste endereço.",
   "text: These couldn't be put back:": "Não foi possível restaurar isto:",
+  "text: They get an email, and their replies to what they're no longer asked are set aside.": "A pessoa recebe um e-mail, e suas respostas às afirmações que deixam de valer para ela ficam guardadas à parte.",
   "text: They skipped this, which counts as the greatest possible distance.": "A candidatura pulou esta afirmação, o que conta como a maior distância possível.",
   "text: They're a candidate, so their invitation can't be withdrawn.": "Essa pessoa concorre em uma eleição, então o convite dela não pode ser cancelado.",
   "text: They're already a candidate. To change their office, move them.": "Essa pessoa já concorre nesta eleição. Para trocar o cargo, escolha outro na lista de candidaturas.",

@@ -130,6 +130,15 @@ view MoveButton(id: Text, desk: Desk, candidate: Progress, email: Text) {
       email={email}
       offices={desk.offices}
       current={candidate.office_id}
+      note={
+        if desk.stage == :collecting {
+          translate(
+            "They get an email, and their replies to what they're no longer asked are set aside."
+          )
+        } else {
+          none
+        }
+      }
       on.choose={await Server.candidates.move(id, candidate.id, value)}
       on.close={@is_choosing = false}
     />

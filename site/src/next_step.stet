@@ -11,6 +11,7 @@ import ../../src/desk { Desk }
 table Say                 | text: Literal? {
   not_due(day: Text)      | `The candidates were given until {day}.`
   unfinished(names: Text) | `Some statements still have no answer from {names}.`
+  vacant(office: Text)    | `Nobody is standing for {office}.`
   disabled(name: Text)    | `{name} can't sign in, because their account is disabled.`
   invited(name: Text)     | `{name} can't sign in, because they haven't accepted their invitation.`
 }
@@ -37,7 +38,7 @@ pub view NextStep(id: Text, desk: Desk, children: view()) {
       if desk.stage == :draft {
         <button
           class="primary"
-          on.click={if await confirm_opening() { await Server.desk.open(id, @decision.seen) }}
+          on.click={if await confirm_opening(desk) { await Server.desk.open(id, @decision.seen) }}
         >
           <Icon name={icons.send}/>
           {translate("Open to candidates")}
@@ -92,12 +93,20 @@ fn stage_advice(stage: Stage) -> Text {
   }
 }
 
-fn confirm_opening() -> Bool {
+fn confirm_opening(desk: Desk) -> Bool {
+  detail = if desk.offices.is_empty() {
+    translate(
+      "Each gets an email. After this, the statements can't be changed, but you can still add or remove candidates."
+    )
+  } else {
+    translate(
+      "Each gets an email. After this, the offices and the statements can't be changed, but you can still add, move or remove candidates."
+    )
+  }
+
   await dialog.confirm(
     translate("Open this election to the candidates?"),
-    detail: translate(
-      "Each gets an email. After this, the statements can't be changed, but you can still add or remove candidates."
-    ),
+    detail: detail,
     accept: translate("Open"),
   )
 }
@@ -119,6 +128,11 @@ fn confirm_publishing(desk: Desk) -> Bool {
 
   behind = desk.candidates.filter(it => it.reply_count < it.asked_count).map(it => it.name)
   if not behind.is_empty() { warnings.push(say(:unfinished(locale.list(behind)))) }
+  for office in desk.offices {
+    if desk.candidates.any(it => it.office_id == office.id) { continue }
+    warnings.push(say(:vacant(office.terms.name)))
+  }
+
   warnings.push(
     translate(
       "Every member will see the replies, and no candidate can change theirs. This can't be undone."
