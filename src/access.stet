@@ -4,6 +4,7 @@ import calls
 import server/backend { Staff, Tx, User }
 import server/members
 import server/private_rows { Private }
+import ../share/questionnaire { Pitch, Reply }
 import ./election { Candidate, Election, Sheet, Submission }
 import ./roles { Role }
 import ./rows
@@ -159,17 +160,40 @@ pub fn own_sheet(db: State, user: User, id: Str) -> Sheet {
   own(user, stored) else Sheet {}
 }
 
-// This is the only way to someone else's replies. It finds none until they're published.
-pub fn published_submission(db: State, id: Str, candidate_id: Str) -> Submission {
+pub fn published_pitch(db: State, id: Str, candidate_id: Str) -> Pitch {
   claim if db.elections.row(id)?.stage != :published {
-    result.replies.size == 0 and result.pitch.is_empty()
+    result.is_empty()
   } else {
-    identical(result, rows.submission(db, id, candidate_id))
+    result == rows.submission(db, id, candidate_id).pitch
   }
 
-  if db.elections.get(id)?.stage != :published { return Submission {} }
-  stored = db.submissions.get((id, candidate_id)) else return Submission {}
-  stored.read(private_rows.read_as(candidate_id)) else panic("a candidate owns their row")
+  if db.elections.read(id, saved => saved.stage) != :published { return "" }
+  stored = db.submissions.get((id, candidate_id)) else return ""
+  stored.read(private_rows.read_as(candidate_id))?.pitch else panic("a candidate owns their row")
+}
+
+// This is the only way to someone else's replies. It finds none until they're published, and never
+// one that's set aside.
+pub fn published_replies(db: State, id: Str, candidate: Candidate) -> Map<Text, Reply> {
+  spec theirs = rows.submission(db, id, candidate.id)
+  claim every statement_id: Text {
+    is_shown = db.elections.row(id) is some(it)
+      and it.stage == :published
+      and rows.is_asked(it, candidate.office_id, statement_id)
+    result.get(statement_id) == if is_shown { theirs.replies.get(statement_id) } else { none }
+  }
+
+  saved = db.elections.get(id) else return Map()
+  if saved.stage != :published { return Map() }
+  stored = db.submissions.get((id, candidate.id)) else return Map()
+  written = stored.read(private_rows.read_as(candidate.id)) else panic("a candidate owns their row")
+  var shown = Map<Text, Reply>()
+  for statement in saved.statements {
+    if not statement.wording.is_for(candidate.office_id) { continue }
+    if written.replies.get(statement.id) is some(reply) { shown[statement.id] = reply }
+  }
+
+  shown
 }
 
 // This is all that a secretary learns of a candidate's replies before they're published.

@@ -7,7 +7,7 @@ import ../share/office { Office }
 import ../share/questionnaire { Statement }
 import ./access
 import ./candidate_mail
-import ./election { Candidate, Election, is_asked_something, needs_an_office }
+import ./election { Candidate, Election, by_name, is_asked_something, needs_an_office }
 import ./rows
 import ./state { database, State }
 
@@ -63,7 +63,7 @@ pub fn shown(db: State, accounts: Members, secretary: Staff, id: Str) -> Desk {
     stage: saved.stage,
     offices: saved.offices,
     statements: saved.statements,
-    candidates: saved.candidates_by_name()
+    candidates: by_name(saved.candidates)
       .map(it => progress(db, accounts, secretary, id, saved, it)),
     move_count: saved.move_count,
   }

@@ -1,9 +1,10 @@
 // The proof that dodging a question never improves a match, in the ranking that a member is sent.
 import server/backend { User }
 import ../share/closeness { Score }
-import ./election { Election, Sheet }
+import ./election { Contest, Sheet }
 import ./match_rules
 import ./matches
+import ./ranking { Match }
 import ./rows
 import ./state { State }
 
@@ -33,19 +34,10 @@ pub proof fn dodging_gains_nothing(
   require has_dodged(honest, dodged, id, dodger_id)
   claim if matches.mine(user, honest, id) returns before {
     if matches.mine(user, dodged, id) returns after {
-      every was in before.matches {
-        every now in after.matches {
-          if was.candidate.id == now.candidate.id {
-            if now.candidate.id == dodger_id {
-              now.place >= was.place
-                and now.score.distance >= was.score.distance
-                and now.score.percent() <= was.score.percent()
-            } else {
-              now.place <= was.place and now.score == was.score
-            }
-          }
-        }
-      }
+      after.lists.size == before.lists.size
+        and (every i in 0..before.lists.size {
+          is_no_gain(before.lists[i].matches, after.lists[i].matches, dodger_id)
+        })
     }
   }
 
@@ -58,7 +50,24 @@ pub proof fn dodging_gains_nothing(
   }
 
   if honest.elections.row(id) is some(saved) {
-    places_follow(honest, dodged, id, saved, rows.sheet(honest, id, user.id), dodger_id)
+    sheet = rows.sheet(honest, id, user.id)
+    places_follow(honest, dodged, id, match_rules.contest_for(saved, none), sheet, dodger_id)
+  }
+}
+
+spec fn is_no_gain(before: [Match], after: [Match], dodger_id: Str) -> Bool {
+  every was in before {
+    every now in after {
+      if was.candidate.id == now.candidate.id {
+        if now.candidate.id == dodger_id {
+          now.place >= was.place
+            and now.score.distance >= was.score.distance
+            and now.score.percent() <= was.score.percent()
+        } else {
+          now.place <= was.place and now.score == was.score
+        }
+      }
+    }
   }
 }
 
@@ -66,22 +75,22 @@ proof fn places_follow(
   honest: State,
   dodged: State,
   id: Str,
-  saved: Election,
+  contest: Contest,
   sheet: Sheet,
   dodger_id: Str,
 ) {
   require has_dodged(honest, dodged, id, dodger_id)
-  claim match_rules.distance_to(dodged, id, saved, sheet, dodger_id)
-    >= match_rules.distance_to(honest, id, saved, sheet, dodger_id)
-  claim 0 <= match_rules.distance_to(honest, id, saved, sheet, dodger_id)
-  claim match_rules.distance_to(dodged, id, saved, sheet, dodger_id)
-    <= match_rules.greatest_distance(saved.statements, sheet)
-  claim match_rules.place(dodged, id, saved, sheet, dodger_id)
-    >= match_rules.place(honest, id, saved, sheet, dodger_id)
+  claim match_rules.distance_to(dodged, id, contest, sheet, dodger_id)
+    >= match_rules.distance_to(honest, id, contest, sheet, dodger_id)
+  claim 0 <= match_rules.distance_to(honest, id, contest, sheet, dodger_id)
+  claim match_rules.distance_to(dodged, id, contest, sheet, dodger_id)
+    <= match_rules.greatest_distance(contest.statements, sheet)
+  claim match_rules.place(dodged, id, contest, sheet, dodger_id)
+    >= match_rules.place(honest, id, contest, sheet, dodger_id)
   claim every rival_id: Text {
     if rival_id != dodger_id {
-      match_rules.place(dodged, id, saved, sheet, rival_id)
-        <= match_rules.place(honest, id, saved, sheet, rival_id)
+      match_rules.place(dodged, id, contest, sheet, rival_id)
+        <= match_rules.place(honest, id, contest, sheet, rival_id)
     }
   }
 }

@@ -77,15 +77,26 @@ pub fn Election.index_of_candidate(self, candidate_id: Str) -> Size {
 
 pub fn Election.check_has_office(self, office_id: Str) { _ = @index_of_office(office_id) }
 
-pub fn Election.candidates_by_name(self) -> List<Candidate> {
-  claim is_permutation(result, @candidates)
+// One office's candidates, and the statements that they're asked. With no offices, an election is
+// a single contest.
+pub data Contest { statements: List<Statement>, candidates: List<Candidate> }
+
+pub fn Election.contest(self, office_id: Text?) -> Contest {
+  Contest {
+    statements: @asked_of(office_id),
+    candidates: @candidates.filter(it => it.office_id == office_id),
+  }
+}
+
+pub fn by_name(candidates: [Candidate]) -> List<Candidate> {
+  claim is_permutation(result, candidates)
   claim every later in 0..result.size {
     every earlier in 0..later {
       text_order.sort_key(result[earlier].name) <= text_order.sort_key(result[later].name)
     }
   }
 
-  var sorted = copy @candidates
+  var sorted: List<Candidate> = copy candidates
   text_order.sort_by(edit sorted, candidate => candidate.name)
   sorted
 }

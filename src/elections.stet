@@ -4,7 +4,7 @@ import ../share/details { Details, Stage }
 import ../share/office { Office }
 import ../share/questionnaire { Pitch }
 import ./access
-import ./election { Election }
+import ./election { Election, by_name }
 import ./roles { Role }
 import ./state { State }
 
@@ -52,10 +52,10 @@ fn describe(db: State, user: User, id: Str, saved: Election) -> Overview {
     stage: saved.stage,
     offices: saved.offices,
     statement_count: saved.statements.size,
-    candidates: saved.candidates_by_name().map(it => Standing {
+    candidates: by_name(saved.candidates).map(it => Standing {
       id: it.id,
       name: it.name,
-      pitch: access.published_submission(db, id, it.id).pitch,
+      pitch: access.published_pitch(db, id, it.id),
     }),
     may_run: access.may_run(user, saved),
     is_candidate: access.is_candidate(user, saved),

@@ -23,7 +23,8 @@ import ./state { database }
 // Only these can look inside a candidate's replies or a member's answers.
 claim never uses private_rows.read_as except [
   access.own,
-  access.published_submission,
+  access.published_pitch,
+  access.published_replies,
   access.reply_count,
 ]
 

@@ -3,18 +3,43 @@
 import extra/text_order
 import ../share/closeness { Comparison }
 import ../share/questionnaire { Answer, Reply, Statement }
-import ./election { Election, Sheet, Submission }
+import ./election { Contest, Election, Sheet, Submission }
 import ./ranking { Match }
 import ./rows
 import ./state { State }
 
+// The candidates who have this office, and the statements that they're asked.
+pub spec fn contest_for(saved: Election, office_id: Text?) -> Contest {
+  Contest {
+    statements: rows.asked(saved, office_id),
+    candidates: saved.candidates.filter(it => it.office_id == office_id),
+  }
+}
+
+// It has nobody until the member has answered one of the contest's statements, and then everybody.
+pub spec fn is_right_list(
+  matches: [Match],
+  db: State,
+  id: Str,
+  contest: Contest,
+  sheet: Sheet,
+) -> Bool {
+  (if (any it in contest.statements { answer_to(it, sheet).position is not none }) {
+    is_permutation(matches.map(it => it.candidate), contest.candidates)
+  } else {
+    matches.is_empty()
+  })
+    and (every it in matches { is_right(it, db, id, contest, sheet) })
+    and is_in_order(matches)
+}
+
 // Every figure in the match comes from this sheet, and from what its own candidate wrote.
-pub spec fn is_right(found: Match, db: State, id: Str, saved: Election, sheet: Sheet) -> Bool {
-  statements = saved.statements
+pub spec fn is_right(found: Match, db: State, id: Str, contest: Contest, sheet: Sheet) -> Bool {
+  statements = contest.statements
   submission = rows.submission(db, id, found.candidate.id)
   found.score.distance == distance(statements, sheet, submission)
     and found.score.out_of == greatest_distance(statements, sheet)
-    and found.place == place(db, id, saved, sheet, found.candidate.id)
+    and found.place == place(db, id, contest, sheet, found.candidate.id)
     and found.skipped_count == skipped_count(statements, sheet, submission)
     and is_biggest_disagreement(found.biggest_disagreement, statements, sheet, submission)
     and hides_no_answer(
@@ -129,20 +154,20 @@ pub spec fn is_in_order(matches: [Match]) -> Bool {
 }
 
 // One more than the number of candidates who are closer to the member.
-pub spec fn place(db: State, id: Str, saved: Election, sheet: Sheet, candidate_id: Str) -> Int {
-  1 + closer_than(distance_to(db, id, saved, sheet, candidate_id), db, id, saved, sheet)
+pub spec fn place(db: State, id: Str, contest: Contest, sheet: Sheet, candidate_id: Str) -> Int {
+  1 + closer_than(distance_to(db, id, contest, sheet, candidate_id), db, id, contest, sheet)
 }
 
 pub spec fn distance_to(
   db: State,
   id: Str,
-  saved: Election,
+  contest: Contest,
   sheet: Sheet,
   candidate_id: Str,
 ) -> Int {
-  distance(saved.statements, sheet, rows.submission(db, id, candidate_id))
+  distance(contest.statements, sheet, rows.submission(db, id, candidate_id))
 }
 
-pub spec fn closer_than(limit: Int, db: State, id: Str, saved: Election, sheet: Sheet) -> Int {
-  saved.candidates.count(it => distance_to(db, id, saved, sheet, it.id) < limit)
+pub spec fn closer_than(limit: Int, db: State, id: Str, contest: Contest, sheet: Sheet) -> Int {
+  contest.candidates.count(it => distance_to(db, id, contest, sheet, it.id) < limit)
 }

@@ -3,75 +3,98 @@ import calls
 import extra/text_order
 import server/backend { User }
 import ../share/closeness { Comparison }
+import ../share/office { Office }
 import ../share/questionnaire { Answer, Pitch, Reply, Statement }
 import ./access
-import ./election { Candidate, Election, Sheet }
+import ./election { Candidate, Contest, Election, Sheet, by_name }
 import ./match_rules
 import ./ranking { Contender, Match }
 import ./rows
 import ./state { State }
 
-// `matches` is empty until the member has answered a statement.
-pub data Ranking { answer_count: Int, statement_count: Int, matches: List<Match> }
+// `matches` is empty until the member has answered a statement that the office is asked.
+pub data MatchList { office: Office?, has_candidates: Bool, matches: List<Match> }
+
+// An election with no offices has one list, which names none.
+pub data Ranking { answer_count: Int, statement_count: Int, lists: List<MatchList> }
 
 export query mine(user: User, db: State, id: Text) -> Ranking {
   spec own = rows.sheet(db, id, user.id)
   claim succeeds == (db.elections.row(id)?.stage == :published)
   claim if succeeds and db.elections.row(id) is some(stored) {
-    listed = result.matches.map(it => it.candidate)
     result.statement_count == stored.statements.size
       and result.answer_count == own.answers.count((_, it) => it.position is not none)
-      and (if result.answer_count == 0 {
-        listed.is_empty()
-      } else {
-        is_permutation(listed, stored.candidates)
+      and result.lists.size == max(stored.offices.size, 1)
+      and (every i in 0..result.lists.size { result.lists[i].office == stored.offices.get(i) })
+      and (every list in result.lists {
+        contest = match_rules.contest_for(stored, list.office?.id)
+        list.has_candidates == (contest.candidates.size > 0)
+          and match_rules.is_right_list(list.matches, db, id, contest, own)
       })
-      and (every it in result.matches { match_rules.is_right(it, db, id, stored, own) })
-      and match_rules.is_in_order(result.matches)
+  }
+
+  // Nobody is left out for want of a list.
+  claim if succeeds and db.elections.row(id) is some(stored) {
+    every candidate in stored.candidates {
+      any list in result.lists { list.office?.id == candidate.office_id }
+    }
   }
 
   saved = access.published_election(db, user, id)
   sheet = access.own_sheet(db, user, id)
-  answer_count = sheet.answer_count()
   Ranking {
-    answer_count,
+    answer_count: sheet.answer_count(),
     statement_count: saved.statements.size,
-    matches: if answer_count == 0 { [] } else { ranked(db, id, saved, sheet) },
+    lists: if saved.offices.is_empty() {
+      [list_for(db, id, saved, sheet, none)]
+    } else {
+      saved.offices.map(it => list_for(db, id, saved, sheet, it))
+    },
   }
 }
 
-fn ranked(db: State, id: Str, saved: Election, sheet: Sheet) -> List<Match> {
+fn list_for(db: State, id: Str, saved: Election, sheet: Sheet, office: Office?) -> MatchList {
+  contest = saved.contest(office?.id)
+  has_answered = contest.statements.any(it => sheet.answers.get(it.id)?.position is not none)
+  MatchList {
+    office,
+    has_candidates: not contest.candidates.is_empty(),
+    matches: if has_answered { ranked(db, id, contest, sheet) } else { [] },
+  }
+}
+
+fn ranked(db: State, id: Str, contest: Contest, sheet: Sheet) -> List<Match> {
   proved require db.elections.row(id)?.stage == :published
-  claim is_permutation(result.map(it => it.candidate), saved.candidates)
-  claim every it in result { match_rules.is_right(it, db, id, saved, sheet) }
+  claim is_permutation(result.map(it => it.candidate), contest.candidates)
+  claim every it in result { match_rules.is_right(it, db, id, contest, sheet) }
   claim match_rules.is_in_order(result)
 
   // For the proofs of secrecy: this is all that it reads from the store.
-  claim identical(result, ranking.rank(saved.candidates_by_name().map(candidate => Contender {
+  claim identical(result, ranking.rank(by_name(contest.candidates).map(candidate => Contender {
     candidate,
     comparisons: closeness.compare(
-      saved.statements,
+      contest.statements,
       sheet.answers,
       rows.submission(db, id, candidate.id).replies,
     ),
   })))
 
-  by_name = saved.candidates_by_name()
-  contenders = by_name.map(it => contender(db, id, saved, sheet, it))
-  prove contenders.map(it => it.candidate) == by_name
+  in_order = by_name(contest.candidates)
+  contenders = in_order.map(it => contender(db, id, contest, sheet, it))
+  prove contenders.map(it => it.candidate) == in_order
   prove every it in contenders {
     closeness.score(it.comparisons).distance
-      == match_rules.distance_to(db, id, saved, sheet, it.candidate.id)
+      == match_rules.distance_to(db, id, contest, sheet, it.candidate.id)
   }
 
   prove every limit: Int {
     contenders.count(it => closeness.score(it.comparisons).distance < limit)
-      == by_name.count(it => match_rules.distance_to(db, id, saved, sheet, it.id) < limit)
+      == in_order.count(it => match_rules.distance_to(db, id, contest, sheet, it.id) < limit)
   }
 
   prove every limit: Int {
-    match_rules.closer_than(limit, db, id, saved, sheet)
-      == by_name.count(it => match_rules.distance_to(db, id, saved, sheet, it.id) < limit)
+    match_rules.closer_than(limit, db, id, contest, sheet)
+      == in_order.count(it => match_rules.distance_to(db, id, contest, sheet, it.id) < limit)
   }
 
   // This step keeps the proof of the order quick.
@@ -85,9 +108,15 @@ fn ranked(db: State, id: Str, saved: Election, sheet: Sheet) -> List<Match> {
   ranking.rank(contenders)
 }
 
-fn contender(db: State, id: Str, saved: Election, sheet: Sheet, candidate: Candidate) -> Contender {
+fn contender(
+  db: State,
+  id: Str,
+  contest: Contest,
+  sheet: Sheet,
+  candidate: Candidate,
+) -> Contender {
   proved require db.elections.row(id)?.stage == :published
-  spec statements = saved.statements
+  spec statements = contest.statements
   spec theirs = rows.submission(db, id, candidate.id)
   claim result.candidate == candidate
   claim closeness.score(result.comparisons).distance
@@ -111,14 +140,20 @@ fn contender(db: State, id: Str, saved: Election, sheet: Sheet, candidate: Candi
     theirs,
   )
 
-  replies = access.published_submission(db, id, candidate.id).replies
-  comparisons = closeness.compare(saved.statements, sheet.answers, replies)
+  replies = access.published_replies(db, id, candidate)
+  comparisons = closeness.compare(contest.statements, sheet.answers, replies)
   prove comparisons == statements.map(it => match_rules.side_by_side(it, sheet, theirs))
   Contender { candidate, comparisons }
 }
 
-// All that one candidate has said, beside the member's answers.
-pub data Platform { candidate: Candidate, pitch: Pitch, comparisons: List<Comparison> }
+// All that one candidate has said about what they were asked, beside the member's answers.
+pub data Platform {
+  candidate: Candidate,
+  office: Office?,
+  pitch: Pitch,
+  comparisons: List<Comparison>,
+  statement_ids: List<Text>,  // All of the election's, which give each its number.
+}
 
 export query with_candidate(user: User, db: State, id: Text, candidate_id: Text) -> Platform {
   spec own = rows.sheet(db, id, user.id)
@@ -131,23 +166,24 @@ export query with_candidate(user: User, db: State, id: Text, candidate_id: Text)
     result.candidate.id == candidate_id
       and stored.candidates.has(result.candidate)
       and result.pitch == theirs.pitch
-      and result.comparisons
-        == stored.statements.map(it => match_rules.side_by_side(it, own, theirs))
+      and result.comparisons == rows.asked(stored, result.candidate.office_id)
+        .map(it => match_rules.side_by_side(it, own, theirs))
   }
 
   saved = access.published_election(db, user, id)
-  candidate = saved.candidates.first_where(it => it.id == candidate_id)
-    else fail calls.not_found("That person isn't a candidate in this election.")
-  submission = access.published_submission(db, id, candidate_id)
+  candidate = saved.candidates[saved.index_of_candidate(candidate_id)]
+  replies = access.published_replies(db, id, candidate)
   answers = access.own_sheet(db, user, id).answers
   Platform {
     candidate,
-    pitch: submission.pitch,
-    comparisons: closeness.compare(saved.statements, answers, submission.replies),
+    office: saved.office(candidate.office_id),
+    pitch: access.published_pitch(db, id, candidate_id),
+    comparisons: closeness.compare(saved.asked_of(candidate.office_id), answers, replies),
+    statement_ids: saved.statements.map(it => it.id),
   }
 }
 
-// Where every candidate stands on one statement, and where the member does.
+// Where each candidate who was asked one statement stands on it, and where the member does.
 pub data Debate { statement: Statement, answer: Answer, stances: List<Stance> }
 pub data Stance { candidate: Candidate, reply: Reply? }
 
@@ -159,7 +195,10 @@ export query by_statement(user: User, db: State, id: Text) -> List<Debate> {
       and result.map(it => it.statement) == stored.statements
       and (every debate in result {
         debate.answer == match_rules.answer_to(debate.statement, own)
-          and is_permutation(debate.stances.map(it => it.candidate), stored.candidates)
+          and is_permutation(
+            debate.stances.map(it => it.candidate),
+            stored.candidates.filter(it => rows.is_for(debate.statement, it.office_id)),
+          )
           and (every it in debate.stances {
             it.reply == rows.submission(db, id, it.candidate.id).replies.get(debate.statement.id)
           })
@@ -168,14 +207,12 @@ export query by_statement(user: User, db: State, id: Text) -> List<Debate> {
 
   saved = access.election(db, user, id)
   sheet = access.own_sheet(db, user, id)
-  submissions =
-    saved.candidates_by_name().map(it => (it, access.published_submission(db, id, it.id)))
+  written = by_name(saved.candidates).map(it => (it, access.published_replies(db, id, it)))
   saved.statements.map(statement => Debate {
     statement,
     answer: sheet.answers.get(statement.id) else Answer {},
-    stances: submissions.map(((candidate, submission)) => Stance {
-      candidate,
-      reply: submission.replies.get(statement.id),
-    }),
+    stances: written
+      .filter(((candidate, _)) => statement.wording.is_for(candidate.office_id))
+      .map(((candidate, replies)) => Stance { candidate, reply: replies.get(statement.id) }),
   })
 }

@@ -64,11 +64,11 @@ test "marking a statement double can change who is closest" with scenarios {
     (race, mel) = (board.published(), joined("mel"))
     mel.send(race.answering(0, :strongly_agree))
     mel.send(race.answering(2, :neutral))
-    expect mel.send(Server.matches.mine(race.id)).matches
+    expect mel.send(Server.matches.mine(race.id)).lists[0].matches
         .map(it => "{it.place} {it.candidate.name}")
       == ["1 ana", "1 caio", "3 bia"]
     mel.send(race.doubling(2))
-    expect mel.send(Server.matches.mine(race.id)).matches
+    expect mel.send(Server.matches.mine(race.id)).lists[0].matches
         .map(it => "{it.place} {it.candidate.name}")
       == ["1 bia", "1 caio", "3 ana"]
   })
@@ -83,7 +83,7 @@ test "a candidate who wrote nothing is last, and nobody is matched early" with s
       == "The candidates' replies haven't been published yet."
     race.publish()
     mel.send(race.answering(0, :neutral))
-    matches = mel.send(Server.matches.mine(race.id)).matches
+    matches = mel.send(Server.matches.mine(race.id)).lists[0].matches
     expect matches.map(it => "{it.candidate.name} {it.score.percent()}")
       == ["bia 50", "caio 50", "ana 0"]
   })

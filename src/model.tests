@@ -139,7 +139,7 @@ fn Model.compare(self, race: Race, person: Person) {
 
   expect client.send(Server.answers.mine(race.id)).map(it => it.answer)
     == Topic.all.map(topic => @answer(person, topic))
-  ranking = client.send(Server.matches.mine(race.id)).matches.map(it => {
+  ranking = client.send(Server.matches.mine(race.id)).lists[0].matches.map(it => {
     score = "{it.score.distance}/{it.score.out_of} {it.score.percent()}%"
     biggest = it.biggest_disagreement?.statement.wording.text else ""
     also = it.answered_disagreement?.statement.wording.text else ""

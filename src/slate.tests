@@ -5,6 +5,7 @@ import ../share/details { Details }
 import ../share/office { Office, Terms }
 import ../share/questionnaire { Explanation, Reply, Statement, Wording }
 import ../share/scale { Position }
+import ./answers
 import ./board
 import ./candidates
 import ./desk
@@ -110,4 +111,8 @@ pub fn Slate.publish(self) {
 
 pub fn Slate.moving(self, runner: Runner, post: Post) -> ExportCall<()> {
   Server.candidates.move(@id, id_of(@sol, runner.name), @office_id(post))
+}
+
+pub fn Slate.answering(self, index: Int, position: Position?) -> ExportCall<()> {
+  Server.answers.set_position(@statements[index].id, @id, position)
 }

@@ -112,7 +112,7 @@ test "after a power cut, the matches are the same and the replies are still fina
     mel.send(race.doubling(0))
     power_loss()
     start([])
-    matches = mel.send(Server.matches.mine(race.id)).matches
+    matches = mel.send(Server.matches.mine(race.id)).lists[0].matches
     expect matches.map(it => "{it.candidate.name} {it.score.distance}")
       == ["bia 0", "caio 4", "ana 6"]
     expect refusal(race.caio, race.replying(1, :agree, "Late.")).contains("can't be changed")

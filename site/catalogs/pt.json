@@ -47,7 +47,9 @@
   "site/src/candidate_screen.Say.apart: {points, plural, =0 {Same answer} one {# point apart} other {# points apart}}": "{points, plural, =0 {Mesma resposta} one {# ponto de distância} other {# pontos de distância}}",
   "site/src/home_screen.Say.counts: {candidates, plural, one {# candidate} other {# candidates}} · {statements, plural, one {# statement} other {# statements}}": "{candidates, plural, =0 {# candidaturas} one {# candidatura} other {# candidaturas}} · {statements, plural, =0 {# afirmações} one {# afirmação} other {# afirmações}}",
   "site/src/matches_screen.Say.compare: Compare all answers with {name}": "Comparar todas as respostas com {name}",
+  "site/src/matches_screen.Say.seated: {seats, plural, one {Closest for the seat} other {Among the closest for the # seats}}": "{seats, plural, one {Maior afinidade para a vaga} other {Entre as maiores afinidades para as # vagas}}",
   "site/src/matches_screen.Say.skipped: {count, plural, one {Skipped # statement that you answered} other {Skipped # statements that you answered}}": "{count, plural, one {Pulou # afirmação que você respondeu} other {Pulou # afirmações que você respondeu}}",
+  "site/src/matches_screen.Say.tie: Because of a tie, {count} candidates are highlighted for {seats, plural, one {# seat} other {# seats}}.": "Por causa de um empate, há {count} candidaturas em destaque para {seats, plural, one {# vaga} other {# vagas}}.",
   "site/src/meter.Say.answered: {done} of {total} answered": "{done} de {total} respondidas",
   "site/src/meter.Say.apart: {distance} of {out_of} points apart": "Distância: {distance} de {out_of} pontos",
   "site/src/next_step.Say.disabled: {name} can't sign in, because their account is disabled.": "{name} não consegue entrar, porque está com a conta desativada.",
@@ -97,6 +99,7 @@
   "text: An office that has been removed": "Um cargo que foi removido",
   "text: Another office already has that name.": "Outro cargo já tem esse nome.",
   "text: Another tab is sending this.": "Outra aba está enviando isto.",
+  "text: Answer a statement for this office, and you'll see who comes closest to you.": "Responda a uma afirmação deste cargo para ver quem mais se aproxima de você.",
   "text: Answer a statement or more, and you'll see here who comes closest to you.": "Responda a pelo menos uma afirmação para ver aqui quem mais se aproxima de você.",
   "text: Answer the rest": "Responder às restantes",
   "text: Anything that they've written will be deleted.": "Tudo o que essa pessoa escreveu será excluído.",
@@ -138,6 +141,7 @@
   "text: Draft": "Rascunho",
   "text: Each gets an email. After this, the offices and the statements can't be changed, but you can still add, move or remove candidates.": "Cada uma receberá um e-mail. Depois disso, os cargos e as afirmações não podem ser alterados, mas ainda dá para adicionar, remover ou trocar de cargo as candidaturas.",
   "text: Each gets an email. After this, the statements can't be changed, but you can still add or remove candidates.": "Cada uma receberá um e-mail. Depois disso, as afirmações não podem ser alteradas, mas ainda dá para adicionar ou remover candidaturas.",
+  "text: Each office's list counts only the statements that its candidates were asked.": "A lista de cada cargo conta só as afirmações feitas às candidaturas desse cargo.",
   "text: Each step between your answer and a candidate's is one point, so opposite ends are 4 points apart.": "Cada passo entre a sua resposta e a de uma candidatura vale um ponto, então os extremos ficam a 4 pontos.",
   "text: Edit details": "Editar detalhes",
   "text: Elections": "Eleições",
@@ -394,6 +398,7 @@
   "text: You can answer once the secretary has published the candidates' replies.": "Você poderá responder quando a secretaria publicar as respostas das candidaturas.",
   "text: You can't stand in an election that you're running.": "Você não pode concorrer em uma eleição que está conduzindo.",
   "text: You don't have enough storage left for that.": "Você não tem espaço suficiente para isso.",
+  "text: You gave the same answer to every statement that you answered for this office.": "Vocês deram a mesma resposta em todas as afirmações deste cargo que você respondeu.",
   "text: You gave the same answer to every statement that you answered.": "Vocês deram a mesma resposta em todas as afirmações que você respondeu.",
   "text: You need an invitation to join.": "Você precisa de um convite para se cadastrar.",
   "text: You removed a row.": "Você removeu uma linha.",

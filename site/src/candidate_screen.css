@@ -1,4 +1,5 @@
 .candidate h2 { flex: 1 1 10rem; margin: 0; font-size: 1.6rem; overflow-wrap: anywhere }
+.standing-for { display: block; font-family: var(--font-sans); font-size: 1rem; font-weight: 450 }
 
 .comparison { display: grid; gap: 1rem 2.5rem; grid-template-columns: minmax(0, 1fr) }
 @media (width >= 48rem) { .comparison { grid-template-columns: minmax(0, 1fr) 16rem } }

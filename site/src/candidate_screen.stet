@@ -3,11 +3,11 @@ import avatar { Avatar }
 import messages { translate }
 import ../../share/closeness { Comparison }
 import ../../share/scale { Position }
-import ../../src/matches
+import ../../src/matches { Platform }
 import ./election_layout { ElectionLayout }
 import ./meter { Closeness }
 import ./sides { Sides }
-import ./statement_text { StatementLine }
+import ./statement_text { StatementLine, number_of }
 
 table Say            | text: Literal? {
   apart(points: Int) | `{points, plural, =0 {Same answer} one {# point apart} other {# points apart}}`
@@ -30,7 +30,12 @@ view CandidateScreen(
   <title>{@name}</title>
   <div class="row candidate">
     <Avatar name={@name}/>
-    <h2>{@name}</h2>
+    <h2>
+      {@name}
+      if @platform.office is some(office) {
+        " "<small class="muted standing-for">{office.terms.name}</small>
+      }
+    </h2>
     if @has_answered {
       <Closeness score={@score}/>
     } else {
@@ -51,15 +56,18 @@ view CandidateScreen(
     </div>
   }
   <div class="stack">
-    for row in arranged(@platform.comparisons, @farthest_first) {
+    for row in arranged(@platform, @farthest_first) {
       <ComparisonCard name={@name} row={row} shows_points={@has_answered}/>
     }
   </div>
 }
 
-fn arranged(comparisons: [Comparison], farthest_first: Bool) -> List<Numbered> {
-  var rows = List<Numbered>()
-  for i, comparison in comparisons { rows.push(Numbered { number: i + 1, comparison }) }
+fn arranged(platform: Platform, farthest_first: Bool) -> List<Numbered> {
+  var rows = platform.comparisons.map(comparison => Numbered {
+    number: number_of(comparison.statement, platform.statement_ids),
+    comparison,
+  })
+
   if farthest_first { rows.sort_by(row => -row.comparison.distance()) }
   rows
 }

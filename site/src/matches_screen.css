@@ -1,11 +1,14 @@
+.lists { --gap: 1.5rem }
+.lists > * { margin-block: 0 }
 .matches { margin: 0; padding: 0; list-style: none }
 .match { margin: 0 }
 .closest { border-color: var(--primary); box-shadow: 0 0 0 1px var(--primary) }
 .closest .place { background: var(--gold); color: var(--on-gold) }
+.seated { display: block; color: var(--primary-text); font-weight: 600 }
 
 .who { display: flex; flex-wrap: wrap; align-items: center; gap: 0.75rem }
 .who > div { flex: 1 1 9rem; min-width: 0 }
-.who h2 { margin: 0; font-size: 1.3rem; overflow-wrap: anywhere }
+.who :is(h2, h3) { margin: 0; font-size: 1.3rem; overflow-wrap: anywhere }
 
 .disagreement {
   --gap: 0.6rem;

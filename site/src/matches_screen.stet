@@ -3,23 +3,28 @@ import avatar { Avatar }
 import icons { Icon }
 import messages { translate }
 import ../../share/closeness { Comparison }
-import ../../src/matches
+import ../../share/office { Office }
+import ../../src/matches { MatchList }
 import ../../src/ranking { Match }
 import ./election_layout { ElectionLayout }
 import ./meter { Closeness, Meter }
+import ./office_text { NobodyStanding, OfficeLinks, OfficeTitle }
 import ./sides { Sides }
 
-table Say             | text: Literal? {
-  skipped(count: Int) | `{count, plural, one {Skipped # statement that you answered} other {Skipped # statements that you answered}}`
-  compare(name: Text) | `Compare all answers with {name}`
+table Say                     | text: Literal? {
+  skipped(count: Int)         | `{count, plural, one {Skipped # statement that you answered} other {Skipped # statements that you answered}}`
+  compare(name: Text)         | `Compare all answers with {name}`
+  seated(seats: Int)          | `{seats, plural, one {Closest for the seat} other {Among the closest for the # seats}}`
+  tie(count: Int, seats: Int) | `Because of a tie, {count} candidates are highlighted for {seats, plural, one {# seat} other {# seats}}.`
 }
 
 Say is translated
 
 view MatchesScreen(id: Text) at "/elections/{id}/matches" in ElectionLayout {
   live mine = await Server.matches.mine(id)
+  live offices = @mine.lists.filter_map(it => it.office)
 
-  if @mine.matches.is_empty() {
+  if @offices.is_empty() and @mine.answer_count == 0 {
     <div class="empty">
       <Icon name={icons.compass}/>
       <p>
@@ -29,9 +34,16 @@ view MatchesScreen(id: Text) at "/elections/{id}/matches" in ElectionLayout {
     </div>
   } else {
     <div class="with-aside">
-      <ol class="stack matches">
-        for found in @mine.matches key found.candidate.id { <MatchCard id={id} found={found}/> }
-      </ol>
+      <div class="stack lists">
+        if not @offices.is_empty() { <OfficeLinks offices={@offices}/> }
+        for i, list in @mine.lists key i {
+          if list.office is some(office) {
+            <OfficeMatches id={id} office={office} list={list}/>
+          } else {
+            <MatchCards id={id} matches={list.matches} seats={none}/>
+          }
+        }
+      </div>
       <aside class="card stack">
         <Meter done={@mine.answer_count} total={@mine.statement_count}/>
         <a class="button" href="/elections/{id}/answer">
@@ -41,21 +53,61 @@ view MatchesScreen(id: Text) at "/elections/{id}/matches" in ElectionLayout {
             {translate("Change your answers")}
           }
         </a>
-        <Method/>
+        <Method has_offices={not @offices.is_empty()}/>
       </aside>
     </div>
   }
 }
 
-view MatchCard(id: Text, found: Match) {
+view OfficeMatches(id: Text, office: Office, list: MatchList) {
+  live seats = office.terms.seats
+  live highlighted = list.matches.count(it => is_highlighted(it, @seats))
+
+  <div class="stack office" id="office-{office.id}">
+    <h2><OfficeTitle terms={office.terms}/></h2>
+    if not list.has_candidates {
+      <NobodyStanding/>
+    } else if list.matches.is_empty() {
+      <div class="empty">
+        <p class="invitation">
+          {translate(
+            "Answer a statement for this office, and you'll see who comes closest to you."
+          )}
+        </p>
+        <a class="button" href="/elections/{id}/answer">{translate("Start answering")}</a>
+      </div>
+    } else {
+      if @highlighted > @seats {
+        <p class="note tie"><Icon name={icons.scale}/>{say(:tie(@highlighted, @seats))}</p>
+      }
+      <MatchCards id={id} matches={list.matches} seats={@seats}/>
+    }
+  </div>
+}
+
+// Here and below, `seats` is none if the election has no offices.
+fn is_highlighted(found: Match, seats: Int?) -> Bool { found.place <= (seats else 1) }
+
+view MatchCards(id: Text, matches: List<Match>, seats: Int?) {
+  <ol class="stack matches">
+    for found in matches key found.candidate.id { <MatchCard id={id} found={found} seats={seats}/> }
+  </ol>
+}
+
+view MatchCard(id: Text, found: Match, seats: Int?) {
   live name = found.candidate.name
 
-  <li class="card stack match" class.closest={found.place == 1}>
+  <li class="card stack match" class.closest={is_highlighted(found, seats)}>
     <div class="who">
       <span class="ordinal place">"{found.place}"</span>
       <Avatar name={@name}/>
       <div>
-        <h2>{@name}</h2>
+        if seats is some(count) {
+          <h3>{@name}</h3>
+          if is_highlighted(found, count) { <small class="seated">{say(:seated(count))}</small> }
+        } else {
+          <h2>{@name}</h2>
+        }
         if found.skipped_count > 0 {
           <small class="warning skipped">{say(:skipped(found.skipped_count))}</small>
         }
@@ -83,7 +135,15 @@ view MatchCard(id: Text, found: Match) {
       }
     } else {
       <p class="disagreement">
-        {translate("You gave the same answer to every statement that you answered.")}
+        if seats is none {
+          {translate("You gave the same answer to every statement that you answered.")}
+        } else {
+          {
+            translate(
+              "You gave the same answer to every statement that you answered for this office."
+            )
+          }
+        }
       </p>
     }
     <a href="/elections/{id}/candidates/{found.candidate.id}">{say(:compare(@name))}</a>
@@ -100,7 +160,7 @@ view Disagreement(label: Str, name: Text, biggest: Comparison) {
   </div>
 }
 
-view Method() {
+view Method(has_offices: Bool) {
   <h3>{translate("How closeness is worked out")}</h3>
   <ul class="method muted">
     <li>
@@ -113,6 +173,11 @@ view Method() {
       {translate("What matters double to you counts twice, and what you skipped doesn't count.")}
     </li>
     <li>{translate("No points apart is 100%, and as far apart as possible is 0%.")}</li>
+    if has_offices {
+      <li>
+        {translate("Each office's list counts only the statements that its candidates were asked.")}
+      </li>
+    }
   </ul>
   <p class="note">
     <Icon name={icons.lock}/>

@@ -1,0 +1,165 @@
+// Matches in an election with offices. The figures were worked out by hand, from slate.tests.
+import test_tabs { BrowserTab, css }
+import server/scenarios { TestClient }
+import ../share/scale { Position }
+import ./account { joined }
+import ./answers
+import ./main { play }
+import ./people { id_of }
+import ./slate { Slate }
+import ./board
+import ./matches
+import ./replies
+
+fn published() -> Slate {
+  race = slate.answered()
+  race.publish()
+  race
+}
+
+fn mel_in(race: Slate) -> TestClient {
+  mel = joined("mel")
+  positions: [Position] = [:strongly_agree, :agree, :disagree, :strongly_agree]
+  for index, position in positions { mel.send(race.answering(index, position)) }
+  mel
+}
+
+// Each list's heading and notes, and each card's place, name, marks and percentage.
+fn lists(tab: BrowserTab) -> List<Text> {
+  parts = "h2, h3, .nobody, .tie, .invitation, .place, .seated, .skipped, .closeness strong"
+  [1, 2, 3].map(n => tab.texts(css(".office:nth-of-type({n}) :is({parts})")).join(" | "))
+}
+
+const one_skip = "Skipped 1 statement that you answered"
+const sole = "Closest for the seat"
+const among = "Among the closest for the 2 seats"
+const president = "President 1 seat | 1 | ana | {sole} | 91% | 2 | bia | {one_skip} | 33%"
+const treasurer = "Treasurer 1 seat | Nobody is standing for this office."
+const invitation = "Answer a statement for this office, and you'll see who comes closest to you."
+
+test "a member answers each statement once, and gets a list for each office"
+    with scenarios, test_tabs {
+  play(() => {
+    race = published()
+    tab = joined("mel").open_tab("/elections/{race.id}/answer")
+    for (audience, position, next) in [
+      ("For all offices", "Strongly agree", "Next"),
+      ("For all offices", "Agree", "Next"),
+      ("For President", "Disagree", "Next"),
+      ("For Treasurer and Fiscal council", "Strongly agree", "See your matches"),
+    ] {
+      expect tab.texts(css(".audience")) == [audience]
+      tab.click(position)
+      tab.click(next)
+    }
+
+    expect lists(tab) == [
+      president,
+      treasurer,
+      "Fiscal council 2 seats | Because of a tie, 3 candidates are highlighted for 2 seats. | "
+        + "1 | davi | {among} | 100% | 2 | caio | {among} | 83% | 2 | eva | {among} | 83%",
+    ]
+    expect tab.texts(css(".closest h3")) == ["ana", "davi", "caio", "eva"]
+    expect tab.texts(css(".office:nth-of-type(1) .disagreement :is(p:not(.muted), .position)")) == [
+      board.travel, "Disagree", "Strongly disagree",
+      board.travel, "Disagree", "No answer",
+      board.dues, "Strongly agree", "Disagree",
+    ]
+    expect tab.is_visible("4 of 4 answered")
+  })
+}
+
+test "a double mark changes only the offices that are asked its statement"
+    with scenarios, test_tabs {
+  play(() => {
+    race = published()
+    mel = mel_in(race)
+    before = mel.send(Server.matches.mine(race.id)).lists[0]
+    mel.send(Server.answers.set_double(race.statements[3].id, race.id, true))
+    tab = mel.open_tab("/elections/{race.id}/matches")
+    expect lists(tab)[2]
+      == "Fiscal council 2 seats | 1 | davi | {among} | 100% | 2 | eva | {among} | 87% | "
+        + "3 | caio | 81%"
+    expect tab.texts(css(".closest h3")) == ["ana", "davi", "eva"]
+    expect mel.send(Server.matches.mine(race.id)).lists[0] == before
+  })
+}
+
+test "an office has no ranking until the member answers something that it's asked"
+    with scenarios, test_tabs {
+  play(() => {
+    (race, noa) = (published(), joined("noa"))
+    noa.send(Server.answers.set_double(race.statements[3].id, race.id, true))
+    tab = noa.open_tab("/elections/{race.id}/matches")
+    council = "Fiscal council 2 seats | {invitation}"
+    expect lists(tab) == ["President 1 seat | {invitation}", treasurer, council]
+
+    noa.send(race.answering(2, :strongly_disagree))
+    tab.reload()
+    expect lists(tab) == [
+      "President 1 seat | 1 | ana | {sole} | 100% | 2 | bia | {one_skip} | 0%",
+      treasurer,
+      council,
+    ]
+    tab.click("Start answering")
+    expect tab.is_visible("Statement 1 of 4")
+  })
+}
+
+test "what wasn't asked is no skip in a comparison, or under All replies"
+    with scenarios, test_tabs {
+  play(() => {
+    race = published()
+    tab = mel_in(race).open_tab("/elections/{race.id}/statements")
+    expect tab.texts(css(".silent")) == ["No answer from bia"]
+    expect tab.count(css("#statement-3 .silent")) == 1
+    expect tab.texts(css("#statement-4 .camp ul")) == ["", "", "", "caio", "You davi eva"]
+    expect tab.texts(css("#statement-3 .audience")) == ["For President"]
+
+    tab.visit("/elections/{race.id}/candidates/{id_of(race.sol, "ana")}")
+    expect tab.texts(css(".statement p")) == [board.dues, board.sponsors, board.travel]
+    expect tab.texts(css(".candidate :is(.standing-for, .closeness strong)"))
+      == ["President", "91%"]
+    tab.visit("/elections/{race.id}/candidates/{id_of(race.sol, "caio")}")
+    expect tab.texts(css(".ordinal")) == ["1", "2", "4"]
+    expect tab.texts(css(".closeness strong")) == ["83%"]
+  })
+}
+
+test "a candidate who was moved is matched for their new office, and the rest stays unread"
+    with scenarios, test_tabs {
+  play(() => {
+    race = slate.answered()
+    race.sol.send(race.moving(:caio, :president))
+    race.publish()
+    (mel, caio) = (mel_in(race), id_of(race.sol, "caio"))
+    expect lists(mel.open_tab("/elections/{race.id}/matches")) == [
+      "President 1 seat | 1 | ana | {sole} | 91% | 2 | caio | {one_skip} | 58% | "
+        + "3 | bia | {one_skip} | 33%",
+      treasurer,
+      "Fiscal council 2 seats | 1 | davi | {among} | 100% | 2 | eva | {among} | 83%",
+    ]
+
+    for reader in [mel, race.client(:ana), race.sol, account.signed_in("admin")] {
+      reader.send(race.answering(3, :strongly_disagree))
+      tab = reader.open_tab("/")
+      for screen in [
+        "",
+        "/answer",
+        "/matches",
+        "/statements",
+        "/candidates/{caio}",
+        "/reply",
+        "/desk",
+      ] {
+        tab.visit("/elections/{race.id}{screen}")
+      }
+
+      expect tab.received_text().contains("caio's reason 2")
+      expect not tab.received_text().contains("caio's reason 4")
+    }
+
+    own = race.client(:caio).send(Server.replies.mine(race.id)).set_aside
+    expect own.map(it => it.reply?.explanation) == [some("caio's reason 4")]
+  })
+}
