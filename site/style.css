@@ -102,5 +102,6 @@ blockquote.prose {
 .email { flex-basis: 100% }
 
 /* One office's candidates. A link to it leaves its heading clear of the links that stay in view. */
-.office { --gap: 0.75rem; scroll-margin-top: 4.5rem }
+.office { --gap: 0.75rem; scroll-margin-top: 6.75rem }
 .office > * { margin-block: 0 }
+.office > h2 { font-family: var(--font-heading); font-size: 1.5rem }

@@ -9,7 +9,7 @@ import ./roles { Role }
 import ./state { State }
 
 // The pitch is empty until the replies are published.
-pub data Standing { key id: Text, name: Text, pitch: Pitch }
+pub data Standing { key id: Text, name: Text, office_id: Text?, pitch: Pitch }
 
 pub data Overview {
   key id: Text,
@@ -55,6 +55,7 @@ fn describe(db: State, user: User, id: Str, saved: Election) -> Overview {
     candidates: by_name(saved.candidates).map(it => Standing {
       id: it.id,
       name: it.name,
+      office_id: it.office_id,
       pitch: access.published_pitch(db, id, it.id),
     }),
     may_run: access.may_run(user, saved),

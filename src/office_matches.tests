@@ -1,12 +1,15 @@
 // Matches in an election with offices. The figures were worked out by hand, from slate.tests.
-import test_tabs { BrowserTab, css }
+import calls { Edit }
+import test_tabs { BrowserTab, css, wait }
 import server/scenarios { TestClient }
+import ../share/office { Terms }
 import ../share/scale { Position }
 import ./account { joined }
 import ./answers
 import ./main { play }
+import ./offices
 import ./people { id_of }
-import ./slate { Slate }
+import ./slate { Post, Slate }
 import ./board
 import ./matches
 import ./replies
@@ -161,5 +164,67 @@ test "a candidate who was moved is matched for their new office, and the rest st
 
     own = race.client(:caio).send(Server.replies.mine(race.id)).set_aside
     expect own.map(it => it.reply?.explanation) == [some("caio's reason 4")]
+  })
+}
+
+test "on a phone, any office is a tap away from any other" with scenarios, test_tabs {
+  screen = each("/matches", "", "/desk")
+  play(() => {
+    race = published()
+    for index in 0..4 { race.sol.send(race.answering(index, :disagree)) }
+    tab = race.sol.open_tab("/elections/{race.id}{screen}")
+    tab.resize(390, 600)
+    for post in [Post.council, Post.president, Post.treasurer] {
+      tab.click(css(".office-links a", text: post.terms.name))
+      wait(1s)
+      links = tab.bounding_box(css(".office-links"))
+      heading = tab.bounding_box(css("#office-{race.office_id(post)} .office-title"))
+      expect 0.0 <= links.y and links.y + links.height <= heading.y < 500.0
+    }
+  })
+}
+
+test "the longest names of offices don't widen a phone's page" with scenarios, test_tabs {
+  play(() => {
+    race = slate.drafted()
+    for i, office in race.offices {
+      change = Edit.of(office.terms, Terms { name: "{"W".repeat(59)}{i}", seats: 20 })
+      _ = race.sol.send(Server.offices.update(race.id, office.id, change))
+    }
+
+    (ana, tab) = (race.client(:ana).open_tab("/"), race.sol.open_tab("/elections/{race.id}/desk"))
+    for it in [ana, tab] { it.resize(360, 700) }
+    expect not tab.overflows_horizontally(css("html"))
+    tab.click("Choose an office for ana (ana@example.com)")
+    expect not tab.overflows_horizontally(css("dialog"))
+
+    race.open()
+    for screen in ["", "/reply"] {
+      ana.visit("/elections/{race.id}{screen}")
+      expect not ana.overflows_horizontally(css("html"))
+    }
+
+    race.publish()
+    race.client(:ana).send(race.answering(0, :agree))
+    for screen in [
+      "/answer?number=4",
+      "/matches",
+      "/statements",
+      "/candidates/{id_of(race.sol, "ana")}",
+    ] {
+      ana.visit("/elections/{race.id}{screen}")
+      expect not ana.overflows_horizontally(css("html"))
+    }
+  })
+}
+
+test "a member can read the lists in Portuguese" with scenarios, test_tabs {
+  play(() => {
+    race = published()
+    tab = mel_in(race).open_tab("/elections/{race.id}/matches?lang=pt")
+    expect lists(tab)[1] == "Treasurer 1 vaga | Ninguém concorre a este cargo."
+    expect tab.is_visible("Por causa de um empate, há 3 candidaturas em destaque para 2 vagas.")
+    expect tab.is_visible("Maior afinidade para a vaga")
+    expect tab.count(css(".seated", text: "Entre as maiores afinidades para as 2 vagas")) == 3
   })
 }

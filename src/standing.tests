@@ -14,7 +14,7 @@ import ./people { id_of, invited }
 import ./slate
 
 // Each office's heading, followed by its candidates.
-fn groups(tab: BrowserTab) -> List<Text> { tab.texts(css(".office :is(h3, strong, .nobody)")) }
+fn groups(tab: BrowserTab) -> List<Text> { tab.texts(css(".office :is(h2, h3, strong, .nobody)")) }
 
 const nobody = "Nobody is standing for this office."
 
@@ -49,6 +49,7 @@ test "someone who was added before any office holds up the opening until they ha
     race.sol.send(Server.offices.add(race.id, Terms { name: "President" }))
     tab = race.sol.open_tab("/elections/{race.id}/desk")
     expect groups(tab) == ["No office yet", "ana", "bia", "caio", "President 1 seat", nobody]
+    expect groups(race.sol.open_tab("/elections/{race.id}")) == groups(tab)
     for name in ["caio", "ana", "bia"] {
       expect refusal(race.sol, Server.desk.open(race.id, seen_desk(race.sol, race.id)))
         == "Choose an office for {name} first."
@@ -82,6 +83,20 @@ test "a candidate has exactly one of the election's own offices" with scenarios 
 
     plain = sol.send(Server.desk.create(Details { title: "No offices" }))
     expect refusal(sol, Server.candidates.add(plain, fabi, office_id: president)) == gone
+  })
+}
+
+test "the overview groups the candidates by office, in the secretary's order"
+    with scenarios, test_tabs {
+  play(() => {
+    race = slate.drafted()
+    race.sol.send(Server.offices.move(race.id, race.office_id(:president), none))
+    race.open()
+    expect groups(invited("mel").0.open_tab("/elections/{race.id}")) == [
+      "Treasurer 1 seat", nobody,
+      "Fiscal council 2 seats", "caio", "davi", "eva",
+      "President 1 seat", "ana", "bia",
+    ]
   })
 }
 

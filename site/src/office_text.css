@@ -14,7 +14,7 @@
 @media (width < 56rem) {
   .office-links {
     position: sticky;
-    top: 0;
+    top: 3.25rem;  /* just under the top bar */
     z-index: 1;
     flex-wrap: nowrap;
     overflow-x: auto;

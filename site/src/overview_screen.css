@@ -1,3 +1,6 @@
+.offices { --gap: 1.5rem }
+.offices > * { margin-block: 0 }
+
 .candidates {
   display: grid;
   grid-template-columns: repeat(auto-fill, minmax(min(19rem, 100%), 1fr));

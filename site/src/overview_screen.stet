@@ -1,8 +1,9 @@
 // An election's first screen: what it's about, what to do next, and who is standing.
 import avatar { Avatar }
 import messages { translate }
-import ../../src/elections { Standing }
+import ../../src/elections { Overview, Standing }
 import ./election_layout { ElectionLayout }
+import ./office_text { NobodyStanding, OfficeLinks, OfficeTitle }
 import ./prompt { Prompt }
 
 view OverviewScreen(id: Text) at "/elections/{id}" in ElectionLayout {
@@ -12,13 +13,50 @@ view OverviewScreen(id: Text) at "/elections/{id}" in ElectionLayout {
     <p class="prose lead">{@overview.details.introduction}</p>
   }
   <Prompt overview={@overview}/>
-  <h2>{translate("Candidates")}</h2>
-  if @overview.candidates.is_empty() {
-    <p class="empty">{translate("Nobody is standing yet.")}</p>
+  if @overview.offices.is_empty() {
+    <h2>{translate("Candidates")}</h2>
+    if @overview.candidates.is_empty() {
+      <p class="empty">{translate("Nobody is standing yet.")}</p>
+    }
+    <CandidateCards overview={@overview} shown={@overview.candidates}/>
+  } else {
+    <Offices overview={@overview}/>
   }
+}
+
+view Offices(overview: Overview) {
+  live unplaced = overview.candidates.filter(it => it.office_id is none)
+
+  <div class="stack offices">
+    <OfficeLinks offices={overview.offices}/>
+    if not @unplaced.is_empty() {
+      <div class="stack office">
+        <h2>{translate("No office yet")}</h2>
+        <CandidateCards overview={overview} shown={@unplaced}/>
+      </div>
+    }
+    for office in overview.offices {
+      standing = overview.candidates.filter(it => it.office_id == office.id)
+      <div class="stack office" id="office-{office.id}">
+        <h2><OfficeTitle terms={office.terms}/></h2>
+        if standing.is_empty() {
+          <NobodyStanding/>
+        } else {
+          <CandidateCards overview={overview} shown={standing}/>
+        }
+      </div>
+    }
+  </div>
+}
+
+view CandidateCards(overview: Overview, shown: List<Standing>) {
   <ul class="candidates">
-    for candidate in @overview.candidates {
-      <CandidateCard id={id} candidate={candidate} has_replies={@overview.stage == :published}/>
+    for candidate in shown {
+      <CandidateCard
+        id={overview.id}
+        candidate={candidate}
+        has_replies={overview.stage == :published}
+      />
     }
   </ul>
 }
