@@ -2,17 +2,26 @@
 // the proofs take on trust: who the caller is, what's sent over the wire, and a restart.
 import calls { Edit, ExportCall, Seen }
 import server/scenarios { TestClient, kill, start }
-import ../share/questionnaire { Answer, Reply }
+import ../share/office { Terms }
+import ../share/questionnaire { Answer, Reply, Wording }
 import ../share/scale { Position }
 import ./answers
 import ./board { Race }
+import ./candidates
+import ./desk
 import ./main { play }
 import ./matches
+import ./offices
+import ./people { id_of }
 import ./replies { Question }
+import ./statements
+import ./elections
 
 // All three are candidates, and they answer as members too.
 type Person = ana | bia | caio
 type Topic = dues | sponsors | travel | minutes
+type Post = chair | council
+type Audience = everyone | only(Post) | both
 
 type Step =
   | reply(Person, Topic, Position)
@@ -20,6 +29,7 @@ type Step =
   | answer(Person, Topic, Position?)
   | double(Person, Topic, Bool)
   | erase(Person)
+  | move(Person, Post)
   | restart
 
 type Steps = List<Step> where it.size <= 16
@@ -28,7 +38,18 @@ type Model {
   is_published: Bool = false,
   replies: Map<(Person, Topic), Reply> = Map(),
   answers: Map<(Person, Topic), Answer> = Map(),
+
+  // These are empty if the election has no offices.
+  office_ids: List<Text> = [],
+  audiences: Map<Topic, Audience> = Map(),
+  posts: Map<Person, Post> = Map(),
 }
+
+fn Model.topics_for(self, post: Post?) -> List<Topic> {
+  Topic.all.filter(topic => not (@audiences.get(topic) is some(:only(other)) and post != other))
+}
+
+fn Model.asked(self, candidate: Person) -> List<Topic> { @topics_for(@posts.get(candidate)) }
 
 fn Model.answer(self, member: Person, topic: Topic) -> Answer {
   @answers.get((member, topic)) else Answer {}
@@ -42,17 +63,18 @@ fn Model.points(self, member: Person, reply: Reply?, topic: Topic) -> Int {
 }
 
 fn Model.distance(self, member: Person, candidate: Person) -> Int {
-  Topic.all.sum(topic => @points(member, @replies.get((candidate, topic)), topic))
+  @asked(candidate).sum(topic => @points(member, @replies.get((candidate, topic)), topic))
 }
 
-fn Model.ranking(self, race: Race, member: Person) -> List<Text> {
-  out_of = Topic.all.sum(topic => @points(member, none, topic))
+fn Model.ranking(self, race: Race, member: Person, post: Post?) -> List<Text> {
+  rivals = Person.all.filter(it => @posts.get(it) == post)
+  out_of = @topics_for(post).sum(topic => @points(member, none, topic))
   if out_of == 0 { return [] }
-  Person.all.sorted_by(it => (@distance(member, it), it.name)).map(candidate => {
+  rivals.sorted_by(it => (@distance(member, it), it.name)).map(candidate => {
     distance = @distance(member, candidate)
-    place = 1 + Person.all.count(rival => @distance(member, rival) < distance)
+    place = 1 + rivals.count(rival => @distance(member, rival) < distance)
     percent = 100 - (100 * distance).ceil_div(out_of)
-    worst_first = Topic.all.sorted_by(topic => {
+    worst_first = @topics_for(post).sorted_by(topic => {
       reply = @replies.get((candidate, topic))
       (-@points(member, reply, topic), reply is none, Int(topic))
     })
@@ -94,8 +116,9 @@ fn Model.take_step(edit self, race: Race, step: Step) {
       reply = Reply { position, explanation: "{person.name} on {topic.name}" }
       change = Edit.of(@replies.get((person, topic)), some(reply))
       call = Server.replies.write(race.id, race.statements[Int(topic)].id, change)
-      expect is_accepted(race, person, call) == not @is_published
-      if not @is_published { @replies[(person, topic)] = reply }
+      may_write = not @is_published and @asked(person).has(topic)
+      expect is_accepted(race, person, call) == may_write
+      if may_write { @replies[(person, topic)] = reply }
     }
     :withdraw(person, topic) => {
       seen = Question {
@@ -104,8 +127,10 @@ fn Model.take_step(edit self, race: Race, step: Step) {
       }
 
       call = Server.replies.withdraw(race.id, Seen.of(seen))
-      expect is_accepted(race, person, call) == not @is_published
-      if not @is_published { _ = @replies.swap_remove((person, topic)) }
+      is_set_aside = @replies.has((person, topic)) and not @asked(person).has(topic)
+      may_withdraw = not @is_published and not is_set_aside
+      expect is_accepted(race, person, call) == may_withdraw
+      if may_withdraw { _ = @replies.swap_remove((person, topic)) }
     }
     :answer(person, topic, position) => {
       expect is_accepted(race, person, race.answering(Int(topic), position)) == @is_published
@@ -124,6 +149,14 @@ fn Model.take_step(edit self, race: Race, step: Step) {
       expect is_accepted(race, person, Server.answers.erase(race.id))
       @answers.retain(((member, _), _) => member != person)
     }
+    :move(person, post) => {
+      office_id = @office_ids.get(Int(post)) else "none"
+      call = Server.candidates.move(race.id, id_of(race.sol, person.name), office_id)
+      may_move = not @is_published and not @office_ids.is_empty()
+      status = race.sol.post_call(call).status()
+      expect status < 500 and (status == 200) == may_move
+      if may_move { @posts[person] = post }
+    }
     :restart => {
       kill()
       start([])
@@ -133,48 +166,115 @@ fn Model.take_step(edit self, race: Race, step: Step) {
 
 fn Model.compare(self, race: Race, person: Person) {
   client = client_of(race, person)
-  expect client.send(Server.replies.mine(race.id)).questions.map(it => it.reply)
-    == Topic.all.map(topic => @replies.get((person, topic)))
+  written = @asked(person).map(topic => @replies.get((person, topic)))
+  mine = client.send(Server.replies.mine(race.id))
+  expect mine.questions.map(it => it.reply) == written
+  expect mine.set_aside.filter_map(it => it.reply)
+    == Topic.all
+      .filter(topic => not @asked(person).has(topic))
+      .filter_map(topic => @replies.get((person, topic)))
+
+  counts = (written.count(it => it is not none), written.size)
+  progress = copy race.sol.send(Server.desk.get(race.id)).candidates[Int(person)]
+  overview = client.send(Server.elections.overview(race.id))
+  expect (progress.reply_count, progress.asked_count) == counts
+  expect (overview.reply_count, overview.asked_count) == counts
   if not @is_published { return }
 
   expect client.send(Server.answers.mine(race.id)).map(it => it.answer)
     == Topic.all.map(topic => @answer(person, topic))
-  ranking = client.send(Server.matches.mine(race.id)).lists[0].matches.map(it => {
+  expect client.send(Server.matches.by_statement(race.id))
+      .map(debate => debate.stances.map(it => it.reply))
+    == Topic.all.map(topic => {
+      Person.all.filter(it => @asked(it).has(topic)).map(it => @replies.get((it, topic)))
+    })
+
+  rankings = client.send(Server.matches.mine(race.id)).lists.map(list => list.matches.map(it => {
     score = "{it.score.distance}/{it.score.out_of} {it.score.percent()}%"
     biggest = it.biggest_disagreement?.statement.wording.text else ""
     also = it.answered_disagreement?.statement.wording.text else ""
     "{it.place} {it.candidate.name} {score} {biggest} | {also}"
-  })
+  }))
 
-  expect ranking == @ranking(race, person)
+  posts: List<Post?> = if @office_ids.is_empty() { [none] } else { [:chair, :council] }
+  expect rankings == posts.map(post => @ranking(race, person, post))
 }
 
 // Few random steps would fill a questionnaire, so each election starts from generated ones.
-test "the server agrees with a plain model of an election" (
+data Story {
   first_replies: [Position?; 12],
   before: Steps,
   first_answers: [Position?; 4],
   after: Steps,
+}
+
+fn Model.follow(edit self, race: Race, story: Story, moves: [Step] = []) {
+  for index, choice in story.first_replies {
+    position = choice else continue
+    @take_step(race, :reply(Person.all[index / 4], Topic.all[index % 4], position))
+  }
+
+  for step in moves { @take_step(race, step) }
+  for step in story.before { @take_step(race, step) }
+  for person in Person.all { @compare(race, person) }
+
+  race.publish()
+  @is_published = true
+  for index, position in story.first_answers {
+    @take_step(race, :answer(:ana, Topic.all[index], position))
+  }
+
+  for step in story.after { @take_step(race, step) }
+  for person in Person.all { @compare(race, person) }
+}
+
+test "the server agrees with a plain model of an election" (story: Story) with scenarios {
+  set_time_limit(5m)
+  play(() => {
+    var model = Model {}
+    model.follow(board.opened(), story)
+  })
+}
+
+fn Model.set_up_offices(edit self, race: Race, audiences: [Audience]) {
+  for post in Post.all {
+    race.sol.send(Server.offices.add(race.id, Terms { name: post.name }))
+  }
+
+  @office_ids = race.sol.send(Server.desk.get(race.id)).offices.map(it => it.id)
+  for index, audience in audiences {
+    office_ids: List<Text> = match audience {
+      :everyone => []
+      :only(post) => [@office_ids[Int(post)]]
+      :both => @office_ids
+    }
+
+    was = race.statements[index]
+    change = Edit.of(was.wording, Wording { ..was.wording, office_ids })
+    _ = race.sol.send(Server.statements.reword(race.id, was.id, change))
+    @audiences[Topic.all[index]] = audience
+  }
+}
+
+// Each candidate's post is drawn twice, so that many are moved after they've replied.
+test "the server agrees with a plain model of an election with offices" (
+  audiences: [Audience; 4],
+  first_posts: [Post; 3],
+  later_posts: [Post; 3],
+  story: Story,
 ) with scenarios {
   set_time_limit(5m)
   play(() => {
-    race = board.opened()
-    var model = Model {}
-    for index, choice in first_replies {
-      position = choice else continue
-      model.take_step(race, :reply(Person.all[index / 4], Topic.all[index % 4], position))
-    }
+    var race = board.drafted(), model = Model {}
+    model.set_up_offices(race, audiences)
+    for index, post in first_posts { model.take_step(race, :move(Person.all[index], post)) }
+    seen = board.seen_desk(race.sol, race.id)
+    is_ready = Post.all.all(post => not model.topics_for(post).is_empty())
+    expect (race.sol.post_call(Server.desk.open(race.id, seen)).status() == 200) == is_ready
+    if not is_ready { return }
 
-    for step in before { model.take_step(race, step) }
-    for person in Person.all { model.compare(race, person) }
-
-    race.publish()
-    model.is_published = true
-    for index, position in first_answers {
-      model.take_step(race, :answer(:ana, Topic.all[index], position))
-    }
-
-    for step in after { model.take_step(race, step) }
-    for person in Person.all { model.compare(race, person) }
+    race.statements = seen.value.statements
+    moves = Person.all.map(it => Step.move(it, later_posts[Int(it)]))
+    model.follow(race, story, moves: moves)
   })
 }
