@@ -63,6 +63,24 @@ export mutation move(
   candidate_id: Text,
   office_id: Text,
 ) {
+  // Nobody's replies change, and nor does anyone else's office.
+  claim if succeeds and (old db).elections.row(id) is some(was) {
+    db.elections.row(id) is some(now)
+      and rows.office_of(now, candidate_id) == office_id
+      and now.candidates.size == was.candidates.size
+      and (every i in 0..was.candidates.size {
+        now.candidates[i] == was.candidates[i]
+          or (was.candidates[i].id == candidate_id
+            and now.candidates[i] == Candidate { ..was.candidates[i], office_id })
+      })
+      and (now == was or now.move_count > was.move_count)
+      and rows.differ_only_in_election(db, old db, id, Election {
+        ..was,
+        candidates: now.candidates,
+        move_count: now.move_count,
+      })
+  }
+
   var saved = unpublished(db, tx, id)
   at = saved.index_of_candidate(candidate_id)
   saved.check_has_office(office_id)

@@ -41,6 +41,43 @@ pub proof fn dodging_gains_nothing(
     }
   }
 
+  if honest.elections.row(id) is some(saved)
+      and matches.mine(user, honest, id) returns first
+      and matches.mine(user, dodged, id) returns second {
+    sheet = rows.sheet(honest, id, user.id)
+    prove every i in 0..first.lists.size {
+      is_no_gain(first.lists[i].matches, second.lists[i].matches, dodger_id)
+    } by {
+      contest = match_rules.contest_for(saved, first.lists[i].office?.id)
+      list_gains_nothing(
+        honest,
+        dodged,
+        id,
+        contest,
+        sheet,
+        dodger_id,
+        first.lists[i].matches,
+        second.lists[i].matches,
+      )
+    }
+  }
+}
+
+proof fn list_gains_nothing(
+  honest: State,
+  dodged: State,
+  id: Str,
+  contest: Contest,
+  sheet: Sheet,
+  dodger_id: Str,
+  before: [Match],
+  after: [Match],
+) {
+  require has_dodged(honest, dodged, id, dodger_id)
+  require match_rules.is_right_list(before, honest, id, contest, sheet)
+  require match_rules.is_right_list(after, dodged, id, contest, sheet)
+  claim is_no_gain(before, after, dodger_id)
+
   prove every near: Score {
     every far: Score {
       if near.out_of == far.out_of and 0 <= near.distance <= far.distance <= far.out_of {
@@ -49,10 +86,7 @@ pub proof fn dodging_gains_nothing(
     }
   }
 
-  if honest.elections.row(id) is some(saved) {
-    sheet = rows.sheet(honest, id, user.id)
-    places_follow(honest, dodged, id, match_rules.contest_for(saved, none), sheet, dodger_id)
-  }
+  places_follow(honest, dodged, id, contest, sheet, dodger_id)
 }
 
 spec fn is_no_gain(before: [Match], after: [Match], dodger_id: Str) -> Bool {

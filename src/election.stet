@@ -4,10 +4,13 @@ import extra/text_order
 import ../share/details { Details, Stage }
 import ../share/office { Office }
 import ../share/questionnaire { Answer, Pitch, Reply, Statement }
+import ./rows
 
 // `id` is their account's. The name is a copy, so that a published election never changes.
 pub data Candidate { key id: Text, name: Text, office_id: Text? = none }
 
+// Only offices that it has are named. Once it's open, it has a statement, each office is asked
+// something, and where there are offices, each candidate has one.
 pub data Election {
   details: Details,
   stage: Stage = :draft,
@@ -48,6 +51,8 @@ pub fn Election.office(self, office_id: Text?) -> Office? {
 
 // The statements for a candidate who has this office, in order.
 pub fn Election.asked_of(self, office_id: Text?) -> List<Statement> {
+  claim identical(result, rows.asked(self, office_id))
+
   @statements.filter(it => it.wording.is_for(office_id))
 }
 
@@ -56,6 +61,8 @@ pub fn Election.is_asked(self, statement_id: Str, office_id: Text?) -> Bool {
 }
 
 pub fn Election.asked_count(self, office_id: Text?) -> Int {
+  claim result == rows.asked(self, office_id).size
+
   @statements.count(it => it.wording.is_for(office_id))
 }
 

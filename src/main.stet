@@ -14,6 +14,7 @@ import server/members
 import server/private_rows
 import server/saved_state
 import ./access
+import ./apart    // so that its claims are proved
 import ./dodging  // so that its claims are proved
 import ./people
 import ./routes

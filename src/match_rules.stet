@@ -4,6 +4,7 @@ import extra/text_order
 import ../share/closeness { Comparison }
 import ../share/questionnaire { Answer, Reply, Statement }
 import ./election { Contest, Election, Sheet, Submission }
+import ./matches { Stance }
 import ./ranking { Match }
 import ./rows
 import ./state { State }
@@ -16,6 +17,10 @@ pub spec fn contest_for(saved: Election, office_id: Text?) -> Contest {
   }
 }
 
+pub spec fn has_answered(contest: Contest, sheet: Sheet) -> Bool {
+  any it in contest.statements { answer_to(it, sheet).position is not none }
+}
+
 // It has nobody until the member has answered one of the contest's statements, and then everybody.
 pub spec fn is_right_list(
   matches: [Match],
@@ -24,7 +29,7 @@ pub spec fn is_right_list(
   contest: Contest,
   sheet: Sheet,
 ) -> Bool {
-  (if (any it in contest.statements { answer_to(it, sheet).position is not none }) {
+  (if has_answered(contest, sheet) {
     is_permutation(matches.map(it => it.candidate), contest.candidates)
   } else {
     matches.is_empty()
@@ -170,4 +175,22 @@ pub spec fn distance_to(
 
 pub spec fn closer_than(limit: Int, db: State, id: Str, contest: Contest, sheet: Sheet) -> Int {
   contest.candidates.count(it => distance_to(db, id, contest, sheet, it.id) < limit)
+}
+
+// ## All replies
+
+// Once it's published, each candidate who was asked is there once, with their own reply.
+pub spec fn is_right_debate(
+  stances: [Stance],
+  db: State,
+  id: Str,
+  saved: Election,
+  statement: Statement,
+) -> Bool {
+  asked = saved.candidates.filter(it => rows.is_for(statement, it.office_id))
+  saved.stage != :published
+    or (is_permutation(stances.map(it => it.candidate), asked)
+      and (every it in stances {
+        it.reply == rows.submission(db, id, it.candidate.id).replies.get(statement.id)
+      }))
 }

@@ -1,5 +1,4 @@
 // How the candidates' published replies compare with the caller's own answers.
-import calls
 import extra/text_order
 import server/backend { User }
 import ../share/closeness { Comparison }
@@ -33,6 +32,13 @@ export query mine(user: User, db: State, id: Text) -> Ranking {
       })
   }
 
+  // For the proofs of secrecy.
+  claim if succeeds and db.elections.row(id) is some(stored) {
+    every list in result.lists {
+      list == list_in(db, id, match_rules.contest_for(stored, list.office?.id), own, list.office)
+    }
+  }
+
   // Nobody is left out for want of a list.
   claim if succeeds and db.elections.row(id) is some(stored) {
     every candidate in stored.candidates {
@@ -54,7 +60,14 @@ export query mine(user: User, db: State, id: Text) -> Ranking {
 }
 
 fn list_for(db: State, id: Str, saved: Election, sheet: Sheet, office: Office?) -> MatchList {
+  proved require db.elections.row(id) == saved and saved.stage == :published
+  spec theirs = match_rules.contest_for(saved, office?.id)
+  claim result.office == office and result.has_candidates == (theirs.candidates.size > 0)
+  claim match_rules.is_right_list(result.matches, db, id, theirs, sheet)
+  claim result == list_in(db, id, theirs, sheet, office)
+
   contest = saved.contest(office?.id)
+  prove identical(contest, theirs)
   has_answered = contest.statements.any(it => sheet.answers.get(it.id)?.position is not none)
   MatchList {
     office,
@@ -64,23 +77,15 @@ fn list_for(db: State, id: Str, saved: Election, sheet: Sheet, office: Office?) 
 }
 
 fn ranked(db: State, id: Str, contest: Contest, sheet: Sheet) -> List<Match> {
-  proved require db.elections.row(id)?.stage == :published
+  proved require every it in contest.candidates { is_public(db, id, contest, it) }
   claim is_permutation(result.map(it => it.candidate), contest.candidates)
   claim every it in result { match_rules.is_right(it, db, id, contest, sheet) }
   claim match_rules.is_in_order(result)
-
-  // For the proofs of secrecy: this is all that it reads from the store.
-  claim identical(result, ranking.rank(by_name(contest.candidates).map(candidate => Contender {
-    candidate,
-    comparisons: closeness.compare(
-      contest.statements,
-      sheet.answers,
-      rows.submission(db, id, candidate.id).replies,
-    ),
-  })))
+  claim identical(result, ranking.rank(contenders_in(db, id, contest, sheet)))
 
   in_order = by_name(contest.candidates)
   contenders = in_order.map(it => contender(db, id, contest, sheet, it))
+  prove identical(contenders, contenders_in(db, id, contest, sheet))
   prove contenders.map(it => it.candidate) == in_order
   prove every it in contenders {
     closeness.score(it.comparisons).distance
@@ -115,10 +120,11 @@ fn contender(
   sheet: Sheet,
   candidate: Candidate,
 ) -> Contender {
-  proved require db.elections.row(id)?.stage == :published
+  proved require is_public(db, id, contest, candidate)
   spec statements = contest.statements
   spec theirs = rows.submission(db, id, candidate.id)
   claim result.candidate == candidate
+  claim result.comparisons == statements.map(it => match_rules.side_by_side(it, sheet, theirs))
   claim closeness.score(result.comparisons).distance
     == match_rules.distance(statements, sheet, theirs)
   claim closeness.score(result.comparisons).out_of
@@ -195,24 +201,124 @@ export query by_statement(user: User, db: State, id: Text) -> List<Debate> {
       and result.map(it => it.statement) == stored.statements
       and (every debate in result {
         debate.answer == match_rules.answer_to(debate.statement, own)
-          and is_permutation(
-            debate.stances.map(it => it.candidate),
-            stored.candidates.filter(it => rows.is_for(debate.statement, it.office_id)),
-          )
-          and (every it in debate.stances {
-            it.reply == rows.submission(db, id, it.candidate.id).replies.get(debate.statement.id)
-          })
+          and match_rules.is_right_debate(debate.stances, db, id, stored, debate.statement)
       })
+  }
+
+  // For the proofs of secrecy.
+  claim if succeeds and db.elections.row(id) is some(stored) {
+    result == stored.statements.map(statement => Debate {
+      statement,
+      answer: match_rules.answer_to(statement, own),
+      stances: stances_in(db, id, stored, statement),
+    })
   }
 
   saved = access.election(db, user, id)
   sheet = access.own_sheet(db, user, id)
   written = by_name(saved.candidates).map(it => (it, access.published_replies(db, id, it)))
+  prove every statement in saved.statements {
+    stances_on(statement, written) == stances_in(db, id, saved, statement)
+      and match_rules.is_right_debate(stances_on(statement, written), db, id, saved, statement)
+  } by {
+    stances_are_right(db, id, saved, statement, written)
+  }
+
   saved.statements.map(statement => Debate {
     statement,
     answer: sheet.answers.get(statement.id) else Answer {},
-    stances: written
-      .filter(((candidate, _)) => statement.wording.is_for(candidate.office_id))
-      .map(((candidate, replies)) => Stance { candidate, reply: replies.get(statement.id) }),
+    stances: stances_on(statement, written),
   })
+}
+
+fn stances_on(statement: Statement, written: [(Candidate, Map<Text, Reply>)]) -> List<Stance> {
+  written
+    .filter(((candidate, _)) => statement.wording.is_for(candidate.office_id))
+    .map(((candidate, replies)) => Stance { candidate, reply: replies.get(statement.id) })
+}
+
+// ## For the claims above
+
+// For the proofs of secrecy: this is all that a list reads from the store.
+pub spec fn list_in(
+  db: State,
+  id: Str,
+  contest: Contest,
+  sheet: Sheet,
+  office: Office?,
+) -> MatchList {
+  MatchList {
+    office,
+    has_candidates: contest.candidates.size > 0,
+    matches: if match_rules.has_answered(contest, sheet) {
+      ranking.rank(contenders_in(db, id, contest, sheet))
+    } else {
+      []
+    },
+  }
+}
+
+pub spec fn contenders_in(db: State, id: Str, contest: Contest, sheet: Sheet) -> List<Contender> {
+  by_name(contest.candidates).map(candidate => Contender {
+    candidate,
+    comparisons: contest.statements.map(it => {
+      match_rules.side_by_side(it, sheet, rows.submission(db, id, candidate.id))
+    }),
+  })
+}
+
+// The election is published, and the candidate was asked each of the contest's statements.
+spec fn is_public(db: State, id: Str, contest: Contest, candidate: Candidate) -> Bool {
+  db.elections.row(id) is some(saved)
+    and saved.stage == :published
+    and (every it in contest.statements { rows.is_asked(saved, candidate.office_id, it.id) })
+}
+
+// For the proofs of secrecy: this is all that a debate reads of the replies.
+pub spec fn stances_in(db: State, id: Str, saved: Election, statement: Statement) -> List<Stance> {
+  by_name(saved.candidates)
+    .filter(it => rows.is_for(statement, it.office_id))
+    .map(candidate => Stance {
+      candidate,
+      reply: public_reply(db, id, saved, statement, candidate),
+    })
+}
+
+spec fn public_reply(
+  db: State,
+  id: Str,
+  saved: Election,
+  statement: Statement,
+  candidate: Candidate,
+) -> Reply? {
+  if saved.stage != :published { return none }
+  rows.submission(db, id, candidate.id).replies.get(statement.id)
+}
+
+proof fn stances_are_right(
+  db: State,
+  id: Str,
+  saved: Election,
+  statement: Statement,
+  written: [(Candidate, Map<Text, Reply>)],
+) {
+  require written.map(it => it.0) == by_name(saved.candidates)
+  require every it in written {
+    if rows.is_for(statement, it.0.office_id) {
+      it.1.get(statement.id) == public_reply(db, id, saved, statement, it.0)
+    }
+  }
+
+  claim stances_on(statement, written) == stances_in(db, id, saved, statement)
+  claim match_rules.is_right_debate(stances_on(statement, written), db, id, saved, statement)
+
+  spec asked = written.filter(it => statement.wording.is_for(it.0.office_id))
+  prove asked.map(it => it.0)
+    == by_name(saved.candidates).filter(it => rows.is_for(statement, it.office_id))
+  prove stances_on(statement, written).map(it => it.candidate) == asked.map(it => it.0)
+  permutation_filter(
+    by_name(saved.candidates),
+    saved.candidates,
+    it => rows.is_for(statement, it.office_id),
+  )
 }

@@ -9,6 +9,7 @@ import ../share/questionnaire { Pitch, Reply }
 import ../share/scale { Position }
 import ./account { Profile }
 import ./answers
+import ./apart
 import ./desk
 import ./election { Election, Sheet, Submission }
 import ./elections { Overview }
@@ -92,7 +93,10 @@ pub fn answers_stay_private(
   prove if query == :overview { identical(before, after) }
   prove if query == :debates { identical(before, after) }
   prove if query == :list { identical(before, after) }
-  prove if query == :ranking { identical(before, after) }
+  prove if query == :ranking { identical(before, after) } by {
+    apart.rankings_agree(old db, db, user, id)
+  }
+
   prove identical(before, after) by { cases query }
   proof_only(identical(before, after))
 }
@@ -152,17 +156,27 @@ pub fn replies_stay_sealed(
   prove if query == :profile { identical(before, after) }
   prove if query == :replies { identical(before, after) }
   prove if query == :answers { identical(before, after) }
-  prove if query == :platform { identical(before, after) }
+  prove if query == :platform { identical(before, after) } by {
+    apart.platforms_agree(old db, db, user, id, candidate_id)
+  }
+
   prove if query == :overview { identical(before, after) }
-  prove if query == :debates { identical(before, after) }
+  prove if query == :debates { identical(before, after) } by {
+    apart.debates_agree(old db, db, user, id)
+  }
+
   prove if query == :list { identical(before, after) }
-  prove if query == :ranking { identical(before, after) }
+  prove if query == :ranking { identical(before, after) } by {
+    apart.rankings_agree(old db, db, user, id)
+  }
+
   prove identical(before, after) by { cases query }
   proof_only(identical(before, after))
 }
 
-// The desk shows how many replies a candidate has written, and nothing more: not which statements
-// they're to, nor what they say, nor the introduction, nor whether there is one.
+// The desk shows how many of the statements that a candidate is asked have a reply, and nothing
+// more: not which, nor what the replies say, nor any that's set aside, nor the introduction, nor
+// whether there is one.
 pub fn the_desk_shows_only_a_count(
   edit db: State,
   accounts: Members,
@@ -173,18 +187,112 @@ pub fn the_desk_shows_only_a_count(
 ) -> ProofOnly<Bool> fails nothing {
   claim result
 
-  spec count = rows.submission(db, secret_key.0, secret_key.1).replies.size
+  spec was = rows.submission(db, secret_key.0, secret_key.1)
+  spec counts_agree = if db.elections.row(secret_key.0) is some(saved) {
+    every it in saved.candidates {
+      it.id != secret_key.1
+        or rows.reply_count(saved, it.office_id, secret)
+          == rows.reply_count(saved, it.office_id, was)
+    }
+  } else {
+    true
+  }
+
   before = outcome(() => desk.shown(db, accounts, secretary, id))
   db.submissions.put(secret_key, Private(secret_key.1, secret))
   after = outcome(() => desk.shown(db, accounts, secretary, id))
-  prove if secret.replies.size == count {
-    every candidate_id: Text {
-      rows.submission(db, id, candidate_id).replies.size
-        == rows.submission(old db, id, candidate_id).replies.size
+  prove if counts_agree and db.elections.row(id) is some(stored) {
+    every it in stored.candidates {
+      rows.reply_count(stored, it.office_id, rows.submission(db, id, it.id))
+        == rows.reply_count(stored, it.office_id, rows.submission(old db, id, it.id))
     }
   }
 
-  proof_only(secret.replies.size != count or identical(before, after))
+  proof_only(not counts_agree or identical(before, after))
+}
+
+// Whatever a candidate has set aside, nobody else is shown anything different, even after
+// publication.
+pub fn set_aside_replies_stay_private(
+  edit db: State,
+  user: User,
+  query: Query,
+  id: Text,
+  candidate_id: Text,
+  secret_key: (Text, Text),
+  secret: Submission,
+) -> ProofOnly<Bool> fails nothing {
+  proved require secret_key.1 != user.id
+  proved require differs_only_aside(db, secret_key.0, secret_key.1, secret)
+  claim result
+
+  before = outcome(() => ask(db, user, query, id, candidate_id))
+  db.submissions.put(secret_key, Private(secret_key.1, secret))
+  after = outcome(() => ask(db, user, query, id, candidate_id))
+
+  prove every election_id: Text {
+    identical(
+      db.submissions.row((election_id, user.id)),
+      (old db).submissions.row((election_id, user.id)),
+    )
+      and identical(
+        rows.submission(db, election_id, user.id),
+        rows.submission(old db, election_id, user.id),
+      )
+  }
+
+  prove every election_id: Text {
+    every author: Text {
+      rows.submission(db, election_id, author).pitch
+        == rows.submission(old db, election_id, author).pitch
+    }
+  }
+
+  prove if db.elections.row(id) is some(stored) {
+    every candidate in stored.candidates {
+      every it in stored.statements {
+        if rows.is_for(it, candidate.office_id) {
+          rows.submission(db, id, candidate.id).replies.get(it.id)
+            == rows.submission(old db, id, candidate.id).replies.get(it.id)
+        }
+      }
+    }
+  }
+
+  // Taking the queries one at a time keeps the proof quick.
+  prove if query == :profile { identical(before, after) }
+  prove if query == :replies { identical(before, after) }
+  prove if query == :answers { identical(before, after) }
+  prove if query == :platform { identical(before, after) } by {
+    apart.platforms_agree(old db, db, user, id, candidate_id)
+  }
+
+  prove if query == :overview { identical(before, after) }
+  prove if query == :debates { identical(before, after) } by {
+    apart.debates_agree(old db, db, user, id)
+  }
+
+  prove if query == :list { identical(before, after) }
+  prove if query == :ranking { identical(before, after) } by {
+    apart.rankings_agree(old db, db, user, id)
+  }
+
+  prove identical(before, after) by { cases query }
+  proof_only(identical(before, after))
+}
+
+// `other` has the author's saved introduction, and their saved reply to all that they're asked.
+spec fn differs_only_aside(db: State, id: Str, author_id: Str, other: Submission) -> Bool {
+  was = rows.submission(db, id, author_id)
+  saved = db.elections.row(id) else return false
+  other.pitch == was.pitch
+    and (every candidate in saved.candidates {
+      every it in saved.statements {
+        if candidate.id == author_id and rows.is_for(it, candidate.office_id) {
+          other.replies.get(it.id) == was.replies.get(it.id)
+        }
+      }
+    })
 }
 
 // To anyone but a secretary who isn't standing in it, a draft is the same as no election at all. A
@@ -208,6 +316,18 @@ pub fn drafts_stay_hidden(
   before = outcome(() => ask(db, user, query, id, candidate_id))
   db.elections.put(draft_id, draft)
   after = outcome(() => ask(db, user, query, id, candidate_id))
+
+  // Taking the queries one at a time keeps the proof quick.
+  prove if query == :profile { identical(before, after) }
+  prove if query == :replies { identical(before, after) }
+  prove if query == :answers { identical(before, after) }
+  prove if query == :platform { identical(before, after) }
+  prove if query == :overview { identical(before, after) }
+  prove if query == :debates { identical(before, after) }
+  prove if query == :ranking and id != draft_id { identical(before, after) } by {
+    apart.rankings_agree(old db, db, user, id)
+  }
+
   prove identical(before, after) by { cases query }
   proof_only(identical(before, after))
 }
