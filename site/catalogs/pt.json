@@ -151,6 +151,7 @@
   "text: Enter a name of up to 100 characters.": "Informe um nome de até 100 caracteres.",
   "text: Enter a name of up to 60 characters.": "Informe um nome de até 60 caracteres.",
   "text: Enter a title of up to 100 characters.": "Informe um título de até 100 caracteres.",
+  "text: Enter a whole number.": "Informe um número inteiro.",
   "text: Enter the year in full.": "Informe o ano completo.",
   "text: Erase": "Apagar",
   "text: Erase all your answers for this election?": "Apagar todas as suas respostas nesta eleição?",
@@ -277,6 +278,7 @@
   "text: That account needs a code to sign in, and this page can't take one.": "Essa conta exige um código para entrar, e esta página não tem como recebê-lo.",
   "text: That changed just as you pressed it, so nothing was done. Please check it and press again.": "Isso mudou bem na hora do clique, então nada foi feito. Confira e clique de novo.",
   "text: That code is wrong or has expired.": "Esse código está errado ou expirou.",
+  "text: That could be two numbers. Write {whole} or {decimal}.": "Isso pode ser lido como dois números. Escreva {whole} ou {decimal}.",
   "text: That didn't get through, and wasn't saved. Please try again.": "Isso não chegou ao servidor e não foi salvo. Tente novamente.",
   "text: That didn't go through, because this has changed since you saw it. Please check it and try again.": "Isso não foi feito, porque algo mudou desde que você o viu. Confira e tente novamente.",
   "text: That email address already has an account. If it's yours, sign in.": "Esse e-mail já tem uma conta. Se for sua, entre nela.",
@@ -406,6 +408,7 @@
   "text: You sign in with your organization's account, so you can't add another way to sign in.": "Você entra com a conta da sua organização, então não pode adicionar outra forma de entrar.",
   "text: You typed this earlier, and it hasn't been saved.": "Você digitou isto antes, e ainda não foi salvo.",
   "text: You typed this in another tab, and it hasn't been saved.": "Você digitou isto em outra aba, e ainda não foi salvo.",
+  "text: You typed {typed}, which this field would take for {value}.": "Você digitou {typed}, que este campo entenderia como {value}.",
   "text: You wrote these for another office. They don't count, and only you can read them, even after publication. They come back if you're asked again.": "Você escreveu isto para outro cargo. Essas respostas não contam, e só você pode lê-las, mesmo após a publicação. Elas voltam se as afirmações valerem de novo para você.",
   "text: You're signed in now. Please try again.": "Agora você já entrou. Tente novamente.",
   "text: You're signed out on this device. Waiting for the server.": "Você saiu neste dispositivo. Aguardando o servidor.",
