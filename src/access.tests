@@ -11,6 +11,7 @@ import ./main { play }
 import ./people { id_of, invited }
 import ./desk
 import ./offices
+import ./slate
 import ./statements
 import ./candidates
 import ./replies { Question }
@@ -107,6 +108,26 @@ test "nobody else can tell whether a member has answered, or how" with scenarios
   })
 }
 
+test "nobody else can tell that a reply was set aside, even after publication" with scenarios {
+  set_time_limit(10m)
+  two_worlds.run(play, worlds => {
+    race = slate.drafted()
+    (ana, bia, caio) = (race.client(:ana), race.client(:bia), race.client(:caio))
+    outsiders = [ana, signed_in("admin"), anonymous()]
+    race.open()
+    _ = caio.send(race.replying(0, :agree, "We need the money."))
+    _ = worlds.secretly(
+      owner: caio,
+      outsiders: outsiders,
+      () => caio.post_call(race.replying(3, :disagree, "Some are private.")),
+    )
+    race.sol.send(race.moving(:caio, :president))
+    race.publish()
+    ana.send(race.answering(3, :agree))
+    pry(Race { id: race.id, statements: race.statements, sol: race.sol, ana, bia, caio }, outsiders)
+  })
+}
+
 // two_worlds can't make up these calls, since their arguments have to agree. So each outsider sends
 // them for the election that has the secret, and for a second one, in which they can work.
 fn pry(race: Race, outsiders: [TestClient]) {
@@ -118,12 +139,26 @@ fn pry(race: Race, outsiders: [TestClient]) {
     for id in [race.id, other] {
       _ = outsider.post_call(Server.statements.reword(id, first.id, rewording))
       _ = outsider.post_call(Server.statements.move(id, first.id, none))
+      _ = outsider.post_call(Server.statements.remove(id, Seen.of(race.statements[1])))
     }
   }
 
   try_an_office(admin, other, outsiders)
-  for name in ["ana", "bia"] { admin.send(Server.candidates.add(other, id_of(admin, name))) }
+  for name in ["Chair", "Clerk"] { admin.send(Server.offices.add(other, Terms { name })) }
+  [.., chair, clerk] = admin.send(Server.desk.get(other)).offices else panic("two were added")
+  for name in ["ana", "bia", "caio"] {
+    admin.send(Server.candidates.add(other, id_of(admin, name), office_id: chair.id))
+  }
+
   admin.send(Server.desk.open(other, seen_desk(admin, other)))
+  (bia, caio) = (id_of(admin, "bia"), board.seen_candidate(admin, other, "caio"))
+  for outsider in outsiders {
+    _ = outsider.post_call(Server.replies.write_pitch(other, Edit.of("", "I pack for Debian.")))
+    for id in [race.id, other] {
+      _ = outsider.post_call(Server.candidates.move(id, bia, clerk.id))
+      _ = outsider.post_call(Server.candidates.remove(id, caio))
+    }
+  }
 
   // In one world, this is an exact guess at what Ana wrote.
   guess = some(Reply { position: :agree, explanation: "We need the money." })
@@ -196,9 +231,15 @@ fn set_up_users(name: Str) -> Customer {
 fn take_part(admin: TestClient, user: TestClient, name: Str) {
   sealed_id = admin.send(Server.desk.create(Details { title: "Board" }))
   admin.send(Server.statements.add(sealed_id, Wording { text: board.dues }))
+  admin.send(Server.offices.add(sealed_id, Terms { name: "Chair" }))
+  chair = copy admin.send(Server.desk.get(sealed_id)).offices[0].id
+  admin.send(Server.offices.move(sealed_id, chair, chair))
   published_id = admin.send(Server.desk.create(Details { title: "Board" }, copy_from: sealed_id))
   ids = [sealed_id, published_id]
-  for id in ids { admin.send(Server.candidates.add(id, id_of(admin, name))) }
+  for id in ids {
+    admin.send(Server.candidates.add(id, id_of(admin, name), office_id: chair))
+  }
+
   for id in ids { admin.send(Server.desk.open(id, seen_desk(admin, id))) }
 
   statement_id = copy user.send(Server.replies.mine(sealed_id)).questions[0].statement.id

@@ -3,6 +3,7 @@ import calls { CallErrorKind, Edit, Seen }
 import tasks
 import test_tabs { css, wait }
 import server/scenarios { anonymous, power_loss, start }
+import ../share/office { Terms }
 import ../share/questionnaire { Reply, Wording }
 import ../share/scale { Position }
 import ./account { joined, signed_in }
@@ -12,6 +13,7 @@ import ./candidates
 import ./desk
 import ./main { play }
 import ./matches
+import ./offices
 import ./old_data { play_on_old_data }
 import ./people { id_of }
 import ./replies
@@ -123,7 +125,9 @@ test "only a secretary who isn't standing can use the desk" with scenarios {
   play_on_old_data(race => {
     admin = signed_in("admin")
     (id, first, bia) = (race.id, race.statements[0], id_of(admin, "bia"))
+    race.sol.send(Server.offices.add(id, Terms { name: "Chair" }))
     seen = seen_desk(race.sol, id)
+    chair = seen.value.offices[0]
     for (caller, kind) in [
       (race.ana, CallErrorKind.forbidden),
       (admin, CallErrorKind.forbidden),
@@ -136,6 +140,10 @@ test "only a secretary who isn't standing can use the desk" with scenarios {
         Server.desk.delete(id, seen),
         Server.candidates.add(id, bia),
         Server.candidates.remove(id, Seen.of(seen.value.candidates[2])),
+        Server.candidates.move(id, bia, chair.id),
+        Server.offices.add(id, Terms { name: "Mine" }),
+        Server.offices.remove(id, Seen.of(chair)),
+        Server.offices.move(id, chair.id, none),
         Server.statements.add(id, Wording { text: "Elect me." }),
         Server.statements.remove(id, Seen.of(first)),
         Server.statements.move(id, first.id, none),
@@ -146,6 +154,8 @@ test "only a secretary who isn't standing can use the desk" with scenarios {
       rewording = Edit.of(first.wording, first.wording)
       expect caller.send(Server.statements.reword(id, first.id, rewording)) fails e
         and e.kind == kind
+      renaming = Edit.of(chair.terms, chair.terms)
+      expect caller.send(Server.offices.update(id, chair.id, renaming)) fails e and e.kind == kind
       editing = Edit.of(seen.value.details, seen.value.details)
       expect caller.send(Server.desk.update(id, editing)) fails e and e.kind == kind
     }
