@@ -1,6 +1,6 @@
 # Questions for the Candidates
 
-A web app for an association's board elections, in Portuguese and English. The election secretary writes statements, and the candidates answer and explain them under seal. Once the replies are published, each member answers in private, and sees who comes closest and where they disagree most with each candidate. NOTES.md says who may do what, and has the open questions.
+A web app for an association's board elections, in Portuguese and English. The election secretary writes statements, and the candidates answer and explain them under seal. Once the replies are published, each member answers in private, and sees who comes closest and where they disagree most with each candidate. An election can fill several offices, and then each has its own candidates, its own list of matches, and any statements that are just for it. NOTES.md says who may do what, and has the open questions.
 
     ADMIN_EMAIL=you@example.com ADMIN_PASSWORD=… stet run --watch    # http://127.0.0.1:8081
     stet test      # needs Node 22.15 or later, and Chromium
@@ -15,53 +15,57 @@ Nobody can be a secretary or an admin while standing in an unpublished election.
   - Only a secretary or an admin who isn't standing in an election changes it.
   - A secretary or an admin is never added as a candidate.
   - An election only moves forward, and a published one is never deleted.
-  - Its statements are fixed once it's open. Its candidates and their replies are fixed once it's published.
+  - Its offices, its statements and whom each is for are fixed once it's open. Its candidates, their offices and their replies are fixed once it's published.
   - Only a candidate writes their replies, and only while they're being collected.
   - Only a member changes their answers, and they can only answer a published election.
-- **A reply or an answer is saved as it was sent** (src/replies.stet and src/answers.stet). Writing, withdrawing or marking one leaves the person's others alone, and everyone else's. A valid one is accepted, and its author reads back what's saved.
-- **The secretary's steps change only what they're about** (src/desk.stet and src/candidates.stet). Opening and publishing change just the stage, and editing changes just the details. Adding a candidate never lists them twice. Removing one, or deleting an election, deletes those candidates' replies and nobody else's. That these steps are accepted is only tested.
+- **A reply or an answer is saved as it was sent** (src/replies.stet and src/answers.stet). Writing, withdrawing or marking one leaves the person's others alone, and everyone else's. A valid one is accepted, and its author reads back what's saved. A candidate's questionnaire has just what they're asked, and they can't write or withdraw a reply to anything else. That they can still read one that's set aside is only tested.
+- **The secretary's steps change only what they're about** (src/desk.stet and src/candidates.stet). Opening and publishing change just the stage, and editing changes just the details. Adding a candidate never lists them twice. Moving one changes no reply and nobody else's office, and publishing is refused from a desk that was shown before the move. Removing one, or deleting an election, deletes those candidates' replies and nobody else's. That these steps are accepted is only tested.
 - **A candidate in an unpublished election is never made a secretary or an admin** (src/access.stet). That's proved of the one function that gives roles. That they can have one again afterwards is only tested.
 - **A candidate who still holds a role gets no permission to change a rival's account** until publication (src/access.stet). Every change that staff make to an account has to ask for one. That each route asks about the right account is only tested.
 - **The ranking that a member is sent** (src/matches.stet, against the definitions in src/match_rules.stet).
-  - Once an election is published and the member has answered, it lists each candidate once, closest first and then by name.
-  - Each distance comes from that member's saved answers and that candidate's own replies. A skip is 4 points, a double statement counts twice, and the greatest distance is that of skipping everything.
-  - A place is one more than the number of closer candidates, and no statement is farther apart than the biggest disagreement.
+  - Once an election is published, there's a list for each office, in the secretary's order, or just one if it has none. Every candidate has a list.
+  - A list is empty until the member has answered something that its office is asked. Then it has each of that office's candidates once, closest first and then by name.
+  - Each distance comes from that member's saved answers and that candidate's own replies, to just the statements that they're asked. A skip is 4 points, a double statement counts twice, and the greatest distance is that of skipping everything.
+  - A place is one more than the number of closer candidates for that office, and no statement is farther apart than the biggest disagreement.
   - If a candidate answered any statement differently from the member, the biggest such disagreement is in their match, whatever they skipped. A match only has two disagreements if the biggest is a skip.
   - Leaving out replies never improves a candidate's place, distance or percentage, and never worsens a rival's place (src/dodging.stet).
-  - The comparison with one candidate, and the replies by statement, put each published reply under its own author.
+  - Other offices' candidates and statements, and any answer or reply to those, make no difference to an office's list (src/apart.stet).
+  - The comparison with one candidate, and the replies by statement, put each published reply under its own author, and leave out a candidate just where they weren't asked.
 - **The percentage's formula, and which of two equal disagreements is shown** (share/closeness.stet). These are proved of the functions that work them out. That the page passes on the right score is only tested.
 - **Secrets don't change what others are sent,** not even a refusal (src/secrecy.stet).
   - No query that a member can call depends on another member's answers, or on someone else's replies or introduction before publication.
-  - The secretary's desk depends on no member's answers, and only on how many replies each candidate has written. A secretary who is standing is refused it.
+  - Nor does any depend on a reply that someone else has set aside, even after publication.
+  - The secretary's desk depends on no member's answers, and only on how many of the statements that each candidate is asked have a reply. A secretary who is standing is refused it. Comparing the counts around a move can tell which have one, which is the open question in NOTES.md.
   - Writing a reply or an answer ends the same way whatever anyone else has written.
   - A draft makes no difference to what a member is sent about an election, and is never in their list. That goes for a secretary who is standing in it too, though the desk's refusal tells them that it exists.
 
 The proofs take Stet's store, sign-in and order of names on trust, and that the server passes each export its real caller. They go by account, so they don't stop a candidate from running the election with a second one. They say nothing about timing, or about a call that panics. The store's rules are about changes, so they don't vouch for rows that were restored or that another release saved. The proofs of secrecy cover the routes that are listed for them, and src/secrecy.tests fails if the server has a route that's neither there nor in its list of those left out.
 
 ## What's checked as it runs
-- That a reply has a position and an explanation, that each text is within its length, and that an open election has a statement. These are in the types.
+- That a reply has a position and an explanation, that each text is within its length, that an office has 1 to 20 seats, and that an open election has a statement. That nothing names an office that the election doesn't have, and that once it's open, each office is asked something and each candidate has one, if there are any. These are in the types.
 - That only a secretary sets someone else's name, and that no change gives a role to someone who ends it as a candidate in an unpublished election (each a `guard_rule` in src/state.stet).
 
 ## What's only tested
 - That the secretary's mutations, the list of people and the routes about accounts leak no reply, introduction or answer, and that email addresses are only for secretaries. src/access.tests plays each scene twice, with different secrets, and compares what outsiders are sent. It leaves out Stet's own routes, such as the one that tells an open page that something has changed.
-- That the secretary's calls work when they should, that statements are saved as they're written and ordered, and that refusals are in plain words.
-- That an election's overview lists its candidates, each with their own introduction.
+- That the secretary's calls work when they should, that offices and statements are saved as they're written, ordered and copied, that offices' names differ, and that refusals are in plain words.
+- That an election's overview lists its candidates, each with their own office and introduction, and counts a candidate's progress by what they're asked.
+- Which cards are highlighted, and when a list says that there's a tie.
 - That the desk marks just the candidates who can't sign in, and that signing out asks before it erases typing.
-- That older data with a candidate who holds a role still opens. test/old_data is a small store that an earlier release saved (src/old_data.tests).
-- That the whole server, from sign-in to a restart, agrees with a plain model on generated elections (src/model.tests).
+- That older data with a candidate who holds a role still opens. test/old_data is a small store that an earlier release saved (src/old_data.tests). test/before_offices is another, from before there were offices (src/before_offices.tests).
+- That the whole server, from sign-in to a restart, agrees with a plain model on generated elections, with offices and without (src/model.tests).
 - Everything on the page, the mail, and what happens after a race, a lost reply or a power cut.
 
 Nothing is encrypted. Whoever can read the server's files or backups can read sealed replies and members' answers, even erased ones until the log is compacted, and its log shows who has been answering, and how often they've changed a double mark. So it shouldn't be hosted by a candidate.
 
 ## Where things are
-- share/ has the scale and the arithmetic, which the server and the page both use.
-- src/ is the server. Start at state.stet for the data and its rules, and access.stet for who may see what. rows.stet and match_rules.stet are only for claims. The .tests files are the tests, and board.tests has the election that they share.
+- share/ has the scale, the offices and the arithmetic, which the server and the page both use.
+- src/ is the server. Start at state.stet for the data and its rules, and access.stet for who may see what. rows.stet and match_rules.stet are only for claims. The .tests files are the tests, and board.tests has the election that they share. slate.tests has one with offices.
 - site/ is the page, which starts in site/src/app.stet. Its Portuguese is in site/catalogs/pt.json, and `stet build` lists any sentence that's missing there. No native speaker has reviewed it.
 
-The page uses Stet's look, data table, sortable list, combobox, dialogs, menus, toasts and shortcuts. It leaves out the tabs widget, since each of an election's sections has an address and so is a link. It leaves out MultiSelect too, since removing a candidate deletes their replies and has to be confirmed, and each has a progress bar that wouldn't fit in a chip.
+The page uses Stet's look, data table, sortable list, combobox, dialogs, menus, toasts and shortcuts. It leaves out the tabs widget, since each of an election's sections has an address and so is a link, and the offices' lists are all on one page, with links that stay in view on a phone. It leaves out MultiSelect too, since removing a candidate deletes their replies and has to be confirmed, and each has a progress bar that wouldn't fit in a chip. A statement's offices are checkboxes, since there are only a few, and they're best seen all at once.
 
 ## Putting it online
-For a hosting service, run `stet release --verify --target x86_64-linux-gnu` and then `stet deploy docker`, which adds a Dockerfile and out/backup. Ship everything in out/, and give it these settings. `stet doc DEPLOY BACKUPS` has the rest.
+For a hosting service, run `stet release --verify --target x86_64-linux-gnu` and then `stet deploy docker`, which adds a Dockerfile and out/backup. Ship everything in out/, and give it these settings. `stet doc DEPLOY BACKUPS` has the rest. A release from before offices won't start on data that has any, so back up before you upgrade.
 - HOST=0.0.0.0 serves other machines, and PORT is 8080 by default. HOSTS lists the names that people call it by, separated by commas, such as notes.example.com or a router's nas.lan or nas.fritz.box. The server refuses any other, apart from an address or a local name such as localhost.
 - STET_BEHIND_PROXY=https says that a proxy in front of it handles TLS. With no proxy, as on a local network, set it to `none`. Passwords and cookies then travel unencrypted.
 - DATA is the folder that it saves in, which has to be on a disk that lasts. After the first start, set DATA_THERE=1, so that it won't start empty if that disk is missing. Back it up with `out/backup --from FOLDER --to NEW_FOLDER`, and never with cp.
