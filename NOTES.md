@@ -3,9 +3,11 @@
 ## Open questions
 Each says what the app does today.
 
-- **May a secretary learn which statements a candidate has answered, by moving them?** The desk
-  counts only the replies to what they're asked, so comparing the counts before and after a move can
-  tell that, though never what a reply says. The candidate is emailed at each move.
+- **Which skips should count against a candidate in a tie?** The tie-break was asked to count only
+  replies. But where a member strongly agrees or strongly disagrees, the opposite reply is as far
+  away as a skip, so hiding it would win a tie and break rule 11. So a skip counts there. It doesn't
+  where the member only agrees or disagrees, since it's farther than any reply and so can't help.
+  Counting those too would be simpler to explain, and would also keep rule 11.
 
 ## Rules that must always hold
 There are three roles: member, secretary and admin. An admin can do all that a secretary can, and
@@ -29,8 +31,8 @@ the statements for everyone and those for their office, and any other reply of t
 7. Only a secretary runs an election, and never one that they're standing in.
 8. Nobody but the member can read or change a member's answers, or see their matches.
 9. Members answer only after the replies are published.
-10. Each office's candidates are listed closest first, and a statement that matters double counts twice.
-11. A skipped statement counts as the greatest distance, so dodging never improves a match or a place. What a candidate wasn't asked is never a skip.
+10. Each office's candidates are listed closest first, whatever their counts in the tie-break, and a statement that matters double counts twice.
+11. A skipped statement counts as the greatest distance, and dodging never improves a match or a place, even in a tie. What a candidate wasn't asked is never a skip.
 12. Each match shows the member's biggest disagreement with that candidate, if they have any. If the candidate answered any statement differently, it shows the biggest such disagreement, whatever they skipped.
 13. Until publication, no candidate disables, re-invites or otherwise changes a rival's account.
 14. No step, nor two at once, makes anyone both a candidate in an unpublished election, even a draft, and a secretary or an admin.
@@ -46,7 +48,9 @@ Rules 1, 7, 13 and 14 cover the whole election, across offices.
 - A statement that a candidate skips is 4 steps away, wherever the member stands. So for a neutral member, it's farther than any answer could be.
 - A statement that a member skips counts for no candidate, even if it's marked double. With no answers, there are no matches, and an office has no ranking until they've answered something that it's asked.
 - Closeness is 100% less the distance's share of the greatest possible one, rounded down.
-- The order goes by distance, and not by the rounded percentage. Candidates at the same distance share a place, and are listed by name.
+- The order goes by distance, and not by the rounded percentage. At the same distance, the candidate with the lower count against the member comes first. Those with the same count too share a place, and are listed by name. A place is one more than the number of candidates ahead.
+- A candidate is *against* a member on a statement if one agrees and the other disagrees, strongly or not, or if the candidate skipped one on which the member strongly agrees or strongly disagrees. A neutral answer, from either, is never against. A double statement counts twice.
+- Where the candidates at one distance in a list don't all have the same count, each of their cards gives its count in words. No other card does.
 - The biggest disagreement counts the double marks. Of equals, one that was answered comes before a skip, and then the earlier statement.
 - Where the biggest disagreement is a skip, the card shows it, and then the biggest that was answered, if any, each under its own label.
 - An office has 1 to 20 seats, and a name of up to 60 characters that isn't blank. Names in an election differ, ignoring case and outer spaces, but not accents.
@@ -56,6 +60,7 @@ Rules 1, 7, 13 and 14 cover the whole election, across offices.
 - Opening is refused while a candidate has no office or an office is asked nothing, and the message names the first such.
 - A statement has the same number on every screen, so a candidate's may have gaps.
 - Until publication, the secretary can move a candidate to another office. The candidate can still read the replies that this sets aside, under their questionnaire.
+- By comparing the desk's counts around a move, a secretary may work out which statements have a reply, though never what a reply says.
 - Matches come as one list for each office, in the secretary's order, and the overview and the desk group candidates likewise. Each has links to its offices.
 - In an office's list, cards whose place is at most its seats are highlighted, in words too, and it says so if a tie highlights more than that. With no offices, first place is only colored.
 - All offices are published together. One with no candidate is named in the question before publishing, which is still allowed.

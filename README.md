@@ -35,7 +35,7 @@ Nobody can be a secretary or an admin while standing in an unpublished election.
 - **Secrets don't change what others are sent,** not even a refusal (src/secrecy.stet).
   - No query that a member can call depends on another member's answers, or on someone else's replies or introduction before publication.
   - Nor does any depend on a reply that someone else has set aside, even after publication.
-  - The secretary's desk depends on no member's answers, and only on how many of the statements that each candidate is asked have a reply. A secretary who is standing is refused it. Comparing the counts around a move can tell which have one, which is the open question in NOTES.md.
+  - The secretary's desk depends on no member's answers, and only on how many of the statements that each candidate is asked have a reply. A secretary who is standing is refused it. Comparing the counts around a move can tell which have one, which NOTES.md allows.
   - Writing a reply or an answer ends the same way whatever anyone else has written.
   - A draft makes no difference to what a member is sent about an election, and is never in their list. That goes for a secretary who is standing in it too, though the desk's refusal tells them that it exists.
 
