@@ -61,6 +61,22 @@ pub fn Comparison.greatest_distance(self) -> Int {
   widest_gap * weight(@answer.position, @answer.is_double)
 }
 
+// Whether the two are on opposite sides. A skip is against a strong position too, since it's no
+// farther from one than the opposite reply is, and hiding that reply mustn't win a tie.
+fn is_against(member: Position, candidate: Position?) -> Bool {
+  position = candidate else return member is :strongly_agree | :strongly_disagree
+  (mine, middle, theirs) = (member.step(), Position.neutral.step(), position.step())
+  mine < middle < theirs or theirs < middle < mine
+}
+
+fn Comparison.against_count(self) -> Int {
+  mine = @answer.position else return 0
+  if is_against(mine, @reply?.position) { weight(mine, @answer.is_double) } else { 0 }
+}
+
+// How often the candidate is against the member, which breaks a tie in distance.
+pub fn against_count(comparisons: [Comparison]) -> Int { comparisons.sum(it => it.against_count()) }
+
 // A candidate's distance from a member, out of the greatest that it could have been.
 pub data Score { distance: Int, out_of: Int }
 
