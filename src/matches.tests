@@ -67,10 +67,12 @@ test "marking a statement double can change who is closest" with scenarios {
     expect mel.send(Server.matches.mine(race.id)).lists[0].matches
         .map(it => "{it.place} {it.candidate.name}")
       == ["1 ana", "1 caio", "3 bia"]
+
+    // Bia is then as close as Caio, but she's against Mel on dues.
     mel.send(race.doubling(2))
     expect mel.send(Server.matches.mine(race.id)).lists[0].matches
-        .map(it => "{it.place} {it.candidate.name}")
-      == ["1 bia", "1 caio", "3 ana"]
+        .map(it => "{it.place} {it.candidate.name} {it.score.distance}")
+      == ["1 caio 3", "2 bia 3", "3 ana 4"]
   })
 }
 

@@ -66,13 +66,32 @@ fn Model.distance(self, member: Person, candidate: Person) -> Int {
   @asked(candidate).sum(topic => @points(member, @replies.get((candidate, topic)), topic))
 }
 
+fn Model.against(self, member: Person, candidate: Person) -> Int {
+  @asked(candidate).sum(topic => {
+    answer = @answer(member, topic)
+    mine = answer.position?.name else return 0
+    is_against = if @replies.get((candidate, topic))?.position.name is some(theirs) {
+      mine != "neutral"
+        and theirs != "neutral"
+        and mine.contains("disagree") != theirs.contains("disagree")
+    } else {
+      mine.starts_with("strongly")
+    }
+
+    if not is_against { 0 } else if answer.is_double { 2 } else { 1 }
+  })
+}
+
 fn Model.ranking(self, race: Race, member: Person, post: Post?) -> List<Text> {
   rivals = Person.all.filter(it => @posts.get(it) == post)
   out_of = @topics_for(post).sum(topic => @points(member, none, topic))
   if out_of == 0 { return [] }
-  rivals.sorted_by(it => (@distance(member, it), it.name)).map(candidate => {
-    distance = @distance(member, candidate)
-    place = 1 + rivals.count(rival => @distance(member, rival) < distance)
+  rivals.sorted_by(it => (@distance(member, it), @against(member, it), it.name)).map(candidate => {
+    (distance, against) = (@distance(member, candidate), @against(member, candidate))
+    closer = rivals.count(it => @distance(member, it) < distance)
+    less_against =
+      rivals.count(it => @distance(member, it) == distance and @against(member, it) < against)
+    place = 1 + closer + less_against
     percent = 100 - (100 * distance).ceil_div(out_of)
     worst_first = @topics_for(post).sorted_by(topic => {
       reply = @replies.get((candidate, topic))
@@ -92,7 +111,7 @@ fn Model.ranking(self, race: Race, member: Person, post: Post?) -> List<Text> {
       ""
     }
 
-    "{place} {candidate.name} {distance}/{out_of} {percent}% {biggest} | {also}"
+    "{place} {candidate.name} {distance}/{out_of} {percent}% {against} {biggest} | {also}"
   })
 }
 
@@ -193,7 +212,7 @@ fn Model.compare(self, race: Race, person: Person) {
     score = "{it.score.distance}/{it.score.out_of} {it.score.percent()}%"
     biggest = it.biggest_disagreement?.statement.wording.text else ""
     also = it.answered_disagreement?.statement.wording.text else ""
-    "{it.place} {it.candidate.name} {score} {biggest} | {also}"
+    "{it.place} {it.candidate.name} {score} {it.against_count} {biggest} | {also}"
   }))
 
   posts: List<Post?> = if @office_ids.is_empty() { [none] } else { [:chair, :council] }

@@ -59,10 +59,10 @@ test "a member answers each statement once, and gets a list for each office"
     expect lists(tab) == [
       president,
       treasurer,
-      "Fiscal council 2 seats | Because of a tie, 3 candidates are highlighted for 2 seats. | "
-        + "1 | davi | {among} | 100% | 2 | caio | {among} | 83% | 2 | eva | {among} | 83%",
+      "Fiscal council 2 seats | 1 | davi | {among} | 100% | 2 | caio | {among} | 83% | "
+        + "3 | eva | 83%",
     ]
-    expect tab.texts(css(".closest h3")) == ["ana", "davi", "caio", "eva"]
+    expect tab.texts(css(".closest h3")) == ["ana", "davi", "caio"]
     expect tab.texts(css(".office:nth-of-type(1) .disagreement :is(p:not(.muted), .position)")) == [
       board.travel, "Disagree", "Strongly disagree",
       board.travel, "Disagree", "No answer",
@@ -220,8 +220,9 @@ test "the longest names of offices don't widen a phone's page" with scenarios, t
 
 test "a member can read the lists in Portuguese" with scenarios, test_tabs {
   play(() => {
-    race = published()
-    tab = mel_in(race).open_tab("/elections/{race.id}/matches?lang=pt")
+    (race, noa) = (published(), joined("noa"))
+    noa.send(race.answering(1, :neutral))  // This ties everyone for Fiscal council.
+    tab = noa.open_tab("/elections/{race.id}/matches?lang=pt")
     expect lists(tab)[1] == "Treasurer 1 vaga | Ninguém concorre a este cargo."
     expect tab.is_visible("Por causa de um empate, há 3 candidaturas em destaque para 2 vagas.")
     expect tab.is_visible("Maior afinidade para a vaga")
