@@ -29,7 +29,8 @@ fn mel_in(race: Slate) -> TestClient {
 
 // Each list's heading and notes, and each card's place, name, marks and percentage.
 fn lists(tab: BrowserTab) -> List<Text> {
-  parts = "h2, h3, .nobody, .tie, .invitation, .place, .seated, .skipped, .closeness strong"
+  parts =
+    "h2, h3, .nobody, .tie, .invitation, .place, .seated, .against, .skipped, .closeness strong"
   [1, 2, 3].map(n => tab.texts(css(".office:nth-of-type({n}) :is({parts})")).join(" | "))
 }
 
@@ -59,8 +60,9 @@ test "a member answers each statement once, and gets a list for each office"
     expect lists(tab) == [
       president,
       treasurer,
-      "Fiscal council 2 seats | 1 | davi | {among} | 100% | 2 | caio | {among} | 83% | "
-        + "3 | eva | 83%",
+      "Fiscal council 2 seats | 1 | davi | {among} | 100% | "
+        + "2 | caio | {among} | Tie-break: against you 0 times | 83% | "
+        + "3 | eva | Tie-break: against you 1 time | 83%",
     ]
     expect tab.texts(css(".closest h3")) == ["ana", "davi", "caio"]
     expect tab.texts(css(".office:nth-of-type(1) .disagreement :is(p:not(.muted), .position)")) == [

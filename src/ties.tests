@@ -1,6 +1,6 @@
 // Candidates at the same distance. The figures were worked out by hand.
 import calls { Edit }
-import test_tabs { BrowserTab, css }
+import test_tabs { BrowserTab, css, wait }
 import server/scenarios { TestClient }
 import ../share/details { Details }
 import ../share/office { Terms }
@@ -66,15 +66,19 @@ fn Voter.set_double(self, index: Int, is_double: Bool) {
 
 fn Voter.open_matches(self) -> BrowserTab { @client.open_tab("/elections/{@id}/matches") }
 
-// Each card's place, name and percentage.
+// Each card's place, name, count if it gives one, and percentage.
 fn cards(tab: BrowserTab) -> List<Text> {
-  parts = ".place, h2, h3, .closeness strong"
+  parts = ".place, h2, h3, .against, .closeness strong"
   List.filled_by(tab.count(css(".match")), i => {
     tab.texts(css(".match:nth-child({i + 1}) :is({parts})")).join(" | ")
   })
 }
 
 fn highlighted(tab: BrowserTab) -> List<Text> { tab.texts(css(".closest :is(h2, h3)")) }
+
+const zero = "Tie-break: against you 0 times"
+const once = "Tie-break: against you 1 time"
+const twice = "Tie-break: against you 2 times"
 
 const council: List<Runner> = [
   Runner { name: "ana", positions: [:agree, :agree, :disagree, :neutral] },
@@ -95,9 +99,9 @@ test "the count only breaks a tie, and equal counts still share a place" with sc
     tab = mel_in_council(council).open_matches()
     expect cards(tab) == [
       "1 | ana | 93%",
-      "2 | caio | 87%",
-      "2 | davi | 87%",
-      "4 | bia | 87%",
+      "2 | caio | {zero} | 87%",
+      "2 | davi | {zero} | 87%",
+      "4 | bia | {once} | 87%",
       "5 | eva | 75%",
     ]
     expect highlighted(tab) == ["ana", "caio", "davi"]
@@ -108,12 +112,8 @@ test "the count only breaks a tie, and equal counts still share a place" with sc
 test "a tie that's broken highlights no extra card" with scenarios, test_tabs {
   play(() => {
     tab = mel_in_council(council.filter(it => it.name != "davi")).open_matches()
-    expect cards(tab) == [
-      "1 | ana | 93%",
-      "2 | caio | 87%",
-      "3 | bia | 87%",
-      "4 | eva | 75%",
-    ]
+    expect cards(tab)
+      == ["1 | ana | 93%", "2 | caio | {zero} | 87%", "3 | bia | {once} | 87%", "4 | eva | 75%"]
     expect highlighted(tab) == ["ana", "caio"] and tab.count(css(".tie")) == 0
   })
 }
@@ -144,20 +144,13 @@ test "with no offices, a tie is broken too, and a double statement counts twice"
     voter = voter_in(none, runners, [:agree, :agree, :agree])
     voter.set_double(0, true)
     tab = voter.open_matches()
-    expect cards(tab) == [
-      "1 | caio | 75%",
-      "2 | ana | 75%",
-      "2 | bia | 75%",
-    ]
+    expect cards(tab)
+      == ["1 | caio | {once} | 75%", "2 | ana | {twice} | 75%", "2 | bia | {twice} | 75%"]
     expect highlighted(tab) == ["caio"]
 
     voter.set_double(0, false)
     tab.reload()
-    expect cards(tab) == [
-      "1 | ana | 83%",
-      "2 | caio | 66%",
-      "3 | bia | 66%",
-    ]
+    expect cards(tab) == ["1 | ana | 83%", "2 | caio | {once} | 66%", "3 | bia | {twice} | 66%"]
   })
 }
 
@@ -170,10 +163,36 @@ test "a candidate who skips doesn't get ahead of one who owns up" with scenarios
     ]
 
     // Caio's skip hides nothing: any reply of his would have been closer.
-    expect cards(voter_in(none, runners, [:strongly_agree, :agree]).open_matches()) == [
-      "1 | caio | 50%",
-      "2 | ana | 50%",
-      "2 | bia | 50%",
-    ]
+    expect cards(voter_in(none, runners, [:strongly_agree, :agree]).open_matches())
+      == ["1 | caio | {zero} | 50%", "2 | ana | {once} | 50%", "2 | bia | {once} | 50%"]
+  })
+}
+
+test "the tie-break is explained, in both languages" with scenarios, test_tabs {
+  play(() => {
+    tab = mel_in_council(council).open_matches()
+    method = tab.texts(css(".method li")).join(" ")
+    expect method.contains("At the same distance, whoever is against you fewer times comes first.")
+    expect method.contains("when they skipped a statement that you strongly agree or strongly")
+
+    tab.click("Account menu")
+    tab.click("Português")
+    expect tab.texts(css(".against"))
+      == ["0 vezes", "0 vezes", "1 vez"].map(times => "Desempate: contra você {times}")
+    translated = tab.texts(css(".method li")).join(" ")
+    expect translated.contains("vem primeiro quem está contra você menos vezes.")
+    expect translated.contains("quando ela pulou uma afirmação com que você concorda totalmente")
+  })
+}
+
+test "on a laptop, the explanation fits the window while the list scrolls"
+    with scenarios, test_tabs {
+  play(() => {
+    tab = mel_in_council(council).open_matches()
+    tab.resize(1280, 640)
+    tab.click(css(".office-links a"))
+    wait(1s)
+    aside = tab.bounding_box(css("aside"))
+    expect 0.0 <= aside.y and aside.y + aside.height <= 640.0
   })
 }

@@ -46,6 +46,7 @@
   "site/src/candidate_list.Say.remove: Remove {name} ({email})": "Remover {name} ({email})",
   "site/src/candidate_screen.Say.apart: {points, plural, =0 {Same answer} one {# point apart} other {# points apart}}": "{points, plural, =0 {Mesma resposta} one {# ponto de distância} other {# pontos de distância}}",
   "site/src/home_screen.Say.counts: {candidates, plural, one {# candidate} other {# candidates}} · {statements, plural, one {# statement} other {# statements}}": "{candidates, plural, =0 {# candidaturas} one {# candidatura} other {# candidaturas}} · {statements, plural, =0 {# afirmações} one {# afirmação} other {# afirmações}}",
+  "site/src/matches_screen.Say.against: {count, plural, one {Tie-break: against you # time} other {Tie-break: against you # times}}": "{count, plural, =0 {Desempate: contra você # vezes} one {Desempate: contra você # vez} other {Desempate: contra você # vezes}}",
   "site/src/matches_screen.Say.compare: Compare all answers with {name}": "Comparar todas as respostas com {name}",
   "site/src/matches_screen.Say.seated: {seats, plural, one {Closest for the seat} other {Among the closest for the # seats}}": "{seats, plural, one {Maior afinidade para a vaga} other {Entre as maiores afinidades para as # vagas}}",
   "site/src/matches_screen.Say.skipped: {count, plural, one {Skipped # statement that you answered} other {Skipped # statements that you answered}}": "{count, plural, one {Pulou # afirmação que você respondeu} other {Pulou # afirmações que você respondeu}}",
@@ -73,6 +74,7 @@
   "site/src/statement_text.Say.only_for: For {names}": "Para {names}",
   "site/src/statements_screen.Say.silent: No answer from {names}": "Sem resposta de {names}",
   "text: (what you haven't saved will be lost)": "(o que você não salvou será perdido)",
+  "text: A candidate is against you when you agree and they disagree, or the reverse, and when they skipped a statement that you strongly agree or strongly disagree with. A neutral answer is never against, and what matters double counts twice here too.": "Uma candidatura está contra você quando você concorda e ela discorda, ou o contrário, e quando ela pulou uma afirmação com que você concorda totalmente ou de que discorda totalmente. Uma resposta neutra nunca conta como contra, e o que vale em dobro também conta duas vezes aqui.",
   "text: A change made by the previous account may or may not have been saved.": "Uma alteração feita pela conta anterior pode ou não ter sido salva.",
   "text: A change wasn't kept, because its item has been closed, replaced or removed.": "Uma alteração não foi mantida, porque o item foi fechado, substituído ou removido.",
   "text: A password has to be 1 to 4,096 bytes.": "A senha deve ter de 1 a 4.096 bytes.",
@@ -103,6 +105,7 @@
   "text: Answer a statement or more, and you'll see here who comes closest to you.": "Responda a pelo menos uma afirmação para ver aqui quem mais se aproxima de você.",
   "text: Answer the rest": "Responder às restantes",
   "text: Anything that they've written will be deleted.": "Tudo o que essa pessoa escreveu será excluído.",
+  "text: At the same distance, whoever is against you fewer times comes first. If that's equal too, they share a place.": "Com a mesma distância, vem primeiro quem está contra você menos vezes. Se isso também empatar, as candidaturas dividem a colocação.",
   "text: Back": "Voltar",
   "text: Before you vote for the board, see whose positions come closest to your own.": "Antes de votar para a diretoria, veja quem tem as posições mais próximas das suas.",
   "text: Board elections": "Eleições da diretoria",

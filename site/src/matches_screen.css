@@ -5,6 +5,7 @@
 .closest { border-color: var(--primary); box-shadow: 0 0 0 1px var(--primary) }
 .closest .place { background: var(--gold); color: var(--on-gold) }
 .seated { display: block; color: var(--primary-text); font-weight: 600 }
+.against { display: block }
 
 .who { display: flex; flex-wrap: wrap; align-items: center; gap: 0.75rem }
 .who > div { flex: 1 1 9rem; min-width: 0 }
@@ -20,3 +21,9 @@
 
 .method { display: grid; gap: 0.4rem; margin: 0; padding-inline-start: 1.1rem; font-size: 0.9rem }
 .method li { margin: 0 }
+
+/* This stays in view beside the lists, and can be taller than a laptop's window. */
+@media (width >= 56rem) {
+  .about-matches { max-height: calc(100dvh - 5.5rem); overflow-y: auto }
+  .about-matches > * { flex: none }
+}

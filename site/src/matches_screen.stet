@@ -13,6 +13,7 @@ import ./sides { Sides }
 
 table Say                     | text: Literal? {
   skipped(count: Int)         | `{count, plural, one {Skipped # statement that you answered} other {Skipped # statements that you answered}}`
+  against(count: Int)         | `{count, plural, one {Tie-break: against you # time} other {Tie-break: against you # times}}`
   compare(name: Text)         | `Compare all answers with {name}`
   seated(seats: Int)          | `{seats, plural, one {Closest for the seat} other {Among the closest for the # seats}}`
   tie(count: Int, seats: Int) | `Because of a tie, {count} candidates are highlighted for {seats, plural, one {# seat} other {# seats}}.`
@@ -44,7 +45,7 @@ view MatchesScreen(id: Text) at "/elections/{id}/matches" in ElectionLayout {
           }
         }
       </div>
-      <aside class="card stack">
+      <aside class="card stack about-matches">
         <Meter done={@mine.answer_count} total={@mine.statement_count}/>
         <a class="button" href="/elections/{id}/answer">
           if @mine.answer_count < @mine.statement_count {
@@ -88,13 +89,27 @@ view OfficeMatches(id: Text, office: Office, list: MatchList) {
 // Here and below, `seats` is none if the election has no offices.
 fn is_highlighted(found: Match, seats: Int?) -> Bool { found.place <= (seats else 1) }
 
+// Whether someone else in the list is at the same distance, but has another count.
+fn is_in_broken_tie(found: Match, matches: [Match]) -> Bool {
+  matches.any(
+    it => it.score.distance == found.score.distance and it.against_count != found.against_count
+  )
+}
+
 view MatchCards(id: Text, matches: List<Match>, seats: Int?) {
   <ol class="stack matches">
-    for found in matches key found.candidate.id { <MatchCard id={id} found={found} seats={seats}/> }
+    for found in matches key found.candidate.id {
+      <MatchCard
+        id={id}
+        found={found}
+        seats={seats}
+        shows_count={is_in_broken_tie(found, matches)}
+      />
+    }
   </ol>
 }
 
-view MatchCard(id: Text, found: Match, seats: Int?) {
+view MatchCard(id: Text, found: Match, seats: Int?, shows_count: Bool) {
   live name = found.candidate.name
 
   <li class="card stack match" class.closest={is_highlighted(found, seats)}>
@@ -107,6 +122,9 @@ view MatchCard(id: Text, found: Match, seats: Int?) {
           if is_highlighted(found, count) { <small class="seated">{say(:seated(count))}</small> }
         } else {
           <h2>{@name}</h2>
+        }
+        if shows_count {
+          <small class="muted against">{say(:against(found.against_count))}</small>
         }
         if found.skipped_count > 0 {
           <small class="warning skipped">{say(:skipped(found.skipped_count))}</small>
@@ -173,6 +191,16 @@ view Method(has_offices: Bool) {
       {translate("What matters double to you counts twice, and what you skipped doesn't count.")}
     </li>
     <li>{translate("No points apart is 100%, and as far apart as possible is 0%.")}</li>
+    <li>
+      {translate(
+        "At the same distance, whoever is against you fewer times comes first. If that's equal too, they share a place."
+      )}
+    </li>
+    <li>
+      {translate(
+        "A candidate is against you when you agree and they disagree, or the reverse, and when they skipped a statement that you strongly agree or strongly disagree with. A neutral answer is never against, and what matters double counts twice here too."
+      )}
+    </li>
     if has_offices {
       <li>
         {translate("Each office's list counts only the statements that its candidates were asked.")}
