@@ -44,6 +44,7 @@ pub spec fn is_right(found: Match, db: State, id: Str, contest: Contest, sheet: 
   submission = rows.submission(db, id, found.candidate.id)
   found.score.distance == distance(statements, sheet, submission)
     and found.score.out_of == greatest_distance(statements, sheet)
+    and found.against_count == against_count(statements, sheet, submission)
     and found.place == place(db, id, contest, sheet, found.candidate.id)
     and found.skipped_count == skipped_count(statements, sheet, submission)
     and is_biggest_disagreement(found.biggest_disagreement, statements, sheet, submission)
@@ -76,6 +77,22 @@ spec fn points_on(statement: Statement, sheet: Sheet, submission: Submission) ->
   points_apart(answer_to(statement, sheet), submission.replies.get(statement.id))
 }
 
+spec fn times_against(answer: Answer, reply: Reply?) -> Int {
+  mine = answer.position else return 0
+  is_against = match reply?.position {
+    some(:agree | :strongly_agree) => mine is :disagree | :strongly_disagree
+    some(:disagree | :strongly_disagree) => mine is :agree | :strongly_agree
+    some(:neutral) => false
+    none => mine is :strongly_agree | :strongly_disagree
+  }
+
+  if not is_against { 0 } else if answer.is_double { 2 } else { 1 }
+}
+
+spec fn against_on(statement: Statement, sheet: Sheet, submission: Submission) -> Int {
+  times_against(answer_to(statement, sheet), submission.replies.get(statement.id))
+}
+
 // ## One candidate
 
 pub spec fn distance(statements: [Statement], sheet: Sheet, submission: Submission) -> Int {
@@ -85,6 +102,10 @@ pub spec fn distance(statements: [Statement], sheet: Sheet, submission: Submissi
 // The distance of a candidate who skipped everything.
 pub spec fn greatest_distance(statements: [Statement], sheet: Sheet) -> Int {
   statements.sum(it => points_apart(answer_to(it, sheet), none))
+}
+
+pub spec fn against_count(statements: [Statement], sheet: Sheet, submission: Submission) -> Int {
+  statements.sum(it => against_on(it, sheet, submission))
 }
 
 pub spec fn skipped_count(statements: [Statement], sheet: Sheet, submission: Submission) -> Int {
@@ -148,19 +169,32 @@ spec fn is_farthest_reply(
 
 // ## All the candidates
 
-// The closest comes first, and those who are equally close go by name.
+// The closest comes first, then whoever is against the member less, and the rest go by name.
 pub spec fn is_in_order(matches: [Match]) -> Bool {
   every i in 1..matches.size {
     (above, below) = (matches[i - 1], matches[i])
     above.score.distance < below.score.distance
       or (above.score.distance == below.score.distance
+        and above.against_count < below.against_count)
+      or (above.score.distance == below.score.distance
+        and above.against_count == below.against_count
         and text_order.sort_key(above.candidate.name) <= text_order.sort_key(below.candidate.name))
   }
 }
 
-// One more than the number of candidates who are closer to the member.
+pub spec fn closer_is_ahead(matches: [Match]) -> Bool {
+  every i in 0..matches.size {
+    every j in 0..matches.size {
+      if matches[i].score.distance < matches[j].score.distance {
+        i < j and matches[i].place < matches[j].place
+      }
+    }
+  }
+}
+
+// One more than the number of candidates who are ahead.
 pub spec fn place(db: State, id: Str, contest: Contest, sheet: Sheet, candidate_id: Str) -> Int {
-  1 + closer_than(distance_to(db, id, contest, sheet, candidate_id), db, id, contest, sheet)
+  1 + ahead_of(standing(db, id, contest, sheet, candidate_id), db, id, contest, sheet)
 }
 
 pub spec fn distance_to(
@@ -173,8 +207,20 @@ pub spec fn distance_to(
   distance(contest.statements, sheet, rows.submission(db, id, candidate_id))
 }
 
-pub spec fn closer_than(limit: Int, db: State, id: Str, contest: Contest, sheet: Sheet) -> Int {
-  contest.candidates.count(it => distance_to(db, id, contest, sheet, it.id) < limit)
+// Pairs compare by their first parts, so the count only decides between equal distances.
+pub spec fn standing(
+  db: State,
+  id: Str,
+  contest: Contest,
+  sheet: Sheet,
+  candidate_id: Str,
+) -> (Int, Int) {
+  count = against_count(contest.statements, sheet, rows.submission(db, id, candidate_id))
+  (distance_to(db, id, contest, sheet, candidate_id), count)
+}
+
+pub spec fn ahead_of(limit: (Int, Int), db: State, id: Str, contest: Contest, sheet: Sheet) -> Int {
+  contest.candidates.count(it => standing(db, id, contest, sheet, it.id) < limit)
 }
 
 // ## All replies

@@ -88,18 +88,7 @@ fn ranked(db: State, id: Str, contest: Contest, sheet: Sheet) -> List<Match> {
   prove identical(contenders, contenders_in(db, id, contest, sheet))
   prove contenders.map(it => it.candidate) == in_order
   prove every it in contenders {
-    closeness.score(it.comparisons).distance
-      == match_rules.distance_to(db, id, contest, sheet, it.candidate.id)
-  }
-
-  prove every limit: Int {
-    contenders.count(it => closeness.score(it.comparisons).distance < limit)
-      == in_order.count(it => match_rules.distance_to(db, id, contest, sheet, it.id) < limit)
-  }
-
-  prove every limit: Int {
-    match_rules.closer_than(limit, db, id, contest, sheet)
-      == in_order.count(it => match_rules.distance_to(db, id, contest, sheet, it.id) < limit)
+    it.standing() == match_rules.standing(db, id, contest, sheet, it.candidate.id)
   }
 
   // This step keeps the proof of the order quick.
@@ -110,7 +99,18 @@ fn ranked(db: State, id: Str, contest: Contest, sheet: Sheet) -> List<Match> {
     }
   }
 
-  ranking.rank(contenders)
+  matches = ranking.rank(contenders)
+  prove every it in matches {
+    it.standing() == match_rules.standing(db, id, contest, sheet, it.candidate.id)
+  }
+
+  prove every it in matches {
+    it.place == match_rules.place(db, id, contest, sheet, it.candidate.id)
+  } by {
+    counts_agree(contenders, it.standing(), db, id, contest, sheet)
+  }
+
+  matches
 }
 
 fn contender(
@@ -129,6 +129,8 @@ fn contender(
     == match_rules.distance(statements, sheet, theirs)
   claim closeness.score(result.comparisons).out_of
     == match_rules.greatest_distance(statements, sheet)
+  claim closeness.against_count(result.comparisons)
+    == match_rules.against_count(statements, sheet, theirs)
   claim result.comparisons.count(it => it.answer.position is not none and it.reply is none)
     == match_rules.skipped_count(statements, sheet, theirs)
   claim match_rules.is_biggest_disagreement(
@@ -265,6 +267,53 @@ pub spec fn contenders_in(db: State, id: Str, contest: Contest, sheet: Sheet) ->
       match_rules.side_by_side(it, sheet, rows.submission(db, id, candidate.id))
     }),
   })
+}
+
+proof fn counts_agree(
+  contenders: [Contender],
+  limit: (Int, Int),
+  db: State,
+  id: Str,
+  contest: Contest,
+  sheet: Sheet,
+) {
+  require is_permutation(contenders.map(it => it.candidate), contest.candidates)
+  require every it in contenders {
+    it.standing() == match_rules.standing(db, id, contest, sheet, it.candidate.id)
+  }
+
+  claim contenders.count(it => it.standing() < limit)
+    == match_rules.ahead_of(limit, db, id, contest, sheet)
+
+  prove contenders.count(it => it.standing() < limit) == contenders
+    .map(it => it.candidate)
+    .count(it => match_rules.standing(db, id, contest, sheet, it.id) < limit)
+}
+
+// Whatever their counts, a closer candidate is listed above a farther one, and has a better place.
+pub proof fn closer_is_always_ahead(user: User, db: State, id: Text) {
+  claim if mine(user, db, id) returns sent {
+    every list in sent.lists { match_rules.closer_is_ahead(list.matches) }
+  }
+
+  if db.elections.row(id) is some(saved) and mine(user, db, id) returns found {
+    prove every list in found.lists { match_rules.closer_is_ahead(list.matches) } by {
+      contest = match_rules.contest_for(saved, list.office?.id)
+      closer_is_ahead_in(list.matches, db, id, contest, rows.sheet(db, id, user.id))
+    }
+  }
+}
+
+proof fn closer_is_ahead_in(matches: [Match], db: State, id: Str, contest: Contest, sheet: Sheet) {
+  require match_rules.is_right_list(matches, db, id, contest, sheet)
+  claim match_rules.closer_is_ahead(matches)
+
+  prove every it in matches { contest.candidates.has(it.candidate) }
+  prove every near in matches {
+    every far in matches {
+      if near.score.distance < far.score.distance { near.place < far.place }
+    }
+  }
 }
 
 // The election is published, and the candidate was asked each of the contest's statements.
