@@ -24,11 +24,13 @@ Nobody can be a secretary or an admin while standing in an unpublished election.
 - **A candidate who still holds a role gets no permission to change a rival's account** until publication (src/access.stet). Every change that staff make to an account has to ask for one. That each route asks about the right account is only tested.
 - **The ranking that a member is sent** (src/matches.stet, against the definitions in src/match_rules.stet).
   - Once an election is published, there's a list for each office, in the secretary's order, or just one if it has none. Every candidate has a list.
-  - A list is empty until the member has answered something that its office is asked. Then it has each of that office's candidates once, closest first and then by name.
+  - A list is empty until the member has answered something that its office is asked. Then it has each of that office's candidates once, closest first, then whoever is against the member less, and then by name.
   - Each distance comes from that member's saved answers and that candidate's own replies, to just the statements that they're asked. A skip is 4 points, a double statement counts twice, and the greatest distance is that of skipping everything.
-  - A place is one more than the number of closer candidates for that office, and no statement is farther apart than the biggest disagreement.
+  - Each count against the member comes from the same answers and replies. It counts the statements on which they're on opposite sides, and skips of those on which the member's position is strong. A double statement counts twice.
+  - A place is one more than the number of that office's candidates who are closer, or as close with a lower count. Whatever their counts, a closer candidate is listed above a farther one, and has a better place.
+  - No statement is farther apart than the biggest disagreement.
   - If a candidate answered any statement differently from the member, the biggest such disagreement is in their match, whatever they skipped. A match only has two disagreements if the biggest is a skip.
-  - Leaving out replies never improves a candidate's place, distance or percentage, and never worsens a rival's place (src/dodging.stet).
+  - Leaving out replies never improves a candidate's place, distance or percentage, and never worsens a rival's place, even in a tie (src/dodging.stet).
   - Other offices' candidates and statements, and any answer or reply to those, make no difference to an office's list (src/apart.stet).
   - The comparison with one candidate, and the replies by statement, put each published reply under its own author, and leave out a candidate just where they weren't asked.
 - **The percentage's formula, and which of two equal disagreements is shown** (share/closeness.stet). These are proved of the functions that work them out. That the page passes on the right score is only tested.
@@ -49,7 +51,7 @@ The proofs take Stet's store, sign-in and order of names on trust, and that the 
 - That the secretary's mutations, the list of people and the routes about accounts leak no reply, introduction or answer, and that email addresses are only for secretaries. src/access.tests plays each scene twice, with different secrets, and compares what outsiders are sent. It leaves out Stet's own routes, such as the one that tells an open page that something has changed.
 - That the secretary's calls work when they should, that offices and statements are saved as they're written, ordered and copied, that offices' names differ, and that refusals are in plain words.
 - That an election's overview lists its candidates, each with their own office and introduction, and counts a candidate's progress by what they're asked.
-- Which cards are highlighted, and when a list says that there's a tie.
+- Which cards are highlighted, which give their count, and when a list says that there's a tie.
 - That the desk marks just the candidates who can't sign in, and that signing out asks before it erases typing.
 - That older data with a candidate who holds a role still opens. test/old_data is a small store that an earlier release saved (src/old_data.tests). test/before_offices is another, from before there were offices (src/before_offices.tests).
 - That the whole server, from sign-in to a restart, agrees with a plain model on generated elections, with offices and without (src/model.tests).
