@@ -1,13 +1,7 @@
 # Notes
 
 ## Open questions
-Each says what the app does today.
-
-- **Which skips should count against a candidate in a tie?** The tie-break was asked to count only
-  replies. But where a member strongly agrees or strongly disagrees, the opposite reply is as far
-  away as a skip, so hiding it would win a tie and break rule 11. So a skip counts there. It doesn't
-  where the member only agrees or disagrees, since it's farther than any reply and so can't help.
-  Counting those too would be simpler to explain, and would also keep rule 11.
+There are none.
 
 ## Rules that must always hold
 There are three roles: member, secretary and admin. An admin can do all that a secretary can, and
@@ -49,7 +43,7 @@ Rules 1, 7, 13 and 14 cover the whole election, across offices.
 - A statement that a member skips counts for no candidate, even if it's marked double. With no answers, there are no matches, and an office has no ranking until they've answered something that it's asked.
 - Closeness is 100% less the distance's share of the greatest possible one, rounded down.
 - The order goes by distance, and not by the rounded percentage. At the same distance, the candidate with the lower count against the member comes first. Those with the same count too share a place, and are listed by name. A place is one more than the number of candidates ahead.
-- A candidate is *against* a member on a statement if one agrees and the other disagrees, strongly or not, or if the candidate skipped one on which the member strongly agrees or strongly disagrees. A neutral answer, from either, is never against. A double statement counts twice.
+- A candidate is *against* a member on a statement if one agrees and the other disagrees, strongly or not, or if the candidate skipped one on which the member strongly agrees or strongly disagrees. A neutral answer, from either, is never against. A double statement counts twice. That skip counts because it's only as far away as the opposite reply, so hiding that reply would win a tie. No other skip does.
 - Where the candidates at one distance in a list don't all have the same count, each of their cards gives its count in words. No other card does.
 - The biggest disagreement counts the double marks. Of equals, one that was answered comes before a skip, and then the earlier statement.
 - Where the biggest disagreement is a skip, the card shows it, and then the biggest that was answered, if any, each under its own label.
