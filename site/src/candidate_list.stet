@@ -4,7 +4,6 @@ import avatar { Avatar }
 import calls
 import icons { Icon }
 import messages { translate }
-import text_search
 import widgets/combobox { Combobox }
 import widgets/dialog
 import ../../share/office { Office }
@@ -12,6 +11,7 @@ import ../../src/candidates
 import ../../src/desk { Desk, Lockout, Progress }
 import ../../src/people { Person }
 import ../../src/roles { Role }
+import ./candidate_search
 import ./meter { Meter }
 import ./office_choice { OfficeChoice }
 import ./office_text { NobodyStanding, OfficeLinks, OfficeTitle }
@@ -56,11 +56,7 @@ pub view CandidateList(id: Text, desk: Desk, everyone: List<Person>) {
     }
   }
   if desk.stage != :published {
-    <CandidatePicker
-      id={id}
-      people={everyone.filter(person => is_offered(person, desk))}
-      offices={desk.offices}
-    />
+    <CandidatePicker id={id} everyone={everyone} standing={desk.candidates} offices={desk.offices}/>
   }
 }
 
@@ -108,10 +104,6 @@ view RoleMark(role: Role) {
     :secretary => <span class="badge warning">{translate("Still a secretary")}</span>
     :admin => <span class="badge warning">{translate("Still an admin")}</span>
   }
-}
-
-fn is_offered(person: Person, desk: Desk) -> Bool {
-  not (person.is_disabled or desk.candidates.any(it => it.id == person.id))
 }
 
 view MoveButton(id: Text, desk: Desk, candidate: Progress, email: Text) {
@@ -165,12 +157,15 @@ view RemoveButton(id: Text, candidate: Progress, email: Text) {
   </button>
 }
 
-view CandidatePicker(id: Text, people: List<Person>, offices: List<Office>) {
+view CandidatePicker(
+  id: Text,
+  everyone: List<Person>,
+  standing: List<Progress>,
+  offices: List<Office>,
+) {
   var typed = ""
   var picked: Person? = none  // They're added once an office has been chosen for them.
-  live found = people
-    .filter(it => text_search.contains("{it.name} {it.email}", @typed))
-    .sorted_by(it => it.role != :member)
+  live found = candidate_search.matching(@typed, everyone, standing)
 
   <label>
     {translate("Add a candidate")}
