@@ -34,6 +34,7 @@ the statements for everyone and those for their office, and any other reply of t
 16. A candidate's match depends only on the statements that they're asked, and their place only on their own office's candidates.
 17. After publication, nobody's office changes, and nor does what they were asked.
 18. Nobody but its author ever reads a reply that's set aside. It isn't counted or changed, and it's back if they're asked again.
+19. Typing an account's whole address never makes anyone else a candidate.
 
 Rules 1, 7, 13 and 14 cover the whole election, across offices.
 
@@ -59,6 +60,7 @@ Rules 1, 7, 13 and 14 cover the whole election, across offices.
 - In an office's list, cards whose place is at most its seats are highlighted, in words too, and it says so if a tie highlights more than that. With no offices, first place is only colored.
 - All offices are published together. One with no candidate is named in the question before publishing, which is still allowed.
 - Copying an election's statements copies its offices too, and whom each statement is for, but no candidates.
+- The desk's search for a candidate ignores case and outer spaces. An account's whole address offers nobody else, even if its owner can't be added. Otherwise those whose whole name it is come before other matches. It shows eight people, and says so if more match.
 - A secretary or an admin has to be made a member before they can be added as a candidate. The desk's search lists them last, and says so.
 - Giving a candidate either role is refused, even by a second invitation, and the message names the oldest unpublished election that they stand in. They may have a role again once each such election is published or deleted, or they're removed from it.
 - Older saved data may have a candidate who holds a role. Rules 7 and 13 bind them, they can't see a draft that they stand in, and the desk marks them until another admin makes them a member or the election is published.

@@ -11,7 +11,7 @@ Sign in as that admin, and either run an election yourself or invite a secretary
 Nobody can be a secretary or an admin while standing in an unpublished election. But the app can't know who has two accounts, or what a former secretary remembers of a draft, so the association has to see to those. If older data has a candidate who holds a role, the desk marks them. Have another admin make them a member, since until then one who is an admin can still give roles to others.
 
 ## What's proved
-These are about what the server saves and sends. Apart from the percentage, how the page shows it is only tested. A candidate is *asked* the statements for everyone and those for their office. A reply to any other, left from before a move, is *set aside*.
+These are about what the server saves and sends. Apart from the percentage and the search for a candidate, what the page does is only tested. A candidate is *asked* the statements for everyone and those for their office. A reply to any other, left from before a move, is *set aside*.
 
 - **No change to the data can break these,** even by code that's added later (src/state.stet).
   - Only a secretary or an admin who isn't standing in an election changes it.
@@ -39,6 +39,7 @@ These are about what the server saves and sends. Apart from the percentage, how 
   - Other offices' candidates and statements, and any answer or reply to those, make no difference to an office's list (src/apart.stet).
 - **Each published reply is under its own author,** in the comparison with one candidate and in "All replies" (src/matches.stet). Both leave out a candidate just where they weren't asked.
 - **The percentage's formula, and which of two equal disagreements is shown** (share/closeness.stet). These are proved of the functions that work them out. That the page passes on the right score is only tested.
+- **Whom "Add a candidate" finds** (site/src/candidate_search.stet), among the accounts that the page has been sent. An account's whole address finds nobody else. Anything else finds those whose name or address has it, with whole names first, but secretaries and admins last. It leaves out just those who are disabled or already standing. That the page shows the first eight, says if there are more, and adds the one that's picked is only tested.
 - **Secrets don't change what others can read,** not even the words of a refusal (src/secrecy.stet). That nothing leaks through the secretary's steps, the list of people or the routes about accounts is only tested.
   - Nothing that a member can read depends on another member's answers, or on someone else's replies or introduction before publication.
   - Nor does it depend on a reply that someone else has set aside, even after publication.

@@ -42,6 +42,7 @@
   "site/src/answer_progress.Say.go_to_double: Statement {number}: {position}, counts double": "Afirmação {number}: {position}, vale em dobro",
   "site/src/answers_screen.Say.counter: Statement {number} of {total}": "Afirmação {number} de {total}",
   "site/src/candidate_list.Say.ask_remove: Remove {name} ({email}) from this election?": "Remover {name} ({email}) desta eleição?",
+  "site/src/candidate_list.Say.cut_short: Only {shown} of the {total} people who match are shown. Type more to narrow the list.": "Só aparecem {shown} das {total} pessoas encontradas. Digite mais para refinar a lista.",
   "site/src/candidate_list.Say.move: Choose an office for {name} ({email})": "Escolher um cargo para {name} ({email})",
   "site/src/candidate_list.Say.remove: Remove {name} ({email})": "Remover {name} ({email})",
   "site/src/candidate_screen.Say.apart: {points, plural, =0 {Same answer} one {# point apart} other {# points apart}}": "{points, plural, =0 {Mesma resposta} one {# ponto de distância} other {# pontos de distância}}",

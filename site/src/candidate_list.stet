@@ -20,6 +20,7 @@ table Say                             | text: Literal? {
   remove(name: Text, email: Text)     | `Remove {name} ({email})`
   move(name: Text, email: Text)       | `Choose an office for {name} ({email})`
   ask_remove(name: Text, email: Text) | `Remove {name} ({email}) from this election?`
+  cut_short(shown: Int, total: Int) | `Only {shown} of the {total} people who match are shown. Type more to narrow the list.`
 }
 
 Say is translated
@@ -183,6 +184,11 @@ view CandidatePicker(
         if offices.is_empty() { Server.candidates.add(id, value.id) } else { @picked = value }
       }
     >
+      view heading(_, index) {
+        if index == 0 and @found.size > most_suggestions {
+          <small class="muted cut-short">{say(:cut_short(most_suggestions, @found.size))}</small>
+        }
+      }
       view row(person) {
         <span>
           {person.name}" "<small class="muted">{person.email}</small>

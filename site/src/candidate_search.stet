@@ -33,9 +33,18 @@ pub fn matching(typed: Str, everyone: [Person], standing: [Progress]) -> List<Pe
     }
   }
 
-  everyone
-    .filter(it => is_offered(it, standing) and text_search.contains("{it.name} {it.email}", typed))
-    .sorted_by(it => it.role != :member)
+  trimmed = unicode.trim(typed)
+  whole = unicode.fold_simple(trimmed)
+  owners = everyone.filter(it => unicode.fold_simple(it.email) == whole)
+  meant = if owners.is_empty() {
+    everyone.filter(it => text_search.contains("{it.name} {it.email}", trimmed))
+  } else {
+    owners
+  }
+
+  meant
+    .filter(it => is_offered(it, standing))
+    .sorted_by(it => (it.role != :member, unicode.fold_simple(unicode.trim(it.name)) != whole))
 }
 
 fn is_offered(person: Person, standing: [Progress]) -> Bool {
