@@ -4,8 +4,10 @@ import server/scenarios
 import ../share/details { Details }
 import ./board
 import ./desk
+import ./elections
 import ./main { play }
 import ./replies
+import ./sign_out { Form, Whence, type_in }
 import ./slate
 
 const usual = "Open this election to the candidates?"
@@ -82,5 +84,46 @@ test "opening doesn't warn of a canceled edit, unsent details or another draft's
     tab.type("Introduction", "Half a thought")
     tab.press("escape")
     expect not is_warned(tab)
+  })
+}
+
+// Whether opening fixes what the form is for. It's none for the forms that only come afterward.
+table is_fixed(kind: Form) -> Bool? {
+  :new_statement or :rewording or :new_office or :office => true
+  :new_election or :details or :invitation               => false
+  :reply or :pitch                                       => none
+}
+
+test "opening warns of just the typing that it would leave out, wherever that was begun"
+    with scenarios, test_tabs {
+  set_time_limit(3m)
+  (kind, whence) = (Form.all[each(0..9)], Whence.all[each(0..4)])
+  expected = is_fixed(kind) else return
+  play(() => {
+    (sol, first) = type_in(kind)
+    address: Text = "/elections/{sol.send(Server.elections.list())[0].id}/desk"
+    if whence == :same_screen and kind.field.starts_with("dialog") { first.press("escape") }
+    if whence == :other_screen { first.visit("/account") }
+    if whence == :next_visit { first.close() }
+    tab = if whence is :other_tab | :next_visit { sol.open_tab(address) } else { first }
+    if tab.address() != address { tab.visit(address) }
+    expect is_warned(tab) == expected
+  })
+}
+
+test "opening asks again if another tab began typing behind its question"
+    with scenarios, test_tabs {
+  // The second is the same screen, but its drafts are kept apart.
+  section = each("desk", "desk/")
+  play(() => {
+    race = board.drafted()
+    tab = race.sol.open_tab("/elections/{race.id}/desk")
+    expect not is_warned(tab)
+    race.sol.open_tab("/elections/{race.id}/" + section).type("Topic (optional)", "Money")
+    tab.click("Open")
+    expect race.sol.send(Server.desk.get(race.id)).stage == :draft
+    expect has_warning(tab)
+    tab.click("Open")
+    expect race.sol.send(Server.desk.get(race.id)).stage == :collecting
   })
 }

@@ -38,7 +38,7 @@ test "signing out asks before it erases an explanation" with scenarios, test_tab
 }
 
 // Every form that someone can type in once they've signed in, but for the one with passwords.
-table Form      | opener: Str                | field: Str                              | save: Str {
+pub table Form      | opener: Str                | field: Str                              | save: Str {
   reply         | ""                         | "#statement-1 textarea"                 | "#statement-1 .primary"
   pitch         | ""                         | "form.card textarea"                    | "form.card footer button"
   new_election  | "New election"             | "dialog input[required]"                | "dialog .primary"
@@ -51,7 +51,7 @@ table Form      | opener: Str                | field: Str                       
 }
 
 // Returns who has typed in the form, and their tab.
-fn type_in(kind: Form) -> (TestClient, BrowserTab) {
+pub fn type_in(kind: Form) -> (TestClient, BrowserTab) {
   race = if kind is :reply | :pitch { board.opened() } else { board.drafted() }
   person = if kind is :reply | :pitch { race.bia } else { race.sol }
   if kind == :office {
@@ -72,7 +72,7 @@ fn type_in(kind: Form) -> (TestClient, BrowserTab) {
   (person, tab)
 }
 
-type Whence = same_screen | other_screen | other_tab | next_visit
+pub type Whence = same_screen | other_screen | other_tab | next_visit
 
 test "signing out asks about any form's typing, from anywhere" with scenarios, test_tabs {
   set_time_limit(3m)
