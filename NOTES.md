@@ -35,6 +35,7 @@ the statements for everyone and those for their office, and any other reply of t
 17. After publication, nobody's office changes, and nor does what they were asked.
 18. Nobody but its author ever reads a reply that's set aside. It isn't counted or changed, and it's back if they're asked again.
 19. Typing an account's whole address never makes anyone else a candidate.
+20. An election isn't opened over this device's unsaved statement or office without a warning.
 
 Rules 1, 7, 13 and 14 cover the whole election, across offices.
 
@@ -52,6 +53,7 @@ Rules 1, 7, 13 and 14 cover the whole election, across offices.
 - A statement is for everyone unless offices are chosen for it. Choosing them all doesn't make it one for an office that's added later.
 - An office can't be removed while a candidate or a statement names it.
 - Where there are offices, one is chosen as a candidate is added. Those added before the first office have none until the secretary chooses. Adding someone again for another office is refused.
+- The question before opening begins with a warning if this device holds an unsaved statement or office for that election, in any tab. It's asked again if one was begun while it was up. Opening is still allowed, and uses only what's saved. Unsent details bring no warning.
 - Opening is refused while a candidate has no office or an office is asked nothing, and the message names the first such.
 - A statement has the same number on every screen, so a candidate's may have gaps.
 - Until publication, the secretary can move a candidate to another office. The candidate can still read the replies that this sets aside, under their questionnaire.

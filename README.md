@@ -8,6 +8,8 @@ A web app for an association's board elections, in Portuguese and English. The e
 
 Sign in as that admin, and either run an election yourself or invite a secretary under People. Anyone can join as a member. `stet run` prints the mail, with its codes and links, and so does a built server if SMTP is `log`. The server also starts with no settings, but then has no admin and sends no mail. Admins can demote or disable each other.
 
+Opening an election fixes its statements and offices for good, so it warns of any that are typed but unsaved in this browser. Typing on another device, or in another browser, isn't noticed.
+
 Nobody can be a secretary or an admin while standing in an unpublished election. But the app can't know who has two accounts, or what a former secretary remembers of a draft, so the association has to see to those. If older data has a candidate who holds a role, the desk marks them. Have another admin make them a member, since until then one who is an admin can still give roles to others.
 
 ## What's proved
@@ -59,7 +61,7 @@ The proofs take Stet's store, sign-in and order of names on trust, and that the 
 - That an election's overview lists its candidates, each with their own office and introduction, and counts a candidate's progress by what they're asked.
 - That the desk lists every candidate, and that a questionnaire and a comparison name the right office.
 - Which cards are highlighted, which give their count, and when a list says that there's a tie.
-- That the desk marks just the candidates who can't sign in, and that signing out asks before it erases typing.
+- That the desk marks just the candidates who can't sign in, that signing out asks before it erases typing, and that opening warns of an unsaved statement or office.
 - That older data with a candidate who holds a role still opens. test/old_data is a small store that an earlier release saved (src/old_data.tests). test/before_offices is another, from before there were offices (src/before_offices.tests).
 - That the whole server, from sign-in to a restart, agrees with a plain model on generated elections, with offices and without (src/model.tests).
 - Everything on the page, the mail, and what happens after a race, a lost reply or a power cut.

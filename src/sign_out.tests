@@ -38,7 +38,7 @@ test "signing out asks before it erases an explanation" with scenarios, test_tab
 }
 
 // Every form that someone can type in once they've signed in, but for the one with passwords.
-pub table Form      | opener: Str                | field: Str                              | save: Str {
+pub table Form  | opener: Str                | field: Str                              | save: Str {
   reply         | ""                         | "#statement-1 textarea"                 | "#statement-1 .primary"
   pitch         | ""                         | "form.card textarea"                    | "form.card footer button"
   new_election  | "New election"             | "dialog input[required]"                | "dialog .primary"

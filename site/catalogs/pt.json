@@ -383,6 +383,7 @@
   "text: Welcome": "Boas-vindas",
   "text: What matters double to you counts twice, and what you skipped doesn't count.": "O que vale em dobro para você conta duas vezes, e o que você pulou não conta.",
   "text: What you had typed here has been put back.": "O que você tinha digitado aqui foi restaurado.",
+  "text: What you typed for a statement or an office is unsaved, and will be left out.": "O que você digitou em uma afirmação ou um cargo não foi salvo e ficará de fora.",
   "text: Why?": "Por quê?",
   "text: With no offices, all the candidates are compared in one list.": "Sem cargos, todas as candidaturas são comparadas em uma única lista.",
   "text: With none ticked, the statement is for everyone.": "Se nenhum for marcado, a afirmação vale para todos os cargos.",

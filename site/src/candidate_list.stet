@@ -20,7 +20,7 @@ table Say                             | text: Literal? {
   remove(name: Text, email: Text)     | `Remove {name} ({email})`
   move(name: Text, email: Text)       | `Choose an office for {name} ({email})`
   ask_remove(name: Text, email: Text) | `Remove {name} ({email}) from this election?`
-  cut_short(shown: Int, total: Int) | `Only {shown} of the {total} people who match are shown. Type more to narrow the list.`
+  cut_short(shown: Int, total: Int)   | `Only {shown} of the {total} people who match are shown. Type more to narrow the list.`
 }
 
 Say is translated

@@ -1,5 +1,6 @@
 // The top of the secretary's desk, which says where an election stands and moves it along.
 import calls
+import drafts
 import icons { Icon }
 import locale
 import messages { translate }
@@ -38,7 +39,9 @@ pub view NextStep(id: Text, desk: Desk, children: view()) {
       if desk.stage == :draft {
         <button
           class="primary"
-          on.click={if await confirm_opening(desk) { await Server.desk.open(id, @decision.seen) }}
+          on.click={
+            if await confirm_opening(id, desk) { await Server.desk.open(id, @decision.seen) }
+          }
         >
           <Icon name={icons.send}/>
           {translate("Open to candidates")}
@@ -93,7 +96,28 @@ fn stage_advice(stage: Stage) -> Text {
   }
 }
 
-fn confirm_opening(desk: Desk) -> Bool {
+// Another tab may begin typing while the usual question is up, so this looks again after it.
+fn confirm_opening(id: Str, desk: Desk) -> Bool {
+  question = translate("Open this election to the candidates?")
+  if not has_unsaved_work(id) {
+    if not await ask_to_open(question, desk) { return false }
+    if not has_unsaved_work(id) { return true }
+  }
+
+  warning =
+    translate("What you typed for a statement or an office is unsaved, and will be left out.")
+  await ask_to_open("{warning} {question}", desk)
+}
+
+// Of the desk's forms, only the details can still be saved once the election is open.
+// A draft's `place` ends with the name that its `drafts.Autosave` has.
+fn has_unsaved_work(id: Str) -> Bool {
+  drafts.all.any(it => {
+    it.path.starts_with("/elections/{id}/desk") and not it.place.ends_with("#details")
+  })
+}
+
+fn ask_to_open(question: Str, desk: Desk) -> Bool {
   detail = if desk.offices.is_empty() {
     translate(
       "Each gets an email. After this, the statements can't be changed, but you can still add or remove candidates."
@@ -104,11 +128,7 @@ fn confirm_opening(desk: Desk) -> Bool {
     )
   }
 
-  await dialog.confirm(
-    translate("Open this election to the candidates?"),
-    detail: detail,
-    accept: translate("Open"),
-  )
+  await dialog.confirm(question, detail: detail, accept: translate("Open"))
 }
 
 fn confirm_publishing(desk: Desk) -> Bool {
