@@ -49,6 +49,22 @@ test "a member answers from the keyboard, and then erases it all" with scenarios
   })
 }
 
+test "the keys work after the link to the answers, but not behind a question"
+    with scenarios, test_tabs {
+  section = each("", "/matches")
+  play(() => {
+    (race, mel) = (board.published(), joined("mel"))
+    tab = mel.open_tab("/elections/{race.id}" + section)
+    tab.click("Your answers")
+    for key in ["4", "d", "n", "2"] { tab.press(key) }
+    expect saved_answers(mel, race.id) == ["agree*", "disagree", "-", "-"]
+
+    tab.click("Erase my answers")
+    tab.press("1")
+    expect saved_answers(mel, race.id) == ["agree*", "disagree", "-", "-"]
+  })
+}
+
 test "an answer shows at once on a slow line, and goes back if it's lost"
     with scenarios, test_tabs {
   play(() => {
