@@ -1,4 +1,4 @@
-import test_tabs { wait }
+import test_tabs { BrowserTab, css, wait }
 import server/scenarios { TestClient, stored_rows }
 import ./account { joined }
 import ./board { refusal }
@@ -62,6 +62,50 @@ test "the keys work after the link to the answers, but not behind a question"
     tab.click("Erase my answers")
     tab.press("1")
     expect saved_answers(mel, race.id) == ["agree*", "disagree", "-", "-"]
+  })
+}
+
+// Each of these leaves the focus somewhere else.
+type Move = answers_link | matches_link | back | reload | language | menu | heading | brand
+
+fn make(tab: BrowserTab, move: Move) {
+  account_menu = css("header [aria-haspopup]")
+  match move {
+    :answers_link => tab.click(css(".masthead [href$=answer]"))
+    :matches_link => tab.click(css(".masthead [href$=matches]"))
+    :back => {
+      tab.click(css(".masthead [href$=statements]"))
+      tab.back()
+    }
+    :reload => tab.reload()
+    :language => {
+      tab.click(account_menu)
+      tab.click(css("[role=menuitem][lang]"))
+    }
+    :menu => {
+      tab.click(account_menu)
+      tab.press("d")
+      tab.press("escape")
+    }
+    :heading => tab.click(css("h1"))
+    :brand => tab.focus(css(".brand"))
+  }
+}
+
+test "a key acts once wherever the focus is, but not on another screen or in a menu"
+    with scenarios, test_tabs {
+  set_time_limit(3m)
+  (section, first) = (each("answer", "matches"), Move.all[each(0..8)])
+  play(() => {
+    (race, mel) = (board.published(), joined("mel"))
+    tab = mel.open_tab("/elections/{race.id}/{section}")
+    var is_double = false
+    for move in [first, :answers_link, first] {
+      make(tab, move)
+      tab.press("d")
+      if tab.address().contains("/answer") { is_double = not is_double }
+      expect saved_answers(mel, race.id) == [if is_double { "-*" } else { "-" }, "-", "-", "-"]
+    }
   })
 }
 
