@@ -43,6 +43,7 @@ Rules 1, 7, 13 and 14 cover the whole election, across offices.
 - Anyone who confirms an email address may join as a member, and so read what's published. share/joining.stet can make it invitation only.
 - A statement that a candidate skips is 4 steps away, wherever the member stands. So for a neutral member, it's farther than any answer could be.
 - A statement that a member skips counts for no candidate, even if it's marked double. With no answers, there are no matches, and an office has no ranking until they've answered something that it's asked.
+- The keyboard shortcuts work on “Your answers” wherever the focus is, unless a question or a menu is open, and on no other screen.
 - Closeness is 100% less the distance's share of the greatest possible one, rounded down.
 - The order goes by distance, and not by the rounded percentage. At the same distance, the candidate with the lower count against the member comes first. Those with the same count too share a place, and are listed by name. A place is one more than the number of candidates ahead.
 - A candidate is *against* a member on a statement if one agrees and the other disagrees, strongly or not, or if the candidate skipped one on which the member strongly agrees or strongly disagrees. A neutral answer, from either, is never against. A double statement counts twice. That skip counts because it's only as far away as the opposite reply, so hiding that reply would win a tie. No other skip does.

@@ -7,6 +7,7 @@ import ../../src/answers { Question }
 import ../../src/elections
 import ./answer_progress { AnswerProgress }
 import ./election_layout { ElectionLayout }
+import ./layout_keys { LayoutKeys }
 import ./positions { Choice, Scale, position_name }
 import ./statement_text { StatementLine }
 
@@ -42,11 +43,13 @@ view AnswersScreen(
     }
   }
 
-  <div
-    class="with-aside"
-    data-never-store=""
-    on.keydown={if @listener.press(event, commands()) is some(shortcut) { run(shortcut) }}
-  >
+  fn press(key: KeyEvent) {
+    is_covered = not Window.find("dialog[open], [role=menu]", "").is_empty()
+    if not is_covered and @listener.press(key, commands()) is some(shortcut) { run(shortcut) }
+  }
+
+  <div class="with-aside" data-never-store="" on.keydown={press(event)}>
+    <LayoutKeys on.press={press(value)}/>
     <article class="card stack quiz">
       <div class="stack asked" aria-live="polite">
         <small class="muted">{say(:counter(@shown, @questions.size))}</small>

@@ -7,6 +7,7 @@ import time
 import ../../share/details { Stage }
 import ../../src/elections { Overview }
 import ./layout { Shell }
+import ./layout_keys
 
 pub view ElectionLayout(id: Text, children: view()) at "/elections/{id}" in Shell {
   live overview = await Server.elections.overview(id)
@@ -18,7 +19,7 @@ pub view ElectionLayout(id: Text, children: view()) at "/elections/{id}" in Shel
       <StageBadge stage={@overview.stage}/>
     </div>
     <Dates overview={@overview}/>
-    <nav aria-label={translate("This election")}>
+    <nav aria-label={translate("This election")} on.keydown={layout_keys.pass_on(event)}>
       <a href="/elections/{id}" aria-current={current("")}>{translate("Overview")}</a>
       if @overview.stage == :published {
         <a href="/elections/{id}/answer" aria-current={current("answer")}>

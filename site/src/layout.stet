@@ -9,6 +9,7 @@ import widgets/dialog
 import widgets/menus
 import widgets/toasts
 import ../../src/account
+import ./layout_keys
 import ./sign_in { SignInAgain }
 import ./sign_out
 
@@ -37,7 +38,7 @@ pub view Shell(children: view()) in Layout {
   task live { await Server.follow_changes() }
 
   <div class="shell">
-    <header>
+    <header on.keydown={layout_keys.pass_on(event)}>
       <a class="brand" href="/">
         <Icon name={icons.vote}/>
         {translate("Questions for the Candidates")}
