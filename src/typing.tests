@@ -1,10 +1,11 @@
 // What someone has typed and not sent, when its form goes away.
-import test_tabs { css, wait }
+import test_tabs { BrowserTab, css, wait }
 import server/scenarios
 import ./account { signed_in }
-import ./board { seen_candidate, seen_desk }
+import ./board { Race, seen_candidate, seen_desk }
 import ./candidates
 import ./desk
+import ./elections
 import ./main { play }
 
 test "a candidate can read their unsent explanation after the election is deleted"
@@ -62,6 +63,14 @@ test "a candidate can read what they hadn't sent, however their turn ends"
 
 type Closing = escape | reload | cancel
 
+fn close(tab: BrowserTab, closing: Closing) {
+  match closing {
+    :escape => tab.press("escape")
+    :reload => tab.reload()
+    :cancel => tab.click("Cancel")
+  }
+}
+
 test "only Cancel throws away what a secretary has typed in a dialog" with scenarios, test_tabs {
   opener = each("New election", "Edit details")
   closing = Closing.all[each(0..3)]
@@ -73,12 +82,7 @@ test "only Cancel throws away what a secretary has typed in a dialog" with scena
     tab.click(opener)
     tab.type("Introduction", "Half a thought")
     wait(2s)
-    match closing {
-      :escape => tab.press("escape")
-      :reload => tab.reload()
-      :cancel => tab.click("Cancel")
-    }
-
+    close(tab, closing)
     tab.click(opener)
     expect tab.value("Introduction") == if closing == :cancel { "" } else { "Half a thought" }
   })
@@ -97,5 +101,74 @@ test "an election's details aren't offered again once they're saved" with scenar
     tab.visit("/")
     tab.click("New election")
     expect tab.value("Title") == "" and not tab.screen().contains("hasn't been saved")
+  })
+}
+
+const source = "Copy the statements of"
+
+// Returns Sol's tab, in which "Board 2028" is filled in as a copy of the race, and isn't sent yet.
+fn begin_copy(race: Race) -> BrowserTab {
+  tab = race.sol.open_tab("/")
+  tab.click("New election")
+  tab.type("Title", "Board 2028")
+  tab.type(source, "Board 2027")
+  tab
+}
+
+// Gives each election's title and number of statements, newest first.
+fn listed(race: Race) -> List<Text> {
+  race.sol.send(Server.elections.list()).map(it => "{it.details.title}: {it.statement_count}")
+}
+
+test "an unsent election keeps which one it copies, just as it keeps its title"
+    with scenarios, test_tabs {
+  closing = Closing.all[each(0..3)]
+  play(() => {
+    race = board.drafted()
+    tab = begin_copy(race)
+    close(tab, closing)
+    tab.click("New election")
+    if closing == :cancel {
+      expect tab.value("Title") == "" and tab.value(source) == ""
+    } else {
+      expect tab.value("Title") == "Board 2028" and tab.value(source) == race.id
+      tab.click("Create draft")
+      expect listed(race) == ["Board 2028: 4", "Board 2027: 4"]
+    }
+  })
+}
+
+test "no draft is made while the chosen election can't be copied" with scenarios, test_tabs {
+  is_form_open = each(false, true)
+  play(() => {
+    race = board.drafted()
+    tab = begin_copy(race)
+    if not is_form_open { tab.press("escape") }
+    race.sol.send(Server.desk.delete(race.id, seen_desk(race.sol, race.id)))
+    wait(2s)
+    if not is_form_open { tab.click("New election") }
+    told = "The election that you chose can't be copied any more. Choose another, or none."
+    expect tab.is_visible(told) and tab.value("Title") == "Board 2028"
+    tab.click("Create draft")
+    expect listed(race) == []
+
+    tab.type(source, "No other election")
+    expect not tab.is_visible(told)
+    tab.click("Create draft")
+    expect listed(race) == ["Board 2028: 0"]
+  })
+}
+
+test "a new election is made once, if its reply is lost and the page is reloaded"
+    with scenarios, test_tabs {
+  play(() => {
+    race = board.drafted()
+    tab = begin_copy(race)
+    tab.set_network(:lost_reply(1))
+    tab.click("Create draft")
+    tab.reload()
+    wait(1m)
+    tab.click("New election")
+    expect tab.value("Title") == "" and listed(race) == ["Board 2028: 4", "Board 2027: 4"]
   })
 }
