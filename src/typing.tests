@@ -7,6 +7,7 @@ import ./candidates
 import ./desk
 import ./elections
 import ./main { play }
+import ./sign_out { Form, type_in }
 
 test "a candidate can read their unsent explanation after the election is deleted"
     with scenarios, test_tabs {
@@ -85,6 +86,47 @@ test "only Cancel throws away what a secretary has typed in a dialog" with scena
     close(tab, closing)
     tab.click(opener)
     expect tab.value("Introduction") == if closing == :cancel { "" } else { "Half a thought" }
+  })
+}
+
+// Finds a selector for each field in an element, so that a field that's added later is tried too.
+fn fields_in(tab: BrowserTab, element: Str) -> List<Text> {
+  field = ":is(input, textarea, select)"
+  if tab.count(css("{element}{field}")) > 0 { return [Text(element)] }
+  if tab.count(css("{element} {field}")) == 0 { return [] }
+  var found = List<Text>()
+  for child in 1..=tab.count(css("{element} > *")) {
+    found.append(fields_in(tab, "{element} > :nth-child({child})"))
+  }
+
+  found
+}
+
+fn fill(tab: BrowserTab, field: Str) {
+  match tab.attribute(css(field), "type") else "" {
+    "checkbox" | "radio" => tab.click(css(field))
+    "date" => tab.type(css(field), "2027-03-10")
+    else => tab.type(css(field), tab.texts(css("{field} option")).last() else "7")
+  }
+}
+
+fn entries(tab: BrowserTab, fields: [Text]) -> List<(Text, Int)> {
+  fields.map(field => (tab.value(css(field)), tab.count(css("{field}:checked"))))
+}
+
+test "every field of every form is back after a reload" with scenarios, test_tabs {
+  set_time_limit(2m)
+  kind = Form.all[each(0..9)]
+  play(() => {
+    (_, tab) = type_in(kind)
+    fields = fields_in(tab, "form:focus-within")
+    expect fields.size == tab.count(css("form:focus-within :is(input, textarea, select)")) > 0
+    for field in fields { fill(tab, field) }
+    before = entries(tab, fields)
+    tab.reload()
+    if kind.opener != "" { tab.click(kind.opener) }
+    tab.focus(css(kind.field))
+    expect entries(tab, fields) == before
   })
 }
 
