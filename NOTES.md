@@ -82,7 +82,7 @@ Rules 1, 7, 13 and 14 cover the whole election, across offices.
 - A name can't be corrected once its owner has a password. To mend an invited candidate's, invite them again, and then remove and add them.
 - Members see only a candidate's name and introduction, so namesakes tell themselves apart by their introductions.
 - A candidate's unsent typing stays on their device until they save or discard it, or their session ends. It needn't outlast a session that expires, or a password reset. They can still read it at the same address if they're moved or removed, or the election is deleted.
-- An election's unsent details, an office, a statement and an invitation are kept in the same way, unless the secretary presses Cancel.
+- An election's unsent details, an office, a statement and an invitation are kept in the same way, unless the secretary presses Cancel. So is a new election's choice of which one to copy. If that one can't be copied any more, the form says so, and makes no draft until the choice is changed.
 - Signing out erases all of that typing, so it asks first if the device holds any, from any screen or tab. So does “Sign in with it”, after choosing a password.
 - A statement has up to 300 characters and its topic 30. An explanation has up to 1,000, and a candidate's introduction 600.
 - The page follows the browser's language until someone picks one. What people write isn't translated, and mail is in both languages.

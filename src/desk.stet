@@ -1,8 +1,9 @@
 // The secretary's desk, from which an election is started and moved along.
 import calls { Edit, Seen }
+import time
 import server/backend { Staff, Tx }
 import server/members { Members }
-import ../share/details { Details, Stage }
+import ../share/details { Details, Introduction, Stage, Title }
 import ../share/office { Office }
 import ../share/questionnaire { Statement }
 import ./access
@@ -111,6 +112,28 @@ export mutation create(
   id = tx.new_id()
   db.elections.insert(id, draft)
   id
+}
+
+// All that "New election" asks, since a device keeps only what's in a form's draft. It goes back by
+// the fields' names, so nesting these in a `Details` would lose what a device already holds.
+pub data Proposal {
+  title: Title,
+  introduction: Introduction = "",
+  replies_due: time.Date? = none,
+  vote_on: time.Date? = none,
+  copy_from: Text? = none,
+}
+
+// A page that lost the reply can only find out whether a draft was saved if it sent that whole.
+export mutation create_from_form(
+  secretary: Staff,
+  edit db: State,
+  edit tx: Tx,
+  proposal: Proposal,
+) -> Text {
+  Proposal { title, introduction, replies_due, vote_on, copy_from } = proposal
+  details = Details { title, introduction, replies_due, vote_on }
+  create(secretary, edit db, edit tx, details, copy_from: copy_from)
 }
 
 // The details can be changed at any stage, since they play no part in anyone's match.

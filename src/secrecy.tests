@@ -13,7 +13,8 @@ const proved_apart: [Str] = [
 // The secretary's mutations and the routes about accounts, which access.tests tries for leaks.
 const only_tested: [Str] = [
   "candidates/add", "candidates/move", "candidates/remove",
-  "desk/create", "desk/update", "desk/open", "desk/publish", "desk/delete",
+  "desk/create", "desk/create_from_form",
+  "desk/update", "desk/open", "desk/publish", "desk/delete",
   "offices/add", "offices/update", "offices/remove", "offices/move",
   "statements/add", "statements/reword", "statements/remove", "statements/move",
   "people/list", "people/invite", "people/withdraw", "people/set_role", "people/set_disabled",

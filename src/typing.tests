@@ -210,7 +210,21 @@ test "a new election is made once, if its reply is lost and the page is reloaded
     tab.click("Create draft")
     tab.reload()
     wait(1m)
+    expect tab.is_visible("The form that you sent before this page loaded was saved.")
     tab.click("New election")
     expect tab.value("Title") == "" and listed(race) == ["Board 2028: 4", "Board 2027: 4"]
+  })
+}
+
+// What commit dc67800 kept on the device, once "Board 2028" was typed as a new election's title.
+const earlier_draft = `{"id":"1f8ad7fb","place":"/#new election","path":"/","key":"1[]","presets":[],"changes":[[["title"],"{\"kind\":\"text\",\"isOptional\":false,\"names\":[],\"parts\":[],\"rowKey\":null,\"hasPassword\":false}",[0,"","",null,false,[]],[0,"Board 2028","Board 2028",null,false,[]]]],"fields":{"title":[{"label":"Title","text":"Board 2028"}]},"changedAt":1803891600710}`
+
+test "an unsent election from an earlier release goes back in its form" with scenarios, test_tabs {
+  play(() => {
+    tab = signed_in("admin").open_tab("/")
+    tab.store(:unsent, "stet-draft/1f8ad7fb", earlier_draft)
+    tab.reload()
+    tab.click("New election")
+    expect tab.value("Title") == "Board 2028"
   })
 }

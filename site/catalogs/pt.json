@@ -98,6 +98,7 @@
   "text: All replies": "Todas as respostas",
   "text: An admin can demote or disable any other admin, including you.": "Quem administra pode rebaixar ou desativar qualquer outra conta de administração, inclusive a sua.",
   "text: An admin has to make them a member first.": "Antes, a administração precisa mudar a função dessa pessoa para Membro.",
+  "text: An election that's no longer available": "Uma eleição que não está mais disponível",
   "text: An office has 1 to 20 seats.": "Um cargo tem de 1 a 20 vagas.",
   "text: An office that has been removed": "Um cargo que foi removido",
   "text: Another office already has that name.": "Outro cargo já tem esse nome.",
@@ -311,6 +312,7 @@
   "text: The candidates' replies will be here once the secretary publishes them.": "As respostas das candidaturas aparecerão aqui quando a secretaria publicá-las.",
   "text: The change that this page was checking on was saved after all.": "A alteração que esta página estava verificando foi salva, afinal.",
   "text: The dates are optional, and are only announced. Nothing opens or closes by itself.": "As datas são opcionais e apenas informativas. Nada abre nem fecha sozinho.",
+  "text: The election that you chose can't be copied any more. Choose another, or none.": "A eleição que você escolheu não pode mais ser copiada. Escolha outra, ou nenhuma.",
   "text: The form that you sent before this page loaded was saved.": "O formulário que você enviou antes de esta página carregar foi salvo.",
   "text: The form was busy, so it didn't take what you typed: “{text}”": "O formulário estava ocupado e não recebeu o que você digitou: “{text}”",
   "text: The form was busy, so your last press didn't count.": "O formulário estava ocupado, então seu último clique não valeu.",

@@ -64,7 +64,12 @@ view DetailsEditor(id: Text, details: Details, on.close) {
         on.close()
       }
     >
-      <DetailsFields details={edit @draft}/>
+      <DetailsFields
+        title={edit @draft.title}
+        introduction={edit @draft.introduction}
+        replies_due={edit @draft.replies_due}
+        vote_on={edit @draft.vote_on}
+      />
       <drafts.Autosave name="details"/>
       <footer>
         <button

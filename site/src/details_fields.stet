@@ -1,20 +1,26 @@
 // The fields for an election's title, introduction and dates.
 import editing { Draft }
 import messages { translate }
-import ../../share/details { Details }
+import time
+import ../../share/details { Introduction, Title }
 import ./layout { Field }
 
-pub view DetailsFields(edit details: Draft<Details>) {
-  <Field label={translate("Title")} value={edit @details.title} required autofocus/>
+pub view DetailsFields(
+  edit title: Draft<Title>,
+  edit introduction: Draft<Introduction>,
+  edit replies_due: Draft<time.Date?>,
+  edit vote_on: Draft<time.Date?>,
+) {
+  <Field label={translate("Title")} value={edit @title} required autofocus/>
   <div>
     <label>
       {translate("Introduction")}
-      <textarea rows="3" value={edit @details.introduction}></textarea>
+      <textarea rows="3" value={edit @introduction}></textarea>
     </label>
   </div>
   <div class="columns">
-    <Field label={translate("Replies due")} type="date" value={edit @details.replies_due}/>
-    <Field label={translate("Day of the vote")} type="date" value={edit @details.vote_on}/>
+    <Field label={translate("Replies due")} type="date" value={edit @replies_due}/>
+    <Field label={translate("Day of the vote")} type="date" value={edit @vote_on}/>
   </div>
   <small class="muted">
     {translate(

@@ -6,9 +6,8 @@ import icons { Icon }
 import messages { translate }
 import router
 import widgets/dialog
-import ../../share/details { Details }
 import ../../src/account
-import ../../src/desk
+import ../../src/desk { Proposal }
 import ../../src/elections { Overview }
 import ./details_fields { DetailsFields }
 import ./election_layout { Dates, StageBadge }
@@ -67,7 +66,7 @@ view ElectionCard(overview: Overview) {
 }
 
 view NewElection(earlier: List<Overview>, on.close) {
-  var draft = Draft<Details>.blank()
+  var draft = Draft<Proposal>.blank()
 
   <dialog.Dialog aria-label={translate("New election")} on.close={on.close()}>
     <h2>{translate("New election")}</h2>
@@ -75,25 +74,17 @@ view NewElection(earlier: List<Overview>, on.close) {
       edits={edit @draft}
       key={1}
       on.submit={
-        id = await Server.desk.create(form)
+        id = await Server.desk.create_from_form(form)
         router.push("/elections/{id}/desk")
       }
     >
-      <DetailsFields details={edit @draft}/>
-      if not earlier.is_empty() {
-        <label>
-          {translate("Copy the statements of")}
-          <select name="copy_from">
-            <option value="">{translate("No other election")}</option>
-            for overview in earlier {
-              <option value={overview.id}>{overview.details.title}</option>
-            }
-          </select>
-          if earlier.any(it => not it.offices.is_empty()) {
-            <small>{translate("Its offices are copied too, but not its candidates.")}</small>
-          }
-        </label>
-      }
+      <DetailsFields
+        title={edit @draft.title}
+        introduction={edit @draft.introduction}
+        replies_due={edit @draft.replies_due}
+        vote_on={edit @draft.vote_on}
+      />
+      <CopyField chosen={edit @draft.copy_from} earlier={earlier}/>
       <drafts.Autosave name="new election"/>
       <footer>
         <button
@@ -109,4 +100,34 @@ view NewElection(earlier: List<Overview>, on.close) {
       </footer>
     </form>
   </dialog.Dialog>
+}
+
+view CopyField(edit chosen: Draft<Text?>, earlier: List<Overview>) {
+  // The chosen election may go while it's chosen. It keeps an option until they choose again.
+  live is_gone = @chosen.value() is some(id) and not earlier.any(it => it.id == id)
+
+  if @is_gone or not earlier.is_empty() {
+    <label>
+      {translate("Copy the statements of")}
+      <select value={edit @chosen}>
+        <option value="">{translate("No other election")}</option>
+        if @is_gone {
+          <option value={@chosen.text()}>
+            {translate("An election that's no longer available")}
+          </option>
+        }
+        for overview in earlier {
+          <option value={overview.id}>{overview.details.title}</option>
+        }
+      </select>
+      if earlier.any(it => not it.offices.is_empty()) {
+        <small>{translate("Its offices are copied too, but not its candidates.")}</small>
+      }
+    </label>
+  }
+  if @is_gone {
+    <p class="warning" role="alert">
+      {translate("The election that you chose can't be copied any more. Choose another, or none.")}
+    </p>
+  }
 }
