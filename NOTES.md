@@ -85,4 +85,4 @@ Rules 1, 7, 13 and 14 cover the whole election, across offices.
 - An election's unsent details, an office, a statement and an invitation are kept in the same way, unless the secretary presses Cancel. So is a new election's choice of which one to copy. If that one can't be copied any more, the form says so, and makes no draft until the choice is changed.
 - Signing out erases all of that typing, so it asks first if the device holds any, from any screen or tab. So does “Sign in with it”, after choosing a password.
 - A statement has up to 300 characters and its topic 30. An explanation has up to 1,000, and a candidate's introduction 600.
-- The page follows the browser's language until someone picks one. What people write isn't translated, and mail is in both languages.
+- The page follows the browser's language until someone picks one. Every refusal is in the page's language, whatever the browser's is. What people write isn't translated, and mail is in both languages.

@@ -1,6 +1,6 @@
 # Questions for the Candidates
 
-A web app for an association's board elections, in Portuguese and English. The election secretary writes statements, and the candidates answer and explain them under seal. Once the replies are published, each member answers in private, and sees who comes closest and where they disagree most with each candidate. An election can fill several offices, and then each has its own candidates, its own list of matches, and any statements that are just for it. NOTES.md says who may do what, and has the open questions.
+A web app for an association's board elections, in Portuguese and English. The election secretary writes statements, and the candidates answer and explain them under seal. Once the replies are published, each member answers in private, and sees who comes closest and where they disagree most with each candidate. An election can fill several offices, and then each has its own candidates, its own list of matches, and any statements that are just for it. NOTES.md says who may do what, and has any open questions.
 
     ADMIN_EMAIL=you@example.com ADMIN_PASSWORD=… stet run --watch    # http://127.0.0.1:8081
     stet test      # needs Node 22.15 or later, and Chromium
@@ -62,6 +62,7 @@ The proofs take Stet's store, sign-in and order of names on trust, and that the 
 - That the desk lists every candidate, and that a questionnaire and a comparison name the right office.
 - Which cards are highlighted, which give their count, and when a list says that there's a tie.
 - That the desk marks just the candidates who can't sign in, that signing out asks before it erases typing, and that opening warns of an unsaved statement or office.
+- That every field of an unsent form is kept, that the shortcuts work wherever the focus is, and that refusals are in Portuguese on the Portuguese page.
 - That older data with a candidate who holds a role still opens. test/old_data is a small store that an earlier release saved (src/old_data.tests). test/before_offices is another, from before there were offices (src/before_offices.tests).
 - That the whole server, from sign-in to a restart, agrees with a plain model on generated elections, with offices and without (src/model.tests).
 - Everything on the page, the mail, and what happens after a race, a lost reply or a power cut.
@@ -71,7 +72,7 @@ Nothing is encrypted. Whoever can read the server's files or backups can read se
 ## Where things are
 - share/ has the scale, the offices and the arithmetic, which the server and the page both use.
 - src/ is the server. Start at state.stet for the data and its rules, and access.stet for who may see what. rows.stet and match_rules.stet are only for claims. The .tests files are the tests, and board.tests has the election that they share. slate.tests has one with offices.
-- site/ is the page, which starts in site/src/app.stet. Its Portuguese is in site/catalogs/pt.json, and `stet build` lists any sentence that's missing there. No native speaker has reviewed it.
+- site/ is the page, which starts in site/src/app.stet. Its Portuguese is in site/catalogs/pt.json, and `stet build` lists the app's own sentences that are missing there. It misses some of Stet's refusals, which src/refusals.tests looks for. No native speaker has reviewed it.
 
 The page uses Stet's look, data table, sortable list, combobox, dialogs, menus, toasts and shortcuts. It leaves out the tabs widget, since each of an election's sections has an address and so is a link, and the offices' lists are all on one page, with links that stay in view on a phone. It leaves out MultiSelect too, since removing a candidate deletes their replies and has to be confirmed, and each has a progress bar that wouldn't fit in a chip. A statement's offices are checkboxes, since there are only a few, and they're best seen all at once.
 

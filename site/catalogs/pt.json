@@ -280,6 +280,7 @@
   "text: Strongly disagree": "Discordo totalmente",
   "text: Suggestions": "Sugestões",
   "text: That account has been disabled.": "Essa conta foi desativada.",
+  "text: That account may be in use, so it can't be withdrawn.": "Essa conta pode estar em uso, então o convite não pode ser cancelado.",
   "text: That account needs a code to sign in, and this page can't take one.": "Essa conta exige um código para entrar, e esta página não tem como recebê-lo.",
   "text: That changed just as you pressed it, so nothing was done. Please check it and press again.": "Isso mudou bem na hora do clique, então nada foi feito. Confira e clique de novo.",
   "text: That code is wrong or has expired.": "Esse código está errado ou expirou.",
@@ -340,6 +341,7 @@
   "text: There have been too many tries. Please wait a while, and try again.": "Houve tentativas demais. Espere um pouco e tente novamente.",
   "text: There's no such election. It may have been deleted.": "Essa eleição não existe. Ela pode ter sido excluída.",
   "text: There's nothing at this address.": "Não há nada neste endereço.",
+  "text: There's nothing here.": "Isso não foi encontrado.",
   "text: These couldn't be put back:": "Não foi possível restaurar isto:",
   "text: They get an email, and their replies to what they're no longer asked are set aside.": "A pessoa recebe um e-mail, e suas respostas às afirmações que deixam de valer para ela ficam guardadas à parte.",
   "text: They skipped this, which counts as the greatest possible distance.": "A candidatura pulou esta afirmação, o que conta como a maior distância possível.",
@@ -407,6 +409,7 @@
   "text: You can answer once the secretary has published the candidates' replies.": "Você poderá responder quando a secretaria publicar as respostas das candidaturas.",
   "text: You can't stand in an election that you're running.": "Você não pode concorrer em uma eleição que está conduzindo.",
   "text: You don't have enough storage left for that.": "Você não tem espaço suficiente para isso.",
+  "text: You don't have permission to do that.": "Você não tem permissão para fazer isso.",
   "text: You gave the same answer to every statement that you answered for this office.": "Vocês deram a mesma resposta em todas as afirmações deste cargo que você respondeu.",
   "text: You gave the same answer to every statement that you answered.": "Vocês deram a mesma resposta em todas as afirmações que você respondeu.",
   "text: You need an invitation to join.": "Você precisa de um convite para se cadastrar.",
@@ -442,6 +445,7 @@
   "text: Your position": "Sua posição",
   "text: Your replies have been published, and are final.": "Suas respostas foram publicadas e são definitivas.",
   "text: Your session has ended.": "Sua sessão terminou.",
+  "text: the request is too large": "Isso é grande demais para ser enviado.",
   "text: then": "depois",
   "text: {reason} An earlier try may have been saved, so please check.": "{reason} Uma tentativa anterior pode ter sido salva. Confira."
 }

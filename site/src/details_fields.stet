@@ -3,6 +3,7 @@ import editing { Draft }
 import messages { translate }
 import time
 import ../../share/details { Introduction, Title }
+import ./format_field { FormatField }
 import ./layout { Field }
 
 pub view DetailsFields(
@@ -19,8 +20,8 @@ pub view DetailsFields(
     </label>
   </div>
   <div class="columns">
-    <Field label={translate("Replies due")} type="date" value={edit @replies_due}/>
-    <Field label={translate("Day of the vote")} type="date" value={edit @vote_on}/>
+    <FormatField label={translate("Replies due")} type="date" value={edit @replies_due}/>
+    <FormatField label={translate("Day of the vote")} type="date" value={edit @vote_on}/>
   </div>
   <small class="muted">
     {translate(

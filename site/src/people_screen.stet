@@ -10,6 +10,7 @@ import widgets/menus
 import ../../src/account
 import ../../src/people { Person }
 import ../../src/roles { Role }
+import ./format_field { FormatField }
 import ./layout { Field, Shell }
 
 table Say               | text: Literal? {
@@ -130,7 +131,7 @@ view Invitation(is_admin: Bool, on.close) {
         autocomplete="off"
         autofocus
       />
-      <Field
+      <FormatField
         label={translate("Their email")}
         value={edit @draft.email}
         type="email"

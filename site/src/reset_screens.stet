@@ -2,6 +2,7 @@
 import messages { translate }
 import router
 import ../../src/reset
+import ./format_field { FormatField }
 import ./layout { Doorway, Field }
 import ./sign_out
 
@@ -18,7 +19,7 @@ view ForgotPassword() at "/forgot-password" in Doorway {
       @is_sent = true
     }
   >
-    <Field
+    <FormatField
       label={translate("Email")}
       name="email"
       type="email"

@@ -3,6 +3,7 @@ import calls
 import messages { translate }
 import ../../share/joining { anyone_may_join }
 import ../../src/account
+import ./format_field { FormatField }
 import ./layout { Field }
 
 pub view SignInForm() {
@@ -14,7 +15,7 @@ pub view SignInForm() {
       <JoinForm/>
     } else {
       <form on.submit={await Server.account.sign_in(form)}>
-        <Field
+        <FormatField
           label={translate("Email")}
           name="email"
           type="email"
@@ -62,7 +63,7 @@ view JoinForm() {
   }
 
   <form on.submit={join(form)}>
-    <Field
+    <FormatField
       label={translate("Email")}
       name="email"
       type="email"
