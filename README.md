@@ -1,12 +1,12 @@
 # Questions for the Candidates
 
-A web app for an association's board elections, in Portuguese and English. The election secretary writes statements, and the candidates answer and explain them under seal. Once the replies are published, each member answers in private, and sees who comes closest and where they disagree most with each candidate. An election can fill several offices, and then each has its own candidates, its own list of matches, and any statements that are just for it. NOTES.md says who may do what, and has any open questions.
+A web app for an association's board elections, in Portuguese and English. The election secretary writes statements, and the candidates answer and explain them under seal. Once the replies are published, each member answers in private, and sees who comes closest and where they disagree most with each candidate. An election can fill several offices, and then each has its own candidates, its own list of matches, and any statements that are just for it. NOTES.md says who may do what.
 
     ADMIN_EMAIL=you@example.com ADMIN_PASSWORD=… stet run --watch    # http://127.0.0.1:8081
     stet test      # needs Node 22.15 or later, and Chromium
     stet prove
 
-Sign in as that admin, and either run an election yourself or invite a secretary under People. Anyone can join as a member. `stet run` prints the mail, with its codes and links, and so does a built server if SMTP is `log`. The server also starts with no settings, but then has no admin and sends no mail. Admins can demote or disable each other.
+Sign in as that admin, and either run an election yourself or invite a secretary under People. Anyone who confirms an email address can join as a member, unless share/joining.stet makes it invitation only. `stet run` prints the mail, with its codes and links, and so does a built server if SMTP is `log`. The server also starts with no settings, but then has no admin and sends no mail. Admins can demote or disable each other.
 
 Opening an election fixes its statements and offices for good, so it warns of any that are typed but unsaved in this browser. Typing on another device, or in another browser, isn't noticed.
 
