@@ -1,5 +1,6 @@
+import calls { Edit }
 import test_tabs { css, wait }
-import server/scenarios
+import server/scenarios { checkpoint }
 import ../share/details { Details }
 import ./account { signed_in }
 import ./board { Race, seen_candidate }
@@ -7,6 +8,7 @@ import ./desk
 import ./main { play }
 import ./old_data { play_on_old_data }
 import ./people { id_of, invited }
+import ./replies
 
 test "a secretary finds candidates by name, and removes one" with scenarios, test_tabs {
   play(() => {
@@ -140,5 +142,22 @@ test "no two of a secretary's controls read alike, if people share a name"
     labels = tab.screen().split('[').list()[1..].map(it => Text(it.cut(']').0))
     expect labels.count(it => it.contains("ana")) > 0
     expect labels.filter(label => labels.count(it => it == label) > 1) == []
+  })
+}
+
+test "a candidate who is removed and added again starts afresh" with scenarios, test_tabs {
+  play(() => {
+    race = board.opened()
+    _ = race.ana.send(race.replying(0, :agree, "We need the money."))
+    _ = race.ana.send(Server.replies.write_pitch(race.id, Edit.of("", "I pack for Debian.")))
+    wait(1m)
+    since = checkpoint()
+    race.sol.send(Server.candidates.remove(race.id, seen_candidate(race.sol, race.id, "ana")))
+    race.sol.send(Server.candidates.add(race.id, id_of(race.sol, "ana")))
+    wait(1m)
+    expect since.outgoing_calls("MAIL ana@example.com").size == 1
+    expect race.ana.send(Server.replies.mine(race.id)).pitch == ""
+    tab = race.sol.open_tab("/elections/{race.id}/desk")
+    expect tab.has_text(css(".standing li", showing: "ana@"), "0 of 4 answered")
   })
 }

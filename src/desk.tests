@@ -4,8 +4,11 @@ import ../share/questionnaire { Wording }
 import ./account { joined, signed_in }
 import ./board { refusal, seen_desk }
 import ./candidates
+import ./elections
 import ./main { play }
+import ./matches
 import ./people { invited }
+import ./slate
 import ./statements
 
 test "a secretary edits the details, without undoing another's edit" with scenarios, test_tabs {
@@ -104,5 +107,74 @@ test "a secretary deletes an election that isn't published" with scenarios, test
     expect tab.address() == "/" and tab.is_visible("There are no elections yet.")
     expect race.ana.open_tab("/elections/{race.id}")
       .is_visible("There's no such election. It may have been deleted.")
+  })
+}
+
+test "each removal asks first, and Cancel or Escape removes nothing" with scenarios, test_tabs {
+  play(() => {
+    race = slate.drafted()
+    before = race.sol.send(Server.desk.get(race.id))
+    tab = race.sol.open_tab("/elections/{race.id}/desk")
+    for (button, question) in [
+      (Text("Remove “{board.dues}”"), Text("Remove this statement? {board.dues}")),
+      (Text("Remove the office “Treasurer”"), Text("Remove this office? Treasurer")),
+    ] {
+      tab.click(button)
+      expect tab.texts(css("dialog")) == ["{question} Cancel Remove"]
+      tab.click("Cancel")
+    }
+
+    tab.click("Remove ana (ana@example.com)")
+    expect tab.is_visible("Remove ana (ana@example.com) from this election?")
+    tab.press("escape")
+    expect tab.count(css("dialog")) == 0 and race.sol.send(Server.desk.get(race.id)) == before
+  })
+}
+
+test "the dates can be changed after publication, and change no match" with scenarios, test_tabs {
+  play(() => {
+    (race, mel) = (board.published(), joined("mel"))
+    mel.send(race.answering(0, :agree))
+    before = mel.send(Server.matches.mine(race.id))
+    tab = race.sol.open_tab("/elections/{race.id}/desk")
+    tab.click("Edit details")
+    tab.type("Replies due", "2027-03-10")
+    tab.type("Day of the vote", "2027-03-09")
+    tab.click("Save")
+    expect tab.is_visible("The vote can't come before the replies are due.")
+    tab.type("Day of the vote", "2027-03-10")
+    tab.click("Save")
+    expect tab.count(css("dialog")) == 0
+
+    expect mel.open_tab("/elections/{race.id}").texts(css(".dates span"))
+      == ["Day of the vote Mar 10, 2027"]
+    expect mel.send(Server.matches.mine(race.id)) == before
+  })
+}
+
+test "a copy of a published election has its statements, and nothing else of it"
+    with scenarios, test_tabs {
+  play(() => {
+    race = board.published()
+    was = race.sol.send(Server.desk.get(race.id)).details
+    now = Details {
+      ..was,
+      introduction: "Three seats are open.",
+      vote_on: time.Date.of(2027, 3, 20),
+    }
+
+    _ = race.sol.send(Server.desk.update(race.id, Edit.of(was, now)))
+    tab = race.sol.open_tab("/")
+    tab.click("New election")
+    tab.type("Title", "Board 2028")
+    tab.type("Copy the statements of", "Board 2027")
+    tab.click("Create draft")
+    expect tab.is_visible("Nobody is standing yet.")
+    tab.click("Overview")
+    expect tab.is_visible("Nobody is standing yet.")
+
+    made = race.sol.send(Server.desk.get(race.sol.send(Server.elections.list())[0].id))
+    expect made.stage == :draft and made.details == Details { title: "Board 2028" }
+    expect made.statements == race.statements and made.candidates.is_empty()
   })
 }

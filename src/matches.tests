@@ -120,6 +120,20 @@ test "a member compares every answer with one candidate's" with scenarios, test_
   })
 }
 
+test "a comparison puts a skip farthest, and what the member left out last"
+    with scenarios, test_tabs {
+  play(() => {
+    (race, mel) = (board.published(), joined("mel"))
+    for index in 0..2 { mel.send(race.answering(index, :agree)) }
+    tab = mel.open_tab("/elections/{race.id}/candidates/{id_of(race.sol, "caio")}")
+    expect tab.texts(css(".closeness :is(strong, small)")) == ["4 of 8 points apart", "50%"]
+    tab.click("Farthest first")
+    expect tab.texts(css(".ordinal")) == ["2", "1", "3", "4"]
+    expect tab.texts(css(".points"))
+      == ["4 points apart", "Same answer", "Not counted", "Not counted"]
+  })
+}
+
 test "someone who hasn't answered can still read a candidate's replies" with scenarios, test_tabs {
   play(() => {
     (race, mel) = (board.published(), joined("mel"))

@@ -123,3 +123,21 @@ test "replies go when their candidate is removed, or their election is deleted" 
     expect stored_rows("submissions").is_empty()
   })
 }
+
+test "Cancel puts a saved reply back, and only such a reply has one" with scenarios, test_tabs {
+  play(() => {
+    race = board.opened()
+    _ = race.ana.send(race.replying(0, :agree, "We need the money."))
+    tab = race.ana.open_tab("/elections/{race.id}/reply")
+    expect tab.texts(css("article form button")) == ["Save reply"; 3]
+    tab.click("Change")
+    tab.click(css("#statement-1 .tone-disagree input"))
+    tab.type(css("#statement-1 textarea"), "No.")
+    tab.click("Cancel")
+    expect tab.texts(css("#statement-1 :is(.position, .prose)")) == ["Agree", "We need the money."]
+
+    tab.click("Change")
+    expect tab.is_checked(css("#statement-1 .tone-agree input"))
+    expect tab.value(css("#statement-1 textarea")) == "We need the money."
+  })
+}

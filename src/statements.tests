@@ -1,6 +1,7 @@
 import test_tabs { css, wait }
 import server/scenarios { TestClient }
 import ../share/details { Details }
+import ./board { refusal }
 import ./desk
 import ./main { play }
 import ./people { invited }
@@ -88,5 +89,24 @@ test "a new election can start from an earlier one's statements" with scenarios,
     tab.click("Create draft")
     expect tab.texts(css("h1")) == ["Board 2028"]
     expect tab.texts(css(".statement p")) == ["One", "Two"]
+  })
+}
+
+test "a statement moves ahead of another or of itself, but not once it's removed" with scenarios {
+  play(() => {
+    race = board.drafted()
+    (id, sol) = (race.id, race.sol)
+    [dues, sponsors, travel, minutes] = race.statements else panic("there are four")
+    moved: List<Text> = [board.sponsors, board.dues, board.travel, board.minutes]
+    sol.send(Server.statements.move(id, dues.id, travel.id))
+    expect texts_in(sol, id) == moved
+    sol.send(Server.statements.move(id, minutes.id, minutes.id))
+    expect texts_in(sol, id) == moved
+
+    sol.send(Server.statements.remove(id, Seen.of(sponsors)))
+    expect refusal(sol, Server.statements.move(id, sponsors.id, none))
+      == "That statement has been removed."
+    sol.send(Server.statements.move(id, sponsors.id, sponsors.id))
+    expect texts_in(sol, id) == moved[1..]
   })
 }
