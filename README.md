@@ -71,7 +71,7 @@ Nothing is encrypted. Whoever can read the server's files or backups can read se
 
 ## Where things are
 - share/ has the scale, the offices and the arithmetic, which the server and the page both use.
-- src/ is the server. Start at state.stet for the data and its rules, and access.stet for who may see what. rows.stet and match_rules.stet are only for claims. The .tests files are the tests, and board.tests has the election that they share. slate.tests has one with offices.
+- src/ is the server. Start at state.stet for the data and its rules, and access.stet for who may see what. rows.stet and match_rules.stet are only for claims. The .tests files are the tests, and board.tests has the election that they share.
 - site/ is the page, which starts in site/src/app.stet. Its Portuguese is in site/catalogs/pt.json, and `stet build` lists the app's own sentences that are missing there. It misses some of Stet's refusals, which src/refusals.tests looks for. No native speaker has reviewed it.
 
 The page uses Stet's look, data table, sortable list, combobox, dialogs, menus, toasts and shortcuts. It leaves out the tabs widget, since each of an election's sections has an address and so is a link, and the offices' lists are all on one page, with links that stay in view on a phone. It leaves out MultiSelect too, since removing a candidate deletes their replies and has to be confirmed, and each has a progress bar that wouldn't fit in a chip. A statement's offices are checkboxes, since there are only a few, and they're best seen all at once.

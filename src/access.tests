@@ -6,12 +6,11 @@ import ../share/details { Details }
 import ../share/office { Office, Terms }
 import ../share/questionnaire { Reply, Wording }
 import ./account { joined, signed_in }
-import ./board { Race, seen_desk }
+import ./board { Race, seen_desk, with_offices }
 import ./main { play }
 import ./people { id_of, invited }
 import ./desk
 import ./offices
-import ./slate
 import ./statements
 import ./candidates
 import ./replies { Question }
@@ -66,12 +65,12 @@ test "nobody else can tell what a candidate has replied, before publication" wit
   set_time_limit(10m)
   two_worlds.run(play, worlds => {
     race = board.opened()
-    outsiders = [race.bia, signed_in("admin"), anonymous()]
+    outsiders = [race.client(:bia), signed_in("admin"), anonymous()]
     _ = worlds.secretly_either(
-      owner: race.ana,
+      owner: race.client(:ana),
       outsiders: outsiders,
-      () => race.ana.post_call(race.replying(0, :agree, "We need the money.")),
-      () => race.ana.post_call(race.replying(1, :disagree, "We need them.")),
+      () => race.client(:ana).post_call(race.replying(0, :agree, "We need the money.")),
+      () => race.client(:ana).post_call(race.replying(1, :disagree, "We need them.")),
     )
     pry(race, outsiders)
   })
@@ -82,13 +81,12 @@ test "nobody else can tell whether a candidate has an introduction, before publi
   set_time_limit(10m)
   two_worlds.run(play, worlds => {
     race = board.opened()
-    outsiders = [race.bia, signed_in("admin"), anonymous()]
+    outsiders = [race.client(:bia), signed_in("admin"), anonymous()]
     _ = worlds.secretly(
-      owner: race.ana,
+      owner: race.client(:ana),
       outsiders: outsiders,
-      () => race.ana.post_call(
-        Server.replies.write_pitch(race.id, Edit.of("", "I pack for Debian."))
-      ),
+      () => race.client(:ana)
+        .post_call(Server.replies.write_pitch(race.id, Edit.of("", "I pack for Debian."))),
     )
     pry(race, outsiders)
   })
@@ -98,7 +96,7 @@ test "nobody else can tell whether a member has answered, or how" with scenarios
   set_time_limit(10m)
   two_worlds.run(play, worlds => {
     (race, mel) = (board.published(), joined("mel"))
-    outsiders = [race.ana, signed_in("admin"), anonymous()]
+    outsiders = [race.client(:ana), signed_in("admin"), anonymous()]
     _ = worlds.secretly(
       owner: mel,
       outsiders: outsiders,
@@ -111,10 +109,9 @@ test "nobody else can tell whether a member has answered, or how" with scenarios
 test "nobody else can tell that a reply was set aside, even after publication" with scenarios {
   set_time_limit(10m)
   two_worlds.run(play, worlds => {
-    race = slate.drafted()
-    (ana, bia, caio) = (race.client(:ana), race.client(:bia), race.client(:caio))
+    race = board.opened(with_offices)
+    (ana, caio) = (race.client(:ana), race.client(:caio))
     outsiders = [ana, signed_in("admin"), anonymous()]
-    race.open()
     _ = caio.send(race.replying(0, :agree, "We need the money."))
     _ = worlds.secretly(
       owner: caio,
@@ -124,7 +121,7 @@ test "nobody else can tell that a reply was set aside, even after publication" w
     race.sol.send(race.moving(:caio, :president))
     race.publish()
     ana.send(race.answering(3, :agree))
-    pry(Race { id: race.id, statements: race.statements, sol: race.sol, ana, bia, caio }, outsiders)
+    pry(race, outsiders)
   })
 }
 

@@ -36,7 +36,7 @@ test "a member answers, skips, marks one double, and comes back later" with scen
 test "a member answers from the keyboard, and then erases it all" with scenarios, test_tabs {
   play(() => {
     (race, mel) = (board.published(), joined("mel"))
-    race.ana.send(race.answering(0, :agree))
+    race.client(:ana).send(race.answering(0, :agree))
     tab = mel.open_tab("/elections/{race.id}/answer?number=99")
     for key in ["5", "d", "n", "b", "2"] { tab.press(key) }
     expect saved_answers(mel, race.id) == ["-", "-", "disagree", "strongly_agree*"]
@@ -45,7 +45,7 @@ test "a member answers from the keyboard, and then erases it all" with scenarios
     tab.click("Erase")
     expect tab.is_visible("0 of 4 answered") and tab.is_visible("Statement 1 of 4")
     expect stored_rows("sheets").size == 1
-    expect saved_answers(race.ana, race.id) == ["agree", "-", "-", "-"]
+    expect saved_answers(race.client(:ana), race.id) == ["agree", "-", "-", "-"]
   })
 }
 

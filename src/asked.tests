@@ -4,18 +4,16 @@ import tasks
 import test_tabs { becomes_true, css, wait }
 import server/scenarios
 import ../share/questionnaire { Reply }
-import ./board { refusal }
+import ./board { refusal, with_offices }
 import ./main { play }
 import ./replies { Question }
-import ./slate
 
 const not_asked = "That statement isn't for your office."
 
 test "a candidate's questionnaire has their office, and just what they're asked"
     with scenarios, test_tabs {
   play(() => {
-    race = slate.drafted()
-    race.open()
+    race = board.opened(with_offices)
     tab = race.client(:ana).open_tab("/elections/{race.id}")
     expect tab.has_text(css(".prompt"), "You're standing for President.")
     expect tab.has_text(css(".prompt"), "with 3 statements left to answer")
@@ -33,7 +31,7 @@ test "a candidate's questionnaire has their office, and just what they're asked"
 test "progress goes by what each is asked, and the seal holds across offices"
     with scenarios, test_tabs {
   play(() => {
-    race = slate.answered()
+    race = board.answered(with_offices)
     expect race.sol.open_tab("/elections/{race.id}/desk").texts(css(".meter")) == [
       "3 of 3 answered", "2 of 3 answered", "3 of 3 answered", "3 of 3 answered", "3 of 3 answered",
     ]
@@ -49,7 +47,7 @@ test "progress goes by what each is asked, and the seal holds across offices"
 test "a move sets a reply aside, where it can't be changed, until they're moved back"
     with scenarios, test_tabs {
   play(() => {
-    race = slate.answered()
+    race = board.answered(with_offices)
     (caio, desk) = (race.client(:caio), race.sol.open_tab("/elections/{race.id}/desk"))
     written = caio.send(Server.replies.mine(race.id)).questions
     row = css(".standing li", showing: "caio")
@@ -81,8 +79,7 @@ test "a candidate who is moved can read what they hadn't sent, and go on if they
     with scenarios, test_tabs {
   (is_away, has_replied) = (each(false, true), each(false, true))
   play(() => {
-    race = slate.drafted()
-    race.open()
+    race = board.opened(with_offices)
     (caio, address) = (race.client(:caio), "/elections/{race.id}/reply")
     if has_replied {
       _ = caio.send(race.replying(3, :agree, "An earlier thought"))
@@ -111,8 +108,7 @@ test "a candidate who is moved can read what they hadn't sent, and go on if they
 test "a reply that races with a move is either set aside or refused" with scenarios {
   set_time_limit(2m)
   play(() => {
-    race = slate.drafted()
-    race.open()
+    race = board.opened(with_offices)
     caio = race.client(:caio)
     sent = [
       caio.new_call(race.replying(3, :agree, "Just in time.")),

@@ -1,10 +1,9 @@
 import server/scenarios { Checkpoint, checkpoint, last_as_reply, set_peer, wait }
-import ./board { seen_desk }
+import ./board { seen_desk, with_offices }
 import ./candidates
 import ./desk
 import ./main { play }
 import ./people { invited }
-import ./slate
 
 fn mail_counts(since: Checkpoint, names: [Str]) -> List<Int> {
   names.map(name => since.outgoing_calls("MAIL {name}@example.com").size)
@@ -44,7 +43,7 @@ test "mail that's held up still arrives, unless its candidate was removed" with 
 test "the mail gives a candidate's office, and comes again if they're moved once it's open"
     with scenarios {
   play(() => {
-    race = slate.drafted()
+    race = board.drafted(with_offices)
     (since, names) = (checkpoint(), ["ana", "bia", "caio"])
     race.sol.send(race.moving(:bia, :treasurer))
     wait(1m)

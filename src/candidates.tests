@@ -148,15 +148,16 @@ test "no two of a secretary's controls read alike, if people share a name"
 test "a candidate who is removed and added again starts afresh" with scenarios, test_tabs {
   play(() => {
     race = board.opened()
-    _ = race.ana.send(race.replying(0, :agree, "We need the money."))
-    _ = race.ana.send(Server.replies.write_pitch(race.id, Edit.of("", "I pack for Debian.")))
+    _ = race.client(:ana).send(race.replying(0, :agree, "We need the money."))
+    _ = race.client(:ana)
+      .send(Server.replies.write_pitch(race.id, Edit.of("", "I pack for Debian.")))
     wait(1m)
     since = checkpoint()
     race.sol.send(Server.candidates.remove(race.id, seen_candidate(race.sol, race.id, "ana")))
     race.sol.send(Server.candidates.add(race.id, id_of(race.sol, "ana")))
     wait(1m)
     expect since.outgoing_calls("MAIL ana@example.com").size == 1
-    expect race.ana.send(Server.replies.mine(race.id)).pitch == ""
+    expect race.client(:ana).send(Server.replies.mine(race.id)).pitch == ""
     tab = race.sol.open_tab("/elections/{race.id}/desk")
     expect tab.has_text(css(".standing li", showing: "ana@"), "0 of 4 answered")
   })

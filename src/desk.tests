@@ -2,13 +2,12 @@ import test_tabs { becomes_true, css, wait }
 import server/scenarios
 import ../share/questionnaire { Wording }
 import ./account { joined, signed_in }
-import ./board { refusal, seen_desk }
+import ./board { refusal, seen_desk, with_offices }
 import ./candidates
 import ./elections
 import ./main { play }
 import ./matches
 import ./people { invited }
-import ./slate
 import ./statements
 
 test "a secretary edits the details, without undoing another's edit" with scenarios, test_tabs {
@@ -105,14 +104,15 @@ test "a secretary deletes an election that isn't published" with scenarios, test
     tab.click("Delete election")
     tab.click("Delete")
     expect tab.address() == "/" and tab.is_visible("There are no elections yet.")
-    expect race.ana.open_tab("/elections/{race.id}")
+    expect race.client(:ana)
+      .open_tab("/elections/{race.id}")
       .is_visible("There's no such election. It may have been deleted.")
   })
 }
 
 test "each removal asks first, and Cancel or Escape removes nothing" with scenarios, test_tabs {
   play(() => {
-    race = slate.drafted()
+    race = board.drafted(with_offices)
     before = race.sol.send(Server.desk.get(race.id))
     tab = race.sol.open_tab("/elections/{race.id}/desk")
     for (button, question) in [

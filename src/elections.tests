@@ -39,11 +39,14 @@ fn prompt_for(person: TestClient) -> Text { person.open_tab("/").texts(css(".pro
 test "each person is told what there is for them to do" with scenarios, test_tabs {
   play(() => {
     (race, mel) = (board.opened(), joined("mel"))
-    _ = race.ana.send(race.replying(0, :agree, "Yes."))
-    for index in 0..4 { _ = race.bia.send(race.replying(index, :agree, "Yes.")) }
+    _ = race.client(:ana).send(race.replying(0, :agree, "Yes."))
+    for index in 0..4 {
+      _ = race.client(:bia).send(race.replying(index, :agree, "Yes."))
+    }
+
     expect mel.open_tab("/").texts(css(".counts")) == ["3 candidates · 4 statements"]
-    expect prompt_for(race.ana) == "You're a candidate, with 3 statements left to answer."
-    expect prompt_for(race.bia).starts_with("You've answered every statement.")
+    expect prompt_for(race.client(:ana)) == "You're a candidate, with 3 statements left to answer."
+    expect prompt_for(race.client(:bia)).starts_with("You've answered every statement.")
     expect prompt_for(race.sol) == "Follow the candidates' progress, and publish their replies."
     expect prompt_for(mel).starts_with("You can answer once the secretary has published")
 
@@ -62,7 +65,7 @@ test "the overview introduces the candidates, and links to their replies"
     tab = joined("mel").open_tab("/elections/{race.id}")
     expect tab.texts(css(".candidates :is(h3, p)")) == ["ana", "I pack for Debian.", "bia", "caio"]
     tab.click("bia")
-    expect tab.is_visible("Bia's reason 1")
+    expect tab.is_visible("bia's reason 1")
   })
 }
 
@@ -72,17 +75,20 @@ test "the due date warns the secretary before it, and a candidate after" with sc
     was = race.sol.send(Server.desk.get(race.id)).details
     due = Details { ..was, replies_due: time.Date.of(2027, 3, 1) }
     _ = race.sol.send(Server.desk.update(race.id, Edit.of(was, due)))
-    for index in 0..4 { _ = race.bia.send(race.replying(index, :agree, "Yes.")) }
+    for index in 0..4 {
+      _ = race.client(:bia).send(race.replying(index, :agree, "Yes."))
+    }
+
     tab = race.sol.open_tab("/elections/{race.id}/desk")
     tab.click("Publish the replies")
     expect tab.has_text(css("dialog"), "The candidates were given until Mar 1, 2027.")
     expect tab.has_text(css("dialog"), "no answer from ana and caio.")
-    expect not prompt_for(race.ana).contains("overdue")
+    expect not prompt_for(race.client(:ana)).contains("overdue")
     tab.close()
 
     move_clock(24h)
-    expect prompt_for(race.ana).contains("They're overdue")
-    _ = race.ana.send(race.replying(0, :agree, "Late, but it's still accepted."))
+    expect prompt_for(race.client(:ana)).contains("They're overdue")
+    _ = race.client(:ana).send(race.replying(0, :agree, "Late, but it's still accepted."))
     later = race.sol.open_tab("/elections/{race.id}/desk")
     later.click("Publish the replies")
     expect not later.has_text(css("dialog"), "were given until")

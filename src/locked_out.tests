@@ -86,14 +86,14 @@ test "nobody is published unwarned who was locked out behind the question"
     with scenarios, test_tabs {
   play(() => {
     race = board.opened()
-    members_view = race.ana.send(Server.elections.list())
+    members_view = race.client(:ana).send(Server.elections.list())
     tab = race.sol.open_tab("/elections/{race.id}/desk")
     tab.click("Publish the replies")
     set_disabled(race, "caio", true)
     wait(3s)
     tab.click("Publish")
     expect tab.has_text(css("body"), "has changed since")
-    expect race.ana.send(Server.elections.list()) == members_view
+    expect race.client(:ana).send(Server.elections.list()) == members_view
 
     tab.click("Publish the replies")
     expect tab.has_text(css("dialog"), "caio can't sign in")

@@ -1,13 +1,10 @@
-import calls { Seen }
 import test_tabs { BrowserTab, css }
 import server/scenarios { TestClient }
 import ../share/scale { Position }
 import ./account { joined }
-import ./board { Race, refusal }
-import ./candidates
+import ./board { Plan, Race, Runner, refusal }
 import ./main { play }
 import ./people { id_of }
-import ./statements
 
 // The figures here were worked out by hand, from the replies in board.tests.
 //
@@ -41,7 +38,7 @@ test "a member sees the candidates in order, with each biggest disagreement"
       "Neutral", "No answer", "Strongly agree", "Agree",
       "Strongly agree", "Neutral", "Strongly agree", "Strongly disagree",
     ]
-    expect tab.texts(css("blockquote")) == ["Caio's reason 3", "Bia's reason 3", "Ana's reason 3"]
+    expect tab.texts(css("blockquote")) == ["caio's reason 3", "bia's reason 3", "ana's reason 3"]
     expect tab.count(css(".double")) == 3 and tab.is_visible("3 of 4 answered")
   })
 }
@@ -79,9 +76,9 @@ test "marking a statement double can change who is closest" with scenarios {
 test "a candidate who wrote nothing is last, and nobody is matched early" with scenarios {
   play(() => {
     (race, mel) = (board.opened(), joined("mel"))
-    _ = race.bia.send(race.replying(0, :strongly_agree, "Yes."))
-    _ = race.caio.send(race.replying(0, :strongly_disagree, "No."))
-    expect refusal(race.ana, Server.matches.mine(race.id))
+    _ = race.client(:bia).send(race.replying(0, :strongly_agree, "Yes."))
+    _ = race.client(:caio).send(race.replying(0, :strongly_disagree, "No."))
+    expect refusal(race.client(:ana), Server.matches.mine(race.id))
       == "The candidates' replies haven't been published yet."
     race.publish()
     mel.send(race.answering(0, :neutral))
@@ -110,7 +107,7 @@ test "a member compares every answer with one candidate's" with scenarios, test_
     expect tab.is_visible("I pack for Debian.") and tab.texts(css(".closeness strong")) == ["37%"]
     expect tab.texts(css(".points"))
       == ["1 point apart", "1 point apart", "8 points apart", "Not counted"]
-    expect tab.texts(css("blockquote")) == [1, 2, 3, 4].map(n => "Ana's reason {n}")
+    expect tab.texts(css("blockquote")) == [1, 2, 3, 4].map(n => "ana's reason {n}")
 
     // The drawing of the third statement has Ana at one end, and Mel at the other.
     expect tab.texts(css("#statement-3 .stop")) == ["a", "", "", "", "You"]
@@ -154,15 +151,15 @@ test "each statement shows who stands where, and why" with scenarios, test_tabs 
     expect tab.texts(css("#statement-2 .camp ul")) == ["", "", "You", "ana", "bia"]
     expect tab.texts(css(".silent")) == ["No answer from caio"]
     tab.click(css("#statement-2 summary"))
-    expect tab.texts(css("#statement-2 blockquote")) == ["Ana's reason 2", "Bia's reason 2"]
+    expect tab.texts(css("#statement-2 blockquote")) == ["ana's reason 2", "bia's reason 2"]
   })
 }
 
 test "before publication, everyone sees the statements and no reply" with scenarios, test_tabs {
   play(() => {
     race = board.opened()
-    _ = race.ana.send(race.replying(0, :agree, "A sealed reason"))
-    for reader in [race.bia, race.sol, joined("mel")] {
+    _ = race.client(:ana).send(race.replying(0, :agree, "A sealed reason"))
+    for reader in [race.client(:bia), race.sol, joined("mel")] {
       tab = reader.open_tab("/elections/{race.id}/statements")
       expect tab.count(css(".statement")) == 4 and not tab.received_text().contains("sealed reason")
       expect refusal(reader, Server.matches.with_candidate(race.id, id_of(race.sol, "ana")))
@@ -187,20 +184,12 @@ test "a member can read it all in Portuguese, refusals too" with scenarios, test
 }
 
 // Ana and Bia give the same replies to three statements, except that Bia skips the third.
-fn race_with_a_skip() -> Race {
-  race = board.drafted()
-  race.sol.send(Server.statements.remove(race.id, Seen.of(race.statements[3])))
-  race.sol.send(Server.candidates.remove(race.id, board.seen_candidate(race.sol, race.id, "caio")))
-  race.open()
-  for index, position in [Position.disagree, Position.strongly_agree, Position.strongly_agree] {
-    _ = race.ana.send(race.replying(index, position, "Ana's reason {index + 1}"))
-    if index < 2 {
-      _ = race.bia.send(race.replying(index, position, "Bia's reason {index + 1}"))
-    }
-  }
-
-  race.publish()
-  race
+const with_a_skip = Plan {
+  statements: [board.dues, board.sponsors, board.travel],
+  runners: [
+    Runner { person: :ana, positions: [:disagree, :strongly_agree, :strongly_agree] },
+    Runner { person: :bia, positions: [:disagree, :strongly_agree, none] },
+  ],
 }
 
 fn matches_of(race: Race, name: Str, positions: [Position], double: Int? = none) -> BrowserTab {
@@ -222,34 +211,34 @@ const answered = "Your biggest disagreement among those that they answered"
 
 test "a skip doesn't hide a disagreement that was answered" with scenarios, test_tabs {
   play(() => {
-    race = race_with_a_skip()
+    race = board.published(with_a_skip)
     mels = [Position.strongly_agree; 3]
     tab = matches_of(race, "mel", mels)
     on_dues = "{board.dues} | Strongly agree | Disagree"
-    expect card(tab, 1) == "ana | 75% | {biggest} | {on_dues} | Ana's reason 1"
+    expect card(tab, 1) == "ana | 75% | {biggest} | {on_dues} | ana's reason 1"
     expect card(tab, 2)
       == "bia | 41% | {skipped} | {board.travel} | Strongly agree | No answer | "
-        + "{answered} | {on_dues} | Bia's reason 1"
+        + "{answered} | {on_dues} | bia's reason 1"
 
     doubled = matches_of(race, "mel2", mels, double: 0)
-    expect card(doubled, 1) == "ana | 62% | {biggest} | {on_dues} | Ana's reason 1"
-    expect card(doubled, 2) == "bia | 37% | {biggest} | {on_dues} | Bia's reason 1"
+    expect card(doubled, 1) == "ana | 62% | {biggest} | {on_dues} | ana's reason 1"
+    expect card(doubled, 2) == "bia | 37% | {biggest} | {on_dues} | bia's reason 1"
   })
 }
 
 test "beside a skip goes the biggest answered disagreement, if there's one"
     with scenarios, test_tabs {
   play(() => {
-    race = race_with_a_skip()
+    race = board.published(with_a_skip)
     expect card(matches_of(race, "noa", [:disagree, :strongly_agree, :neutral]), 2)
       == "bia | 66% | {biggest} | {board.travel} | Neutral | No answer"
 
     skip = "{skipped} | {board.travel} | Neutral | No answer"
     ruis = [Position.neutral, Position.agree, Position.neutral]
     expect card(matches_of(race, "rui", ruis), 2)
-      == "bia | 50% | {skip} | {answered} | {board.dues} | Neutral | Disagree | Bia's reason 1"
+      == "bia | 50% | {skip} | {answered} | {board.dues} | Neutral | Disagree | bia's reason 1"
     expect card(matches_of(race, "rui2", ruis, double: 1), 2)
       == "bia | 56% | {skip} | {answered} | {board.sponsors} | Agree | Strongly agree | "
-        + "Bia's reason 2"
+        + "bia's reason 2"
   })
 }

@@ -116,11 +116,7 @@ fn Model.ranking(self, race: Race, member: Person, post: Post?) -> List<Text> {
 }
 
 fn client_of(race: Race, person: Person) -> TestClient {
-  match person {
-    :ana => race.ana
-    :bia => race.bia
-    :caio => race.caio
-  }
+  race.client(board.Person.from_name(person.name) else panic("all three are in the plan"))
 }
 
 fn is_accepted<T: Owned>(race: Race, person: Person, call: ExportCall<T>) -> Bool {

@@ -1,26 +1,18 @@
-// Matches in an election with offices. The figures were worked out by hand, from slate.tests.
+// Matches in an election with offices. The figures were worked out by hand, from board.tests.
 import calls { Edit }
 import test_tabs { BrowserTab, css, wait }
 import server/scenarios { TestClient }
 import ../share/office { Terms }
 import ../share/scale { Position }
 import ./account { joined }
-import ./answers
+import ./board { Post, Race, with_offices }
 import ./main { play }
 import ./offices
 import ./people { id_of }
-import ./slate { Post, Slate }
-import ./board
 import ./matches
 import ./replies
 
-fn published() -> Slate {
-  race = slate.answered()
-  race.publish()
-  race
-}
-
-fn mel_in(race: Slate) -> TestClient {
+fn mel_in(race: Race) -> TestClient {
   mel = joined("mel")
   positions: [Position] = [:strongly_agree, :agree, :disagree, :strongly_agree]
   for index, position in positions { mel.send(race.answering(index, position)) }
@@ -44,7 +36,7 @@ const invitation = "Answer a statement for this office, and you'll see who comes
 test "a member answers each statement once, and gets a list for each office"
     with scenarios, test_tabs {
   play(() => {
-    race = published()
+    race = board.published(with_offices)
     tab = joined("mel").open_tab("/elections/{race.id}/answer")
     for (audience, position, next) in [
       ("For all offices", "Strongly agree", "Next"),
@@ -77,10 +69,10 @@ test "a member answers each statement once, and gets a list for each office"
 test "a double mark changes only the offices that are asked its statement"
     with scenarios, test_tabs {
   play(() => {
-    race = published()
+    race = board.published(with_offices)
     mel = mel_in(race)
     before = mel.send(Server.matches.mine(race.id)).lists[0]
-    mel.send(Server.answers.set_double(race.statements[3].id, race.id, true))
+    mel.send(race.doubling(3))
     tab = mel.open_tab("/elections/{race.id}/matches")
     expect lists(tab)[2]
       == "Fiscal council 2 seats | 1 | davi | {among} | 100% | 2 | eva | {among} | 87% | "
@@ -93,8 +85,8 @@ test "a double mark changes only the offices that are asked its statement"
 test "an office has no ranking until the member answers something that it's asked"
     with scenarios, test_tabs {
   play(() => {
-    (race, noa) = (published(), joined("noa"))
-    noa.send(Server.answers.set_double(race.statements[3].id, race.id, true))
+    (race, noa) = (board.published(with_offices), joined("noa"))
+    noa.send(race.doubling(3))
     tab = noa.open_tab("/elections/{race.id}/matches")
     council = "Fiscal council 2 seats | {invitation}"
     expect lists(tab) == ["President 1 seat | {invitation}", treasurer, council]
@@ -114,7 +106,7 @@ test "an office has no ranking until the member answers something that it's aske
 test "what wasn't asked is no skip in a comparison, or under All replies"
     with scenarios, test_tabs {
   play(() => {
-    race = published()
+    race = board.published(with_offices)
     tab = mel_in(race).open_tab("/elections/{race.id}/statements")
     expect tab.texts(css(".silent")) == ["No answer from bia"]
     expect tab.count(css("#statement-3 .silent")) == 1
@@ -134,7 +126,7 @@ test "what wasn't asked is no skip in a comparison, or under All replies"
 test "a candidate who was moved is matched for their new office, and the rest stays unread"
     with scenarios, test_tabs {
   play(() => {
-    race = slate.answered()
+    race = board.answered(with_offices)
     race.sol.send(race.moving(:caio, :president))
     race.publish()
     (mel, caio) = (mel_in(race), id_of(race.sol, "caio"))
@@ -172,7 +164,7 @@ test "a candidate who was moved is matched for their new office, and the rest st
 test "on a phone, any office is a tap away from any other" with scenarios, test_tabs {
   screen = each("/matches", "", "/desk")
   play(() => {
-    race = published()
+    race = board.published(with_offices)
     for index in 0..4 { race.sol.send(race.answering(index, :disagree)) }
     tab = race.sol.open_tab("/elections/{race.id}{screen}")
     tab.resize(390, 600)
@@ -188,7 +180,7 @@ test "on a phone, any office is a tap away from any other" with scenarios, test_
 
 test "the longest names of offices don't widen a phone's page" with scenarios, test_tabs {
   play(() => {
-    race = slate.drafted()
+    race = board.drafted(with_offices)
     for i, office in race.offices {
       change = Edit.of(office.terms, Terms { name: "{"W".repeat(59)}{i}", seats: 20 })
       _ = race.sol.send(Server.offices.update(race.id, office.id, change))
@@ -222,7 +214,7 @@ test "the longest names of offices don't widen a phone's page" with scenarios, t
 
 test "a member can read the lists in Portuguese" with scenarios, test_tabs {
   play(() => {
-    (race, noa) = (published(), joined("noa"))
+    (race, noa) = (board.published(with_offices), joined("noa"))
     noa.send(race.answering(1, :neutral))  // This ties everyone for Fiscal council.
     tab = noa.open_tab("/elections/{race.id}/matches?lang=pt")
     expect lists(tab)[1] == "Treasurer 1 vaga | Ninguém concorre a este cargo."

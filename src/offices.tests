@@ -2,28 +2,18 @@ import test_tabs { css, role, wait }
 import server/scenarios { TestClient }
 import ../share/details { Details }
 import ../share/questionnaire { Wording }
-import ./account { signed_in }
-import ./board { refusal, seen_desk }
+import ./board { Plan, Race, refusal, seen_desk, with_offices }
 import ./desk
 import ./main { play }
-import ./slate
 import ./statements
 
 fn offices_in(secretary: TestClient, id: Str) -> List<Text> {
   secretary.send(Server.desk.get(id)).offices.map(it => "{it.terms.name} {it.terms.seats}")
 }
 
-// Returns a new draft's id, and its offices.
-fn draft_with(secretary: TestClient, names: [Literal]) -> (Text, List<Office>) {
-  id = secretary.send(Server.desk.create(Details { title: "Board 2027" }))
-  for name in names { secretary.send(Server.offices.add(id, Terms { name })) }
-  (id, secretary.send(Server.desk.get(id)).offices)
-}
-
 test "a secretary adds, edits, reorders and removes offices" with scenarios, test_tabs {
   play(() => {
-    sol = signed_in("admin")
-    (id, _) = draft_with(sol, ["Chair", "Treasurer"])
+    Race { id, sol, .. } = board.drafted(Plan { posts: [:chair, :treasurer] })
     tab = sol.open_tab("/elections/{id}/desk")
     tab.click("Add an office")
     tab.type("Name", "Fiscal council")
@@ -47,8 +37,8 @@ test "a secretary adds, edits, reorders and removes offices" with scenarios, tes
 
 test "an office needs a name of its own, and 1 to 20 seats" with scenarios, test_tabs {
   play(() => {
-    sol = signed_in("admin")
-    (id, _) = draft_with(sol, ["President", "Comunicação"])
+    Race { id, sol, .. } = board.drafted(Plan { posts: [:president] })
+    sol.send(Server.offices.add(id, Terms { name: "Comunicação" }))
     tab = sol.open_tab("/elections/{id}/desk")
     tab.click("Add an office")
     for (name, seats, problem) in [
@@ -74,8 +64,8 @@ test "an office needs a name of its own, and 1 to 20 seats" with scenarios, test
 
 test "an office can't be renamed to another's name, but can keep its own" with scenarios {
   play(() => {
-    sol = signed_in("admin")
-    (id, [first, _]) = draft_with(sol, ["President", "Treasurer"]) else panic("two were added")
+    race = board.drafted(Plan { posts: [:president, :treasurer] })
+    (id, sol, first) = (race.id, race.sol, race.offices[0])
     taken = Edit.of(first.terms, Terms { name: "treasurer " })
     expect refusal(sol, Server.offices.update(id, first.id, taken))
       == "Another office already has that name."
@@ -93,11 +83,8 @@ test "an office can't be renamed to another's name, but can keep its own" with s
 
 test "the offices are fixed once the election is open" with scenarios, test_tabs {
   play(() => {
-    sol = signed_in("admin")
-    (id, [first, _]) = draft_with(sol, ["President", "Treasurer"]) else panic("two were added")
-    sol.send(Server.statements.add(id, Wording { text: board.dues }))
-    sol.send(Server.desk.open(id, seen_desk(sol, id)))
-
+    race = board.opened(Plan { posts: [:president, :treasurer], statements: [board.dues] })
+    (id, sol, first) = (race.id, race.sol, race.offices[0])
     fixed = "This election has been opened, so its offices can't be changed."
     more_seats = Edit.of(first.terms, Terms { ..first.terms, seats: 2 })
     expect refusal(sol, Server.offices.add(id, Terms { name: "Clerk" })) == fixed
@@ -117,7 +104,7 @@ const audiences: List<Text> = [
 
 test "a secretary chooses whom each statement is for" with scenarios, test_tabs {
   play(() => {
-    race = slate.drafted()
+    race = board.drafted(with_offices)
     tab = race.sol.open_tab("/elections/{race.id}/desk")
     expect tab.texts(css(".audience")) == audiences
     tab.type("New statement", "Audits should be yearly.")
@@ -135,7 +122,7 @@ test "a secretary chooses whom each statement is for" with scenarios, test_tabs 
 
 test "an office stays while a statement names it, though it can be reordered" with scenarios {
   play(() => {
-    race = slate.drafted()
+    race = board.drafted(with_offices)
     removing = Server.offices.remove(race.id, Seen.of(race.offices[1]))
     expect refusal(race.sol, removing)
       == "This office can't be removed while “{board.minutes}” is for it."
@@ -153,8 +140,8 @@ test "an office stays while a statement names it, though it can be reordered" wi
 test "a statement isn't saved for an office that was removed while it was typed"
     with scenarios, test_tabs {
   play(() => {
-    sol = signed_in("admin")
-    (id, [only]) = draft_with(sol, ["President"]) else panic("one was added")
+    race = board.drafted(Plan { posts: [:president] })
+    (id, sol, only) = (race.id, race.sol, race.offices[0])
     tab = sol.open_tab("/elections/{id}/desk")
     tab.type("New statement", board.dues)
     tab.click(role(:checkbox, "President"))
@@ -172,8 +159,8 @@ test "a statement isn't saved for an office that was removed while it was typed"
 test "opening is refused while an office is asked nothing, and then fixes whom each is for"
     with scenarios {
   play(() => {
-    sol = signed_in("admin")
-    (id, [first, _]) = draft_with(sol, ["President", "Treasurer"]) else panic("two were added")
+    race = board.drafted(Plan { posts: [:president, :treasurer] })
+    (id, sol, first) = (race.id, race.sol, race.offices[0])
     sol.send(Server.statements.add(id, Wording { text: board.dues, office_ids: [first.id] }))
     expect refusal(sol, Server.desk.open(id, seen_desk(sol, id)))
       == "Write a statement for “Treasurer” first, since it's asked nothing."
@@ -190,8 +177,7 @@ test "opening is refused while an office is asked nothing, and then fixes whom e
 test "a copy has offices of its own, and each statement is for the same ones"
     with scenarios, test_tabs {
   play(() => {
-    race = slate.drafted()
-    race.open()
+    race = board.opened(with_offices)
     id = race.sol.send(Server.desk.create(Details { title: "Board 2028" }, copy_from: race.id))
     original = offices_in(race.sol, race.id)
     expect offices_in(race.sol, id) == original

@@ -30,8 +30,8 @@ pub fn play_on_old_data(scene: fn(Race)) {
     sol = signed_in("sol")
     id = copy sol.send(Server.elections.list())[0].id
     statements = sol.send(Server.desk.get(id)).statements
-    (ana, bia, caio) = (signed_in("ana"), signed_in("bia"), signed_in("caio"))
-    scene(Race { id, statements, sol, ana, bia, caio })
+    clients = Map.of(board.no_offices.runners, it => (it.person, signed_in(it.person.name)))
+    scene(Race { id, offices: [], statements, sol, clients })
   })
 }
 

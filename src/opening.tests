@@ -2,13 +2,12 @@
 import test_tabs { BrowserTab, css }
 import server/scenarios
 import ../share/details { Details }
-import ./board
+import ./board { with_offices }
 import ./desk
 import ./elections
 import ./main { play }
 import ./replies
 import ./sign_out { Form, Whence, type_in }
-import ./slate
 
 const usual = "Open this election to the candidates?"
 const warning = "What you typed for a statement or an office is unsaved, and will be left out."
@@ -44,7 +43,7 @@ test "opening warns of a correction until it's saved" with scenarios, test_tabs 
     tab.click("Save")
     expect not is_warned(tab)
     tab.click("Open")
-    expect race.ana.send(Server.replies.mine(race.id)).questions[0].statement.wording.text
+    expect race.client(:ana).send(Server.replies.mine(race.id)).questions[0].statement.wording.text
       == "Dues should not rise."
   })
 }
@@ -52,7 +51,7 @@ test "opening warns of a correction until it's saved" with scenarios, test_tabs 
 test "opening after the warning uses only what's saved" with scenarios, test_tabs {
   is_office = each(false, true)
   play(() => {
-    race = slate.drafted()
+    race = board.drafted(with_offices)
     tab = race.sol.open_tab("/elections/{race.id}/desk")
     if is_office {
       tab.click("Edit the office “Fiscal council”")

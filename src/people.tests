@@ -75,7 +75,7 @@ test "a candidate who is a secretary can't lock a rival out of replying" with sc
     (sam, admin) = (signed_in("sam"), signed_in("admin"))
     race.open()
     expect refusal(sam, Server.people.set_disabled(id_of(admin, "bia"), true)) == hands_off
-    _ = race.bia.send(race.replying(0, :agree, "Still here."))
+    _ = race.client(:bia).send(race.replying(0, :agree, "Still here."))
 
     // Inviting someone again ends the link that they have.
     since = checkpoint()

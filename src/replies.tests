@@ -11,7 +11,7 @@ const too_late = "The replies have been published, so yours can't be changed any
 test "a candidate writes a reply, changes it and withdraws it" with scenarios, test_tabs {
   play(() => {
     race = board.opened()
-    tab = race.ana.open_tab("/elections/{race.id}")
+    tab = race.client(:ana).open_tab("/elections/{race.id}")
     tab.click("Your candidacy")
     tab.type("Introduce yourself (optional)", "I pack for Debian.")
     tab.click("Save introduction")
@@ -29,7 +29,7 @@ test "a candidate writes a reply, changes it and withdraws it" with scenarios, t
     tab.click("Change")
     tab.click(css("#statement-2 .tone-neutral input"))
     tab.click(css("#statement-2 .primary"))
-    mine = race.ana.send(Server.replies.mine(race.id))
+    mine = race.client(:ana).send(Server.replies.mine(race.id))
     expect mine.pitch == "I pack for Debian."
     expect mine.questions.map(it => it.reply?.position) == [none, some(:neutral), none, none]
 
@@ -43,10 +43,10 @@ test "the secretary sees how far each candidate has got, but no reply" with scen
   play(() => {
     race = board.opened()
     for index in 0..3 {
-      _ = race.bia.send(race.replying(index, :agree, "A sealed reason"))
+      _ = race.client(:bia).send(race.replying(index, :agree, "A sealed reason"))
     }
 
-    _ = race.caio.send(race.replying(0, :agree, "A sealed reason"))
+    _ = race.client(:caio).send(race.replying(0, :agree, "A sealed reason"))
     tab = race.sol.open_tab("/elections/{race.id}/desk")
     expect tab.texts(css(".standing :is(strong, .meter)"))
       == ["ana", "0 of 4 answered", "bia", "3 of 4 answered", "caio", "1 of 4 answered"]
@@ -58,7 +58,7 @@ test "only a candidate replies, to its own statements, once it's open" with scen
   play(() => {
     race = board.drafted()
     replying = race.replying(0, :agree, "Because.")
-    expect race.ana.send(replying) fails e and e.kind is :not_found
+    expect race.client(:ana).send(replying) fails e and e.kind is :not_found
     race.sol.send(Server.desk.open(race.id, seen_desk(race.sol, race.id)))
     for outsider in [joined("mel"), copy race.sol] {
       expect refusal(outsider, replying) == "You aren't a candidate in this election."
@@ -66,7 +66,7 @@ test "only a candidate replies, to its own statements, once it's open" with scen
     }
 
     first = Edit.of(none, some(Reply { position: :agree, explanation: "Because." }))
-    expect refusal(race.ana, Server.replies.write(race.id, "other", first))
+    expect refusal(race.client(:ana), Server.replies.write(race.id, "other", first))
       == "That statement isn't in this election."
   })
 }
@@ -74,21 +74,24 @@ test "only a candidate replies, to its own statements, once it's open" with scen
 test "no reply can be added, changed or withdrawn after publication" with scenarios {
   play(() => {
     race = board.opened()
-    reply = race.ana.send(race.replying(0, :agree, "Because."))
+    reply = race.client(:ana).send(race.replying(0, :agree, "Because."))
     race.publish()
-    [first, ..] = race.ana.send(Server.replies.mine(race.id)).questions else panic("there are four")
+    [first, ..] =
+      race.client(:ana).send(Server.replies.mine(race.id)).questions else panic("there are four")
     changed = Edit.of(reply, some(Reply { position: :disagree, explanation: "On reflection." }))
-    expect refusal(race.ana, race.replying(1, :agree, "Late.")) == too_late
-    expect refusal(race.ana, Server.replies.write(race.id, first.statement.id, changed)) == too_late
-    expect refusal(race.ana, Server.replies.withdraw(race.id, Seen.of(first))) == too_late
-    expect refusal(race.ana, Server.replies.write_pitch(race.id, Edit.of("", "Hello"))) == too_late
+    expect refusal(race.client(:ana), race.replying(1, :agree, "Late.")) == too_late
+    expect refusal(race.client(:ana), Server.replies.write(race.id, first.statement.id, changed))
+      == too_late
+    expect refusal(race.client(:ana), Server.replies.withdraw(race.id, Seen.of(first))) == too_late
+    expect refusal(race.client(:ana), Server.replies.write_pitch(race.id, Edit.of("", "Hello")))
+      == too_late
   })
 }
 
 test "a candidate who is typing sees that the replies are published" with scenarios, test_tabs {
   play(() => {
     race = board.opened()
-    tab = race.ana.open_tab("/elections/{race.id}/reply")
+    tab = race.client(:ana).open_tab("/elections/{race.id}/reply")
     tab.type(css("#statement-1 textarea"), "Half a thought")
     race.publish()
     expect becomes_true(
@@ -102,22 +105,26 @@ test "a candidate who is typing sees that the replies are published" with scenar
 test "a candidate's old tab doesn't overwrite or withdraw a newer reply" with scenarios {
   play(() => {
     race = board.opened()
-    reply = race.ana.send(race.replying(0, :agree, "First."))
-    expect refusal(race.ana, race.replying(0, :neutral, "From the old tab.")).contains("changed")
+    reply = race.client(:ana).send(race.replying(0, :agree, "First."))
+    expect refusal(race.client(:ana), race.replying(0, :neutral, "From the old tab."))
+      .contains("changed")
 
     seen = Seen.of(Question { statement: race.statements[0], reply })
     changed = Edit.of(reply, some(Reply { position: :agree, explanation: "Better." }))
-    _ = race.ana.send(Server.replies.write(race.id, race.statements[0].id, changed))
-    expect refusal(race.ana, Server.replies.withdraw(race.id, seen)).contains("changed")
+    _ = race.client(:ana).send(Server.replies.write(race.id, race.statements[0].id, changed))
+    expect refusal(race.client(:ana), Server.replies.withdraw(race.id, seen)).contains("changed")
   })
 }
 
 test "replies go when their candidate is removed, or their election is deleted" with scenarios {
   play(() => {
     race = board.opened()
-    for candidate in [race.ana, race.bia] { _ = candidate.send(race.replying(0, :agree, "Yes.")) }
+    for candidate in [race.client(:ana), race.client(:bia)] {
+      _ = candidate.send(race.replying(0, :agree, "Yes."))
+    }
+
     race.sol.send(Server.candidates.remove(race.id, board.seen_candidate(race.sol, race.id, "ana")))
-    expect race.ana.send(race.replying(1, :agree, "Yes.")) fails e and e.kind is :forbidden
+    expect race.client(:ana).send(race.replying(1, :agree, "Yes.")) fails e and e.kind is :forbidden
     expect stored_rows("submissions").size == 1
     race.sol.send(Server.desk.delete(race.id, seen_desk(race.sol, race.id)))
     expect stored_rows("submissions").is_empty()
@@ -127,8 +134,8 @@ test "replies go when their candidate is removed, or their election is deleted" 
 test "Cancel puts a saved reply back, and only such a reply has one" with scenarios, test_tabs {
   play(() => {
     race = board.opened()
-    _ = race.ana.send(race.replying(0, :agree, "We need the money."))
-    tab = race.ana.open_tab("/elections/{race.id}/reply")
+    _ = race.client(:ana).send(race.replying(0, :agree, "We need the money."))
+    tab = race.client(:ana).open_tab("/elections/{race.id}/reply")
     expect tab.texts(css("article form button")) == ["Save reply"; 3]
     tab.click("Change")
     tab.click(css("#statement-1 .tone-disagree input"))

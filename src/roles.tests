@@ -62,7 +62,7 @@ test "a candidate gets no role until they're in no unpublished election" with sc
   play(() => {
     (race, admin) = (board.opened(), signed_in("admin"))
     bia = id_of(admin, "bia")
-    reply = race.bia.send(race.replying(0, :agree, "We need the money."))
+    reply = race.client(:bia).send(race.replying(0, :agree, "We need the money."))
     council = race.sol.send(Server.desk.create(Details { title: "Council 2027" }))
     race.sol.send(Server.candidates.add(council, bia))
     expect refusal(admin, Server.people.set_role(bia, role)) == standing_in("Board 2027")
@@ -74,7 +74,7 @@ test "a candidate gets no role until they're in no unpublished election" with sc
     race.sol.send(Server.candidates.remove(council, seen_candidate(race.sol, council, "bia")))
     admin.send(Server.people.set_role(bia, role))
     expect person(admin, bia).role == role
-    expect race.bia.send(Server.replies.mine(race.id)).questions.map(it => it.reply)
+    expect race.client(:bia).send(Server.replies.mine(race.id)).questions.map(it => it.reply)
       == [reply, none, none, none]
   })
 }

@@ -18,7 +18,8 @@ fn sign_out(tab: BrowserTab) {
 test "signing out asks before it erases an explanation" with scenarios, test_tabs {
   play(() => {
     race = board.opened()
-    (tab, field) = (race.bia.open_tab("/elections/{race.id}/reply"), css("#statement-1 textarea"))
+    (tab, field) =
+      (race.client(:bia).open_tab("/elections/{race.id}/reply"), css("#statement-1 textarea"))
     tab.type(field, "Half a thought")
     tab.click("Questions for the Candidates")
     sign_out(tab)
@@ -53,7 +54,7 @@ pub table Form  | opener: Str                | field: Str                       
 // Returns who has typed in the form, and their tab.
 pub fn type_in(kind: Form) -> (TestClient, BrowserTab) {
   race = if kind is :reply | :pitch { board.opened() } else { board.drafted() }
-  person = if kind is :reply | :pitch { race.bia } else { race.sol }
+  person = if kind is :reply | :pitch { race.client(:bia) } else { race.sol }
   if kind == :office {
     race.sol.send(Server.offices.add(race.id, Terms { name: "Chair" }))
   }

@@ -5,13 +5,12 @@ import test_tabs { BrowserTab, css, wait }
 import server/scenarios
 import ../share/details { Details }
 import ../share/office { Terms }
-import ./board { refusal, seen_desk }
+import ./board { refusal, seen_desk, with_offices }
 import ./candidates
 import ./desk
 import ./main { play }
 import ./offices
 import ./people { id_of, invited }
-import ./slate
 
 // Each office's heading, followed by its candidates.
 fn groups(tab: BrowserTab) -> List<Text> { tab.texts(css(".office :is(h2, h3, strong, .nobody)")) }
@@ -21,7 +20,7 @@ const nobody = "Nobody is standing for this office."
 test "a secretary chooses an office as they add a candidate, and can move them"
     with scenarios, test_tabs {
   play(() => {
-    race = slate.drafted()
+    race = board.drafted(with_offices)
     _ = invited("fabi")
     tab = race.sol.open_tab("/elections/{race.id}/desk")
     tab.type("Add a candidate", "fabi")
@@ -67,7 +66,7 @@ test "someone who was added before any office holds up the opening until they ha
 
 test "a candidate has exactly one of the election's own offices" with scenarios {
   play(() => {
-    (race, (_, fabi)) = (slate.drafted(), invited("fabi"))
+    (race, (_, fabi)) = (board.drafted(with_offices), invited("fabi"))
     (id, sol, ana) = (race.id, race.sol, id_of(race.sol, "ana"))
     (president, treasurer) = (race.office_id(:president), race.office_id(:treasurer))
     gone = "That office has been removed."
@@ -89,7 +88,7 @@ test "a candidate has exactly one of the election's own offices" with scenarios 
 test "the overview groups the candidates by office, in the secretary's order"
     with scenarios, test_tabs {
   play(() => {
-    race = slate.drafted()
+    race = board.drafted(with_offices)
     race.sol.send(Server.offices.move(race.id, race.office_id(:president), none))
     race.open()
     expect groups(invited("mel").0.open_tab("/elections/{race.id}")) == [
@@ -102,8 +101,7 @@ test "the overview groups the candidates by office, in the secretary's order"
 
 test "nobody is moved after publication" with scenarios, test_tabs {
   play(() => {
-    race = slate.drafted()
-    race.open()
+    race = board.opened(with_offices)
     race.publish()
     expect refusal(race.sol, race.moving(:caio, :president))
       == "The replies have been published, so the candidates can't be changed."
@@ -115,7 +113,7 @@ test "nobody is moved after publication" with scenarios, test_tabs {
 test "the question before publishing names who is behind, and each empty office"
     with scenarios, test_tabs {
   play(() => {
-    race = slate.answered()
+    race = board.answered(with_offices)
     tab = race.sol.open_tab("/elections/{race.id}/desk")
     tab.click("Publish the replies")
     expect tab.has_text(
@@ -131,7 +129,7 @@ test "an open question doesn't publish after a move, even one that was undone"
     with scenarios, test_tabs {
   (is_undone, is_heard) = (each(false, true), each(false, true))
   play(() => {
-    race = slate.answered()
+    race = board.answered(with_offices)
     seen = seen_desk(race.sol, race.id)
     tab = race.sol.open_tab("/elections/{race.id}/desk")
     tab.click("Publish the replies")
@@ -150,8 +148,7 @@ test "an open question doesn't publish after a move, even one that was undone"
 test "of a move and a publication that race, just one goes through" with scenarios {
   set_time_limit(2m)
   play(() => {
-    race = slate.drafted()
-    race.open()
+    race = board.opened(with_offices)
     publishing = Server.desk.publish(race.id, seen_desk(race.sol, race.id))
     sent = [race.moving(:caio, :president), publishing].map(it => race.sol.new_call(it))
     statuses = simulate(only: [], () => { tasks.map_index(2, i => sent[i].send().status()) })

@@ -1,16 +1,9 @@
 import test_tabs { css, wait }
 import server/scenarios { TestClient }
-import ../share/details { Details }
-import ./board { refusal }
+import ./board { Plan, Race, refusal }
 import ./desk
 import ./main { play }
 import ./people { invited }
-
-fn draft_with(secretary: TestClient, texts: [Literal]) -> Text {
-  id = secretary.send(Server.desk.create(Details { title: "Board 2027" }))
-  for text in texts { secretary.send(Server.statements.add(id, Wording { text })) }
-  id
-}
 
 fn texts_in(secretary: TestClient, id: Str) -> List<Text> {
   secretary.send(Server.desk.get(id)).statements.map(it => it.wording.text)
@@ -18,8 +11,7 @@ fn texts_in(secretary: TestClient, id: Str) -> List<Text> {
 
 test "a secretary writes, rewords, reorders and removes statements" with scenarios, test_tabs {
   play(() => {
-    (sol, _) = invited("sol", :secretary)
-    id = draft_with(sol, ["One", "Two"])
+    Race { id, sol, .. } = board.drafted(Plan { statements: ["One", "Two"] })
     tab = sol.open_tab("/elections/{id}/desk")
     tab.type("New statement", " ")
     tab.click("Add statement")
@@ -45,8 +37,7 @@ test "a secretary writes, rewords, reorders and removes statements" with scenari
 test "a statement stays where it was dropped while the move is on its way"
     with scenarios, test_tabs {
   play(() => {
-    (sol, _) = invited("sol", :secretary)
-    id = draft_with(sol, ["One", "Two", "Three"])
+    Race { id, sol, .. } = board.drafted(Plan { statements: ["One", "Two", "Three"] })
     tab = sol.open_tab("/elections/{id}/desk")
     tab.set_network(:late_request(10s))
     tab.focus("Move Two")
@@ -61,8 +52,8 @@ test "a statement stays where it was dropped while the move is on its way"
 
 test "a secretary whose screen is out of date doesn't undo another's work" with scenarios {
   play(() => {
-    ((sol, _), (sam, _)) = (invited("sol", :secretary), invited("sam", :secretary))
-    id = draft_with(sol, ["One", "Two", "Three"])
+    Race { id, sol, .. } = board.drafted(Plan { statements: ["One", "Two", "Three"] })
+    (sam, _) = invited("sam", :secretary)
     [one, two, three] = sol.send(Server.desk.get(id)).statements else panic("three were added")
     reworded = Edit.of(one.wording, Wording { text: "First" })
     _ = sam.send(Server.statements.reword(id, one.id, reworded))
@@ -80,9 +71,7 @@ test "a secretary whose screen is out of date doesn't undo another's work" with 
 
 test "a new election can start from an earlier one's statements" with scenarios, test_tabs {
   play(() => {
-    (sol, _) = invited("sol", :secretary)
-    _ = draft_with(sol, ["One", "Two"])
-    tab = sol.open_tab("/")
+    tab = board.drafted(Plan { statements: ["One", "Two"] }).sol.open_tab("/")
     tab.click("New election")
     tab.type("Title", "Board 2028")
     tab.type("Copy the statements of", "Board 2027")

@@ -1,70 +1,27 @@
 // Candidates at the same distance. The figures were worked out by hand.
-import calls { Edit }
 import test_tabs { BrowserTab, css, wait }
 import server/scenarios { TestClient }
-import ../share/details { Details }
-import ../share/office { Terms }
-import ../share/questionnaire { Reply, Wording }
 import ../share/scale { Position }
 import ./account { joined }
-import ./answers
-import ./board
-import ./candidates
-import ./desk
+import ./board { Plan, Race, Runner, standing_for }
 import ./main { play }
-import ./offices
-import ./people { invited }
-import ./replies
-import ./statements
 
-// A candidate, and their reply to each statement.
-data Runner { name: Text, positions: List<Position?> }
+// Publishes these runners' replies, and returns the election and Mel, who has answered it.
+fn mel_among(runners: [Runner], own: [Position]) -> (Race, TestClient) {
+  race = board.published(Plan {
+    posts: runners[..1].filter_map(it => it.post),
+    statements: board.no_offices.statements[..own.size],
+    runners: runners.reversed(),
+  })
 
-// A published election, and a member who has answered it.
-data Voter { id: Text, statement_ids: List<Text>, client: TestClient }
-
-fn voter_in(office: Terms?, runners: [Runner], own: [Position]) -> Voter {
-  (sol, _) = invited("sol", :secretary)
-  id = sol.send(Server.desk.create(Details { title: "Council 2027" }))
-  if office is some(terms) { sol.send(Server.offices.add(id, terms)) }
-  for i in 0..own.size {
-    sol.send(Server.statements.add(id, Wording { text: "Number {i + 1}." }))
-  }
-
-  draft = sol.send(Server.desk.get(id))
-  statement_ids = draft.statements.map(it => it.id)
-
-  // They're added out of alphabetical order, so that a list which isn't sorted gets noticed.
-  var clients = List<TestClient>()
-  for runner in reverse runners {
-    (client, user_id) = invited(runner.name)
-    sol.send(Server.candidates.add(id, user_id, office_id: draft.offices.first()?.id))
-    clients.insert(0, client)
-  }
-
-  sol.send(Server.desk.open(id, board.seen_desk(sol, id)))
-  for at, runner in runners {
-    for i, choice in runner.positions {
-      reply = Reply { position: choice else continue, explanation: "Because." }
-      _ = clients[at].send(Server.replies.write(id, statement_ids[i], Edit.of(none, some(reply))))
-    }
-  }
-
-  sol.send(Server.desk.publish(id, board.seen_desk(sol, id)))
-  voter = Voter { id, statement_ids, client: joined("mel") }
-  for index, position in own { voter.answer(index, position) }
-  voter
+  mel = joined("mel")
+  for index, position in own { mel.send(race.answering(index, position)) }
+  (race, mel)
 }
 
-fn Voter.answer(self, index: Int, position: Position?) {
-  @client.send(Server.answers.set_position(@statement_ids[index], @id, position))
+fn open_matches(race: Race, member: TestClient) -> BrowserTab {
+  member.open_tab("/elections/{race.id}/matches")
 }
-
-fn Voter.set_double(self, index: Int, is_double: Bool) {
-  @client.send(Server.answers.set_double(@statement_ids[index], @id, is_double))
-}
-
-fn Voter.open_matches(self) -> BrowserTab { @client.open_tab("/elections/{@id}/matches") }
 
 // Each card's place, name, count if it gives one, and percentage.
 fn cards(tab: BrowserTab) -> List<Text> {
@@ -81,22 +38,23 @@ const once = "Tie-break: against you 1 time"
 const twice = "Tie-break: against you 2 times"
 
 const council: List<Runner> = [
-  Runner { name: "ana", positions: [:agree, :agree, :disagree, :neutral] },
-  Runner { name: "bia", positions: [:strongly_agree, :disagree, :disagree, :neutral] },
-  Runner { name: "caio", positions: [:agree, :neutral, :disagree, :neutral] },
-  Runner { name: "davi", positions: [:strongly_agree, :agree, :disagree, :strongly_disagree] },
-  Runner { name: "eva", positions: [:neutral, :neutral, :neutral, :neutral] },
+  standing_for(:council, :ana, [:agree, :agree, :disagree, :neutral]),
+  standing_for(:council, :bia, [:strongly_agree, :disagree, :disagree, :neutral]),
+  standing_for(:council, :caio, [:agree, :neutral, :disagree, :neutral]),
+  standing_for(:council, :davi, [:strongly_agree, :agree, :disagree, :strongly_disagree]),
+  standing_for(:council, :eva, [:neutral, :neutral, :neutral, :neutral]),
 ]
 
-fn mel_in_council(runners: [Runner]) -> Voter {
-  voter_in(Terms { name: "Council", seats: 2 }, runners, [
-    :strongly_agree, :agree, :disagree, :neutral,
-  ])
+const mels: List<Position> = [:strongly_agree, :agree, :disagree, :neutral]
+
+fn council_matches(runners: [Runner]) -> BrowserTab {
+  (race, mel) = mel_among(runners, mels)
+  open_matches(race, mel)
 }
 
 test "the count only breaks a tie, and equal counts still share a place" with scenarios, test_tabs {
   play(() => {
-    tab = mel_in_council(council).open_matches()
+    tab = council_matches(council)
     expect cards(tab) == [
       "1 | ana | 93%",
       "2 | caio | {zero} | 87%",
@@ -111,7 +69,7 @@ test "the count only breaks a tie, and equal counts still share a place" with sc
 
 test "a tie that's broken highlights no extra card" with scenarios, test_tabs {
   play(() => {
-    tab = mel_in_council(council.filter(it => it.name != "davi")).open_matches()
+    tab = council_matches(council.filter(it => it.person != :davi))
     expect cards(tab)
       == ["1 | ana | 93%", "2 | caio | {zero} | 87%", "3 | bia | {once} | 87%", "4 | eva | 75%"]
     expect highlighted(tab) == ["ana", "caio"] and tab.count(css(".tie")) == 0
@@ -120,9 +78,9 @@ test "a tie that's broken highlights no extra card" with scenarios, test_tabs {
 
 test "nobody is against a member on what they left unanswered" with scenarios, test_tabs {
   play(() => {
-    mel = mel_in_council(council)
-    mel.answer(1, none)
-    expect cards(mel.open_matches()) == [
+    (race, mel) = mel_among(council, mels)
+    mel.send(race.answering(1, none))
+    expect cards(open_matches(race, mel)) == [
       "1 | bia | 100%",
       "2 | ana | 91%",
       "2 | caio | 91%",
@@ -136,19 +94,19 @@ test "with no offices, a tie is broken too, and a double statement counts twice"
     with scenarios, test_tabs {
   play(() => {
     runners = [
-      Runner { name: "ana", positions: [:disagree, :agree, :agree] },
-      Runner { name: "bia", positions: [:agree, :disagree, :disagree] },
-      Runner { name: "caio", positions: [:agree, :strongly_disagree, :strongly_agree] },
+      Runner { person: :ana, positions: [:disagree, :agree, :agree] },
+      Runner { person: :bia, positions: [:agree, :disagree, :disagree] },
+      Runner { person: :caio, positions: [:agree, :strongly_disagree, :strongly_agree] },
     ]
 
-    voter = voter_in(none, runners, [:agree, :agree, :agree])
-    voter.set_double(0, true)
-    tab = voter.open_matches()
+    (race, mel) = mel_among(runners, [:agree, :agree, :agree])
+    mel.send(race.doubling(0))
+    tab = open_matches(race, mel)
     expect cards(tab)
       == ["1 | caio | {once} | 75%", "2 | ana | {twice} | 75%", "2 | bia | {twice} | 75%"]
     expect highlighted(tab) == ["caio"]
 
-    voter.set_double(0, false)
+    mel.send(race.doubling(0, is_double: false))
     tab.reload()
     expect cards(tab) == ["1 | ana | 83%", "2 | caio | {once} | 66%", "3 | bia | {twice} | 66%"]
   })
@@ -157,20 +115,22 @@ test "with no offices, a tie is broken too, and a double statement counts twice"
 test "a candidate who skips doesn't get ahead of one who owns up" with scenarios, test_tabs {
   play(() => {
     runners = [
-      Runner { name: "ana", positions: [:strongly_disagree, :agree] },
-      Runner { name: "bia", positions: [none, :agree] },
-      Runner { name: "caio", positions: [:strongly_agree, none] },
+      Runner { person: :ana, positions: [:strongly_disagree, :agree] },
+      Runner { person: :bia, positions: [none, :agree] },
+      Runner { person: :caio, positions: [:strongly_agree, none] },
     ]
 
+    (race, mel) = mel_among(runners, [:strongly_agree, :agree])
+
     // Caio's skip hides nothing: any reply of his would have been closer.
-    expect cards(voter_in(none, runners, [:strongly_agree, :agree]).open_matches())
+    expect cards(open_matches(race, mel))
       == ["1 | caio | {zero} | 50%", "2 | ana | {once} | 50%", "2 | bia | {once} | 50%"]
   })
 }
 
 test "the tie-break is explained, in both languages" with scenarios, test_tabs {
   play(() => {
-    tab = mel_in_council(council).open_matches()
+    tab = council_matches(council)
     method = tab.texts(css(".method li")).join(" ")
     expect method.contains("At the same distance, whoever is against you fewer times comes first.")
     expect method.contains("when they skipped a statement that you strongly agree or strongly")
@@ -188,7 +148,7 @@ test "the tie-break is explained, in both languages" with scenarios, test_tabs {
 test "on a laptop, the explanation fits the window while the list scrolls"
     with scenarios, test_tabs {
   play(() => {
-    tab = mel_in_council(council).open_matches()
+    tab = council_matches(council)
     tab.resize(1280, 640)
     tab.click(css(".office-links a"))
     wait(1s)

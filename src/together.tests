@@ -23,15 +23,15 @@ test "a change that races with publication is either published or refused" with 
   set_time_limit(2m)
   play(() => {
     race = board.opened()
-    was = race.ana.send(race.replying(0, :agree, "First."))
+    was = race.client(:ana).send(race.replying(0, :agree, "First."))
     now = some(Reply { position: :disagree, explanation: "Second." })
     changing = Server.replies.write(race.id, race.statements[0].id, Edit.of(was, now))
     publishing = Server.desk.publish(race.id, seen_desk(race.sol, race.id))
-    sent = [race.ana.new_call(changing), race.sol.new_call(publishing)]
+    sent = [race.client(:ana).new_call(changing), race.sol.new_call(publishing)]
     statuses = simulate(only: [], () => { tasks.map_index(2, i => sent[i].send().status()) })
 
     expect statuses[1] == 200
-    published = race.bia.send(Server.matches.by_statement(race.id))[0].stances[0].reply
+    published = race.client(:bia).send(Server.matches.by_statement(race.id))[0].stances[0].reply
     expect published == if statuses[0] == 200 { now } else { was }
   })
 }
@@ -40,7 +40,7 @@ test "the secretary is asked again if a reply arrives while they decide" with sc
   play(() => {
     race = board.opened()
     seen = seen_desk(race.sol, race.id)
-    _ = race.ana.send(race.replying(0, :agree, "Just in time."))
+    _ = race.client(:ana).send(race.replying(0, :agree, "Just in time."))
     expect refusal(race.sol, Server.desk.publish(race.id, seen)).contains("changed")
     race.publish()
   })
@@ -56,7 +56,7 @@ test "an open question doesn't publish or remove what has changed behind it"
       ("Remove ana (ana@example.com)", "Remove"),
     ] {
       tab.click(button)
-      _ = race.ana.send(race.replying(index, :agree, "Just in time."))
+      _ = race.client(:ana).send(race.replying(index, :agree, "Just in time."))
       wait(3s)
       tab.click(accept)
       expect tab.has_text(css("body"), "has changed since")
@@ -71,7 +71,7 @@ test "members who answer at once, from several devices, each keep all their own"
   set_time_limit(2m)
   play(() => {
     race = board.published()
-    members = [race.ana, race.bia]
+    members = [race.client(:ana), race.client(:bia)]
     simulate(only: [], () => {
       _ = tasks.map_index(4, i => members[i % 2].post_call(race.answering(i / 2, Position.all[i])))
     })
@@ -85,7 +85,7 @@ test "members who answer at once, from several devices, each keep all their own"
 test "a reply whose confirmation is lost is saved, and isn't a conflict" with scenarios, test_tabs {
   play(() => {
     race = board.opened()
-    tab = race.ana.open_tab("/elections/{race.id}/reply")
+    tab = race.client(:ana).open_tab("/elections/{race.id}/reply")
     tab.click(css("#statement-1 .tone-agree input"))
     tab.type(css("#statement-1 textarea"), "We need the money.")
     tab.set_network(:lost_reply(1))
@@ -99,7 +99,7 @@ test "a reply whose confirmation is lost is saved, and isn't a conflict" with sc
 test "a candidate's unsent explanation outlasts a reload" with scenarios, test_tabs {
   play(() => {
     race = board.opened()
-    tab = race.ana.open_tab("/elections/{race.id}/reply")
+    tab = race.client(:ana).open_tab("/elections/{race.id}/reply")
     tab.type(css("#statement-3 textarea"), "Half a thought")
     wait(2s)
     tab.reload()
@@ -117,7 +117,8 @@ test "after a power cut, the matches are the same and the replies are still fina
     matches = mel.send(Server.matches.mine(race.id)).lists[0].matches
     expect matches.map(it => "{it.candidate.name} {it.score.distance}")
       == ["bia 0", "caio 4", "ana 6"]
-    expect refusal(race.caio, race.replying(1, :agree, "Late.")).contains("can't be changed")
+    expect refusal(race.client(:caio), race.replying(1, :agree, "Late."))
+      .contains("can't be changed")
   })
 }
 
@@ -129,7 +130,7 @@ test "only a secretary who isn't standing can use the desk" with scenarios {
     seen = seen_desk(race.sol, id)
     chair = seen.value.offices[0]
     for (caller, kind) in [
-      (race.ana, CallErrorKind.forbidden),
+      (race.client(:ana), CallErrorKind.forbidden),
       (admin, CallErrorKind.forbidden),
       (signed_in("sam"), CallErrorKind.forbidden),
       (anonymous(), CallErrorKind.signed_out),

@@ -13,12 +13,12 @@ test "a candidate can read their unsent explanation after the election is delete
     with scenarios, test_tabs {
   play(() => {
     race = board.opened()
-    tab = race.ana.open_tab("/elections/{race.id}/reply")
+    tab = race.client(:ana).open_tab("/elections/{race.id}/reply")
     tab.type(css("#statement-1 textarea"), "Half a thought")
     wait(2s)
     tab.close()
     race.sol.send(Server.desk.delete(race.id, seen_desk(race.sol, race.id)))
-    expect race.ana.open_tab("/elections/{race.id}/reply").is_visible("Half a thought")
+    expect race.client(:ana).open_tab("/elections/{race.id}/reply").is_visible("Half a thought")
   })
 }
 
@@ -43,8 +43,8 @@ test "a candidate can read what they hadn't sent, however their turn ends"
   is_away = each(false, true)
   play(() => {
     race = board.opened()
-    _ = race.ana.send(race.replying(0, :agree, "An earlier thought"))
-    tab = race.ana.open_tab("/elections/{race.id}/reply")
+    _ = race.client(:ana).send(race.replying(0, :agree, "An earlier thought"))
+    tab = race.client(:ana).open_tab("/elections/{race.id}/reply")
     tab.click("Change")
     tab.type(css(field), "Half a thought")
     wait(2s)
@@ -57,7 +57,12 @@ test "a candidate can read what they hadn't sent, however their turn ends"
     }
 
     wait(2s)
-    later = if is_away { race.ana.open_tab("/elections/{race.id}/reply") } else { copy tab }
+    later = if is_away {
+      race.client(:ana).open_tab("/elections/{race.id}/reply")
+    } else {
+      copy tab
+    }
+
     expect later.screen().contains("Half a thought")
   })
 }
