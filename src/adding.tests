@@ -57,7 +57,7 @@ test "a whole address adds its owner, and nobody else" with scenarios, test_tabs
 type Obstacle = standing | disabled | secretary
 
 test "a whole address adds nobody if its owner can't be added" with scenarios, test_tabs {
-  obstacle = Obstacle.all[each(0..3)]
+  obstacle = each(Obstacle.all)
   play(() => {
     (race, admin) = (among_ianas(), signed_in("admin"))
     iana = id_of(admin, "iana")

@@ -95,7 +95,7 @@ fn make(tab: BrowserTab, move: Move) {
 test "a key acts once wherever the focus is, but not on another screen or in a menu"
     with scenarios, test_tabs {
   set_time_limit(3m)
-  (section, first) = (each("answer", "matches"), Move.all[each(0..8)])
+  (section, first) = (each("answer", "matches"), each(Move.all))
   play(() => {
     (race, mel) = (board.published(), joined("mel"))
     tab = mel.open_tab("/elections/{race.id}/{section}")

@@ -58,7 +58,7 @@ type Invitation = accepted | waiting | expired
 test "until publication, a candidate is marked just when they can't sign in"
     with scenarios, test_tabs {
   set_time_limit(2m)
-  (stage, invitation) = (Stage.all[each(0..3)], Invitation.all[each(0..3)])
+  (stage, invitation) = (each(Stage.all), each(Invitation.all))
   is_disabled = each(false, true)
   play(() => {
     race = board.drafted()

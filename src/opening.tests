@@ -5,9 +5,9 @@ import ../share/details { Details }
 import ./board { with_offices }
 import ./desk
 import ./elections
+import ./forms { Form, Whence, leave, type_in }
 import ./main { play }
 import ./replies
-import ./sign_out { Form, Whence, type_in }
 
 const usual = "Open this election to the candidates?"
 const warning = "What you typed for a statement or an office is unsaved, and will be left out."
@@ -96,15 +96,12 @@ table is_fixed(kind: Form) -> Bool? {
 test "opening warns of just the typing that it would leave out, wherever that was begun"
     with scenarios, test_tabs {
   set_time_limit(3m)
-  (kind, whence) = (Form.all[each(0..9)], Whence.all[each(0..4)])
+  (kind, whence) = (each(Form.all), each(Whence.all))
   expected = is_fixed(kind) else return
   play(() => {
     (sol, first) = type_in(kind)
     address: Text = "/elections/{sol.send(Server.elections.list())[0].id}/desk"
-    if whence == :same_screen and kind.field.starts_with("dialog") { first.press("escape") }
-    if whence == :other_screen { first.visit("/account") }
-    if whence == :next_visit { first.close() }
-    tab = if whence is :other_tab | :next_visit { sol.open_tab(address) } else { first }
+    tab = leave(kind, whence, sol, first, address)
     if tab.address() != address { tab.visit(address) }
     expect is_warned(tab) == expected
   })

@@ -21,7 +21,7 @@ table Language | no_permission: Str                        | in_use: Str {
 }
 
 test "a member is refused the desk and People in the page's language" with scenarios, test_tabs {
-  language = Language.all[each(0..2)]
+  language = each(Language.all)
   play(() => {
     (race, mel) = (board.published(), joined("mel"))
     tab = mel.open_tab("/elections/{race.id}/desk?lang={language.name}")
@@ -33,7 +33,7 @@ test "a member is refused the desk and People in the page's language" with scena
 
 test "a secretary is refused a secretary's invitation in the page's language"
     with scenarios, test_tabs {
-  language = Language.all[each(0..2)]
+  language = each(Language.all)
   play(() => {
     (sol, _) = invited("sol", :secretary)
     signed_in("admin").send(Server.people.invite("rui", "rui@example.com", :secretary))
@@ -49,7 +49,7 @@ test "a secretary is refused a secretary's invitation in the page's language"
 
 test "an invitation that was just accepted isn't withdrawn, in the page's language"
     with scenarios, test_tabs {
-  language = Language.all[each(0..2)]
+  language = each(Language.all)
   play(() => {
     ((sol, _), since) = (invited("sol", :secretary), checkpoint())
     sol.send(Server.people.invite("rui", "rui@example.com", :member))
@@ -93,8 +93,7 @@ type Account = invited | accepted | disabled | withdrawn | standing | own
 
 test "whatever anyone does to any account, its refusal has a translation" with scenarios {
   set_time_limit(3m)
-  (caller_role, role, account) =
-    (Role.all[each(0..3)], Role.all[each(0..3)], Account.all[each(0..6)])
+  (caller_role, role, account) = (each(Role.all), each(Role.all), each(Account.all))
   play(() => {
     ((caller, own_id), admin, since) =
       (invited("sol", caller_role), signed_in("admin"), checkpoint())

@@ -63,7 +63,7 @@ test "only a secretary who isn't standing runs an election" {
 
 test "an election only moves forward, a step at a time" {
   rule = "an election only moves forward"
-  (was, now) = (Stage.all[each(0..3)], Stage.all[each(0..3)])
+  (was, now) = (each(Stage.all), each(Stage.all))
   expected = if Int(now) - Int(was) is 0 | 1 { "" } else { rule }
   expect broken_by_editing("sol", was, it => { it.stage = now }) == expected
   expect broken_rule("sol", :draft, db => db.elections.put("new", election_at(:collecting))) == rule
@@ -72,20 +72,20 @@ test "an election only moves forward, a step at a time" {
 }
 
 test "statements don't change once they can be answered" {
-  stage = Stage.all[each(0..3)]
+  stage = each(Stage.all)
   expect broken_by_editing("sol", stage, it => { it.statements[0].wording.text = "Dues must go." })
     == if stage == :draft { "" } else { "statements don't change once they can be answered" }
 }
 
 test "offices don't change once an election is open" {
-  stage = Stage.all[each(0..3)]
+  stage = each(Stage.all)
   expected = if stage == :draft { "" } else { "offices don't change once an election is open" }
   expect broken_by_editing("sol", stage, it => { it.offices[0].terms.seats = 2 }) == expected
   expect broken_by_editing("sol", stage, it => it.offices.reverse()) == expected
 }
 
 test "candidates don't change after publication" {
-  stage = Stage.all[each(0..3)]
+  stage = each(Stage.all)
   expected = if stage == :published { "candidates don't change after publication" } else { "" }
   expect broken_by_editing("sol", stage, it => { _ = it.candidates.pop() }) == expected
   expect broken_by_editing("sol", stage, it => { it.candidates[0].office_id = "clerk" }) == expected
@@ -116,7 +116,7 @@ test "a secretary or an admin isn't made a candidate" {
 }
 
 test "a candidate is given no role before publication" {
-  (role, stage) = (Role.all[each(0..3)], Stage.all[each(0..3)])
+  (role, stage) = (each(Role.all), each(Stage.all))
   is_allowed = role == :member or stage == :published
   expect broken_by_role(role, stage, true)
     == if is_allowed { "" } else { "a candidate is given no role before publication" }

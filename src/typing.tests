@@ -6,8 +6,8 @@ import ./board { Race, seen_candidate, seen_desk }
 import ./candidates
 import ./desk
 import ./elections
+import ./forms { Form, type_in }
 import ./main { play }
-import ./sign_out { Form, type_in }
 
 test "a candidate can read their unsent explanation after the election is deleted"
     with scenarios, test_tabs {
@@ -39,7 +39,7 @@ type Ending = published | deleted | removed
 test "a candidate can read what they hadn't sent, however their turn ends"
     with scenarios, test_tabs {
   field = each("#statement-1 textarea", "#statement-2 textarea", "form.card textarea")
-  ending = Ending.all[each(0..3)]
+  ending = each(Ending.all)
   is_away = each(false, true)
   play(() => {
     race = board.opened()
@@ -79,7 +79,7 @@ fn close(tab: BrowserTab, closing: Closing) {
 
 test "only Cancel throws away what a secretary has typed in a dialog" with scenarios, test_tabs {
   opener = each("New election", "Edit details")
-  closing = Closing.all[each(0..3)]
+  closing = each(Closing.all)
   play(() => {
     race = board.drafted()
     tab = race.sol.open_tab(
@@ -121,7 +121,7 @@ fn entries(tab: BrowserTab, fields: [Text]) -> List<(Text, Int)> {
 
 test "every field of every form is back after a reload" with scenarios, test_tabs {
   set_time_limit(2m)
-  kind = Form.all[each(0..9)]
+  kind = each(Form.all)
   play(() => {
     (_, tab) = type_in(kind)
     fields = fields_in(tab, "form:focus-within")
@@ -169,7 +169,7 @@ fn listed(race: Race) -> List<Text> {
 
 test "an unsent election keeps which one it copies, just as it keeps its title"
     with scenarios, test_tabs {
-  closing = Closing.all[each(0..3)]
+  closing = each(Closing.all)
   play(() => {
     race = board.drafted()
     tab = begin_copy(race)
