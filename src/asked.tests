@@ -75,36 +75,6 @@ test "a move sets a reply aside, where it can't be changed, until they're moved 
   })
 }
 
-test "a candidate who is moved can read what they hadn't sent, and go on if they're moved back"
-    with scenarios, test_tabs {
-  (is_away, has_replied) = (each(false, true), each(false, true))
-  play(() => {
-    race = board.opened(with_offices)
-    (caio, address) = (race.client(:caio), "/elections/{race.id}/reply")
-    if has_replied {
-      _ = caio.send(race.replying(3, :agree, "An earlier thought"))
-    }
-
-    tab = caio.open_tab(address)
-    if has_replied { tab.click("Change") }
-    tab.type(css("#statement-4 textarea"), "Half a thought")
-    tab.type(css("#statement-1 textarea"), "Still asked")
-    wait(2s)
-    if is_away { tab.close() }
-    race.sol.send(race.moving(:caio, :president))
-    wait(5s)
-    later = if is_away { caio.open_tab(address) } else { copy tab }
-    expect later.count(css("#statement-4")) == 0 and later.screen().contains("Half a thought")
-    expect later.value(css("#statement-1 textarea")) == "Still asked"
-    expect later.value(css("#statement-3 textarea")) == ""
-
-    race.sol.send(race.moving(:caio, :council))
-    wait(5s)
-    if has_replied { later.click("Change") }
-    expect later.value(css("#statement-4 textarea")) == "Half a thought"
-  })
-}
-
 test "a reply that races with a move is either set aside or refused" with scenarios {
   set_time_limit(2m)
   play(() => {

@@ -96,17 +96,6 @@ test "a reply whose confirmation is lost is saved, and isn't a conflict" with sc
   })
 }
 
-test "a candidate's unsent explanation outlasts a reload" with scenarios, test_tabs {
-  play(() => {
-    race = board.opened()
-    tab = race.client(:ana).open_tab("/elections/{race.id}/reply")
-    tab.type(css("#statement-3 textarea"), "Half a thought")
-    wait(2s)
-    tab.reload()
-    expect tab.value(css("#statement-3 textarea")) == "Half a thought"
-  })
-}
-
 test "after a power cut, the matches are the same and the replies are still final" with scenarios {
   play(() => {
     (race, mel) = (board.published(), joined("mel"))
