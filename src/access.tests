@@ -1,4 +1,5 @@
-import calls { Edit, Seen }
+import calls { CallErrorKind, Edit, Seen }
+import test_tabs
 import server/access_test { Customer }
 import server/scenarios { TestClient, anonymous }
 import server/two_worlds
@@ -6,16 +7,17 @@ import ../share/details { Details }
 import ../share/office { Office, Terms }
 import ../share/questionnaire { Reply, Wording }
 import ./account { joined, signed_in }
-import ./board { Race, seen_desk, with_offices }
-import ./main { play }
-import ./people { id_of, invited }
-import ./desk
-import ./offices
-import ./statements
-import ./candidates
-import ./replies { Question }
 import ./answers
+import ./board { Race, seen_candidate, seen_desk, with_offices }
+import ./candidates
+import ./desk
+import ./main { play }
+import ./offices
+import ./old_data { play_on_old_data }
+import ./people { id_of, invited }
+import ./replies { Question }
 import ./roles { Role }
+import ./statements
 
 // This fails if a user can see or change what's another's, or use what's only for staff. It finds
 // each export by itself. What the app is meant to share is listed here.
@@ -192,6 +194,62 @@ fn try_an_office(admin: TestClient, id: Str, outsiders: [TestClient]) {
   }
 
   admin.send(Server.offices.remove(id, Seen.of(renamed)))
+}
+
+test "only a secretary who isn't standing can use the desk" with scenarios {
+  play_on_old_data(race => {
+    admin = signed_in("admin")
+    (id, first, bia) = (race.id, race.statements[0], id_of(admin, "bia"))
+    race.sol.send(Server.offices.add(id, Terms { name: "Chair" }))
+    seen = seen_desk(race.sol, id)
+    chair = seen.value.offices[0]
+    for (caller, kind) in [
+      (race.client(:ana), CallErrorKind.forbidden),
+      (admin, CallErrorKind.forbidden),
+      (signed_in("sam"), CallErrorKind.forbidden),
+      (anonymous(), CallErrorKind.signed_out),
+    ] {
+      for call in [
+        Server.desk.open(id, seen),
+        Server.desk.publish(id, seen),
+        Server.desk.delete(id, seen),
+        Server.candidates.add(id, bia),
+        Server.candidates.remove(id, Seen.of(seen.value.candidates[2])),
+        Server.candidates.move(id, bia, chair.id),
+        Server.offices.add(id, Terms { name: "Mine" }),
+        Server.offices.remove(id, Seen.of(chair)),
+        Server.offices.move(id, chair.id, none),
+        Server.statements.add(id, Wording { text: "Elect me." }),
+        Server.statements.remove(id, Seen.of(first)),
+        Server.statements.move(id, first.id, none),
+      ] {
+        expect caller.send(call) fails e and e.kind == kind
+      }
+
+      rewording = Edit.of(first.wording, first.wording)
+      expect caller.send(Server.statements.reword(id, first.id, rewording)) fails e
+        and e.kind == kind
+      renaming = Edit.of(chair.terms, chair.terms)
+      expect caller.send(Server.offices.update(id, chair.id, renaming)) fails e and e.kind == kind
+      editing = Edit.of(seen.value.details, seen.value.details)
+      expect caller.send(Server.desk.update(id, editing)) fails e and e.kind == kind
+    }
+  })
+}
+
+test "nobody runs an election that they're standing in" with scenarios, test_tabs {
+  play_on_old_data(race => {
+    (id, sol, sam) = (race.id, race.sol, signed_in("sam"))
+    expect sol.send(Server.candidates.add(id, id_of(sol, "sol"))) fails e and e.kind is :forbidden
+
+    expect sam.send(Server.desk.get(id)) fails e and e.kind is :forbidden
+    race.open()
+    tab = sam.open_tab("/elections/{id}")
+    expect tab.is_visible("Your candidacy") and not tab.is_visible("Secretary's desk")
+    expect sam.send(Server.desk.get(id)) fails e and e.kind is :forbidden
+    expect sam.send(Server.candidates.remove(id, seen_candidate(sol, id, "sam"))) fails e
+      and e.message == "You're standing in this election, so another secretary has to run it."
+  })
 }
 
 // List what a lower role may use after `except`, so that a route that's added later is refused too.

@@ -1,3 +1,4 @@
+import tasks
 import test_tabs { BrowserTab, css, wait }
 import server/scenarios { TestClient, stored_rows }
 import ./account { joined }
@@ -135,5 +136,20 @@ test "members answer only its own statements, once an election is published" wit
     race.publish()
     expect refusal(mel, Server.answers.set_position("other", race.id, :agree))
       == "That statement isn't in this election."
+  })
+}
+
+test "members who answer at once, from several devices, each keep all their own" with scenarios {
+  set_time_limit(2m)
+  play(() => {
+    race = board.published()
+    members = [race.client(:ana), race.client(:bia)]
+    simulate(only: [], () => {
+      _ = tasks.map_index(4, i => members[i % 2].post_call(race.answering(i / 2, Position.all[i])))
+    })
+
+    saved = members.map(it => it.send(Server.answers.mine(race.id)).map(q => q.answer.position))
+    expect saved[0] == [some(:strongly_disagree), some(:neutral), none, none]
+    expect saved[1] == [some(:disagree), some(:agree), none, none]
   })
 }

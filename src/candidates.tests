@@ -1,97 +1,21 @@
+// The desk's list of candidates, and removing one. Adding and moving have files of their own.
 import calls { Edit }
-import test_tabs { css, wait }
+import test_tabs { BrowserTab, css, wait }
 import server/scenarios { checkpoint }
 import ../share/details { Details }
 import ./account { signed_in }
 import ./board { Race, seen_candidate }
 import ./desk
 import ./main { play }
-import ./old_data { play_on_old_data }
 import ./people { id_of, invited }
 import ./replies
 
-test "a secretary finds candidates by name, and removes one" with scenarios, test_tabs {
-  play(() => {
-    (sol, _) = invited("sol", :secretary)
-    for name in ["caio", "ana", "bia"] { _ = invited(name) }
-    id = sol.send(Server.desk.create(Details { title: "Board 2027" }))
-    tab = sol.open_tab("/elections/{id}/desk")
-    for name in ["caio", "ana", "bia"] {
-      tab.type("Add a candidate", "{name}@")
-      tab.press("enter")
-    }
-
-    expect tab.texts(css(".standing strong")) == ["ana", "bia", "caio"]
-    tab.type("Add a candidate", "example")
-    expect tab.texts(css("[role=option]")) == [
-      "Admin admin@example.com An admin has to make them a member first.",
-      "sol sol@example.com An admin has to make them a member first.",
-    ]
-    tab.press("escape")
-    tab.click("Remove bia (bia@example.com)")
-    tab.click("Remove")
-    expect tab.texts(css(".standing strong")) == ["ana", "caio"]
-  })
+// Each office's heading, followed by its candidates.
+pub fn groups(tab: BrowserTab) -> List<Text> {
+  tab.texts(css(".office :is(h2, h3, strong, .nobody)"))
 }
 
-test "a secretary who looks for another is told what has to happen first"
-    with scenarios, test_tabs {
-  play(() => {
-    (race, (_, sam)) = (board.drafted(), invited("sam", :secretary))
-    tab = race.sol.open_tab("/elections/{race.id}/desk")
-    tab.type("Add a candidate", "sam")
-    expect tab.is_visible("An admin has to make them a member first.")
-    tab.press("enter")
-    expect tab.texts(css(".standing strong")) == ["ana", "bia", "caio"]
-
-    signed_in("admin").send(Server.people.set_role(sam, :member))
-    wait(2s)
-    tab.type("Add a candidate", "sam@")
-    expect tab.texts(css("[role=option]")) == ["sam sam@example.com"]
-    tab.press("enter")
-    expect tab.texts(css(".standing strong")) == ["ana", "bia", "caio", "sam"]
-  })
-}
-
-test "what has to happen first fits on a phone, in Portuguese too" with scenarios, test_tabs {
-  play(() => {
-    race = board.drafted()
-    tab = race.sol.open_tab("/elections/{race.id}/desk?lang=pt")
-    tab.resize(390, 800)
-    tab.type("Adicionar candidatura", "admin")
-    expect tab.has_text(css("[role=option]"), "mudar a função dessa pessoa para Membro.")
-    expect not tab.overflows_horizontally(css("[role=listbox]"))
-  })
-}
-
-test "a candidate is listed once, and needs an account that works" with scenarios {
-  play(() => {
-    (admin, (_, ana), (_, bia)) = (signed_in("admin"), invited("ana"), invited("bia"))
-    id = admin.send(Server.desk.create(Details { title: "Board 2027" }))
-    for _ in 0..2 { admin.send(Server.candidates.add(id, ana)) }
-    admin.send(Server.people.set_disabled(bia, true))
-    expect admin.send(Server.candidates.add(id, bia)) fails e
-      and e.message == "That person's account is disabled."
-    expect admin.send(Server.candidates.add(id, "nobody")) fails e
-      and e.message == "That person has no account."
-    expect admin.send(Server.desk.get(id)).candidates.map(it => it.name) == ["ana"]
-  })
-}
-
-test "nobody runs an election that they're standing in" with scenarios, test_tabs {
-  play_on_old_data(race => {
-    (id, sol, sam) = (race.id, race.sol, signed_in("sam"))
-    expect sol.send(Server.candidates.add(id, id_of(sol, "sol"))) fails e and e.kind is :forbidden
-
-    expect sam.send(Server.desk.get(id)) fails e and e.kind is :forbidden
-    race.open()
-    tab = sam.open_tab("/elections/{id}")
-    expect tab.is_visible("Your candidacy") and not tab.is_visible("Secretary's desk")
-    expect sam.send(Server.desk.get(id)) fails e and e.kind is :forbidden
-    expect sam.send(Server.candidates.remove(id, seen_candidate(sol, id, "sam"))) fails e
-      and e.message == "You're standing in this election, so another secretary has to run it."
-  })
-}
+pub const nobody = "Nobody is standing for this office."
 
 test "a candidate's invitation can't be withdrawn from under them" with scenarios {
   play(() => {

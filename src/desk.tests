@@ -97,6 +97,52 @@ test "an election isn't opened or deleted by someone who missed a change" with s
   })
 }
 
+test "the secretary is asked again if a reply arrives while they decide" with scenarios {
+  play(() => {
+    race = board.opened()
+    seen = seen_desk(race.sol, race.id)
+    _ = race.client(:ana).send(race.replying(0, :agree, "Just in time."))
+    expect refusal(race.sol, Server.desk.publish(race.id, seen)).contains("changed")
+    race.publish()
+  })
+}
+
+test "an open question doesn't publish or remove what has changed behind it"
+    with scenarios, test_tabs {
+  play(() => {
+    race = board.opened()
+    tab = race.sol.open_tab("/elections/{race.id}/desk")
+    for index, (button, accept) in [
+      ("Publish the replies", "Publish"),
+      ("Remove ana (ana@example.com)", "Remove"),
+    ] {
+      tab.click(button)
+      _ = race.client(:ana).send(race.replying(index, :agree, "Just in time."))
+      wait(3s)
+      tab.click(accept)
+      expect tab.has_text(css("body"), "has changed since")
+    }
+
+    desk = race.sol.send(Server.desk.get(race.id))
+    expect desk.stage == :collecting and desk.candidates[0].reply_count == 2
+  })
+}
+
+test "the question before publishing names who is behind, and each empty office"
+    with scenarios, test_tabs {
+  play(() => {
+    race = board.answered(with_offices)
+    tab = race.sol.open_tab("/elections/{race.id}/desk")
+    tab.click("Publish the replies")
+    expect tab.has_text(
+      css("dialog"),
+      "Some statements still have no answer from bia. Nobody is standing for Treasurer. Every",
+    )
+    tab.click("Publish")
+    expect tab.is_visible("Replies published")
+  })
+}
+
 test "a secretary deletes an election that isn't published" with scenarios, test_tabs {
   play(() => {
     race = board.opened()

@@ -3,9 +3,11 @@ import test_tabs { css }
 import time
 import server/scenarios { TestClient, anonymous, move_clock }
 import ./account { joined }
-import ./board
+import ./board { with_offices }
+import ./candidates { groups, nobody }
 import ./desk
 import ./main { play }
+import ./offices
 import ./people { invited }
 
 test "a secretary starts a draft, which members can't see or make" with scenarios, test_tabs {
@@ -66,6 +68,20 @@ test "the overview introduces the candidates, and links to their replies"
     expect tab.texts(css(".candidates :is(h3, p)")) == ["ana", "I pack for Debian.", "bia", "caio"]
     tab.click("bia")
     expect tab.is_visible("bia's reason 1")
+  })
+}
+
+test "the overview groups the candidates by office, in the secretary's order"
+    with scenarios, test_tabs {
+  play(() => {
+    race = board.drafted(with_offices)
+    race.sol.send(Server.offices.move(race.id, race.office_id(:president), none))
+    race.open()
+    expect groups(invited("mel").0.open_tab("/elections/{race.id}")) == [
+      "Treasurer 1 seat", nobody,
+      "Fiscal council 2 seats", "caio", "davi", "eva",
+      "President 1 seat", "ana", "bia",
+    ]
   })
 }
 

@@ -1,5 +1,5 @@
 import test_tabs { BrowserTab, css }
-import server/scenarios { TestClient }
+import server/scenarios { TestClient, power_loss, start }
 import ../share/scale { Position }
 import ./account { joined }
 import ./board { Plan, Race, Runner, refusal }
@@ -85,6 +85,21 @@ test "a candidate who wrote nothing is last, and nobody is matched early" with s
     matches = mel.send(Server.matches.mine(race.id)).lists[0].matches
     expect matches.map(it => "{it.candidate.name} {it.score.percent()}")
       == ["bia 50", "caio 50", "ana 0"]
+  })
+}
+
+test "after a power cut, the matches are the same and the replies are still final" with scenarios {
+  play(() => {
+    (race, mel) = (board.published(), joined("mel"))
+    mel.send(race.answering(0, :disagree))
+    mel.send(race.doubling(0))
+    power_loss()
+    start([])
+    matches = mel.send(Server.matches.mine(race.id)).lists[0].matches
+    expect matches.map(it => "{it.candidate.name} {it.score.distance}")
+      == ["bia 0", "caio 4", "ana 6"]
+    expect refusal(race.client(:caio), race.replying(1, :agree, "Late."))
+      .contains("can't be changed")
   })
 }
 

@@ -1,10 +1,12 @@
-import test_tabs { becomes_true, css }
+import tasks
+import test_tabs { becomes_true, css, wait }
 import server/scenarios { stored_rows }
 import ./account { joined }
 import ./board { refusal, seen_desk }
 import ./candidates
 import ./desk
 import ./main { play }
+import ./matches
 
 const too_late = "The replies have been published, so yours can't be changed any more."
 
@@ -146,5 +148,36 @@ test "Cancel puts a saved reply back, and only such a reply has one" with scenar
     tab.click("Change")
     expect tab.is_checked(css("#statement-1 .tone-agree input"))
     expect tab.value(css("#statement-1 textarea")) == "We need the money."
+  })
+}
+
+test "a change that races with publication is either published or refused" with scenarios {
+  set_time_limit(2m)
+  play(() => {
+    race = board.opened()
+    was = race.client(:ana).send(race.replying(0, :agree, "First."))
+    now = some(Reply { position: :disagree, explanation: "Second." })
+    changing = Server.replies.write(race.id, race.statements[0].id, Edit.of(was, now))
+    publishing = Server.desk.publish(race.id, seen_desk(race.sol, race.id))
+    sent = [race.client(:ana).new_call(changing), race.sol.new_call(publishing)]
+    statuses = simulate(only: [], () => { tasks.map_index(2, i => sent[i].send().status()) })
+
+    expect statuses[1] == 200
+    published = race.client(:bia).send(Server.matches.by_statement(race.id))[0].stances[0].reply
+    expect published == if statuses[0] == 200 { now } else { was }
+  })
+}
+
+test "a reply whose confirmation is lost is saved, and isn't a conflict" with scenarios, test_tabs {
+  play(() => {
+    race = board.opened()
+    tab = race.client(:ana).open_tab("/elections/{race.id}/reply")
+    tab.click(css("#statement-1 .tone-agree input"))
+    tab.type(css("#statement-1 textarea"), "We need the money.")
+    tab.set_network(:lost_reply(1))
+    tab.click(css("#statement-1 .primary"))
+    wait(30s)
+    expect tab.texts(css("#statement-1 .prose")) == ["We need the money."]
+    expect tab.is_visible("1 of 4 answered") and not tab.screen().contains("changed")
   })
 }
