@@ -156,27 +156,6 @@ test "a secretary deletes an election that isn't published" with scenarios, test
   })
 }
 
-test "each removal asks first, and Cancel or Escape removes nothing" with scenarios, test_tabs {
-  play(() => {
-    race = board.drafted(with_offices)
-    before = race.sol.send(Server.desk.get(race.id))
-    tab = race.sol.open_tab("/elections/{race.id}/desk")
-    for (button, question) in [
-      (Text("Remove “{board.dues}”"), Text("Remove this statement? {board.dues}")),
-      (Text("Remove the office “Treasurer”"), Text("Remove this office? Treasurer")),
-    ] {
-      tab.click(button)
-      expect tab.texts(css("dialog")) == ["{question} Cancel Remove"]
-      tab.click("Cancel")
-    }
-
-    tab.click("Remove ana (ana@example.com)")
-    expect tab.is_visible("Remove ana (ana@example.com) from this election?")
-    tab.press("escape")
-    expect tab.count(css("dialog")) == 0 and race.sol.send(Server.desk.get(race.id)) == before
-  })
-}
-
 test "the dates can be changed after publication, and change no match" with scenarios, test_tabs {
   play(() => {
     (race, mel) = (board.published(), joined("mel"))

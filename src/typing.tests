@@ -286,6 +286,21 @@ test "an unsent election from an earlier release goes back in its form" with sce
   })
 }
 
+// The same from commit ca347b3, with an election to copy. SOURCE stands for its id.
+const earlier_copy = `{"id":"1f8ad7fb","place":"/#new election","path":"/","key":"1[]","presets":[],"changes":[[["title"],"{\"kind\":\"text\",\"isOptional\":false,\"names\":[],\"parts\":[],\"rowKey\":null,\"hasPassword\":false}",[0,"","",null,false,[]],[0,"Board 2028","Board 2028",null,false,[]]],[["copy_from"],"{\"kind\":\"text\",\"isOptional\":true,\"names\":[],\"parts\":[],\"rowKey\":null,\"hasPassword\":false}",[5,"","",null,false,[]],[1,"SOURCE","SOURCE",null,false,[]]]],"fields":{"title":[{"label":"Title","text":"Board 2028"}],"copy_from":[{"label":"Copy the statements of","text":"Board 2027"}]},"changedAt":1803891600710}`
+
+test "an unsent copy from an earlier release still copies" with scenarios, test_tabs {
+  play(() => {
+    race = board.drafted()
+    tab = race.sol.open_tab("/")
+    tab.store(:unsent, "stet-draft/1f8ad7fb", earlier_copy.replace("SOURCE", race.id))
+    tab.reload()
+    tab.click("New election")
+    tab.click("Create draft")
+    expect listed(race) == ["Board 2028: 4", "Board 2027: 4"]
+  })
+}
+
 // ## Signing out
 // That erases the typing, so it asks first.
 
