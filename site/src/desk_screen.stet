@@ -10,6 +10,7 @@ import ../../src/people
 import ./candidate_list { CandidateList }
 import ./details_fields { DetailsFields }
 import ./election_layout { ElectionLayout }
+import ./form_footer { FormFooter }
 import ./next_step { NextStep }
 import ./office_list { OfficeList }
 import ./statement_list { StatementList }
@@ -71,18 +72,7 @@ view DetailsEditor(id: Text, details: Details, on.close) {
         vote_on={edit @draft.vote_on}
       />
       <drafts.Autosave name="details"/>
-      <footer>
-        <button
-          type="button"
-          on.click={
-            form.reset()
-            on.close()
-          }
-        >
-          {translate("Cancel")}
-        </button>
-        <button class="primary">{translate("Save")}</button>
-      </footer>
+      <FormFooter label={translate("Save")} on.cancel={on.close()}/>
     </form>
   </dialog.Dialog>
 }

@@ -11,6 +11,7 @@ import ../../src/desk { Proposal }
 import ../../src/elections { Overview }
 import ./details_fields { DetailsFields }
 import ./election_layout { Dates, StageBadge }
+import ./form_footer { FormFooter }
 import ./layout { Shell }
 import ./prompt { Prompt }
 
@@ -86,18 +87,7 @@ view NewElection(earlier: List<Overview>, on.close) {
       />
       <CopyField chosen={edit @draft.copy_from} earlier={earlier}/>
       <drafts.Autosave name="new election"/>
-      <footer>
-        <button
-          type="button"
-          on.click={
-            form.reset()
-            on.close()
-          }
-        >
-          {translate("Cancel")}
-        </button>
-        <button class="primary">{translate("Create draft")}</button>
-      </footer>
+      <FormFooter label={translate("Create draft")} on.cancel={on.close()}/>
     </form>
   </dialog.Dialog>
 }

@@ -8,6 +8,7 @@ import extra/sortable { Sortable }
 import widgets/dialog
 import ../../share/office { Office, Terms }
 import ../../src/offices
+import ./form_footer { FormFooter }
 import ./layout { Field }
 import ./moves { with_moves }
 import ./office_text { OfficeTitle }
@@ -95,18 +96,7 @@ view OfficeEditor(id: Text, office: Office, on.close) {
   >
     <TermsFields terms={edit @draft}/>
     <drafts.Autosave name="office {office.id}"/>
-    <footer>
-      <button
-        type="button"
-        on.click={
-          form.reset()
-          on.close()
-        }
-      >
-        {translate("Cancel")}
-      </button>
-      <button class="primary">{translate("Save")}</button>
-    </footer>
+    <FormFooter label={translate("Save")} on.cancel={on.close()}/>
   </form>
 }
 
@@ -125,18 +115,7 @@ view NewOffice(id: Text, on.close) {
     >
       <TermsFields terms={edit @draft}/>
       <drafts.Autosave name="new office"/>
-      <footer>
-        <button
-          type="button"
-          on.click={
-            form.reset()
-            on.close()
-          }
-        >
-          {translate("Cancel")}
-        </button>
-        <button class="primary">{translate("Add office")}</button>
-      </footer>
+      <FormFooter label={translate("Add office")} on.cancel={on.close()}/>
     </form>
   </dialog.Dialog>
 }

@@ -10,6 +10,7 @@ import widgets/menus
 import ../../src/account
 import ../../src/people { Person }
 import ../../src/roles { Role }
+import ./form_footer { FormFooter }
 import ./format_field { FormatField }
 import ./layout { Field, Shell }
 
@@ -152,18 +153,7 @@ view Invitation(is_admin: Bool, on.close) {
         </small>
       }
       <drafts.Autosave name="invitation"/>
-      <footer>
-        <button
-          type="button"
-          on.click={
-            form.reset()
-            on.close()
-          }
-        >
-          {translate("Cancel")}
-        </button>
-        <button class="primary">{translate("Invite")}</button>
-      </footer>
+      <FormFooter label={translate("Invite")} on.cancel={on.close()}/>
     </form>
   </dialog.Dialog>
 }

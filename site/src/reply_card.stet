@@ -7,6 +7,7 @@ import messages { translate }
 import widgets/dialog
 import ../../share/scale { Position }
 import ../../src/replies { Question }
+import ./form_footer { FormFooter }
 import ./positions { Choice, PositionBadge, Scale }
 import ./statement_text { StatementLine }
 
@@ -67,20 +68,11 @@ view ReplyForm(id: Text, question: Question, on.close) {
       </label>
     </div>
     <drafts.Autosave name="reply {question.statement.id}"/>
-    <footer>
-      if question.reply is not none {
-        <button
-          type="button"
-          on.click={
-            form.reset()
-            on.close()
-          }
-        >
-          {translate("Cancel")}
-        </button>
-      }
-      <button class="primary">{translate("Save reply")}</button>
-    </footer>
+    <FormFooter
+      label={translate("Save reply")}
+      may_cancel={question.reply is not none}
+      on.cancel={on.close()}
+    />
   </form>
 }
 

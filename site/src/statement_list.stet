@@ -9,6 +9,7 @@ import widgets/dialog
 import ../../share/office { Office }
 import ../../share/questionnaire { Statement, Wording }
 import ../../src/statements
+import ./form_footer { FormFooter }
 import ./layout { Field }
 import ./moves { with_moves }
 import ./statement_text { StatementLine }
@@ -105,18 +106,7 @@ view StatementEditor(id: Text, statement: Statement, offices: List<Office>, on.c
       is_focused
     />
     <drafts.Autosave name="rewording {statement.id}"/>
-    <footer>
-      <button
-        type="button"
-        on.click={
-          form.reset()
-          on.close()
-        }
-      >
-        {translate("Cancel")}
-      </button>
-      <button class="primary">{translate("Save")}</button>
-    </footer>
+    <FormFooter label={translate("Save")} on.cancel={on.close()}/>
   </form>
 }
 
