@@ -1,5 +1,4 @@
 // The offices on the secretary's desk, while they can still be set up and put in order.
-import calls
 import drafts
 import editing { Draft }
 import icons { Icon }
@@ -8,6 +7,7 @@ import extra/sortable { Sortable }
 import widgets/dialog
 import ../../share/office { Office, Terms }
 import ../../src/offices
+import ./desk_row { DeskRow }
 import ./form_footer { FormFooter }
 import ./layout { Field }
 import ./moves { with_moves }
@@ -51,35 +51,24 @@ pub view OfficeList(id: Text, saved: List<Office>) {
 }
 
 view OfficeRow(id: Text, office: Office) {
-  live decision = calls.deciding_on(office)
   live name = office.terms.name
   var is_editing = false
 
-  if @is_editing {
-    <OfficeEditor id={id} office={office} on.close={@is_editing = false}/>
-  } else {
-    <div class="office-row">
-      <OfficeTitle terms={office.terms}/>
-      <button class="ghost icon" aria-label={say(:change(@name))} on.click={@is_editing = true}>
-        <Icon name={icons.pencil}/>
-      </button>
-      <button
-        class="ghost icon"
-        aria-label={say(:remove(@name))}
-        on.click={
-          is_sure = await dialog.confirm(
-            translate("Remove this office?"),
-            detail: @name,
-            accept: translate("Remove"),
-            is_destructive: true,
-          )
-          if is_sure { await Server.offices.remove(id, @decision.seen) }
-        }
-      >
-        <Icon name={icons.trash}/>
-      </button>
-    </div>
-  }
+  <DeskRow
+    class="office-row"
+    item={office}
+    name={@name}
+    edit_label={say(:change(@name))}
+    remove_label={say(:remove(@name))}
+    question={translate("Remove this office?")}
+    is_editing={edit @is_editing}
+    on.remove={await Server.offices.remove(id, value)}
+  >
+    view editor() {
+      <OfficeEditor id={id} office={office} on.close={@is_editing = false}/>
+    }
+    <OfficeTitle terms={office.terms}/>
+  </DeskRow>
 }
 
 view OfficeEditor(id: Text, office: Office, on.close) {

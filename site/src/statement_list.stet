@@ -1,14 +1,13 @@
 // The statements on the secretary's desk, while they can still be written and put in order.
-import calls
 import drafts
 import editing { Draft }
 import icons { Icon }
 import messages { translate }
 import extra/sortable { Sortable }
-import widgets/dialog
 import ../../share/office { Office }
 import ../../share/questionnaire { Statement, Wording }
 import ../../src/statements
+import ./desk_row { DeskRow }
 import ./form_footer { FormFooter }
 import ./layout { Field }
 import ./moves { with_moves }
@@ -49,42 +48,29 @@ pub view StatementList(id: Text, saved: List<Statement>, offices: List<Office>) 
 }
 
 view StatementRow(id: Text, statement: Statement, offices: List<Office>) {
-  live decision = calls.deciding_on(statement)
   live text = statement.wording.text
   var is_editing = false
 
-  if @is_editing {
-    <StatementEditor
-      id={id}
-      statement={statement}
-      offices={offices}
-      on.close={@is_editing = false}
-    />
-  } else {
-    <div class="statement-row">
-      <StatementLine wording={statement.wording} offices={offices}/>
-      <button class="ghost icon" aria-label={say(:reword(@text))} on.click={@is_editing = true}>
-        <Icon name={icons.pencil}/>
-      </button>
-      <button
-        class="ghost icon"
-        aria-label={say(:remove(@text))}
-        on.click={
-          question = translate("Remove this statement?")
-          if await dialog.confirm(
-            question,
-            detail: @text,
-            accept: translate("Remove"),
-            is_destructive: true,
-          ) {
-            await Server.statements.remove(id, @decision.seen)
-          }
-        }
-      >
-        <Icon name={icons.trash}/>
-      </button>
-    </div>
-  }
+  <DeskRow
+    class="statement-row"
+    item={statement}
+    name={@text}
+    edit_label={say(:reword(@text))}
+    remove_label={say(:remove(@text))}
+    question={translate("Remove this statement?")}
+    is_editing={edit @is_editing}
+    on.remove={await Server.statements.remove(id, value)}
+  >
+    view editor() {
+      <StatementEditor
+        id={id}
+        statement={statement}
+        offices={offices}
+        on.close={@is_editing = false}
+      />
+    }
+    <StatementLine wording={statement.wording} offices={offices}/>
+  </DeskRow>
 }
 
 view StatementEditor(id: Text, statement: Statement, offices: List<Office>, on.close) {
