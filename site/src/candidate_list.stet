@@ -14,7 +14,7 @@ import ../../src/roles { Role }
 import ./candidate_search
 import ./meter { Meter }
 import ./office_choice { OfficeChoice }
-import ./office_text { NobodyStanding, OfficeLinks, OfficeTitle }
+import ./office_groups { GroupTitle, OfficeGroups }
 
 table Say                             | text: Literal? {
   remove(name: Text, email: Text)     | `Remove {name} ({email})`
@@ -28,8 +28,6 @@ Say is translated
 const most_suggestions = 8
 
 pub view CandidateList(id: Text, desk: Desk, everyone: List<Person>) {
-  live unplaced = desk.candidates.filter(it => it.office_id is none)
-
   if desk.offices.is_empty() {
     if desk.candidates.is_empty() {
       <p class="empty">{translate("Nobody is standing yet.")}</p>
@@ -37,24 +35,18 @@ pub view CandidateList(id: Text, desk: Desk, everyone: List<Person>) {
       <Rows id={id} desk={desk} shown={desk.candidates} everyone={everyone}/>
     }
   } else {
-    <OfficeLinks offices={desk.offices}/>
-    if not @unplaced.is_empty() {
-      <div class="stack office">
-        <h3 class="warning">{translate("No office yet")}</h3>
-        <Rows id={id} desk={desk} shown={@unplaced} everyone={everyone}/>
-      </div>
-    }
-    for office in desk.offices {
-      standing = desk.candidates.filter(it => it.office_id == office.id)
-      <div class="stack office" id="office-{office.id}">
-        <h3><OfficeTitle terms={office.terms}/></h3>
-        if standing.is_empty() {
-          <NobodyStanding/>
-        } else {
-          <Rows id={id} desk={desk} shown={standing} everyone={everyone}/>
-        }
-      </div>
-    }
+    <OfficeGroups
+      offices={desk.offices}
+      candidates={desk.candidates}
+      office_of={it => it.office_id}
+    >
+      view heading(office) {
+        <h3 class.warning={office is none}><GroupTitle office={office}/></h3>
+      }
+      view group(shown) {
+        <Rows id={id} desk={desk} shown={shown} everyone={everyone}/>
+      }
+    </OfficeGroups>
   }
   if desk.stage != :published {
     <CandidatePicker id={id} everyone={everyone} standing={desk.candidates} offices={desk.offices}/>

@@ -1,5 +1,5 @@
 .offices { --gap: 1.5rem }
-.offices > * { margin-block: 0 }
+.offices > :global(.office) { margin-block: 0 }
 
 .candidates {
   display: grid;

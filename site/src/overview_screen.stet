@@ -3,7 +3,7 @@ import avatar { Avatar }
 import messages { translate }
 import ../../src/elections { Overview, Standing }
 import ./election_layout { ElectionLayout }
-import ./office_text { NobodyStanding, OfficeLinks, OfficeTitle }
+import ./office_groups { GroupTitle, OfficeGroups }
 import ./prompt { Prompt }
 
 view OverviewScreen(id: Text) at "/elections/{id}" in ElectionLayout {
@@ -25,27 +25,15 @@ view OverviewScreen(id: Text) at "/elections/{id}" in ElectionLayout {
 }
 
 view Offices(overview: Overview) {
-  live unplaced = overview.candidates.filter(it => it.office_id is none)
-
   <div class="stack offices">
-    <OfficeLinks offices={overview.offices}/>
-    if not @unplaced.is_empty() {
-      <div class="stack office">
-        <h2>{translate("No office yet")}</h2>
-        <CandidateCards overview={overview} shown={@unplaced}/>
-      </div>
-    }
-    for office in overview.offices {
-      standing = overview.candidates.filter(it => it.office_id == office.id)
-      <div class="stack office" id="office-{office.id}">
-        <h2><OfficeTitle terms={office.terms}/></h2>
-        if standing.is_empty() {
-          <NobodyStanding/>
-        } else {
-          <CandidateCards overview={overview} shown={standing}/>
-        }
-      </div>
-    }
+    <OfficeGroups
+      offices={overview.offices}
+      candidates={overview.candidates}
+      office_of={it => it.office_id}
+    >
+      view heading(office) { <h2><GroupTitle office={office}/></h2> }
+      view group(shown) { <CandidateCards overview={overview} shown={shown}/> }
+    </OfficeGroups>
   </div>
 }
 
