@@ -3,6 +3,7 @@ import calls { Edit, Seen }
 import unicode
 import server/backend { Staff, Tx }
 import ../share/office { Office, Terms }
+import ../share/order
 import ./access
 import ./election { Election }
 import ./state { State }
@@ -53,13 +54,8 @@ export mutation move(
   var saved = draft(db, tx, id)
   if before == office_id { return }
   from = saved.index_of_office(office_id)
-  to = if before is some(next) { saved.index_of_office(next) } else { saved.offices.size }
-
-  // An election can't be without an office that's named, even for a moment.
-  var ordered = copy saved.offices
-  moved = ordered.remove(from)
-  ordered.insert(if from < to { to - 1 } else { to }, moved)
-  saved.offices = ordered
+  next = before.map(it => saved.index_of_office(it))
+  order.move(edit saved.offices, from, next)
   db.elections.put(id, saved)
 }
 

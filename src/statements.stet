@@ -1,6 +1,7 @@
 // Writing the statements, which a secretary can do while the election is a draft.
 import calls { Edit, Seen }
 import server/backend { Staff, Tx }
+import ../share/order
 import ../share/questionnaire { Statement, Wording }
 import ./access
 import ./election { Election }
@@ -49,9 +50,9 @@ export mutation move(
 ) {
   var saved = draft(db, tx, id)
   if before == statement_id { return }
-  moved = saved.statements.remove(index_of(saved, statement_id))
-  place = if before is some(next) { index_of(saved, next) } else { saved.statements.size }
-  saved.statements.insert(place, moved)
+  from = index_of(saved, statement_id)
+  next = before.map(it => index_of(saved, it))
+  order.move(edit saved.statements, from, next)
   db.elections.put(id, saved)
 }
 

@@ -1,4 +1,5 @@
 // A row that has been dropped stays there while its move is on the way to the server.
+import ../../share/order
 
 // Each move has a row's id, and that of the row that it goes ahead of, or none to go last.
 pub fn with_moves<T: Owned + Copy>(
@@ -9,8 +10,8 @@ pub fn with_moves<T: Owned + Copy>(
   var ordered: List<T> = copy saved
   for (id, before) in moves {
     from = ordered.find_where(it => id_of(it) == id) else continue
-    moved = ordered.remove(from)
-    ordered.insert(ordered.find_where(it => id_of(it) == before) else ordered.size, moved)
+    next = ordered.find_where(it => id_of(it) == before)
+    order.move(edit ordered, from, next)
   }
 
   ordered
