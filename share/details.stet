@@ -16,4 +16,31 @@ pub data Details {
   vote_on: time.Date? = none,
 }
 
+// What the form "New election" sends: the details, and the id of an election to copy, if any.
+//
+// Don't replace the first four fields with a `Details`. A browser keeps unsent typing by each
+// field's name, so what it holds as `title` wouldn't go back in a form that has `details.title`.
+pub data Proposal {
+  title: Title,
+  introduction: Introduction = "",
+  replies_due: time.Date? = none,
+  vote_on: time.Date? = none,
+  copy_from: Text? = none,
+}
+
+// This names every field, so one that's added to Details won't compile until Proposal has it too.
+pub fn Proposal.of(details: Details, copy_from: Text?) -> Proposal {
+  Details { title, introduction, replies_due, vote_on } = details
+  Proposal { title, introduction, replies_due, vote_on, copy_from }
+}
+
+pub fn Proposal.details(self) -> Details {
+  Details {
+    title: @title,
+    introduction: @introduction,
+    replies_due: @replies_due,
+    vote_on: @vote_on,
+  }
+}
+
 pub type Stage = draft | collecting | published

@@ -3,12 +3,11 @@ import test_tabs
 import server/access_test { Customer }
 import server/scenarios { TestClient, anonymous }
 import server/two_worlds
-import ../share/details { Details }
 import ../share/office { Office, Terms }
 import ../share/questionnaire { Reply, Wording }
 import ./account { joined, signed_in }
 import ./answers
-import ./board { Race, seen_candidate, seen_desk, with_offices }
+import ./board { Race, creating, seen_candidate, seen_desk, with_offices }
 import ./candidates
 import ./desk
 import ./main { play }
@@ -51,7 +50,7 @@ test "only a secretary can tell what a member's email address is" with scenarios
     )
 
     // two_worlds can't make up this call, since its arguments have to agree.
-    id = admin.send(Server.desk.create(Details { title: "Board 2027" }))
+    id = admin.send(creating("Board 2027"))
     admin.send(Server.statements.add(id, Wording { text: board.dues }))
     first = copy admin.send(Server.desk.get(id)).statements[0]
     rewording = Edit.of(first.wording, Wording { text: "Dues should fall." })
@@ -131,7 +130,7 @@ test "nobody else can tell that a reply was set aside, even after publication" w
 // them for the election that has the secret, and for a second one, in which they can work.
 fn pry(race: Race, outsiders: [TestClient]) {
   admin = signed_in("admin")
-  other = admin.send(Server.desk.create(Details { title: "Council" }, copy_from: race.id))
+  other = admin.send(creating("Council", copy_from: race.id))
   first = race.statements[0]
   rewording = Edit.of(first.wording, Wording { text: "Dues should fall." })
   for outsider in outsiders {
@@ -284,12 +283,12 @@ fn set_up_users(name: Str) -> Customer {
 
 // Gives the user a sealed reply in one election, and a published reply and an answer in another.
 fn take_part(admin: TestClient, user: TestClient, name: Str) {
-  sealed_id = admin.send(Server.desk.create(Details { title: "Board" }))
+  sealed_id = admin.send(creating("Board"))
   admin.send(Server.statements.add(sealed_id, Wording { text: board.dues }))
   admin.send(Server.offices.add(sealed_id, Terms { name: "Chair" }))
   chair = copy admin.send(Server.desk.get(sealed_id)).offices[0].id
   admin.send(Server.offices.move(sealed_id, chair, chair))
-  published_id = admin.send(Server.desk.create(Details { title: "Board" }, copy_from: sealed_id))
+  published_id = admin.send(creating("Board", copy_from: sealed_id))
   ids = [sealed_id, published_id]
   for id in ids {
     admin.send(Server.candidates.add(id, id_of(admin, name), office_id: chair))

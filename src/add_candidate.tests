@@ -1,9 +1,8 @@
 // "Add a candidate": who may be added, and whom it offers for what's typed.
 import test_tabs { BrowserTab, css, wait }
 import server/scenarios { checkpoint }
-import ../share/details { Details }
 import ./account { signed_in }
-import ./board { Race, refusal, with_offices }
+import ./board { Race, creating, refusal, with_offices }
 import ./candidates { groups, nobody }
 import ./desk
 import ./main { play }
@@ -15,7 +14,7 @@ test "a secretary finds candidates by name, and removes one" with scenarios, tes
   play(() => {
     (sol, _) = invited("sol", :secretary)
     for name in ["caio", "ana", "bia"] { _ = invited(name) }
-    id = sol.send(Server.desk.create(Details { title: "Board 2027" }))
+    id = sol.send(creating("Board 2027"))
     tab = sol.open_tab("/elections/{id}/desk")
     for name in ["caio", "ana", "bia"] {
       tab.type("Add a candidate", "{name}@")
@@ -38,7 +37,7 @@ test "a secretary finds candidates by name, and removes one" with scenarios, tes
 test "a candidate is listed once, and needs an account that works" with scenarios {
   play(() => {
     (admin, (_, ana), (_, bia)) = (signed_in("admin"), invited("ana"), invited("bia"))
-    id = admin.send(Server.desk.create(Details { title: "Board 2027" }))
+    id = admin.send(creating("Board 2027"))
     for _ in 0..2 { admin.send(Server.candidates.add(id, ana)) }
     admin.send(Server.people.set_disabled(bia, true))
     expect admin.send(Server.candidates.add(id, bia)) fails e
@@ -89,7 +88,7 @@ test "a candidate has exactly one of the election's own offices" with scenarios 
     sol.send(Server.candidates.add(id, ana, office_id: president))
     expect sol.send(Server.desk.get(id)).candidates.size == 5
 
-    plain = sol.send(Server.desk.create(Details { title: "No offices" }))
+    plain = sol.send(creating("No offices"))
     expect refusal(sol, Server.candidates.add(plain, fabi, office_id: president)) == gone
   })
 }

@@ -2,7 +2,7 @@
 // `answered` or `published`, and what's in it, with a Plan. Sol is always its secretary.
 import calls { Edit, ExportCall, Seen }
 import server/scenarios { TestClient }
-import ../share/details { Details }
+import ../share/details { Proposal, Title }
 import ../share/office { Office, Terms }
 import ../share/questionnaire { Explanation, Pitch, Reply, Statement, StatementText, Wording }
 import ../share/scale { Position }
@@ -91,7 +91,7 @@ pub data Race {
 
 pub fn drafted(plan: Plan = no_offices) -> Race {
   (sol, _) = invited("sol", :secretary)
-  id = sol.send(Server.desk.create(Details { title: "Board 2027" }))
+  id = sol.send(creating("Board 2027"))
   for post in plan.posts { sol.send(Server.offices.add(id, post.terms)) }
   set_up = sol.send(Server.desk.get(id)).offices
   for index, text in plan.statements {
@@ -179,6 +179,11 @@ pub fn Race.answering(self, index: Int, position: Position?) -> ExportCall<()> {
 
 pub fn Race.doubling(self, index: Int, is_double: Bool = true) -> ExportCall<()> {
   Server.answers.set_double(@statements[index].id, @id, is_double)
+}
+
+// The call that the page makes for a new election, for a scene that needs a second one.
+pub fn creating(title: Title, copy_from: Text? = none) -> ExportCall<Text> {
+  Server.desk.create_from_form(Proposal { title, copy_from })
 }
 
 pub fn seen_desk(secretary: TestClient, id: Str) -> Seen<Desk> {

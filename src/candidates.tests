@@ -2,9 +2,8 @@
 import calls { Edit }
 import test_tabs { BrowserTab, css, wait }
 import server/scenarios { checkpoint }
-import ../share/details { Details }
 import ./account { signed_in }
-import ./board { Race, seen_candidate }
+import ./board { Race, creating, seen_candidate }
 import ./desk
 import ./main { play }
 import ./people { id_of, invited }
@@ -22,7 +21,7 @@ test "a candidate's invitation can't be withdrawn from under them" with scenario
     admin = signed_in("admin")
     admin.send(Server.people.invite("ana", "ana@example.com", :member))
     ana = id_of(admin, "ana")
-    id = admin.send(Server.desk.create(Details { title: "Board 2027" }))
+    id = admin.send(creating("Board 2027"))
     admin.send(Server.candidates.add(id, ana))
     expect admin.send(Server.people.withdraw(ana)) fails e and e.message.contains("candidate")
     admin.send(Server.candidates.remove(id, seen_candidate(admin, id, "ana")))

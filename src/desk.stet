@@ -1,9 +1,8 @@
 // The secretary's desk, from which an election is started and moved along.
 import calls { Edit, Seen }
-import time
 import server/backend { Staff, Tx }
 import server/members { Members }
-import ../share/details { Details, Introduction, Stage, Title }
+import ../share/details { Details, Proposal, Stage }
 import ../share/office { Office }
 import ../share/questionnaire { Statement }
 import ./access
@@ -93,18 +92,19 @@ fn lockout_of(accounts: Members, candidate_id: Str) -> Lockout? {
   if member.disabled { :disabled } else if member.invited { :invited } else { none }
 }
 
-// Returns the new draft's id. `copy_from` is an election whose offices and statements it starts
-// with.
-export mutation create(
+// Starts a draft, and returns its id. A copy starts with the original's offices and statements.
+//
+// This takes the whole form as one value. That's what lets a page that was reloaded before the
+// reply came find out that its form was saved, and not offer to send it again.
+export mutation create_from_form(
   secretary: Staff,
   edit db: State,
   edit tx: Tx,
-  details: Details,
-  copy_from: Text? = none,
+  proposal: Proposal,
 ) -> Text {
-  check_dates(details)
-  var draft = Election { details }
-  if copy_from is some(earlier) {
+  var draft = Election { details: proposal.details() }
+  check_dates(draft.details)
+  if proposal.copy_from is some(earlier) {
     original = access.election_to_run(db, secretary, earlier)
     draft = Election { ..draft, offices: original.offices, statements: original.statements }
   }
@@ -114,26 +114,15 @@ export mutation create(
   id
 }
 
-// All that "New election" asks, since a device keeps only what's in a form's draft. It goes back by
-// the fields' names, so nesting these in a `Details` would lose what a device already holds.
-pub data Proposal {
-  title: Title,
-  introduction: Introduction = "",
-  replies_due: time.Date? = none,
-  vote_on: time.Date? = none,
-  copy_from: Text? = none,
-}
-
-// A page that lost the reply can only find out whether a draft was saved if it sent that whole.
-export mutation create_from_form(
+// Today's page doesn't call this. It's kept for tabs that are still open on an earlier release.
+export mutation create(
   secretary: Staff,
   edit db: State,
   edit tx: Tx,
-  proposal: Proposal,
+  details: Details,
+  copy_from: Text? = none,
 ) -> Text {
-  Proposal { title, introduction, replies_due, vote_on, copy_from } = proposal
-  details = Details { title, introduction, replies_due, vote_on }
-  create(secretary, edit db, edit tx, details, copy_from: copy_from)
+  create_from_form(secretary, edit db, edit tx, Proposal.of(details, copy_from))
 }
 
 // The details can be changed at any stage, since they play no part in anyone's match.

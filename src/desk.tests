@@ -1,8 +1,9 @@
 import test_tabs { becomes_true, css, wait }
+import time
 import server/scenarios
 import ../share/questionnaire { Wording }
 import ./account { joined, signed_in }
-import ./board { refusal, seen_desk, with_offices }
+import ./board { creating, refusal, seen_desk, with_offices }
 import ./candidates
 import ./elections
 import ./main { play }
@@ -14,7 +15,7 @@ test "a secretary edits the details, without undoing another's edit" with scenar
   play(() => {
     (sol, _) = invited("sol", :secretary)
     first = Details { title: "Board" }
-    id = sol.send(Server.desk.create(first))
+    id = sol.send(creating(first.title))
     tab = sol.open_tab("/elections/{id}/desk")
     tab.click("Edit details")
     tab.type("Title", "Board 2027")
@@ -50,7 +51,7 @@ test "a secretary opens an election and then publishes it" with scenarios, test_
 test "each step is refused out of turn, or with nothing to send" with scenarios {
   play(() => {
     ((sol, _), (_, ana)) = (invited("sol", :secretary), invited("ana"))
-    id = sol.send(Server.desk.create(Details { title: "Board 2027" }))
+    id = sol.send(creating("Board 2027"))
     expect refusal(sol, Server.desk.open(id, seen_desk(sol, id)))
       == "Write at least one statement first."
     sol.send(Server.statements.add(id, Wording { text: "Dues should rise." }))
@@ -174,6 +175,45 @@ test "the dates can be changed after publication, and change no match" with scen
     expect mel.open_tab("/elections/{race.id}").texts(css(".dates span"))
       == ["Day of the vote Mar 10, 2027"]
     expect mel.send(Server.matches.mine(race.id)) == before
+  })
+}
+
+test "an earlier release's page starts an election just as today's does" with scenarios {
+  play(() => {
+    (race, mel) = (board.published(with_offices), joined("mel"))
+    (due, vote) = (time.Date.of(2027, 3, 10), time.Date.of(2027, 3, 20))
+    details = Details {
+      title: "Board 2028",
+      introduction: "Two seats.",
+      replies_due: due,
+      vote_on: vote,
+    }
+
+    proposal = Proposal {
+      title: "Board 2028",
+      introduction: "Two seats.",
+      replies_due: due,
+      vote_on: vote,
+      copy_from: race.id,
+    }
+
+    for call in [
+      Server.desk.create(details, copy_from: race.id),
+      Server.desk.create_from_form(proposal),
+    ] {
+      made = race.sol.send(Server.desk.get(race.sol.send(call)))
+      expect made.stage == :draft and made.details == details and made.candidates.is_empty()
+      expect made.offices == race.offices and made.statements == race.statements
+      expect mel.send(call) fails e and e.kind is :forbidden
+    }
+
+    blank = race.sol.send(Server.desk.create(details))
+    expect race.sol.send(Server.desk.get(blank)).statements.is_empty()
+    expect refusal(race.sol, Server.desk.create(Details {
+      ..details,
+      replies_due: vote,
+      vote_on: due,
+    })) == "The vote can't come before the replies are due."
   })
 }
 

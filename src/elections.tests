@@ -3,7 +3,7 @@ import test_tabs { css }
 import time
 import server/scenarios { TestClient, anonymous, move_clock }
 import ./account { joined }
-import ./board { with_offices }
+import ./board { creating, with_offices }
 import ./candidates { groups, nobody }
 import ./desk
 import ./main { play }
@@ -31,7 +31,7 @@ test "a secretary starts a draft, which members can't see or make" with scenario
     expect mel.send(Server.elections.list()).is_empty()
     expect mel.send(Server.elections.overview(id)) fails e and e.kind is :not_found
     expect not mel.open_tab("/").is_visible("New election")
-    expect mel.send(Server.desk.create(Details { title: "Mine" })) fails e and e.kind is :forbidden
+    expect mel.send(creating("Mine")) fails e and e.kind is :forbidden
     expect anonymous().send(Server.elections.list()) fails e and e.kind is :signed_out
   })
 }

@@ -1,8 +1,7 @@
 import test_tabs { css, role, wait }
 import server/scenarios { TestClient }
-import ../share/details { Details }
 import ../share/questionnaire { Wording }
-import ./board { Plan, Race, refusal, seen_desk, with_offices }
+import ./board { Plan, Race, creating, refusal, seen_desk, with_offices }
 import ./desk
 import ./main { play }
 import ./statements
@@ -178,7 +177,7 @@ test "a copy has offices of its own, and each statement is for the same ones"
     with scenarios, test_tabs {
   play(() => {
     race = board.opened(with_offices)
-    id = race.sol.send(Server.desk.create(Details { title: "Board 2028" }, copy_from: race.id))
+    id = race.sol.send(creating("Board 2028", copy_from: race.id))
     original = offices_in(race.sol, race.id)
     expect offices_in(race.sol, id) == original
     expect race.sol.send(Server.desk.get(id)).candidates.is_empty()

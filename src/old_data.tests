@@ -5,7 +5,7 @@ import test_tabs { css, wait }
 import server/scenarios { move_clock }
 import ../share/details { Details }
 import ./account { signed_in }
-import ./board { Race, refusal }
+import ./board { Race, creating, refusal }
 import ./desk
 import ./elections
 import ./main { play_on }
@@ -39,12 +39,14 @@ test "a candidate who still holds a role can't see their draft" with scenarios {
   name = each("sam", "admin")
   play_on_old_data(race => {
     (holder, id) = (signed_in(name), race.id)
-    other = race.sol.send(Server.desk.create(Details { title: "Council 2027" }))
+    other = race.sol.send(creating("Council 2027"))
     expect holder.send(Server.elections.list()).map(it => it.id) == [other]
     expect holder.send(Server.elections.overview(id)) fails e and e.kind is :not_found
     expect holder.send(Server.matches.by_statement(id)) fails e and e.kind is :not_found
-    copying = Server.desk.create(Details { title: "Mine" }, copy_from: id)
-    expect holder.send(copying) fails e and e.kind is :forbidden
+    older_call = Server.desk.create(Details { title: "Mine" }, copy_from: id)
+    for copying in [creating("Mine", copy_from: id), older_call] {
+      expect holder.send(copying) fails e and e.kind is :forbidden
+    }
 
     // Nor does the refusal of a role tell them its title.
     for candidate in [name, "bia"] {

@@ -5,11 +5,9 @@ import json
 import messages
 import test_tabs { BrowserTab, css, open_tab, wait }
 import server/scenarios { TestClient, anonymous, checkpoint }
-import ../share/details { Details }
 import ./account { joined, mailed_code, signed_in }
-import ./board
+import ./board { creating }
 import ./candidates
-import ./desk
 import ./main { play }
 import ./people { id_of, invited }
 import ./reset
@@ -108,7 +106,7 @@ test "whatever anyone does to any account, its refusal has a translation" with s
       :disabled => admin.send(Server.people.set_disabled(id, true))
       :withdrawn => admin.send(Server.people.withdraw(id))
       :standing => {
-        election = admin.send(Server.desk.create(Details { title: "Board 2027" }))
+        election = admin.send(creating("Board 2027"))
         note(edit sentences, admin, Server.candidates.add(election, id))
       }
     }

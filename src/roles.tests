@@ -2,9 +2,8 @@
 import tasks
 import test_tabs
 import server/scenarios { TestClient, anonymous, checkpoint, wait }
-import ../share/details { Details }
 import ./account { mailed_code, signed_in }
-import ./board { refusal, seen_candidate, seen_desk }
+import ./board { creating, refusal, seen_candidate, seen_desk }
 import ./candidates
 import ./desk
 import ./elections
@@ -28,7 +27,7 @@ test "a secretary or an admin can stand only once they're made a member" with sc
   play(() => {
     ((sol, _), (ada, ada_id)) = (invited("sol", :secretary), invited("ada", :admin))
     (sam, sam_id) = invited("sam", :secretary)
-    id = sol.send(Server.desk.create(Details { title: "Board 2027" }))
+    id = sol.send(creating("Board 2027"))
     for user_id in [ada_id, sam_id] {
       expect refusal(sol, Server.candidates.add(id, user_id)) == member_first
     }
@@ -63,7 +62,7 @@ test "a candidate gets no role until they're in no unpublished election" with sc
     (race, admin) = (board.opened(), signed_in("admin"))
     bia = id_of(admin, "bia")
     reply = race.client(:bia).send(race.replying(0, :agree, "We need the money."))
-    council = race.sol.send(Server.desk.create(Details { title: "Council 2027" }))
+    council = race.sol.send(creating("Council 2027"))
     race.sol.send(Server.candidates.add(council, bia))
     expect refusal(admin, Server.people.set_role(bia, role)) == standing_in("Board 2027")
 
@@ -127,7 +126,7 @@ test "of a candidacy and a role that are given at once, just one is accepted" wi
   first = each(0, 1)
   play(() => {
     (admin, (sol, _), (_, mel)) = (signed_in("admin"), invited("sol", :secretary), invited("mel"))
-    id = sol.send(Server.desk.create(Details { title: "Board 2027" }))
+    id = sol.send(creating("Board 2027"))
     sent = [
       sol.new_call(Server.candidates.add(id, mel)),
       admin.new_call(Server.people.set_role(mel, :secretary)),

@@ -1,9 +1,8 @@
 // What becomes of typing that hasn't been sent. forms.tests lists the forms.
 import test_tabs { BrowserTab, css, wait }
 import server/scenarios { checkpoint }
-import ../share/details { Details }
 import ./account { mailed_code, sign_in_by_form, signed_in }
-import ./board { Race, seen_candidate, seen_desk, with_offices }
+import ./board { Race, creating, seen_candidate, seen_desk, with_offices }
 import ./candidates
 import ./desk
 import ./elections
@@ -453,7 +452,7 @@ test "opening doesn't warn of a canceled edit, unsent details or another draft's
     with scenarios, test_tabs {
   play(() => {
     race = board.drafted()
-    other = race.sol.send(Server.desk.create(Details { title: "Council 2027" }))
+    other = race.sol.send(creating("Council 2027"))
     tab = race.sol.open_tab("/elections/{other}/desk")
     tab.type("New statement", "Meetings should be online.")
     tab.visit("/elections/{race.id}/desk")

@@ -6,8 +6,9 @@ import icons { Icon }
 import messages { translate }
 import router
 import widgets/dialog
+import ../../share/details { Proposal }
 import ../../src/account
-import ../../src/desk { Proposal }
+import ../../src/desk
 import ../../src/elections { Overview }
 import ./details_fields { DetailsFields }
 import ./election_layout { Dates, StageBadge }
