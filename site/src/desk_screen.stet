@@ -21,7 +21,7 @@ view DeskScreen(id: Text) at "/elections/{id}/desk" in ElectionLayout {
   live everyone = await Server.people.list()
   var is_editing = false
 
-  <NextStep id={id} desk={@desk}>
+  <NextStep id={id} desk={@desk} has_unsaved_work={() => has_unsaved_work(id)}>
     <button class="ghost" on.click={@is_editing = true}>
       <Icon name={icons.pencil}/>
       {translate("Edit details")}
@@ -52,6 +52,16 @@ view DeskScreen(id: Text) at "/elections/{id}/desk" in ElectionLayout {
   }
 }
 
+const details_draft = "details"
+
+// Whether this device holds typing from the screen above that couldn't be saved once the election
+// is open. That's any but the details. A draft's `place` is its screen's path, "#" and its name.
+fn has_unsaved_work(id: Str) -> Bool {
+  drafts.all.any(it => {
+    it.path.starts_with("/elections/{id}/desk") and not it.place.ends_with("#{details_draft}")
+  })
+}
+
 view DetailsEditor(id: Text, details: Details, on.close) {
   var draft = Draft.of(details)
 
@@ -71,7 +81,7 @@ view DetailsEditor(id: Text, details: Details, on.close) {
         replies_due={edit @draft.replies_due}
         vote_on={edit @draft.vote_on}
       />
-      <drafts.Autosave name="details"/>
+      <drafts.Autosave name={details_draft}/>
       <FormFooter label={translate("Save")} on.cancel={on.close()}/>
     </form>
   </dialog.Dialog>

@@ -1,6 +1,5 @@
 // The top of the secretary's desk, which says where an election stands and moves it along.
 import calls
-import drafts
 import icons { Icon }
 import locale
 import messages { translate }
@@ -19,8 +18,8 @@ table Say                 | text: Literal? {
 
 Say is translated
 
-// `children` are more buttons.
-pub view NextStep(id: Text, desk: Desk, children: view()) {
+// `has_unsaved_work` says whether opening would leave out some typing. `children` are more buttons.
+pub view NextStep(id: Text, desk: Desk, has_unsaved_work: fn() -> Bool, children: view()) {
   live decision = calls.deciding_on(desk)
 
   <div class="card stack">
@@ -40,7 +39,9 @@ pub view NextStep(id: Text, desk: Desk, children: view()) {
         <button
           class="primary"
           on.click={
-            if await confirm_opening(id, desk) { await Server.desk.open(id, @decision.seen) }
+            if await confirm_opening(desk, has_unsaved_work) {
+              await Server.desk.open(id, @decision.seen)
+            }
           }
         >
           <Icon name={icons.send}/>
@@ -97,24 +98,16 @@ fn stage_advice(stage: Stage) -> Text {
 }
 
 // Another tab may begin typing while the usual question is up, so this looks again after it.
-fn confirm_opening(id: Str, desk: Desk) -> Bool {
+fn confirm_opening(desk: Desk, has_unsaved_work: fn() -> Bool) -> Bool {
   question = translate("Open this election to the candidates?")
-  if not has_unsaved_work(id) {
+  if not has_unsaved_work() {
     if not await ask_to_open(question, desk) { return false }
-    if not has_unsaved_work(id) { return true }
+    if not has_unsaved_work() { return true }
   }
 
   warning =
     translate("What you typed for a statement or an office is unsaved, and will be left out.")
   await ask_to_open("{warning} {question}", desk)
-}
-
-// Of the desk's forms, only the details can still be saved once the election is open.
-// A draft's `place` ends with the name that its `drafts.Autosave` has.
-fn has_unsaved_work(id: Str) -> Bool {
-  drafts.all.any(it => {
-    it.path.starts_with("/elections/{id}/desk") and not it.place.ends_with("#details")
-  })
 }
 
 fn ask_to_open(question: Str, desk: Desk) -> Bool {
