@@ -8,8 +8,8 @@ import ./election { Election, by_name }
 import ./roles { Role }
 import ./state { State }
 
-// The pitch is empty until the replies are published.
-pub data Standing { key id: Text, name: Text, office_id: Text?, pitch: Pitch }
+// A candidate as the overview lists them. The pitch is empty until the replies are published.
+pub data ListedCandidate { key id: Text, name: Text, office_id: Text?, pitch: Pitch }
 
 pub data Overview {
   key id: Text,
@@ -17,7 +17,7 @@ pub data Overview {
   stage: Stage,
   offices: List<Office>,
   statement_count: Int,
-  candidates: List<Standing>,
+  candidates: List<ListedCandidate>,
 
   // The rest are about the caller.
   may_run: Bool,
@@ -52,7 +52,7 @@ fn describe(db: State, user: User, id: Str, saved: Election) -> Overview {
     stage: saved.stage,
     offices: saved.offices,
     statement_count: saved.statements.size,
-    candidates: by_name(saved.candidates).map(it => Standing {
+    candidates: by_name(saved.candidates).map(it => ListedCandidate {
       id: it.id,
       name: it.name,
       office_id: it.office_id,

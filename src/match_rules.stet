@@ -194,7 +194,7 @@ pub spec fn closer_is_ahead(matches: [Match]) -> Bool {
 
 // One more than the number of candidates who are ahead.
 pub spec fn place(db: State, id: Str, contest: Contest, sheet: Sheet, candidate_id: Str) -> Int {
-  1 + ahead_of(standing(db, id, contest, sheet, candidate_id), db, id, contest, sheet)
+  1 + ahead_of(rank_key(db, id, contest, sheet, candidate_id), db, id, contest, sheet)
 }
 
 pub spec fn distance_to(
@@ -208,7 +208,7 @@ pub spec fn distance_to(
 }
 
 // Pairs compare by their first parts, so the count only decides between equal distances.
-pub spec fn standing(
+pub spec fn rank_key(
   db: State,
   id: Str,
   contest: Contest,
@@ -220,7 +220,7 @@ pub spec fn standing(
 }
 
 pub spec fn ahead_of(limit: (Int, Int), db: State, id: Str, contest: Contest, sheet: Sheet) -> Int {
-  contest.candidates.count(it => standing(db, id, contest, sheet, it.id) < limit)
+  contest.candidates.count(it => rank_key(db, id, contest, sheet, it.id) < limit)
 }
 
 // ## All replies

@@ -88,7 +88,7 @@ fn ranked(db: State, id: Str, contest: Contest, sheet: Sheet) -> List<Match> {
   prove identical(contenders, contenders_in(db, id, contest, sheet))
   prove contenders.map(it => it.candidate) == in_order
   prove every it in contenders {
-    it.standing() == match_rules.standing(db, id, contest, sheet, it.candidate.id)
+    it.rank_key() == match_rules.rank_key(db, id, contest, sheet, it.candidate.id)
   }
 
   // This step keeps the proof of the order quick.
@@ -101,13 +101,13 @@ fn ranked(db: State, id: Str, contest: Contest, sheet: Sheet) -> List<Match> {
 
   matches = ranking.rank(contenders)
   prove every it in matches {
-    it.standing() == match_rules.standing(db, id, contest, sheet, it.candidate.id)
+    it.rank_key() == match_rules.rank_key(db, id, contest, sheet, it.candidate.id)
   }
 
   prove every it in matches {
     it.place == match_rules.place(db, id, contest, sheet, it.candidate.id)
   } by {
-    counts_agree(contenders, it.standing(), db, id, contest, sheet)
+    counts_agree(contenders, it.rank_key(), db, id, contest, sheet)
   }
 
   matches
@@ -279,15 +279,15 @@ proof fn counts_agree(
 ) {
   require is_permutation(contenders.map(it => it.candidate), contest.candidates)
   require every it in contenders {
-    it.standing() == match_rules.standing(db, id, contest, sheet, it.candidate.id)
+    it.rank_key() == match_rules.rank_key(db, id, contest, sheet, it.candidate.id)
   }
 
-  claim contenders.count(it => it.standing() < limit)
+  claim contenders.count(it => it.rank_key() < limit)
     == match_rules.ahead_of(limit, db, id, contest, sheet)
 
-  prove contenders.count(it => it.standing() < limit) == contenders
+  prove contenders.count(it => it.rank_key() < limit) == contenders
     .map(it => it.candidate)
-    .count(it => match_rules.standing(db, id, contest, sheet, it.id) < limit)
+    .count(it => match_rules.rank_key(db, id, contest, sheet, it.id) < limit)
 }
 
 // Whatever their counts, a closer candidate is listed above a farther one, and has a better place.

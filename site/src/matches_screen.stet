@@ -41,7 +41,7 @@ view MatchesScreen(id: Text) at "/elections/{id}/matches" in ElectionLayout {
           if list.office is some(office) {
             <OfficeMatches id={id} office={office} list={list}/>
           } else {
-            <MatchCards id={id} matches={list.matches} seats={none}/>
+            <MatchCards id={id} matches={list.matches} office={none}/>
           }
         }
       </div>
@@ -62,7 +62,7 @@ view MatchesScreen(id: Text) at "/elections/{id}/matches" in ElectionLayout {
 
 view OfficeMatches(id: Text, office: Office, list: MatchList) {
   live seats = office.terms.seats
-  live highlighted = list.matches.count(it => is_highlighted(it, @seats))
+  live highlighted = list.matches.count(it => is_highlighted(it, office))
 
   <div class="stack office" id="office-{office.id}">
     <h2><OfficeTitle terms={office.terms}/></h2>
@@ -81,13 +81,15 @@ view OfficeMatches(id: Text, office: Office, list: MatchList) {
       if @highlighted > @seats {
         <p class="note tie"><Icon name={icons.scale}/>{say(:tie(@highlighted, @seats))}</p>
       }
-      <MatchCards id={id} matches={list.matches} seats={@seats}/>
+      <MatchCards id={id} matches={list.matches} office={office}/>
     }
   </div>
 }
 
-// Here and below, `seats` is none if the election has no offices.
-fn is_highlighted(found: Match, seats: Int?) -> Bool { found.place <= (seats else 1) }
+// In an election with no offices, first place is highlighted.
+fn is_highlighted(found: Match, office: Office?) -> Bool {
+  found.place <= (office?.terms.seats else 1)
+}
 
 // Whether someone else in the list is at the same distance, but has another count.
 fn is_in_broken_tie(found: Match, matches: [Match]) -> Bool {
@@ -96,30 +98,33 @@ fn is_in_broken_tie(found: Match, matches: [Match]) -> Bool {
   )
 }
 
-view MatchCards(id: Text, matches: List<Match>, seats: Int?) {
+view MatchCards(id: Text, matches: List<Match>, office: Office?) {
   <ol class="stack matches">
     for found in matches key found.candidate.id {
       <MatchCard
         id={id}
         found={found}
-        seats={seats}
+        office={office}
         shows_count={is_in_broken_tie(found, matches)}
       />
     }
   </ol>
 }
 
-view MatchCard(id: Text, found: Match, seats: Int?, shows_count: Bool) {
+view MatchCard(id: Text, found: Match, office: Office?, shows_count: Bool) {
   live name = found.candidate.name
 
-  <li class="card stack match" class.closest={is_highlighted(found, seats)}>
+  <li class="card stack match" class.closest={is_highlighted(found, office)}>
     <div class="who">
       <span class="ordinal place">"{found.place}"</span>
       <Avatar name={@name}/>
       <div>
-        if seats is some(count) {
+        // An office's name is the heading above its cards.
+        if office is some(theirs) {
           <h3>{@name}</h3>
-          if is_highlighted(found, count) { <small class="seated">{say(:seated(count))}</small> }
+          if is_highlighted(found, office) {
+            <small class="seated">{say(:seated(theirs.terms.seats))}</small>
+          }
         } else {
           <h2>{@name}</h2>
         }
@@ -153,7 +158,7 @@ view MatchCard(id: Text, found: Match, seats: Int?, shows_count: Bool) {
       }
     } else {
       <p class="disagreement">
-        if seats is none {
+        if office is none {
           {translate("You gave the same answer to every statement that you answered.")}
         } else {
           {

@@ -1,7 +1,7 @@
 // An election's first screen: what it's about, what to do next, and who is standing.
 import avatar { Avatar }
 import messages { translate }
-import ../../src/elections { Overview, Standing }
+import ../../src/elections { ListedCandidate, Overview }
 import ./election_layout { ElectionLayout }
 import ./office_groups { GroupTitle, OfficeGroups }
 import ./prompt { Prompt }
@@ -37,7 +37,7 @@ view Offices(overview: Overview) {
   </div>
 }
 
-view CandidateCards(overview: Overview, shown: List<Standing>) {
+view CandidateCards(overview: Overview, shown: List<ListedCandidate>) {
   <ul class="candidates">
     for candidate in shown {
       <CandidateCard
@@ -49,7 +49,7 @@ view CandidateCards(overview: Overview, shown: List<Standing>) {
   </ul>
 }
 
-view CandidateCard(id: Text, candidate: Standing, has_replies: Bool) {
+view CandidateCard(id: Text, candidate: ListedCandidate, has_replies: Bool) {
   <li class="card">
     <Avatar name={candidate.name}/>
     <h3>
