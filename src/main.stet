@@ -14,8 +14,9 @@ import server/members
 import server/private_rows
 import server/saved_state
 import ./access
-import ./apart    // so that its claims are proved
-import ./dodging  // so that its claims are proved
+import ./apart          // so that its claims are proved
+import ./closest_first  // so that its claims are proved
+import ./dodging        // so that its claims are proved
 import ./people
 import ./routes
 import ./secrecy  // so that its claims are proved

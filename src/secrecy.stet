@@ -9,7 +9,6 @@ import ../share/questionnaire { Pitch, Reply }
 import ../share/scale { Position }
 import ./account { Profile }
 import ./answers
-import ./apart
 import ./desk
 import ./election { Election, Sheet, Submission }
 import ./elections { Overview }
@@ -17,6 +16,7 @@ import ./matches { Debate, Platform, Ranking }
 import ./replies { Questionnaire }
 import ./roles { Role }
 import ./rows
+import ./secrecy_lemmas
 import ./state { State }
 
 // Every query that a member can call. The desk is only for secretaries, and has its own proofs.
@@ -94,7 +94,7 @@ pub fn answers_stay_private(
   prove if query == :debates { identical(before, after) }
   prove if query == :list { identical(before, after) }
   prove if query == :ranking { identical(before, after) } by {
-    apart.rankings_agree(old db, db, user, id)
+    secrecy_lemmas.rankings_agree(old db, db, user, id)
   }
 
   prove identical(before, after) by { cases query }
@@ -157,17 +157,17 @@ pub fn replies_stay_sealed(
   prove if query == :replies { identical(before, after) }
   prove if query == :answers { identical(before, after) }
   prove if query == :platform { identical(before, after) } by {
-    apart.platforms_agree(old db, db, user, id, candidate_id)
+    secrecy_lemmas.platforms_agree(old db, db, user, id, candidate_id)
   }
 
   prove if query == :overview { identical(before, after) }
   prove if query == :debates { identical(before, after) } by {
-    apart.debates_agree(old db, db, user, id)
+    secrecy_lemmas.debates_agree(old db, db, user, id)
   }
 
   prove if query == :list { identical(before, after) }
   prove if query == :ranking { identical(before, after) } by {
-    apart.rankings_agree(old db, db, user, id)
+    secrecy_lemmas.rankings_agree(old db, db, user, id)
   }
 
   prove identical(before, after) by { cases query }
@@ -264,17 +264,17 @@ pub fn set_aside_replies_stay_private(
   prove if query == :replies { identical(before, after) }
   prove if query == :answers { identical(before, after) }
   prove if query == :platform { identical(before, after) } by {
-    apart.platforms_agree(old db, db, user, id, candidate_id)
+    secrecy_lemmas.platforms_agree(old db, db, user, id, candidate_id)
   }
 
   prove if query == :overview { identical(before, after) }
   prove if query == :debates { identical(before, after) } by {
-    apart.debates_agree(old db, db, user, id)
+    secrecy_lemmas.debates_agree(old db, db, user, id)
   }
 
   prove if query == :list { identical(before, after) }
   prove if query == :ranking { identical(before, after) } by {
-    apart.rankings_agree(old db, db, user, id)
+    secrecy_lemmas.rankings_agree(old db, db, user, id)
   }
 
   prove identical(before, after) by { cases query }
@@ -325,7 +325,7 @@ pub fn drafts_stay_hidden(
   prove if query == :overview { identical(before, after) }
   prove if query == :debates { identical(before, after) }
   prove if query == :ranking and id != draft_id { identical(before, after) } by {
-    apart.rankings_agree(old db, db, user, id)
+    secrecy_lemmas.rankings_agree(old db, db, user, id)
   }
 
   prove identical(before, after) by { cases query }

@@ -4,7 +4,8 @@ import icons { Icon }
 import messages { translate }
 import ../../share/closeness { Comparison }
 import ../../share/office { Office }
-import ../../src/matches { MatchList }
+import ../../src/match_list { MatchList }
+import ../../src/matches
 import ../../src/ranking { Match }
 import ./election_layout { ElectionLayout }
 import ./meter { Closeness, Meter }
