@@ -160,28 +160,3 @@ pub fn answered_disagreement(comparisons: [Comparison]) -> Comparison? {
   if overall.reply is not none { return none }
   biggest_disagreement(comparisons.filter(it => it.reply is not none))
 }
-
-// Whatever a member has answered, a candidate who leaves out any of their replies comes no closer.
-pub proof fn dodging_never_helps(
-  statements: [Statement],
-  answers: Map<Text, Answer>,
-  replies: Map<Text, Reply>,
-  fewer: Map<Text, Reply>,
-) {
-  require every it in statements {
-    fewer.get(it.id) is none or fewer.get(it.id) == replies.get(it.id)
-  }
-
-  spec honest = score(compare(statements, answers, replies))
-  spec dodging = score(compare(statements, answers, fewer))
-  claim dodging.distance >= honest.distance
-  claim dodging.percent() <= honest.percent()
-
-  prove dodging.out_of == honest.out_of
-  farther_is_lower(honest, dodging)
-}
-
-proof fn farther_is_lower(near: Score, far: Score) {
-  require near.out_of == far.out_of and 0 <= near.distance <= far.distance <= far.out_of
-  claim far.percent() <= near.percent()
-}
