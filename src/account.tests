@@ -57,6 +57,11 @@ pub fn sign_in_by_form(tab: BrowserTab, name: Str, password: Str) {
   tab.click("Sign in")
 }
 
+pub fn sign_out(tab: BrowserTab) {
+  tab.click("Account menu")
+  tab.click("Sign out")
+}
+
 test "signing in takes the right password, which its owner can change" with scenarios, test_tabs {
   play(() => {
     (_, tab) = (joined("ann"), open_tab("/"))
@@ -88,8 +93,7 @@ test "a visitor who follows a link joins, lands there, and signs out" with scena
     expect tab.is_visible("Questions for the Candidates") and not tab.is_visible(board.dues)
     join_by_form(tab, "mel")
     expect tab.is_visible(board.dues)
-    tab.click("Account menu")
-    tab.click("Sign out")
+    sign_out(tab)
     expect tab.is_visible("Sign in") and not tab.is_visible(board.dues)
   })
 }

@@ -1,7 +1,7 @@
 // What becomes of typing that hasn't been sent. forms.tests lists the forms.
 import test_tabs { BrowserTab, css, wait }
 import server/scenarios { checkpoint }
-import ./account { mailed_code, sign_in_by_form, signed_in }
+import ./account { mailed_code, sign_in_by_form, sign_out, signed_in }
 import ./board { Race, creating, seen_candidate, seen_desk, with_offices }
 import ./candidates
 import ./desk
@@ -304,11 +304,6 @@ test "an unsent copy from an earlier release still copies" with scenarios, test_
 // That erases the typing, so it asks first.
 
 const sign_out_question = "Sign out, and erase what you haven't sent?"
-
-fn sign_out(tab: BrowserTab) {
-  tab.click("Account menu")
-  tab.click("Sign out")
-}
 
 test "signing out asks before it erases an explanation" with scenarios, test_tabs {
   play(() => {
